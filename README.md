@@ -1,0 +1,3 @@
+# sweepqueue
+
+An elevator queue for reads and writes on numbered ranges.

@@ -1,0 +1,3 @@
+// An elevator queue for reads and writes on numbered ranges.
+
+pub module
