@@ -1,0 +1,14 @@
+// Requests, and the rule for which of them have to keep their order.
+import ./range { Range }
+
+pub type Kind = read | write
+
+// A queue numbers its requests from 0, in the order that they're submitted.
+pub type RequestId = distinct Int
+
+pub data Request { id: RequestId, kind: Kind, range: Range }
+
+// Whether this request has to wait until the other has finished.
+pub fn Request.must_follow(self, other: Request) -> Bool {
+  other.id < @id and @range.overlaps(other.range) and (@kind == :write or other.kind == :write)
+}
