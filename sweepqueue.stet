@@ -2,8 +2,13 @@
 
 pub module
 
+import ./core/merging
 import ./core/range
 import ./core/request
+
+pub type MaxGap = merging.MaxGap
+
+pub type MaxSize = merging.MaxSize
 
 pub type Position = range.Position
 
@@ -12,3 +17,6 @@ pub type InvalidRange = range.InvalidRange
 pub type Kind = request.Kind
 pub type RequestId = request.RequestId
 pub type Request = request.Request
+pub type Limits = merging.Limits
+pub type Dispatch = merging.Dispatch
+pub type Part = merging.Part

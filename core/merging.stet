@@ -1,0 +1,114 @@
+// Merges neighboring requests into one dispatch, with a map of where each of them lies in it.
+import ./range { Range }
+import ./request { Kind, Request, RequestId }
+
+pub type MaxSize = Int where it >= 1
+pub type MaxGap = Int where it >= 0
+
+// Both limits count positions.
+pub data Limits {
+  // The largest dispatch, including any gaps that it bridges.
+  max_size: MaxSize,
+  // The longest run of unwanted positions that's worth reading in order to join two reads.
+  max_gap: MaxGap = 0,
+}
+
+// One request's place in a dispatch. The offset counts positions from the dispatch's start.
+pub data Part { id: RequestId, range: Range, offset: Int }
+
+// One read or write for the store to carry out. Its parts are in order of position.
+pub type Dispatch {
+  pub readonly kind: Kind,
+  pub readonly range: Range,
+  pub readonly parts: List<Part>,
+}
+  claim @parts.size > 0
+  claim every part in @parts {
+    @range.contains(part.range) and @range.start + part.offset == part.range.start
+  }
+
+  // A write's parts lie end to end and fill its range.
+  claim if @kind == :write { lie_end_to_end(@parts.map(part => part.range), @range) }
+
+// A dispatch that's still growing.
+pub type Batch {
+  pub readonly limits: Limits,
+  pub readonly kind: Kind,
+  pub readonly range: Range,
+  pub readonly requests: Deque<Request>,
+}
+  claim @requests.size > 0 and @range.size() <= @limits.max_size
+  claim every request in @requests.items() {
+    request.kind == @kind and @range.contains(request.range)
+  }
+  claim if @kind == :write {
+    lie_end_to_end(@requests.items().map(request => request.range), @range)
+  }
+
+pub type Side = ahead | behind
+
+pub fn Batch.new(first: Request, limits: Limits) -> Batch {
+  require first.range.size() <= limits.max_size
+  claim result.limits == limits and result.requests.items() == [first]
+
+  Batch { limits, kind: first.kind, range: first.range, requests: Deque.of([first]) }
+}
+
+// Adds a request on one side, or returns false if it can't join there. Offer the nearest first.
+pub fn Batch.join(edit self, request: Request, side: Side) -> Bool {
+  claim @limits == old @limits
+  claim @requests.items()
+    == if not result {
+      (old @requests).items()
+    } else if side == :ahead {
+      (old @requests).items() + [request]
+    } else {
+      [request] + (old @requests).items()
+    }
+
+  if not @can_join(request, side) { return false }
+  @range = @range.span(request.range)
+  match side {
+    :ahead => @requests.push_back(request)
+    :behind => @requests.push_front(request)
+  }
+
+  true
+}
+
+fn Batch.can_join(self, request: Request, side: Side) -> Bool {
+  if request.kind != @kind or @range.span(request.range).size() > @limits.max_size { return false }
+
+  // This is negative if they overlap.
+  gap = match side {
+    :ahead => request.range.start - @range.end
+    :behind => @range.start - request.range.end
+  }
+
+  match @kind {
+    :read => gap <= @limits.max_gap
+    :write => gap == 0
+  }
+}
+
+pub fn Batch.to_dispatch(self) -> Dispatch {
+  claim result.kind == @kind and result.range == @range and result.parts.size == @requests.size
+  claim every i, part in result.parts {
+    @requests.items()[i] == Request { id: part.id, kind: result.kind, range: part.range }
+  }
+
+  parts = @requests.map(request => Part {
+    id: request.id,
+    range: request.range,
+    offset: request.range.start - @range.start,
+  })
+
+  Dispatch { kind: @kind, range: @range, parts }
+}
+
+pub spec fn lie_end_to_end(ranges: [Range], whole: Range) -> Bool {
+  ranges.size > 0
+    and ranges[0].start == whole.start
+    and ranges[ranges.size - 1].end == whole.end
+    and every i in 1..ranges.size { ranges[i - 1].end == ranges[i].start }
+}

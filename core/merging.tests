@@ -1,0 +1,49 @@
+fn request_for(id: Int, kind: Kind, start: Int, end: Int) -> Request {
+  Request { id: RequestId(id), kind, range: Range(start, end) }
+}
+
+// Whether a request for start..end can join one of the same kind for 10..14.
+fn joins(kind: Kind, side: Side, start: Int, end: Int) -> Bool {
+  var batch = Batch(request_for(0, kind, 10, 14), Limits { max_size: 10, max_gap: 2 })
+  batch.join(request_for(1, kind, start, end), side)
+}
+
+test joins {
+  // Reads may touch, overlap or leave a small gap.
+  :read, :ahead, 14, 15  => true
+  :read, :ahead, 10, 14  => true
+  :read, :ahead, 16, 17  => true
+  :read, :ahead, 17, 18  => false
+  :read, :behind, 7, 8   => true
+  :read, :behind, 6, 7   => false
+  :read, :behind, 9, 16  => true
+
+  // Writes have to touch exactly.
+  :write, :ahead, 14, 15 => true
+  :write, :ahead, 15, 16 => false
+  :write, :ahead, 13, 15 => false
+  :write, :behind, 9, 10 => true
+  :write, :behind, 8, 9  => false
+  :write, :behind, 9, 11 => false
+
+  // The size limit counts the gap too.
+  :read, :ahead, 16, 20  => true
+  :read, :ahead, 16, 21  => false
+  :write, :behind, 4, 10 => true
+  :write, :behind, 3, 10 => false
+}
+
+test "a read never joins a write" {
+  var batch = Batch(request_for(0, :write, 0, 4), Limits { max_size: 10 })
+  expect not batch.join(request_for(1, :read, 4, 8), :ahead)
+}
+
+test "the map gives each request's offset from the start of the dispatch" {
+  var batch = Batch(request_for(0, :read, 10, 14), Limits { max_size: 20, max_gap: 2 })
+  expect batch.join(request_for(1, :read, 16, 18), :ahead)
+  expect batch.join(request_for(2, :read, 7, 11), :behind)
+
+  dispatch = batch.to_dispatch()
+  expect dispatch.kind == :read and dispatch.range == Range(7, 18)
+  expect dispatch.parts.map(part => (Int(part.id), part.offset)) == [(2, 0), (0, 3), (1, 9)]
+}
