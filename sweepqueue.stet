@@ -20,3 +20,6 @@ pub type Request = request.Request
 pub type Limits = merging.Limits
 pub type Dispatch = merging.Dispatch
 pub type Part = merging.Part
+pub type Reply = merging.Reply
+pub type Outcome = merging.Outcome
+pub type Mismatch = merging.Mismatch

@@ -1,5 +1,8 @@
 // Merges neighboring requests into one dispatch, with a map of where each of them lies in it.
+part dividing
+
 import ./range { Range }
+import ./range_set { RangeSet, covers }
 import ./request { Kind, Request, RequestId }
 
 pub type MaxSize = Int where it >= 1

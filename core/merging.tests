@@ -47,3 +47,30 @@ test "the map gives each request's offset from the start of the dispatch" {
   expect dispatch.kind == :read and dispatch.range == Range(7, 18)
   expect dispatch.parts.map(part => (Int(part.id), part.offset)) == [(2, 0), (0, 3), (1, 9)]
 }
+
+// A dispatch of 10..20, whose parts are 10..14, 12..15 and 17..20.
+fn three_reads() -> Dispatch {
+  var batch = Batch(request_for(0, :read, 10, 14), Limits { max_size: 10, max_gap: 2 })
+  expect batch.join(request_for(1, :read, 12, 15), :ahead)
+  expect batch.join(request_for(2, :read, 17, 20), :ahead)
+  batch.to_dispatch()
+}
+
+fn outcomes(failed: [Range]) -> List<Outcome> {
+  three_reads().divide(failed).map(reply => reply.outcome)
+}
+
+test "a failure reaches only the callers whose ranges it touches" {
+  expect outcomes([]) == [:done, :done, :done]
+  expect outcomes([Range(10, 12)]) == [:failed([Range(10, 12)]), :done, :done]
+  expect outcomes([Range(19, 64), Range(13, 18)])
+    == [:failed([Range(13, 14)]), :failed([Range(13, 15)]), :failed([Range(17, 18), Range(19, 20)])]
+}
+
+test "a failure in a bridged gap reaches nobody" {
+  expect outcomes([Range(15, 17)]) == [:done, :done, :done]
+}
+
+test "a failure that's given as an offset by mistake isn't taken for success" {
+  expect outcomes([Range(0, 2)]) fails :failure_elsewhere(Range { start: 0, end: 2 })
+}
