@@ -6,6 +6,8 @@ import ./core/merging
 import ./core/range
 import ./core/request
 
+pub type Unit = merging.Unit
+
 pub type MaxGap = merging.MaxGap
 
 pub type MaxSize = merging.MaxSize
@@ -23,3 +25,5 @@ pub type Part = merging.Part
 pub type Reply = merging.Reply
 pub type Outcome = merging.Outcome
 pub type Mismatch = merging.Mismatch
+pub type ReadReply<T> = merging.ReadReply<T>
+pub type ReadOutcome<T> = merging.ReadOutcome<T>

@@ -5,14 +5,28 @@ part of merging
 pub type Outcome = done | failed(List<Range>)
 pub data Reply { id: RequestId, range: Range, outcome: Outcome }
 
-// Each of these is a sign that the result is another dispatch's or is in the wrong units, so that
-// dividing it would give callers wrong answers.
-pub type Mismatch = failure_elsewhere(Range)
+// A caller's data is borrowed from the dispatch's.
+pub type ReadOutcome<T> = done([T]) | failed(List<Range>)
+pub data ReadReply<T> { id: RequestId, range: Range, outcome: ReadOutcome<T> }
+
+// How many items of data there are for each position, such as the bytes in a block.
+pub type Unit = Int where it >= 1
+
+// Each of these is a sign that something belongs to another dispatch or is in the wrong units.
+// Carrying on would give callers wrong answers, or write data in the wrong place.
+pub type Mismatch =
+  | failure_elsewhere(Range)
+  | too_much_data
+  | no_payload(RequestId)
+  | wrong_payload_size(RequestId)
 
 Mismatch is Shown {
   fn text(self) -> Text {
     match self {
       :failure_elsewhere(range) => "the failed range {range} lies outside the dispatch"
+      :too_much_data => "there's more data than the dispatch asked for"
+      :no_payload(id) => "request {id} has no payload"
+      :wrong_payload_size(id) => "request {id}'s payload isn't the size of its range"
     }
   }
 }
@@ -41,6 +55,82 @@ pub fn Dispatch.divide(self, failed: [Range] = []) -> List<Reply> fails Mismatch
   })
 }
 
+// Like `divide`, for a read, and gives each caller its own slice of the data. The data begins at
+// the start of the dispatch. If it stops short, the positions that it lacks count as failed.
+pub fn Dispatch.scatter<T>(
+  self,
+  data: [T],
+  failed: [Range] = [],
+  unit: Unit = 1,
+) -> List<ReadReply<T>> fails Mismatch {
+  from data
+  require @kind == :read
+
+  claim succeeds
+    == (data.size <= @range.size() * unit and failed.all(range => range.overlaps(@range)))
+  claim if succeeds {
+    result.size == @parts.size and every i, reply in result {
+      reply.id == @parts[i].id
+        and reply.range == @parts[i].range
+        and is_read_outcome_of(reply.outcome, reply.range, @range.start, data, failed, unit)
+    }
+  }
+
+  if data.size.ceil_div(unit) > @range.size() { fail :too_much_data }
+
+  var lost = copy failed
+  data_end = @range.start + data.size / unit
+  if data_end < @range.end { lost.push(Range { start: data_end, end: @range.end }) }
+
+  var replies = List<ReadReply<T>>()
+  for reply in @divide(lost) {
+    range = reply.range
+    outcome: ReadOutcome<T> = match reply.outcome {
+      :done => :done(data[(range.start - @range.start) * unit..(range.end - @range.start) * unit])
+      :failed(own) => :failed(own)
+    }
+
+    replies.push(ReadReply { id: reply.id, range, outcome })
+  }
+
+  replies
+}
+
+// Joins the payloads of a write's parts into the data for its whole range.
+pub fn Dispatch.gather<T: Copy + Owned>(
+  self,
+  payloads: Map<RequestId, List<T>>,
+  unit: Unit = 1,
+) -> List<T> fails Mismatch {
+  require @kind == :write
+
+  claim succeeds == every part in @parts {
+    payloads.get(part.id) is some(payload) and payload.size == part.range.size() * unit
+  }
+
+  claim if succeeds {
+    result.size == @range.size() * unit and every part in @parts {
+      identical(
+        result[part.offset * unit..(part.offset + part.range.size()) * unit],
+        payloads[part.id][..],
+      )
+    }
+  }
+
+  var data = List<T>()
+  for at, part in @parts {
+    invariant data.size
+      == if at == 0 { 0 } else { (@parts[at - 1].range.end - @range.start) * unit }
+
+    prove data.size == part.offset * unit
+    payload = payloads.get(part.id) else fail :no_payload(part.id)
+    if part.range.size().checked_mul(unit) != payload.size { fail :wrong_payload_size(part.id) }
+    data.extend(payload)
+  }
+
+  data
+}
+
 fn outcome_of(asked: Range, failures: RangeSet) -> Outcome {
   claim is_outcome_of(result, asked, failures.ranges)
 
@@ -54,6 +144,29 @@ pub spec fn is_outcome_of(outcome: Outcome, asked: Range, failed: [Range]) -> Bo
     :done => every position: Int { not (asked.has(position) and covers(failed, position)) }
     :failed(own) => own.size > 0 and every position: Int {
       covers(own, position) == (asked.has(position) and covers(failed, position))
+    }
+  }
+}
+
+// The same, where positions past the end of the data have failed too. A caller with no failure
+// gets the data for exactly the positions that it asked for.
+pub spec fn is_read_outcome_of<T>(
+  outcome: ReadOutcome<T>,
+  asked: Range,
+  data_start: Int,
+  data: [T],
+  failed: [Range],
+  unit: Unit,
+) -> Bool {
+  data_end = data_start + data.size / unit
+  match outcome {
+    :done(own) => data_start <= asked.start
+      and asked.end <= data_end
+      and is_outcome_of(:done, asked, failed)
+      and identical(own, data[(asked.start - data_start) * unit..(asked.end - data_start) * unit])
+    :failed(own) => own.size > 0 and every position: Int {
+      covers(own, position)
+        == (asked.has(position) and (covers(failed, position) or position >= data_end))
     }
   }
 }

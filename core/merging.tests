@@ -74,3 +74,50 @@ test "a failure in a bridged gap reaches nobody" {
 test "a failure that's given as an offset by mistake isn't taken for success" {
   expect outcomes([Range(0, 2)]) fails :failure_elsewhere(Range { start: 0, end: 2 })
 }
+
+// What each of the three reads receives, as text.
+fn received(data: Str, failed: [Range], unit: Unit) -> List<Text> {
+  three_reads().scatter(data.bytes, failed, unit).map(reply => match reply.outcome {
+    :done(own) => own.utf8_lossy()
+    :failed(own) => "failed {own}"
+  })
+}
+
+test "each reader gets its own slice of the data" {
+  expect received("abcdefghij", [], 1) == ["abcd", "cde", "hij"]
+  expect received("aAbBcCdDeEfFgGhHiIjJ", [], 2) == ["aAbBcCdD", "cCdDeE", "hHiIjJ"]
+  expect received("abcd???hij", [Range(14, 17)], 1) == ["abcd", "failed [14..15]", "hij"]
+}
+
+test "a short read fails the callers that it didn't reach" {
+  expect received("abcdefgh", [], 1) == ["abcd", "cde", "failed [18..20]"]
+  expect received("aAbBcCdDe", [], 2) == ["aAbBcCdD", "failed [14..15]", "failed [17..20]"]
+  expect received("", [], 1) == ["failed [10..14]", "failed [12..15]", "failed [17..20]"]
+  expect received("a", [], Int.max_value()) == received("", [], 1)
+}
+
+test "data in the wrong units isn't handed out" {
+  expect received("aAbBcCdDeEfFgGhHiIjJ", [], 1) fails :too_much_data
+  expect received("aAbBcCdDeEfFgGhHiIjJk", [], 2) fails :too_much_data
+}
+
+// Gathers payloads for request 0, which writes 12..13, and request 1, which writes 10..12.
+fn gathered(payloads: [Str], unit: Unit) -> Text {
+  var batch = Batch(request_for(0, :write, 12, 13), Limits { max_size: 10 })
+  expect batch.join(request_for(1, :write, 10, 12), :behind)
+
+  var by_id = Map<RequestId, List<u8>>()
+  for id, payload in payloads { by_id[RequestId(id)] = copy payload.bytes }
+  batch.to_dispatch().gather(by_id, unit).utf8_lossy()
+}
+
+test "payloads are gathered in order of position" {
+  expect gathered(["c", "ab"], 1) == "abc"
+  expect gathered(["cC", "aAbB"], 2) == "aAbBcC"
+}
+
+test "a missing or wrongly sized payload can't shift its neighbors' data" {
+  expect gathered(["c"], 1) fails Mismatch.no_payload(RequestId(1))
+  expect gathered(["bc", "a"], 1) fails Mismatch.wrong_payload_size(RequestId(1))
+  expect gathered(["c", "ab"], Int.max_value()) fails Mismatch.wrong_payload_size(RequestId(1))
+}
