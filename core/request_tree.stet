@@ -1,0 +1,256 @@
+// A set of requests that can find the latest earlier one that overlaps a given request.
+//
+// It's an AVL tree in order of position. Each node sums up the ranges and the ids beneath it, so a
+// search skips the subtrees that lie elsewhere, came too late, or can't beat what it has found.
+import ./range { Range }
+import ./request { Request, RequestId }
+
+pub type RequestTree { root: Tree = :empty }
+  claim is_sound(@root)
+
+type Tree = empty | node(Node)
+type Node { request: Request, left: Tree, right: Tree, height: Int, summary: Summary }
+type Summary { span: Range, oldest: RequestId, newest: RequestId }
+
+pub fn RequestTree.new() -> RequestTree {
+  claim every request: Request { not result.has(request) }
+
+  RequestTree {}
+}
+
+pub fn RequestTree.add(edit self, request: Request) {
+  proved require every other: Request { not (@has(other) and other.id == request.id) }
+  claim every other: Request { @has(other) == (other == request or (old self).has(other)) }
+
+  insert(edit @root, request)
+}
+
+pub fn RequestTree.remove(edit self, request: Request) {
+  claim every other: Request { @has(other) == (other != request and (old self).has(other)) }
+
+  delete(edit @root, request)
+}
+
+// Returns the highest id among the requests that came before this one and overlap it.
+pub fn RequestTree.latest_overlap(self, request: Request) -> RequestId? {
+  claim every other: Request {
+    if @has(other) and is_earlier_overlap(other, request) { result is some(id) and other.id <= id }
+  }
+
+  claim if result is some(id) {
+    any other: Request {
+      @has(other) and is_earlier_overlap(other, request) and other.id == id
+    }
+  }
+
+  search(@root, request, none)
+}
+
+fn search(tree: Tree, request: Request, best: RequestId?) -> RequestId? {
+  proved require is_sound(tree)
+  claim if best is some(before) { result is some(id) and before <= id }
+  claim every other: Request {
+    if holds(tree, other) and is_earlier_overlap(other, request) {
+      result is some(id) and other.id <= id
+    }
+  }
+
+  claim result == best or any other: Request {
+    holds(tree, other) and is_earlier_overlap(other, request) and result == other.id
+  }
+
+  :node(node) = tree else return best
+  Summary { span, oldest, newest } = node.summary
+  if oldest >= request.id or not span.overlaps(request.range) or not beats(newest, best) {
+    return best
+  }
+
+  var found = best
+  if is_earlier_overlap(node.request, request) and beats(node.request.id, found) {
+    found = node.request.id
+  }
+
+  // The side with the newest request goes first, since a match there rules out the most.
+  if node.left is :node(left) and left.summary.newest == newest {
+    search(node.right, request, search(node.left, request, found))
+  } else {
+    search(node.left, request, search(node.right, request, found))
+  }
+}
+
+fn beats(id: RequestId, best: RequestId?) -> Bool { not (best is some(known) and known >= id) }
+
+pub fn is_earlier_overlap(other: Request, request: Request) -> Bool {
+  other.id < request.id and other.range.overlaps(request.range)
+}
+
+fn precedes(a: Request, b: Request) -> Bool { (a.range.start, a.id) < (b.range.start, b.id) }
+
+fn insert(edit tree: Tree, request: Request) {
+  proved require is_sound(tree)
+  proved require every other: Request { not (holds(tree, other) and other.id == request.id) }
+  claim is_sound(tree)
+  claim every other: Request {
+    holds(tree, other) == (other == request or holds(old tree, other))
+  }
+
+  if edit tree is :node(node) {
+    if precedes(request, node.request) {
+      insert(edit node.left, request)
+    } else {
+      insert(edit node.right, request)
+    }
+
+    rebalance(edit node)
+  } else {
+    tree =
+      :node(Node { request, left: :empty, right: :empty, height: 1, summary: summary_of(request) })
+  }
+}
+
+fn delete(edit tree: Tree, request: Request) {
+  proved require is_sound(tree)
+  claim is_sound(tree)
+  claim every other: Request {
+    holds(tree, other) == (other != request and holds(old tree, other))
+  }
+
+  :node(node) = edit tree else return
+  if precedes(request, node.request) {
+    delete(edit node.left, request)
+  } else if request != node.request {
+    delete(edit node.right, request)
+  } else if pop_first(edit node.right) is some(next) {
+    node.request = next
+  } else {
+    tree = replace(edit node.left, :empty)
+    return
+  }
+
+  rebalance(edit node)
+}
+
+fn pop_first(edit tree: Tree) -> Request? {
+  proved require is_sound(tree)
+  claim is_sound(tree) and (result is none) == (old tree is :empty)
+  claim every other: Request {
+    holds(old tree, other) == (result == other or holds(tree, other))
+  }
+
+  claim every other: Request {
+    if holds(tree, other) { result is some(first) and precedes(first, other) }
+  }
+
+  :node(node) = edit tree else return none
+  if pop_first(edit node.left) is some(first) {
+    rebalance(edit node)
+    return first
+  }
+
+  own = node.request
+  tree = replace(edit node.right, :empty)
+  own
+}
+
+// Mends a node after one of its subtrees has changed.
+fn rebalance(edit node: Node) {
+  proved require is_ordered(node)
+  claim is_ordered(node) and is_summed_up(node)
+  claim every other: Request { node_holds(node, other) == node_holds(old node, other) }
+
+  if lean(node) < -1 {
+    if edit node.left is :node(left) and lean(left) > 0 { rotate_left(edit left) }
+    rotate_right(edit node)
+  } else if lean(node) > 1 {
+    if edit node.right is :node(right) and lean(right) < 0 { rotate_right(edit right) }
+    rotate_left(edit node)
+  } else {
+    refresh(edit node)
+  }
+}
+
+fn rotate_left(edit node: Node) {
+  proved require is_ordered(node)
+  claim is_ordered(node) and is_summed_up(node)
+  claim every other: Request { node_holds(node, other) == node_holds(old node, other) }
+
+  :node(child) = replace(edit node.right, :empty) else panic("the taller side isn't empty")
+  var lowered = replace(edit node, child)
+  swap(edit lowered.right, edit node.left)
+  refresh(edit lowered)
+  node.left = :node(lowered)
+  refresh(edit node)
+}
+
+fn rotate_right(edit node: Node) {
+  proved require is_ordered(node)
+  claim is_ordered(node) and is_summed_up(node)
+  claim every other: Request { node_holds(node, other) == node_holds(old node, other) }
+
+  :node(child) = replace(edit node.left, :empty) else panic("the taller side isn't empty")
+  var lowered = replace(edit node, child)
+  swap(edit lowered.left, edit node.right)
+  refresh(edit lowered)
+  node.right = :node(lowered)
+  refresh(edit node)
+}
+
+fn refresh(edit node: Node) {
+  node.height = max(height(node.left), height(node.right)) + 1
+  node.summary = summary_of(node.request).including(node.left).including(node.right)
+}
+
+fn height(tree: Tree) -> Int {
+  if tree is :node(node) { node.height } else { 0 }
+}
+
+// How much taller the right side is than the left.
+fn lean(node: Node) -> Int { height(node.right) - height(node.left) }
+
+fn summary_of(request: Request) -> Summary {
+  Summary { span: request.range, oldest: request.id, newest: request.id }
+}
+
+fn Summary.including(self, tree: Tree) -> Summary {
+  :node(node) = tree else return self
+  Summary {
+    span: @span.span(node.summary.span),
+    oldest: min(@oldest, node.summary.oldest),
+    newest: max(@newest, node.summary.newest),
+  }
+}
+
+pub spec fn RequestTree.has(self, request: Request) -> Bool { holds(@root, request) }
+
+spec fn holds(tree: Tree, request: Request) -> Bool {
+  tree is :node(node) and node_holds(node, request)
+}
+
+spec fn node_holds(node: Node, request: Request) -> Bool {
+  node.request == request or holds(node.left, request) or holds(node.right, request)
+}
+
+spec fn is_sound(tree: Tree) -> Bool {
+  if tree is :node(node) { is_ordered(node) and is_summed_up(node) } else { true }
+}
+
+// The node's subtrees are sound, and each is on its proper side.
+spec fn is_ordered(node: Node) -> Bool {
+  is_sound(node.left)
+    and is_sound(node.right)
+    and (every other: Request {
+      if holds(node.left, other) { precedes(other, node.request) }
+    })
+    and (every other: Request {
+      if holds(node.right, other) { precedes(node.request, other) }
+    })
+}
+
+spec fn is_summed_up(node: Node) -> Bool {
+  every other: Request {
+    if node_holds(node, other) {
+      node.summary.span.contains(other.range)
+        and node.summary.oldest <= other.id <= node.summary.newest
+    }
+  }
+}
