@@ -1,0 +1,169 @@
+// Tracks each request from its submission until it has finished, and decides when it may go.
+//
+// A blocked request waits for just one other: the latest that it must follow. When that one
+// finishes, it looks again. So memory stays linear however many requests overlap, and a run of
+// writes to one place forms a chain in which each wakes only the next.
+import ./range { Range }
+import ./request { Kind, Request, RequestId }
+import ./request_tree { RequestTree }
+
+pub type State = blocked(RequestId) | ready | in_flight
+
+// The followers are the requests that are blocked on this one.
+type Entry { request: Request, state: State, followers: List<RequestId> = [] }
+
+pub type Ledger {
+  entries: Map<RequestId, Entry> = Map(),
+  reads: RequestTree,
+  writes: RequestTree,
+  pub readonly next_id: RequestId = 0,
+}
+  claim every id, entry in @entries { entry.request.id == id and id < @next_id }
+  claim are_indexed(@entries, @reads, @writes)
+  claim every _, entry in @entries { waits_rightly(@entries, entry) }
+  claim followers_are_blocked(@entries)
+
+pub fn Ledger.new() -> Ledger {
+  claim every request: Request { result.state_of(request) is none }
+
+  Ledger { reads: RequestTree(), writes: RequestTree() }
+}
+
+pub fn Ledger.size(self) -> Size { @entries.size }
+
+// Returns none unless the request has been submitted and hasn't finished.
+pub fn Ledger.state_of(self, request: Request) -> State? { state_in(@entries, request) }
+
+fn state_in(entries: Map<RequestId, Entry>, request: Request) -> State? {
+  entry = try entries.get(request.id)
+  if entry.request == request { entry.state } else { none }
+}
+
+pub fn Ledger.add(edit self, kind: Kind, range: Range) -> Request {
+  claim result == Request { id: old @next_id, kind, range } and @next_id == result.id + 1
+  claim (old self).state_of(result) is none and @state_of(result) is some(:ready | :blocked(_))
+  claim every other: Request {
+    other == result or @state_of(other) == (old self).state_of(other)
+  }
+
+  request = Request { id: @next_id, kind, range }
+  @next_id += 1
+  @entries[request.id] = Entry { request, state: :ready }
+  wait_for(edit @entries, request.id, latest_blocker(@reads, @writes, request))
+  edit tree = if kind == :read { @reads } else { @writes }
+  tree.add(request)
+  request
+}
+
+pub fn Ledger.start(edit self, request: Request) {
+  proved require @state_of(request) == :ready
+  claim @state_of(request) == :in_flight and @next_id == old @next_id
+  claim every other: Request {
+    other == request or @state_of(other) == (old self).state_of(other)
+  }
+
+  @entries[request.id].state = :in_flight
+}
+
+// Forgets a request, and returns those that were blocked on it. Each of them is now ready, or
+// blocked on another.
+pub fn Ledger.finish(edit self, request: Request) -> List<Request> {
+  proved require @state_of(request) == :in_flight
+  claim @state_of(request) is none and @next_id == old @next_id
+  claim every other: Request {
+    if result.has(other) {
+      (old self).state_of(other) is some(:blocked(_))
+        and @state_of(other) is some(:ready | :blocked(_))
+    } else {
+      other == request or @state_of(other) == (old self).state_of(other)
+    }
+  }
+
+  finished = @entries.swap_remove(request.id) else panic("a request in flight has an entry")
+  edit tree = if request.kind == :read { @reads } else { @writes }
+  tree.remove(request)
+
+  var woken = List<Request>()
+  for at, id in finished.followers {
+    invariant every key, entry in @entries { entry.request.id == key and key < @next_id }
+    invariant every key: RequestId {
+      @entries.get(key)?.request
+        == if key == request.id { none } else { (old @entries).get(key)?.request }
+    }
+
+    invariant every key, entry in @entries {
+      if finished.followers[..at].has(key) {
+        entry.state is :ready | :blocked(_)
+      } else {
+        entry.state == (old @entries)[key].state
+      }
+    }
+
+    invariant every key, entry in @entries {
+      finished.followers[at..].has(key) or waits_rightly(@entries, entry)
+    }
+
+    invariant followers_are_blocked(@entries)
+    invariant every other: Request {
+      woken.has(other)
+        == (finished.followers[..at].has(other.id) and state_in(@entries, other) is not none)
+    }
+
+    follower = @entries[id].request
+    wait_for(edit @entries, id, latest_blocker(@reads, @writes, follower))
+    woken.push(follower)
+  }
+
+  woken
+}
+
+fn latest_blocker(reads: RequestTree, writes: RequestTree, request: Request) -> RequestId? {
+  write = writes.latest_overlap(request)
+  if request.kind == :read { return write }
+
+  read = reads.latest_overlap(request) else return write
+  max(read, write else read)
+}
+
+// Blocks a request on another, or makes it ready if there's none.
+fn wait_for(edit entries: Map<RequestId, Entry>, id: RequestId, blocker: RequestId?) {
+  if blocker is some(blocker_id) {
+    entries[blocker_id].followers.push(id)
+    entries[id].state = :blocked(blocker_id)
+  } else {
+    entries[id].state = :ready
+  }
+}
+
+// The two trees hold exactly the unfinished requests.
+spec fn are_indexed(
+  entries: Map<RequestId, Entry>,
+  reads: RequestTree,
+  writes: RequestTree,
+) -> Bool {
+  every request: Request {
+    reads.has(request) == (request.kind == :read and state_in(entries, request) is not none)
+      and writes.has(request) == (request.kind == :write and state_in(entries, request) is not none)
+  }
+}
+
+// A request is blocked exactly while there's one that it must follow, and that one will wake it.
+spec fn waits_rightly(entries: Map<RequestId, Entry>, entry: Entry) -> Bool {
+  if entry.state is :blocked(blocker_id) {
+    entries.get(blocker_id) is some(blocker)
+      and entry.request.must_follow(blocker.request)
+      and blocker.followers.has(entry.request.id)
+  } else {
+    every _, other in entries { not entry.request.must_follow(other.request) }
+  }
+}
+
+// Each follower is blocked on the entry that lists it, and is listed once.
+spec fn followers_are_blocked(entries: Map<RequestId, Entry>) -> Bool {
+  every id, entry in entries {
+    every i, follower in entry.followers {
+      entries.get(follower)?.state == :blocked(id)
+        and every j in 0..i { entry.followers[j] != follower }
+    }
+  }
+}
