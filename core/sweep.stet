@@ -1,0 +1,165 @@
+// The requests that are ready to go, in order of position, and how far the sweep has got.
+//
+// A sweep only goes up, and then starts again at the bottom. Turning around instead would visit the
+// middle of the store twice as often as its ends.
+import sorted { SortedMap }
+
+import ./merging { Batch, Limits, Side }
+import ./range { Range }
+import ./request { Kind, Request, RequestId }
+
+// A request's start, end and id.
+type Place = (Int, Int, RequestId)
+
+// Reads and writes are kept apart, so that the nearest neighbor is always of the same kind.
+type Lane = SortedMap<Place, Request>
+
+pub type Sweep { reads: Lane, writes: Lane, last_seed: Range? = none }
+  claim is_lane_of(@reads, :read) and is_lane_of(@writes, :write)
+
+pub fn Sweep.new() -> Sweep {
+  claim every request: Request { not result.has(request) }
+
+  Sweep { reads: SortedMap.new(), writes: SortedMap.new() }
+}
+
+pub fn Sweep.add(edit self, request: Request) {
+  claim every other: Request { @has(other) == (other == request or (old self).has(other)) }
+
+  edit lane = if request.kind == :read { @reads } else { @writes }
+  _ = lane.put(place_of(request), request)
+}
+
+// Returns the request that the sweep comes to next.
+pub fn Sweep.next(self) -> Request? {
+  claim if result is some(next) {
+    @has(next)
+  } else {
+    every request: Request { not @has(request) }
+  }
+
+  if @last_seed is some(range) {
+    // This passes every request for the same range, or a stream of them would hold the sweep still.
+    passed = (range.start, range.end, RequestId(Int.max_value()))
+    ahead = lower(neighbor(@reads, passed, :ahead), neighbor(@writes, passed, :ahead))
+    if ahead is not none { return ahead }
+  }
+
+  lower(@reads.first()?.value, @writes.first()?.value)
+}
+
+// Removes the seed and the neighbors that can join it. The sweep goes on from the seed and not from
+// the end of the batch, so that it skips nothing that lay inside the batch but couldn't join.
+pub fn Sweep.take_batch(edit self, seed: Request, limits: Limits) -> Batch {
+  proved require @has(seed) and seed.range.size() <= limits.max_size
+  claim result.limits == limits and result.requests.items().has(seed)
+  claim are_distinct(result.requests.items())
+  claim every request: Request {
+    if result.requests.items().has(request) {
+      (old self).has(request) and not @has(request)
+    } else {
+      @has(request) == (old self).has(request)
+    }
+  }
+
+  @last_seed = seed.range
+  edit lane = if seed.kind == :read { @reads } else { @writes }
+  take_from(edit lane, seed, limits)
+}
+
+fn take_from(edit lane: Lane, seed: Request, limits: Limits) -> Batch {
+  proved require is_lane_of(lane, seed.kind) and holds(lane, seed)
+  claim is_lane_of(lane, seed.kind) and result.limits == limits and result.kind == seed.kind
+  claim result.requests.items().has(seed) and are_distinct(result.requests.items())
+  claim are_taken(result.requests.items(), old lane, lane)
+
+  var batch = Batch(seed, limits)
+  remove(edit lane, seed)
+  loop {
+    invariant is_lane_of(lane, seed.kind) and batch.limits == limits
+    invariant batch.requests.items().has(seed) and are_distinct(batch.requests.items())
+    invariant are_taken(batch.requests.items(), old lane, lane)
+
+    joined = join_nearest(edit batch, lane, seed, :ahead)
+      else join_nearest(edit batch, lane, seed, :behind)
+    remove(edit lane, joined else return batch)
+  }
+}
+
+fn remove(edit lane: Lane, request: Request) {
+  proved require is_lane_of(lane, request.kind) and holds(lane, request)
+  claim is_lane_of(lane, request.kind)
+  claim every other: Request {
+    holds(lane, other) == (other != request and holds(old lane, other))
+  }
+
+  _ = lane.remove(place_of(request))
+}
+
+// Returns the seed's nearest neighbor on one side, if it has joined the batch.
+fn join_nearest(edit batch: Batch, lane: Lane, seed: Request, side: Side) -> Request? {
+  proved require is_lane_of(lane, seed.kind)
+  spec before = (old batch).requests.items()
+  claim batch.limits == (old batch).limits
+  claim if result is some(joined) {
+    holds(lane, joined)
+      and joined.kind == seed.kind
+      and (every other: Request {
+        batch.requests.items().has(other) == (other == joined or before.has(other))
+      })
+      and if are_distinct(before) and not before.has(joined) {
+        are_distinct(batch.requests.items())
+      }
+  } else {
+    batch.requests.items() == before
+  }
+
+  nearest = try neighbor(lane, place_of(seed), side)
+  if batch.join(nearest, side) { nearest } else { none }
+}
+
+fn neighbor(lane: Lane, place: Place, side: Side) -> Request? {
+  claim if lane.is_valid() and result is some(found) {
+    any entry in lane.entries() { entry.value == found }
+  }
+
+  match side {
+    :ahead => lane.iter().greater_than(place).first()?.value
+    :behind => lane.iter().less_than(place).descending().first()?.value
+  }
+}
+
+fn lower(a: Request?, b: Request?) -> Request? {
+  if a is some(x) and b is some(y) and place_of(y) < place_of(x) { b } else { a else b }
+}
+
+fn place_of(request: Request) -> Place { (request.range.start, request.range.end, request.id) }
+
+pub spec fn Sweep.has(self, request: Request) -> Bool {
+  holds(@reads, request) or holds(@writes, request)
+}
+
+spec fn holds(lane: Lane, request: Request) -> Bool { lane.get(place_of(request)) == request }
+
+// These requests, and no others, have left the lane.
+spec fn are_taken(requests: [Request], before: Lane, after: Lane) -> Bool {
+  every request: Request {
+    if requests.has(request) {
+      holds(before, request) and not holds(after, request)
+    } else {
+      holds(after, request) == holds(before, request)
+    }
+  }
+}
+
+pub spec fn are_distinct(requests: [Request]) -> Bool {
+  every i, request in requests {
+    every j in 0..i { requests[j] != request }
+  }
+}
+
+spec fn is_lane_of(lane: Lane, kind: Kind) -> Bool {
+  lane.is_valid() and every entry in lane.entries() {
+    entry.value.kind == kind and entry.key == place_of(entry.value)
+  }
+}
