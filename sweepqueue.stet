@@ -1,29 +1,196 @@
 // An elevator queue for reads and writes on numbered ranges.
+//
+// Submit requests, ask for a dispatch whenever the store has room for one, and finish each dispatch
+// when the store is done with it. The queue does no input or output, and holds no data.
 
 pub module
 
+import ./core/ledger { Ledger }
 import ./core/merging
 import ./core/range
-import ./core/request
-
-pub type Unit = merging.Unit
-
-pub type MaxGap = merging.MaxGap
-
-pub type MaxSize = merging.MaxSize
+import ./core/request { are_distinct }
+import ./core/sweep { Sweep }
 
 pub type Position = range.Position
-
 pub type Range = range.Range
 pub type InvalidRange = range.InvalidRange
+
 pub type Kind = request.Kind
 pub type RequestId = request.RequestId
 pub type Request = request.Request
+
 pub type Limits = merging.Limits
+pub type MaxSize = merging.MaxSize
+pub type MaxGap = merging.MaxGap
 pub type Dispatch = merging.Dispatch
 pub type Part = merging.Part
+pub type Unit = merging.Unit
 pub type Reply = merging.Reply
 pub type Outcome = merging.Outcome
-pub type Mismatch = merging.Mismatch
 pub type ReadReply<T> = merging.ReadReply<T>
 pub type ReadOutcome<T> = merging.ReadOutcome<T>
+pub type Mismatch = merging.Mismatch
+
+// The request is over the size limit by itself, so no dispatch could carry it.
+pub data TooLarge { size: Int, max_size: Int }
+
+// The dispatch has already been finished, or came from another queue.
+pub data NotInFlight {}
+
+TooLarge is Shown {
+  fn text(self) -> Text {
+    "a request for {@size} positions is over the max_size of {@max_size}"
+  }
+}
+
+NotInFlight is Shown {
+  fn text(self) -> Text { "the dispatch isn't in flight in this queue" }
+}
+
+pub type Queue { pub readonly limits: Limits, ledger: Ledger, sweep: Sweep }
+  claim every r: Request { @sweep.has(r) == (@ledger.state_of(r) == :ready) }
+  claim every r: Request {
+    if @ledger.state_of(r) is not none { r.range.size() <= @limits.max_size }
+  }
+
+pub fn Queue.new(limits: Limits) -> Queue {
+  claim result.limits == limits and every r: Request { result.stage_of(r) is none }
+
+  Queue { limits, ledger: Ledger(), sweep: Sweep() }
+}
+
+// How many requests haven't finished, including those in flight.
+pub fn Queue.size(self) -> Size { @ledger.size() }
+
+pub fn Queue.is_empty(self) -> Bool { @size() == 0 }
+
+// Adds a request, and returns the id that its part of a dispatch will have.
+pub fn Queue.submit(edit self, kind: Kind, range: Range) -> RequestId fails TooLarge {
+  claim fails == (range.size() > @limits.max_size) and @limits == old @limits
+  claim if fails { identical(self, old self) }
+  claim if succeeds {
+    every r: Request {
+      (if (old self).stage_of(r) is not none { r.id < result })
+        and @stage_of(r)
+          == if r == Request { id: result, kind, range } {
+            :waiting
+          } else {
+            (old self).stage_of(r)
+          }
+    }
+  }
+
+  if range.size() > @limits.max_size {
+    fail TooLarge { size: range.size(), max_size: @limits.max_size }
+  }
+
+  added = @ledger.add(kind, range)
+  if @ledger.state_of(added) == :ready { @sweep.add(added) }
+  added.id
+}
+
+// Returns the store's next job. It returns none if no request is waiting, or if all of those that
+// are must follow a dispatch that's still in flight.
+pub fn Queue.dispatch(edit self) -> Dispatch? {
+  claim @limits == old @limits
+  claim if result is some(dispatch) { dispatch.range.size() <= @limits.max_size }
+
+  // Nothing goes while an earlier request that overlaps it is unfinished, unless both are reads.
+  claim if result is some(dispatch) {
+    every part in dispatch.parts {
+      every r: Request {
+        if (old self).stage_of(r) is not none and r.id < part.id and r.range.overlaps(part.range) {
+          r.kind == :read and dispatch.kind == :read
+        }
+      }
+    }
+  }
+
+  // Nothing is held back for any other reason.
+  claim if result is none {
+    every r: Request {
+      if @stage_of(r) == :waiting {
+        any other: Request { @stage_of(other) is not none and r.must_follow(other) }
+      }
+    }
+  }
+
+  // Exactly the requests in the dispatch go from waiting to being in flight.
+  claim every r: Request {
+    if result is some(dispatch) and dispatch.carries(r) {
+      (old self).stage_of(r) == :waiting and @stage_of(r) == :in_flight
+    } else {
+      @stage_of(r) == (old self).stage_of(r)
+    }
+  }
+
+  seed = try @sweep.next()
+  dispatch = @sweep.take_batch(seed, @limits).to_dispatch()
+  members = dispatch.requests()
+  for at, member in members {
+    invariant every r: Request {
+      @ledger.state_of(r)
+        == if members[..at].has(r) { :in_flight } else { (old @ledger).state_of(r) }
+    }
+
+    @ledger.start(member)
+  }
+
+  dispatch
+}
+
+// Reports that the store is done with a dispatch, whether or not it succeeded, which frees the
+// requests that must follow it. To retry without losing your place in the order, do so before this.
+pub fn Queue.finish(edit self, dispatch: Dispatch) fails NotInFlight {
+  claim @limits == old @limits
+  claim succeeds == every r: Request {
+    if dispatch.carries(r) { (old self).stage_of(r) == :in_flight }
+  }
+
+  claim if fails { identical(self, old self) }
+  claim if succeeds {
+    every r: Request {
+      @stage_of(r) == if dispatch.carries(r) { none } else { (old self).stage_of(r) }
+    }
+  }
+
+  // Going oldest first means that a follower isn't woken by one member only to block on the next.
+  members = dispatch.requests().sorted_by(member => member.id)
+  if not members.all(member => @ledger.state_of(member) == :in_flight) { fail NotInFlight {} }
+
+  prove are_distinct(members) and every r: Request { members.has(r) == dispatch.carries(r) }
+  for at, member in members {
+    invariant @limits == old @limits
+    invariant every r: Request {
+      @stage_of(r) == if members[..at].has(r) { none } else { (old self).stage_of(r) }
+    }
+
+    @release(member)
+  }
+}
+
+fn Queue.release(edit self, finished: Request) {
+  proved require @stage_of(finished) == :in_flight
+  claim @limits == old @limits
+  claim every r: Request {
+    @stage_of(r) == if r == finished { none } else { (old self).stage_of(r) }
+  }
+
+  woken = @ledger.finish(finished)
+  for at, follower in woken {
+    invariant every r: Request {
+      @sweep.has(r) == (@ledger.state_of(r) == :ready and (woken[..at].has(r) or not woken.has(r)))
+    }
+
+    if @ledger.state_of(follower) == :ready { @sweep.add(follower) }
+  }
+}
+
+// The claims above are written in these terms.
+
+pub type Stage = waiting | in_flight
+
+// This is none before a request is submitted, and after it has finished.
+pub spec fn Queue.stage_of(self, r: Request) -> Stage? {
+  if (try @ledger.state_of(r)) == :in_flight { :in_flight } else { :waiting }
+}

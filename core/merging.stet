@@ -3,7 +3,7 @@ part dividing
 
 import ./range { Range }
 import ./range_set { RangeSet, covers }
-import ./request { Kind, Request, RequestId }
+import ./request { Kind, Request, RequestId, are_distinct }
 
 pub type MaxSize = Int where it >= 1
 pub type MaxGap = Int where it >= 0
@@ -30,8 +30,20 @@ pub type Dispatch {
     @range.contains(part.range) and @range.start + part.offset == part.range.start
   }
 
+  // No request is listed twice.
+  claim every i, part in @parts {
+    every j in 0..i { @parts[j] != part }
+  }
+
   // A write's parts lie end to end and fill its range.
   claim if @kind == :write { lie_end_to_end(@parts.map(part => part.range), @range) }
+
+// The requests that it serves, in the order of its parts.
+pub fn Dispatch.requests(self) -> List<Request> {
+  claim are_distinct(result) and every request: Request { result.has(request) == @carries(request) }
+
+  @parts.map(part => Request { id: part.id, kind: @kind, range: part.range })
+}
 
 // A dispatch that's still growing.
 pub type Batch {
@@ -95,6 +107,8 @@ fn Batch.can_join(self, request: Request, side: Side) -> Bool {
 }
 
 pub fn Batch.to_dispatch(self) -> Dispatch {
+  proved require are_distinct(@requests.items())
+  claim every request: Request { result.carries(request) == @requests.items().has(request) }
   claim result.kind == @kind and result.range == @range and result.parts.size == @requests.size
   claim every i, part in result.parts {
     @requests.items()[i] == Request { id: part.id, kind: result.kind, range: part.range }
@@ -114,4 +128,9 @@ pub spec fn lie_end_to_end(ranges: [Range], whole: Range) -> Bool {
     and ranges[0].start == whole.start
     and ranges[ranges.size - 1].end == whole.end
     and every i in 1..ranges.size { ranges[i - 1].end == ranges[i].start }
+}
+
+pub spec fn Dispatch.carries(self, request: Request) -> Bool {
+  request.kind == @kind
+    and any part in @parts { part.id == request.id and part.range == request.range }
 }

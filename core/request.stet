@@ -12,3 +12,9 @@ pub data Request { id: RequestId, kind: Kind, range: Range }
 pub fn Request.must_follow(self, other: Request) -> Bool {
   other.id < @id and @range.overlaps(other.range) and (@kind == :write or other.kind == :write)
 }
+
+pub spec fn are_distinct(requests: [Request]) -> Bool {
+  every i, request in requests {
+    every j in 0..i { requests[j] != request }
+  }
+}

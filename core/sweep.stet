@@ -6,7 +6,7 @@ import sorted { SortedMap }
 
 import ./merging { Batch, Limits, Side }
 import ./range { Range }
-import ./request { Kind, Request, RequestId }
+import ./request { Kind, Request, RequestId, are_distinct }
 
 // A request's start, end and id.
 type Place = (Int, Int, RequestId)
@@ -149,12 +149,6 @@ spec fn are_taken(requests: [Request], before: Lane, after: Lane) -> Bool {
     } else {
       holds(after, request) == holds(before, request)
     }
-  }
-}
-
-pub spec fn are_distinct(requests: [Request]) -> Bool {
-  every i, request in requests {
-    every j in 0..i { requests[j] != request }
   }
 }
 
