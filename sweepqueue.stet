@@ -5,6 +5,7 @@
 
 pub module
 
+import ./core/deadlines { Deadlines }
 import ./core/ledger { Ledger }
 import ./core/merging
 import ./core/range
@@ -47,7 +48,7 @@ NotInFlight is Shown {
   fn text(self) -> Text { "the dispatch isn't in flight in this queue" }
 }
 
-pub type Queue { pub readonly limits: Limits, ledger: Ledger, sweep: Sweep }
+pub type Queue { pub readonly limits: Limits, ledger: Ledger, sweep: Sweep, deadlines: Deadlines }
   claim every r: Request { @sweep.has(r) == (@ledger.state_of(r) == :ready) }
   claim every r: Request {
     if @ledger.state_of(r) is not none { r.range.size() <= @limits.max_size }
@@ -56,7 +57,7 @@ pub type Queue { pub readonly limits: Limits, ledger: Ledger, sweep: Sweep }
 pub fn Queue.new(limits: Limits) -> Queue {
   claim result.limits == limits and every r: Request { result.stage_of(r) is none }
 
-  Queue { limits, ledger: Ledger(), sweep: Sweep() }
+  Queue { limits, ledger: Ledger(), sweep: Sweep(), deadlines: Deadlines() }
 }
 
 // How many requests haven't finished, including those in flight.
@@ -64,8 +65,10 @@ pub fn Queue.size(self) -> Size { @ledger.size() }
 
 pub fn Queue.is_empty(self) -> Bool { @size() == 0 }
 
-// Adds a request, and returns the id that its part of a dispatch will have.
-pub fn Queue.submit(edit self, kind: Kind, range: Range) -> RequestId fails TooLarge {
+// Adds a request, and returns the id that its part of a dispatch will have. Once it expires,
+// it's served ahead of the sweep. It's never dropped.
+pub fn Queue.submit(edit self, kind: Kind, range: Range, expires: MonotonicTime) -> RequestId
+    fails TooLarge {
   claim fails == (range.size() > @limits.max_size) and @limits == old @limits
   claim if fails { identical(self, old self) }
   claim if succeeds {
@@ -86,12 +89,13 @@ pub fn Queue.submit(edit self, kind: Kind, range: Range) -> RequestId fails TooL
 
   added = @ledger.add(kind, range)
   if @ledger.state_of(added) == :ready { @sweep.add(added) }
+  @deadlines.add(added.id, expires)
   added.id
 }
 
 // Returns the store's next job. It returns none if no request is waiting, or if all of those that
 // are must follow a dispatch that's still in flight.
-pub fn Queue.dispatch(edit self) -> Dispatch? {
+pub fn Queue.dispatch(edit self, now: MonotonicTime) -> Dispatch? {
   claim @limits == old @limits
   claim if result is some(dispatch) { dispatch.range.size() <= @limits.max_size }
 
@@ -124,7 +128,13 @@ pub fn Queue.dispatch(edit self) -> Dispatch? {
     }
   }
 
-  seed = try @sweep.next()
+  @deadlines.expire(now, @ledger)
+  seed = if @deadlines.most_urgent() is some(id) {
+    @ledger.ready_request(id) else panic("only a request that's ready is urgent")
+  } else {
+    try @sweep.next()
+  }
+
   dispatch = @sweep.take_batch(seed, @limits).to_dispatch()
   members = dispatch.requests()
   for at, member in members {
@@ -134,6 +144,7 @@ pub fn Queue.dispatch(edit self) -> Dispatch? {
     }
 
     @ledger.start(member)
+    @deadlines.remove(member.id)
   }
 
   dispatch
@@ -183,6 +194,7 @@ fn Queue.release(edit self, finished: Request) {
     }
 
     if @ledger.state_of(follower) == :ready { @sweep.add(follower) }
+    @deadlines.wake(follower.id, @ledger)
   }
 }
 

@@ -1,15 +1,19 @@
 const limits = Limits { max_size: 16, max_gap: 2 }
 
-fn Queue.add(edit self, kind: Kind, start: Int, end: Int) { _ = @submit(kind, Range(start, end)) }
+fn tick(n: Int) -> MonotonicTime { MonotonicTime.distant_past() + 1ms * n }
+
+fn Queue.add(edit self, kind: Kind, start: Int, end: Int, expires: Int = 1000) {
+  _ = @submit(kind, Range(start, end), tick(expires))
+}
 
 fn describe(dispatch: Dispatch) -> Text {
   "{dispatch.kind} {dispatch.range} for {dispatch.parts.map(part => part.id)}"
 }
 
 // Serves everything, one dispatch at a time.
-fn Queue.drain(edit self) -> List<Text> {
+fn Queue.drain(edit self, now: Int = 0) -> List<Text> {
   var served = List<Text>()
-  while @dispatch() is some(dispatch) {
+  while @dispatch(tick(now)) is some(dispatch) {
     served.push(describe(dispatch))
     @finish(dispatch)
   }
@@ -41,9 +45,9 @@ test "a read after a write can't join the same read before it" {
 test "nothing overtakes a write that's in flight" {
   var queue = Queue(limits)
   queue.add(:write, 0, 4)
-  write = try queue.dispatch()
+  write = try queue.dispatch(tick(0))
   queue.add(:read, 3, 5)
-  expect queue.dispatch() is none and queue.size() == 2
+  expect queue.dispatch(tick(0)) is none and queue.size() == 2
   queue.finish(write)
   expect queue.drain() == ["read 3..5 for [1]"]
 }
@@ -60,7 +64,7 @@ test "a dispatch can't be finished twice, or in a queue that didn't send it" {
   var queue = Queue(limits), other = Queue(limits)
   queue.add(:write, 0, 4)
   other.add(:write, 0, 4)
-  dispatch = try queue.dispatch()
+  dispatch = try queue.dispatch(tick(0))
   expect other.finish(dispatch) fails NotInFlight {}
   queue.finish(dispatch)
   expect queue.finish(dispatch) fails NotInFlight {}
@@ -74,4 +78,77 @@ test "the largest positions and limits don't overflow" {
   queue.add(:read, 0, 1)
   queue.add(:write, 0, top)
   expect queue.drain() == ["read 0..{top} for [1, 0]", "write 0..{top} for [2]"]
+}
+
+test "the sweep jumps to a request as it expires, and goes on from there" {
+  var queue = Queue(limits)
+  queue.add(:read, 10, 11)
+  queue.add(:read, 50, 51, expires: 5)
+  queue.add(:read, 47, 48)
+  queue.add(:read, 90, 91)
+
+  var early = copy queue
+  expect early.drain(now: 4)
+    == ["read 10..11 for [0]", "read 47..51 for [2, 1]", "read 90..91 for [3]"]
+  expect queue.drain(now: 5)
+    == ["read 47..51 for [2, 1]", "read 90..91 for [3]", "read 10..11 for [0]"]
+}
+
+test "expired requests go earliest first, and a tie goes to the older" {
+  var queue = Queue(limits)
+  for (start, expires) in [(10, 3), (50, 2), (30, 2), (90, 1)] {
+    queue.add(:read, start, start + 1, expires)
+  }
+
+  expect queue.drain(now: 9)
+    == ["read 90..91 for [3]", "read 50..51 for [1]", "read 30..31 for [2]", "read 10..11 for [0]"]
+}
+
+test "an expired request hurries all that it must follow, and overtakes none of them" {
+  var queue = Queue(limits)
+  queue.add(:read, 0, 1)
+  queue.add(:read, 90, 94)
+  queue.add(:write, 80, 82)
+  queue.add(:write, 88, 92)
+  queue.add(:read, 80, 90, expires: 1)
+  expect queue.drain(now: 1) == [
+    "read 90..94 for [1]",
+    "write 88..92 for [3]",
+    "write 80..82 for [2]",
+    "read 80..90 for [4]",
+    "read 0..1 for [0]",
+  ]
+}
+
+test "an expired request that waits for the store doesn't hold up the others" {
+  var queue = Queue(limits)
+  queue.add(:write, 50, 54)
+  write = try queue.dispatch(tick(0))
+  queue.add(:read, 50, 54, expires: 1)
+  queue.add(:read, 10, 11, expires: 2)
+  queue.add(:read, 20, 21)
+
+  second = try queue.dispatch(tick(2))
+  expect describe(second) == "read 10..11 for [2]"
+  queue.finish(second)
+  queue.finish(write)
+  expect queue.drain(now: 2) == ["read 50..54 for [1]", "read 20..21 for [3]"]
+}
+
+test "a stream just ahead of the sweep can't starve a distant request, even with backdated times" {
+  var queue = Queue(limits)
+  queue.add(:read, 100_000, 100_001, expires: 10)
+
+  stream_expires = each(1000, 0)
+  var served_at: Int? = none
+  for now in 0..20 {
+    queue.add(:write, now * 10, now * 10 + 1, stream_expires)
+    dispatch = try queue.dispatch(tick(now))
+    if dispatch.kind == :read { served_at = now }
+    queue.finish(dispatch)
+  }
+
+  // The backdated write that arrives at 10 is found to have expired at the same time, and is
+  // earlier.
+  expect served_at == if stream_expires == 0 { 11 } else { 10 }
 }

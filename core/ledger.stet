@@ -34,6 +34,16 @@ pub fn Ledger.size(self) -> Size { @entries.size }
 // Returns none unless the request has been submitted and hasn't finished.
 pub fn Ledger.state_of(self, request: Request) -> State? { state_in(@entries, request) }
 
+pub fn Ledger.blocker_of(self, id: RequestId) -> RequestId? {
+  if @entries.get(id)?.state is some(:blocked(blocker)) { blocker } else { none }
+}
+
+// Returns the request with this id, if it's ready to go.
+pub fn Ledger.ready_request(self, id: RequestId) -> Request? {
+  entry = try @entries.get(id)
+  if entry.state == :ready { entry.request } else { none }
+}
+
 fn state_in(entries: Map<RequestId, Entry>, request: Request) -> State? {
   entry = try entries.get(request.id)
   if entry.request == request { entry.state } else { none }
