@@ -1,0 +1,115 @@
+// Compares the queue with a slow model that keeps one list, and searches it for every decision.
+import random
+import sweepqueue { Dispatch, Kind, Limits, Queue, Range }
+
+data Job { id: Int, kind: Kind, start: Int, end: Int, expires: Int, is_sent: Bool = false }
+
+type Model {
+  max_size: Int,
+  max_gap: Int,
+  // The unfinished jobs, oldest first.
+  jobs: List<Job> = [],
+  // Ids, in the order that their jobs were found to have expired.
+  expired: List<Int> = [],
+  last_seed: (Int, Int) = (-1, -1),
+}
+
+fn Model.latest_blocker(self, job: Job) -> Job? {
+  try @jobs.last_where(
+    other => other.id < job.id
+      and other.start < job.end
+      and job.start < other.end
+      and (other.kind == :write or job.kind == :write)
+  )
+}
+
+// Returns the first expired job, or what it's waiting for, that can go now.
+fn Model.jump_target(self) -> Job? {
+  for id in @expired {
+    var job = @jobs.first_where(each_job => each_job.id == id) else continue
+    while @latest_blocker(job) is some(blocker) { job = blocker }
+    if not job.is_sent { return job }
+  }
+
+  none
+}
+
+// Whether jobs in order of position make a lawful dispatch.
+fn Model.can_merge(self, jobs: [Job]) -> Bool {
+  var end = jobs[0].end
+  for job in jobs[1..] {
+    if job.start > end + (if job.kind == :read { @max_gap } else { 0 }) { return false }
+    end = max(end, job.end)
+  }
+
+  end - jobs[0].start <= @max_size
+}
+
+// Returns the ids of the jobs that go next, in order of position.
+fn Model.dispatch(edit self, now: Int) -> List<Int>? {
+  for job in @jobs.sorted_by(job => job.expires) {
+    if job.expires <= now { @expired.push_unique(job.id) }
+  }
+
+  ready = @jobs
+    .filter(job => not job.is_sent and @latest_blocker(job) is none)
+    .sorted_by(job => (job.start, job.end))
+  swept = ready.first_where(job => (job.start, job.end) > @last_seed) else try ready.first()
+  seed = @jump_target() else swept
+  @last_seed = (seed.start, seed.end)
+
+  alike = ready.filter(job => job.kind == seed.kind)
+  var low = try alike.find(seed), high = low + 1
+  loop {
+    if high < alike.size and @can_merge(alike[low..high + 1]) {
+      high += 1
+    } else if low > 0 and @can_merge(alike[low - 1..high]) {
+      low -= 1
+    } else {
+      break
+    }
+  }
+
+  ids = alike[low..high].map(job => job.id)
+  for edit job in @jobs {
+    if ids.has(job.id) { job.is_sent = true }
+  }
+
+  ids
+}
+
+fn tick(n: Int) -> MonotonicTime { MonotonicTime.distant_past() + 1s + 1ms * n }
+
+fn ids_of(dispatch: Dispatch) -> List<Int> { dispatch.parts.map(part => Int(part.id)) }
+
+test "the queue makes the same dispatches as the model" (seed: u32) {
+  var rng = random.new(seed)
+  (max_size, max_gap) = (1 + rng.below(16), rng.below(4))
+  (width, patience, depth) = (1 + rng.below(80), 1 + rng.below(80), 1 + rng.below(5))
+  var queue = Queue(Limits { max_size, max_gap }), model = Model { max_size, max_gap }
+  var in_flight = List<Dispatch>()
+
+  for now in 0..80 {
+    for _ in 0..(if now < 40 { rng.below(4) } else { 0 }) {
+      (kind, start) = (Kind.all[rng.below(2)], rng.below(width))
+      end = start + 1 + rng.below(1 + rng.below(max_size))
+      expires = now - 3 + rng.below(patience)
+      id = queue.submit(kind, Range(start, end), tick(expires))
+      model.jobs.push(Job { id: Int(id), kind, start, end, expires })
+    }
+
+    for _ in 0..rng.below(depth - in_flight.size + 1) {
+      dispatch = queue.dispatch(tick(now))
+      expect dispatch.map(sent => ids_of(sent)) == model.dispatch(now)
+      if dispatch is some(sent) { in_flight.push(sent) }
+    }
+
+    for _ in 0..rng.below(in_flight.size + 1) {
+      done = in_flight.remove(rng.below(in_flight.size))
+      queue.finish(done)
+      model.jobs.retain(job => not ids_of(done).has(job.id))
+    }
+
+    expect queue.size() == model.jobs.size
+  }
+}

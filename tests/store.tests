@@ -1,0 +1,115 @@
+// Runs the queue in front of a store that carries out its dispatches in any order, and sometimes
+// fails. Callers must see what they'd have seen if each request had run alone, as it was submitted.
+import random
+import sweepqueue { Dispatch, Kind, Limits, Queue, Range, RequestId }
+
+const width = 48
+
+// Each position holds two items, so that a slip between positions and items shows.
+const unit = 2
+
+data Caller { range: Range, expected: List<Int> }
+
+type World {
+  queue: Queue,
+  // Every read or write of these positions fails.
+  bad: List<Int>,
+  store: List<Int> = List.filled(width * unit, -1),
+  // What the store would hold if nothing were queued.
+  unqueued: List<Int> = List.filled(width * unit, -1),
+  callers: Map<RequestId, Caller> = Map(),
+  payloads: Map<RequestId, List<Int>> = Map(),
+  items_written: Int = 0,
+}
+
+fn World.submit(edit self, kind: Kind, range: Range, expires: MonotonicTime) {
+  id = @queue.submit(kind, range, expires)
+  (first, last) = (range.start * unit, range.end * unit)
+  if kind == :write {
+    @payloads[id] = List.filled_by(last - first, i => @items_written + i)
+    @items_written += last - first
+    @unqueued[first..last].copy_from(@payloads[id])
+  }
+
+  @callers[id] = Caller { range, expected: copy @unqueued[first..last] }
+}
+
+fn World.carry_out(edit self, dispatch: Dispatch) {
+  expect dispatch.range.size() <= @queue.limits.max_size
+  (first, last) = (dispatch.range.start * unit, dispatch.range.end * unit)
+  failed = @bad.filter(at => dispatch.range.has(at)).map(at => Range(at, at + 1))
+  match dispatch.kind {
+    :read => {
+      data = copy @store[first..last]
+      for reply in dispatch.scatter(data, failed, unit) {
+        if reply.outcome is :done(own) { expect own == @callers[reply.id].expected }
+        @answer(reply.id, reply.range, if reply.outcome is :failed(own) { own } else { [] })
+      }
+    }
+    :write => {
+      @store[first..last].copy_from(dispatch.gather(@payloads, unit))
+      for reply in dispatch.divide(failed) {
+        @answer(reply.id, reply.range, if reply.outcome is :failed(own) { own } else { [] })
+      }
+    }
+  }
+
+  @queue.finish(dispatch)
+}
+
+fn World.answer(edit self, id: RequestId, range: Range, failed: [Range]) {
+  caller = @callers.swap_remove(id) else panic("a caller was answered twice")
+  expect range == caller.range
+  for at in 0..width {
+    expect failed.any(own => own.has(at)) == (range.has(at) and @bad.has(at))
+  }
+}
+
+test "every caller is answered once, with what it would have got without the queue" (seed: u32) {
+  var rng = random.new(seed), in_flight = List<Dispatch>()
+  var world = World {
+    queue: Queue(Limits { max_size: 6 + rng.below(20), max_gap: rng.below(5) }),
+    bad: List.filled_by(rng.below(5), _ => rng.below(width)),
+  }
+
+  var now = MonotonicTime.distant_past(), to_submit = 100
+  while to_submit > 0 or not world.queue.is_empty() {
+    now += 1ms
+    for _ in 0..min(to_submit, rng.below(8)) {
+      (start, size) = (rng.below(width - 5), 1 + rng.below(6))
+      world.submit(Kind.all[rng.below(2)], Range(start, start + size), now + 1ms * rng.below(40))
+      to_submit -= 1
+    }
+
+    while in_flight.size < 4 and world.queue.dispatch(now) is some(sent) { in_flight.push(sent) }
+    expect in_flight.is_empty() == world.queue.is_empty()
+    if not in_flight.is_empty() { world.carry_out(in_flight.remove(rng.below(in_flight.size))) }
+  }
+
+  expect world.callers.is_empty() and world.store == world.unqueued
+}
+
+test "once a request expires, no later arrival is served ahead of it on its own account" (
+  seed: u32,
+) {
+  var rng = random.new(seed), queue = Queue(Limits { max_size: 8, max_gap: 1 })
+  var now = MonotonicTime.distant_past()
+  for _ in 0..20 {
+    start = rng.below(width)
+    _ = queue.submit(Kind.all[rng.below(2)], Range(start, start + 4), now + 1h)
+  }
+
+  victim = queue.submit(Kind.all[rng.below(2)], Range(20, 28), now + 1ms)
+  loop {
+    now += 1ms
+    dispatch = try queue.dispatch(now)
+    if dispatch.parts.any(part => part.id == victim) { break }
+    expect dispatch.parts.any(part => part.id < victim)
+    queue.finish(dispatch)
+
+    for _ in 0..3 {
+      start = rng.below(width)
+      _ = queue.submit(Kind.all[rng.below(2)], Range(start, start + 4), now - 1h)
+    }
+  }
+}
