@@ -48,16 +48,27 @@ NotInFlight is Shown {
   fn text(self) -> Text { "the dispatch isn't in flight in this queue" }
 }
 
-pub type Queue { pub readonly limits: Limits, ledger: Ledger, sweep: Sweep, deadlines: Deadlines }
+pub type Queue {
+  pub readonly limits: Limits,
+  ledger: Ledger,
+  sweep: Sweep,
+  deadlines: Deadlines,
+  sweep_after_jump: Size,
+  // How many more dispatches have to follow the sweep before the next jump.
+  sweep_owed: Size = 0,
+}
   claim every r: Request { @sweep.has(r) == (@ledger.state_of(r) == :ready) }
   claim every r: Request {
     if @ledger.state_of(r) is not none { r.range.size() <= @limits.max_size }
   }
 
-pub fn Queue.new(limits: Limits) -> Queue {
+// After each jump to an expired request, the queue sweeps on for `sweep_after_jump` dispatches
+// before it jumps again. With 0, expired requests always go first, but a backlog in which all have
+// expired is then served with no sweeping, and so more slowly.
+pub fn Queue.new(limits: Limits, sweep_after_jump: Size = 0) -> Queue {
   claim result.limits == limits and every r: Request { result.stage_of(r) is none }
 
-  Queue { limits, ledger: Ledger(), sweep: Sweep(), deadlines: Deadlines() }
+  Queue { limits, ledger: Ledger(), sweep: Sweep(), deadlines: Deadlines(), sweep_after_jump }
 }
 
 // How many requests haven't finished, including those in flight.
@@ -129,12 +140,7 @@ pub fn Queue.dispatch(edit self, now: MonotonicTime) -> Dispatch? {
   }
 
   @deadlines.expire(now, @ledger)
-  seed = if @deadlines.most_urgent() is some(id) {
-    @ledger.ready_request(id) else panic("only a request that's ready is urgent")
-  } else {
-    try @sweep.next()
-  }
-
+  seed = try @choose_seed()
   dispatch = @sweep.take_batch(seed, @limits).to_dispatch()
   members = dispatch.requests()
   for at, member in members {
@@ -148,6 +154,18 @@ pub fn Queue.dispatch(edit self, now: MonotonicTime) -> Dispatch? {
   }
 
   dispatch
+}
+
+// Returns the request that the next dispatch is built around.
+fn Queue.choose_seed(edit self) -> Request? {
+  if @sweep_owed == 0 and @deadlines.most_urgent() is some(id) {
+    @sweep_owed = @sweep_after_jump
+    return @ledger.ready_request(id) else panic("only a request that's ready is urgent")
+  }
+
+  next = try @sweep.next()
+  if @sweep_owed > 0 { @sweep_owed -= 1 }
+  next
 }
 
 // Reports that the store is done with a dispatch, whether or not it succeeded, which frees the

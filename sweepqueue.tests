@@ -152,3 +152,16 @@ test "a stream just ahead of the sweep can't starve a distant request, even with
   // earlier.
   expect served_at == if stream_expires == 0 { 11 } else { 10 }
 }
+
+test "sweep_after_jump keeps some sweeping when everything has expired" {
+  var queue = Queue(limits, sweep_after_jump: 2)
+  for expires, start in [40, 10, 60, 20, 50, 30] { queue.add(:read, start, start + 1, expires) }
+  expect queue.drain(now: 9) == [
+    "read 40..41 for [0]",
+    "read 50..51 for [4]",
+    "read 60..61 for [2]",
+    "read 10..11 for [1]",
+    "read 20..21 for [3]",
+    "read 30..31 for [5]",
+  ]
+}

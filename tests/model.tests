@@ -7,11 +7,13 @@ data Job { id: Int, kind: Kind, start: Int, end: Int, expires: Int, is_sent: Boo
 type Model {
   max_size: Int,
   max_gap: Int,
+  sweep_after_jump: Int,
   // The unfinished jobs, oldest first.
   jobs: List<Job> = [],
   // Ids, in the order that their jobs were found to have expired.
   expired: List<Int> = [],
   last_seed: (Int, Int) = (-1, -1),
+  sweeps_since_jump: Int = 1000,
 }
 
 fn Model.latest_blocker(self, job: Job) -> Job? {
@@ -55,7 +57,9 @@ fn Model.dispatch(edit self, now: Int) -> List<Int>? {
     .filter(job => not job.is_sent and @latest_blocker(job) is none)
     .sorted_by(job => (job.start, job.end))
   swept = ready.first_where(job => (job.start, job.end) > @last_seed) else try ready.first()
-  seed = @jump_target() else swept
+  target = if @sweeps_since_jump >= @sweep_after_jump { @jump_target() } else { none }
+  @sweeps_since_jump = if target is none { @sweeps_since_jump + 1 } else { 0 }
+  seed = target else swept
   @last_seed = (seed.start, seed.end)
 
   alike = ready.filter(job => job.kind == seed.kind)
@@ -84,10 +88,10 @@ fn ids_of(dispatch: Dispatch) -> List<Int> { dispatch.parts.map(part => Int(part
 
 test "the queue makes the same dispatches as the model" (seed: u32) {
   var rng = random.new(seed)
-  (max_size, max_gap) = (1 + rng.below(16), rng.below(4))
+  (max_size, max_gap, sweep_after_jump) = (1 + rng.below(16), rng.below(4), rng.below(3))
   (width, patience, depth) = (1 + rng.below(80), 1 + rng.below(80), 1 + rng.below(5))
-  var queue = Queue(Limits { max_size, max_gap }), model = Model { max_size, max_gap }
-  var in_flight = List<Dispatch>()
+  var queue = Queue(Limits { max_size, max_gap }, sweep_after_jump)
+  var model = Model { max_size, max_gap, sweep_after_jump }, in_flight = List<Dispatch>()
 
   for now in 0..80 {
     for _ in 0..(if now < 40 { rng.below(4) } else { 0 }) {
