@@ -130,6 +130,14 @@ pub fn Queue.dispatch(edit self, now: MonotonicTime) -> Dispatch? {
     }
   }
 
+  // So the queue can't get stuck: while a request is kept waiting, the store has something to
+  // finish.
+  claim every r: Request {
+    if result is none and @stage_of(r) == :waiting { @is_busy() }
+  } by {
+    ends_in_flight(self, r)
+  }
+
   // Exactly the requests in the dispatch go from waiting to being in flight.
   claim every r: Request {
     if result is some(dispatch) and dispatch.carries(r) {
@@ -223,4 +231,22 @@ pub type Stage = waiting | in_flight
 // This is none before a request is submitted, and after it has finished.
 pub spec fn Queue.stage_of(self, r: Request) -> Stage? {
   if (try @ledger.state_of(r)) == :in_flight { :in_flight } else { :waiting }
+}
+
+pub spec fn Queue.is_busy(self) -> Bool {
+  any r: Request { @stage_of(r) == :in_flight }
+}
+
+// If nothing is ready, then following any request's blockers leads to one that's in flight.
+proof fn ends_in_flight(queue: Queue, r: Request) {
+  require queue.stage_of(r) is not none
+  require every other: Request { queue.ledger.state_of(other) != :ready }
+  decreases Int(r.id) - Int.min_value()
+  claim queue.is_busy()
+
+  prove every other: Request {
+    if queue.stage_of(other) is not none and other.id < r.id { queue.is_busy() }
+  } by {
+    ends_in_flight(queue, other)
+  }
 }
