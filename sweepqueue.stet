@@ -108,7 +108,9 @@ pub fn Queue.submit(edit self, kind: Kind, range: Range, expires: MonotonicTime)
 // are must follow a dispatch that's still in flight.
 pub fn Queue.dispatch(edit self, now: MonotonicTime) -> Dispatch? {
   claim @limits == old @limits
-  claim if result is some(dispatch) { dispatch.range.size() <= @limits.max_size }
+  claim if result is some(dispatch) {
+    dispatch.range.end - dispatch.range.start <= @limits.max_size
+  }
 
   // Nothing goes while an earlier request that overlaps it is unfinished, unless both are reads.
   claim if result is some(dispatch) {
