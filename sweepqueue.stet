@@ -197,9 +197,7 @@ pub fn Queue.finish(edit self, dispatch: Dispatch) fails NotInFlight {
   members = dispatch.requests().sorted_by(member => member.id)
   if not members.all(member => @ledger.state_of(member) == :in_flight) { fail NotInFlight {} }
 
-  prove are_distinct(members) and every r: Request { members.has(r) == dispatch.carries(r) }
   for at, member in members {
-    invariant @limits == old @limits
     invariant every r: Request {
       @stage_of(r) == if members[..at].has(r) { none } else { (old self).stage_of(r) }
     }

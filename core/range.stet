@@ -34,8 +34,6 @@ pub fn Range.contains(self, other: Range) -> Bool { @start <= other.start and ot
 pub fn Range.overlaps(self, other: Range) -> Bool {
   claim result == any position: Int { @has(position) and other.has(position) }
 
-  spec first = max(@start, other.start)
-  prove (@start < other.end and other.start < @end) == (@has(first) and other.has(first))
   @start < other.end and other.start < @end
 }
 

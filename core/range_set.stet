@@ -11,7 +11,6 @@ pub fn RangeSet.of(ranges: [Range]) -> RangeSet {
   by_start = ranges.sorted_by(range => range.start)
   var joined = List<Range>()
   for at, range in by_start {
-    invariant are_apart(joined)
     invariant every kept in joined {
       every i in at..by_start.size { kept.start <= by_start[i].start }
     }

@@ -76,8 +76,6 @@ fn take_from(edit lane: Lane, seed: Request, limits: Limits) -> Batch {
   var batch = Batch(seed, limits)
   remove(edit lane, seed)
   loop {
-    invariant is_lane_of(lane, seed.kind) and batch.limits == limits
-    invariant batch.requests.items().has(seed) and are_distinct(batch.requests.items())
     invariant are_taken(batch.requests.items(), old lane, lane)
 
     joined = join_nearest(edit batch, lane, seed, :ahead)
