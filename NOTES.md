@@ -17,3 +17,22 @@
    part of that range failed.
 5. No request is lost, stuck or served twice.
 6. A busy neighborhood can't keep an expired request waiting.
+
+## Other rules
+- A sweep only goes up, by start and then end, and then begins again at the lowest request. A request
+  that arrives at or behind the sweep's place waits for the next sweep, unless it can join a dispatch.
+- After a jump, the sweep goes on from the request that it jumped to.
+- A request has expired once `now` reaches its expiry time. Expired requests go in the order that
+  `dispatch` found them expired, and then by expiry time and age. So a backdated request doesn't pass
+  one that was already overdue.
+- An expired request that's blocked hurries what it must follow, one at a time and latest first. While
+  that one is in flight, the queue serves others.
+- A dispatch takes its nearest neighbors of the same kind, ahead first and then behind. On each side it
+  stops at the first that can't join.
+- Overlapping reads are merged. Overlapping writes never are, and none is dropped as overwritten.
+- A bridged gap may cover positions that are being written, since nobody is given the gap's data.
+- A failed write frees the requests that follow it just as a successful one does.
+- A failed range that doesn't touch the dispatch, too much data, or a payload that's missing or the
+  wrong size is refused with a `Mismatch`.
+- `finish` refuses a dispatch that isn't in flight. It knows one by its requests' ids, kinds and
+  ranges, so it can't tell it from an identical one of another queue.
