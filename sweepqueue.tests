@@ -165,3 +165,14 @@ test "sweep_after_jump keeps some sweeping when everything has expired" {
     "read 30..31 for [5]",
   ]
 }
+
+test "a refusal says what was wrong" {
+  expect "{TooLarge { size: 17, max_size: 16 }}"
+    == "a request for 17 positions is over the max_size of 16"
+  expect "{NotInFlight {}}" == "the dispatch isn't in flight in this queue"
+  expect "{Mismatch.failure_elsewhere(Range(0, 2))}"
+    == "the failed range 0..2 lies outside the dispatch"
+  expect "{Mismatch.too_much_data}" == "there's more data than the dispatch asked for"
+  expect "{Mismatch.no_payload(3)}" == "request 3 has no payload"
+  expect "{Mismatch.wrong_payload_size(3)}" == "request 3's payload isn't the size of its range"
+}

@@ -25,7 +25,11 @@ pub fn Range.new(start: Int, end: Int) -> Range fails InvalidRange {
   Range { start, end }
 }
 
-pub fn Range.size(self) -> Int { @end - @start }
+pub fn Range.size(self) -> Int {
+  claim @has(@start + result - 1) and not @has(@start + result)
+
+  @end - @start
+}
 
 pub fn Range.has(self, position: Int) -> Bool { @start <= position < @end }
 
