@@ -153,6 +153,12 @@ pub fn Queue.dispatch(edit self, now: MonotonicTime) -> Dispatch? {
   seed = try @choose_seed()
   dispatch = @sweep.take_batch(seed, @limits).to_dispatch()
   members = dispatch.requests()
+
+  // The ledger only calls a request ready once it has nothing left to follow.
+  prove every part in dispatch.parts {
+    @ledger.state_of(Request { id: part.id, kind: dispatch.kind, range: part.range }) == :ready
+  }
+
   for at, member in members {
     invariant every r: Request {
       @ledger.state_of(r)

@@ -109,12 +109,8 @@ pub fn Dispatch.gather<T: Copy + Owned>(
   }
 
   claim if succeeds {
-    result.size == @range.size() * unit and every part in @parts {
-      identical(
-        result[part.offset * unit..(part.offset + part.range.size()) * unit],
-        payloads[part.id][..],
-      )
-    }
+    result.size == @range.size() * unit
+      and every part in @parts { is_placed(part, result, payloads, unit) }
   }
 
   var data = List<T>()
@@ -122,12 +118,17 @@ pub fn Dispatch.gather<T: Copy + Owned>(
     invariant data.size
       == if at == 0 { 0 } else { (@parts[at - 1].range.end - @range.start) * unit }
 
+    // The payloads so far are in their places, and this one begins where they end.
+    invariant every done in @parts[..at] { is_placed(done, data, payloads, unit) }
+
     prove data.size == part.offset * unit
     payload = payloads.get(part.id) else fail :no_payload(part.id)
     if part.range.size().checked_mul(unit) != payload.size { fail :wrong_payload_size(part.id) }
     data.extend(payload)
   }
 
+  // The last part ends where the dispatch does.
+  prove @parts[@parts.size - 1].range.end == @range.end
   data
 }
 
@@ -169,4 +170,17 @@ pub spec fn is_read_outcome_of<T>(
         == (asked.has(position) and (covers(failed, position) or position >= data_end))
     }
   }
+}
+
+// The part's payload lies in the data, at the part's offset.
+pub spec fn is_placed<T>(
+  part: Part,
+  data: [T],
+  payloads: Map<RequestId, List<T>>,
+  unit: Unit,
+) -> Bool {
+  first = part.offset * unit
+  payloads.get(part.id) is some(payload)
+    and 0 <= first <= data.size - payload.size
+    and identical(data[first..first + payload.size], payload[..])
 }
