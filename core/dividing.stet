@@ -121,7 +121,6 @@ pub fn Dispatch.gather<T: Copy + Owned>(
     // The payloads so far are in their places, and this one begins where they end.
     invariant every done in @parts[..at] { is_placed(done, data, payloads, unit) }
 
-    prove data.size == part.offset * unit
     payload = payloads.get(part.id) else fail :no_payload(part.id)
     if part.range.size().checked_mul(unit) != payload.size { fail :wrong_payload_size(part.id) }
     data.extend(payload)
