@@ -27,9 +27,12 @@
   one that was already overdue.
 - An expired request that's blocked hurries what it must follow, one at a time and latest first. While
   that one is in flight, the queue serves others.
-- A dispatch takes its nearest neighbors of the same kind, ahead first and then behind. On each side it
-  stops at the first that can't join.
-- Overlapping reads are merged. Overlapping writes never are, and none is dropped as overwritten.
+- A dispatch grows by one neighbor of the same kind at a time, in order of start and then end: the next
+  one ahead if it can join, and otherwise the next one behind. It stops when neither can. So a read
+  ahead that was too far away still joins if a long read from behind has closed the gap.
+- A dispatch never reaches past a neighbor that can't join, even for one that could.
+- Reads that overlap can share a dispatch. Writes that overlap never do, and none is dropped as
+  overwritten.
 - A bridged gap may cover positions that are being written, since nobody is given the gap's data.
 - A failed write frees the requests that follow it just as a successful one does.
 - A failed range that doesn't touch the dispatch, too much data, or a payload that's missing or the

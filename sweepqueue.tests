@@ -34,6 +34,21 @@ test "reads are joined across a small gap, and writes only where they touch" {
   ]
 }
 
+test "a read that was too far ahead joins once a read from behind has closed the gap" {
+  var queue = Queue(Limits { max_size: 40, max_gap: 0 })
+  queue.add(:read, 10, 11, expires: 0)
+  queue.add(:read, 5, 20)
+  queue.add(:read, 20, 22)
+  expect queue.drain() == ["read 5..22 for [1, 0, 2]"]
+}
+
+test "a dispatch doesn't reach past a neighbor that can't join" {
+  var queue = Queue(limits)
+  queue.add(:read, 10, 11, expires: 0)
+  for (start, end) in [(0, 12), (5, 6), (11, 27), (12, 13)] { queue.add(:read, start, end) }
+  expect queue.drain() == ["read 10..11 for [0]", "read 11..27 for [3, 4]", "read 0..12 for [1, 2]"]
+}
+
 test "a read after a write can't join the same read before it" {
   var queue = Queue(limits)
   queue.add(:read, 0, 4)
