@@ -67,6 +67,7 @@ pub type Queue {
 // expired is then served with no sweeping, and so more slowly.
 pub fn Queue.new(limits: Limits, sweep_after_jump: Size = 0) -> Queue {
   claim result.limits == limits and every r: Request { result.stage_of(r) is none }
+  claim result.size() == 0
 
   Queue { limits, ledger: Ledger(), sweep: Sweep(), deadlines: Deadlines(), sweep_after_jump }
 }
@@ -74,14 +75,18 @@ pub fn Queue.new(limits: Limits, sweep_after_jump: Size = 0) -> Queue {
 // How many requests haven't finished, including those in flight.
 pub fn Queue.size(self) -> Size { @ledger.size() }
 
-pub fn Queue.is_empty(self) -> Bool { @size() == 0 }
+pub fn Queue.is_empty(self) -> Bool {
+  claim result == every r: Request { @stage_of(r) is none }
+
+  @size() == 0
+}
 
 // Adds a request, and returns the id that its part of a dispatch will have. Once it expires,
 // it's served ahead of the sweep. It's never dropped.
 pub fn Queue.submit(edit self, kind: Kind, range: Range, expires: MonotonicTime) -> RequestId
     fails TooLarge {
   claim fails == (range.size() > @limits.max_size) and @limits == old @limits
-  claim if fails { identical(self, old self) }
+  claim if fails { identical(self, old self) } else { @size() == (old self).size() + 1 }
   claim if succeeds {
     every r: Request {
       (if (old self).stage_of(r) is not none { r.id < result })
@@ -107,7 +112,7 @@ pub fn Queue.submit(edit self, kind: Kind, range: Range, expires: MonotonicTime)
 // Returns the store's next job. It returns none if no request is waiting, or if all of those that
 // are must follow a dispatch that's still in flight.
 pub fn Queue.dispatch(edit self, now: MonotonicTime) -> Dispatch? {
-  claim @limits == old @limits
+  claim @limits == old @limits and @size() == (old self).size()
   claim if result is some(dispatch) {
     dispatch.range.end - dispatch.range.start <= @limits.max_size
   }
@@ -193,6 +198,7 @@ pub fn Queue.finish(edit self, dispatch: Dispatch) fails NotInFlight {
   }
 
   claim if fails { identical(self, old self) }
+  claim if succeeds { @size() == (old self).size() - dispatch.parts.size }
   claim if succeeds {
     every r: Request {
       @stage_of(r) == if dispatch.carries(r) { none } else { (old self).stage_of(r) }
@@ -208,13 +214,15 @@ pub fn Queue.finish(edit self, dispatch: Dispatch) fails NotInFlight {
       @stage_of(r) == if members[..at].has(r) { none } else { (old self).stage_of(r) }
     }
 
+    invariant @size() == (old self).size() - at
+
     @release(member)
   }
 }
 
 fn Queue.release(edit self, finished: Request) {
   proved require @stage_of(finished) == :in_flight
-  claim @limits == old @limits
+  claim @limits == old @limits and @size() == (old self).size() - 1
   claim every r: Request {
     @stage_of(r) == if r == finished { none } else { (old self).stage_of(r) }
   }

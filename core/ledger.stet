@@ -29,7 +29,12 @@ pub fn Ledger.new() -> Ledger {
   Ledger { reads: RequestTree(), writes: RequestTree() }
 }
 
-pub fn Ledger.size(self) -> Size { @entries.size }
+pub fn Ledger.size(self) -> Size {
+  claim (result == 0) == every request: Request { @state_of(request) is none }
+
+  prove every _, entry in @entries { @state_of(entry.request) is not none }
+  @entries.size
+}
 
 // Returns none unless the request has been submitted and hasn't finished.
 pub fn Ledger.state_of(self, request: Request) -> State? { state_in(@entries, request) }
@@ -51,6 +56,7 @@ fn state_in(entries: Map<RequestId, Entry>, request: Request) -> State? {
 
 pub fn Ledger.add(edit self, kind: Kind, range: Range) -> Request {
   claim result == Request { id: old @next_id, kind, range } and @next_id == result.id + 1
+  claim @size() == (old self).size() + 1
   claim (old self).state_of(result) is none and @state_of(result) is some(:ready | :blocked(_))
   claim every other: Request {
     other == result or @state_of(other) == (old self).state_of(other)
@@ -68,6 +74,7 @@ pub fn Ledger.add(edit self, kind: Kind, range: Range) -> Request {
 pub fn Ledger.start(edit self, request: Request) {
   proved require @state_of(request) == :ready
   claim @state_of(request) == :in_flight and @next_id == old @next_id
+  claim @size() == (old self).size()
   claim every other: Request {
     other == request or @state_of(other) == (old self).state_of(other)
   }
@@ -80,6 +87,7 @@ pub fn Ledger.start(edit self, request: Request) {
 pub fn Ledger.finish(edit self, request: Request) -> List<Request> {
   proved require @state_of(request) == :in_flight
   claim @state_of(request) is none and @next_id == old @next_id
+  claim @size() == (old self).size() - 1
   claim every other: Request {
     if result.has(other) {
       (old self).state_of(other) is some(:blocked(_))
