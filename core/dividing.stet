@@ -138,11 +138,12 @@ fn outcome_of(asked: Range, failures: RangeSet) -> Outcome {
   if own.is_empty() { :done } else { :failed(own) }
 }
 
-// A caller hears of exactly the failed positions that it asked for.
+// A caller hears of exactly the failed positions that it asked for, as ascending ranges that don't
+// touch.
 pub spec fn is_outcome_of(outcome: Outcome, asked: Range, failed: [Range]) -> Bool {
   match outcome {
     :done => every position: Int { not (asked.has(position) and covers(failed, position)) }
-    :failed(own) => own.size > 0 and every position: Int {
+    :failed(own) => own.size > 0 and are_apart(own) and every position: Int {
       covers(own, position) == (asked.has(position) and covers(failed, position))
     }
   }
@@ -164,7 +165,7 @@ pub spec fn is_read_outcome_of<T>(
       and asked.end <= data_end
       and is_outcome_of(:done, asked, failed)
       and identical(own, data[(asked.start - data_start) * unit..(asked.end - data_start) * unit])
-    :failed(own) => own.size > 0 and every position: Int {
+    :failed(own) => own.size > 0 and are_apart(own) and every position: Int {
       covers(own, position)
         == (asked.has(position) and (covers(failed, position) or position >= data_end))
     }

@@ -2,7 +2,7 @@
 part dividing
 
 import ./range { Range }
-import ./range_set { RangeSet, covers }
+import ./range_set { RangeSet, are_apart, covers }
 import ./request { Kind, Request, RequestId, are_distinct }
 
 pub type MaxSize = Int where it >= 1

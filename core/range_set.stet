@@ -29,6 +29,7 @@ pub fn RangeSet.of(ranges: [Range]) -> RangeSet {
 
 // Returns the set's positions that lie within the bounds, as ranges in ascending order.
 pub fn RangeSet.within(self, bounds: Range) -> List<Range> {
+  claim are_apart(result)
   claim every position: Int {
     covers(result, position) == (bounds.has(position) and covers(@ranges, position))
   }
