@@ -115,6 +115,7 @@ pub fn Queue.dispatch(edit self, now: MonotonicTime) -> Dispatch? {
   claim @limits == old @limits and @size() == (old self).size()
   claim if result is some(dispatch) {
     dispatch.range.end - dispatch.range.start <= @limits.max_size
+      and dispatch.bridges_at_most(@limits.max_gap)
   }
 
   // Nothing goes while an earlier request that overlaps it is unfinished, unless both are reads.

@@ -3,7 +3,7 @@ part dividing
 
 import ./range { Range }
 import ./range_set { RangeSet, are_apart, covers }
-import ./request { Kind, Request, RequestId, are_distinct }
+import ./request { Kind, Request, RequestId, are_distinct, are_in_order }
 
 pub type MaxSize = Int where it >= 1
 pub type MaxGap = Int where it >= 0
@@ -35,6 +35,17 @@ pub type Dispatch {
     every j in 0..i { @parts[j] != part }
   }
 
+  // The parts go by start, then by end, and then by age.
+  claim every i, part in @parts {
+    every j in 0..i {
+      request_of(@parts[j], @kind).lies_before(request_of(part, @kind))
+    }
+  }
+
+  // It begins with its first part, and ends with the one that reaches furthest.
+  claim @parts[0].range.start == @range.start
+  claim any part in @parts { part.range.end == @range.end }
+
   // A write's parts lie end to end and fill its range.
   claim if @kind == :write { lie_end_to_end(@parts.map(part => part.range), @range) }
 
@@ -56,6 +67,13 @@ pub type Batch {
   claim every request in @requests.items() {
     request.kind == @kind and @range.contains(request.range)
   }
+  claim are_in_order(@requests.items()) and @requests.items()[0].range.start == @range.start
+  claim any request in @requests.items() { request.range.end == @range.end }
+  claim every gap: Range {
+    if @range.contains(gap) and gap.size() > @limits.max_gap {
+      any request in @requests.items() { request.range.overlaps(gap) }
+    }
+  }
   claim if @kind == :write {
     lie_end_to_end(@requests.items().map(request => request.range), @range)
   }
@@ -71,6 +89,7 @@ pub fn Batch.new(first: Request, limits: Limits) -> Batch {
 
 // Adds a request on one side, or returns false if it can't join there. Offer the nearest first.
 pub fn Batch.join(edit self, request: Request, side: Side) -> Bool {
+  proved require @has_on(side, request)
   claim @limits == old @limits
   claim @requests.items()
     == if not result {
@@ -107,7 +126,7 @@ fn Batch.can_join(self, request: Request, side: Side) -> Bool {
 }
 
 pub fn Batch.to_dispatch(self) -> Dispatch {
-  proved require are_distinct(@requests.items())
+  claim result.bridges_at_most(@limits.max_gap)
   claim every request: Request { result.carries(request) == @requests.items().has(request) }
   claim result.kind == @kind and result.range == @range and result.parts.size == @requests.size
   claim every i, part in result.parts {
@@ -133,4 +152,29 @@ pub spec fn lie_end_to_end(ranges: [Range], whole: Range) -> Bool {
 pub spec fn Dispatch.carries(self, request: Request) -> Bool {
   request.kind == @kind
     and any part in @parts { part.id == request.id and part.range == request.range }
+}
+
+// Any longer run of its positions has one that somebody asked for.
+pub spec fn Dispatch.bridges_at_most(self, max_gap: Int) -> Bool {
+  every gap: Range {
+    if @range.contains(gap) and gap.size() > max_gap {
+      any part in @parts { part.range.overlaps(gap) }
+    }
+  }
+}
+
+pub spec fn request_of(part: Part, kind: Kind) -> Request {
+  Request { id: part.id, kind, range: part.range }
+}
+
+pub spec fn Batch.first(self) -> Request { @requests.items()[0] }
+
+pub spec fn Batch.last(self) -> Request { @requests.items()[@requests.size - 1] }
+
+// Whether the request lies beyond all of the batch's, on that side.
+pub spec fn Batch.has_on(self, side: Side, request: Request) -> Bool {
+  match side {
+    :ahead => @last().lies_before(request)
+    :behind => request.lies_before(@first())
+  }
 }

@@ -18,3 +18,14 @@ pub spec fn are_distinct(requests: [Request]) -> Bool {
     every j in 0..i { requests[j] != request }
   }
 }
+
+// The order of position, which is by start, then by end, and then by age.
+pub spec fn Request.lies_before(self, other: Request) -> Bool {
+  (@range.start, @range.end, @id) < (other.range.start, other.range.end, other.id)
+}
+
+pub spec fn are_in_order(requests: [Request]) -> Bool {
+  every i, request in requests {
+    every j in 0..i { requests[j].lies_before(request) }
+  }
+}

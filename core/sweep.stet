@@ -6,7 +6,7 @@ import sorted { SortedMap }
 
 import ./merging { Batch, Limits, Side }
 import ./range { Range }
-import ./request { Kind, Request, RequestId, are_distinct }
+import ./request { Kind, Request, RequestId }
 
 // A request's start, end and id.
 type Place = (Int, Int, RequestId)
@@ -53,7 +53,6 @@ pub fn Sweep.next(self) -> Request? {
 pub fn Sweep.take_batch(edit self, seed: Request, limits: Limits) -> Batch {
   proved require @has(seed) and seed.range.size() <= limits.max_size
   claim result.limits == limits and result.requests.items().has(seed)
-  claim are_distinct(result.requests.items())
   claim every request: Request {
     if result.requests.items().has(request) {
       (old self).has(request) and not @has(request)
@@ -70,13 +69,14 @@ pub fn Sweep.take_batch(edit self, seed: Request, limits: Limits) -> Batch {
 fn take_from(edit lane: Lane, seed: Request, limits: Limits) -> Batch {
   proved require is_lane_of(lane, seed.kind) and holds(lane, seed)
   claim is_lane_of(lane, seed.kind) and result.limits == limits and result.kind == seed.kind
-  claim result.requests.items().has(seed) and are_distinct(result.requests.items())
+  claim result.requests.items().has(seed)
   claim are_taken(result.requests.items(), old lane, lane)
 
   var batch = Batch(seed, limits)
   remove(edit lane, seed)
   loop {
     invariant are_taken(batch.requests.items(), old lane, lane)
+    invariant batch.requests.items().has(seed) and skips_none(batch, lane)
 
     joined = join_nearest(edit batch, lane, seed, :ahead)
       else join_nearest(edit batch, lane, seed, :behind)
@@ -97,6 +97,7 @@ fn remove(edit lane: Lane, request: Request) {
 // Returns the seed's nearest neighbor on one side, if it has joined the batch.
 fn join_nearest(edit batch: Batch, lane: Lane, seed: Request, side: Side) -> Request? {
   proved require is_lane_of(lane, seed.kind)
+  proved require batch.requests.items().has(seed) and skips_none(batch, lane)
   spec before = (old batch).requests.items()
   claim batch.limits == (old batch).limits
   claim if result is some(joined) {
@@ -105,11 +106,11 @@ fn join_nearest(edit batch: Batch, lane: Lane, seed: Request, side: Side) -> Req
       and (every other: Request {
         batch.requests.items().has(other) == (other == joined or before.has(other))
       })
-      and if are_distinct(before) and not before.has(joined) {
-        are_distinct(batch.requests.items())
+      and every other: Request {
+        if holds(lane, other) and other != joined { lies_outside(other, batch) }
       }
   } else {
-    batch.requests.items() == before
+    identical(batch, old batch)
   }
 
   nearest = try neighbor(lane, place_of(seed), side)
@@ -117,8 +118,15 @@ fn join_nearest(edit batch: Batch, lane: Lane, seed: Request, side: Side) -> Req
 }
 
 fn neighbor(lane: Lane, place: Place, side: Side) -> Request? {
-  claim if lane.is_valid() and result is some(found) {
-    any entry in lane.entries() { entry.value == found }
+  proved require is_lane_of(lane, :read) or is_lane_of(lane, :write)
+  claim if result is some(found) {
+    holds(lane, found) and is_beyond(place_of(found), place, side)
+  }
+
+  claim every other: Request {
+    if holds(lane, other) and is_beyond(place_of(other), place, side) {
+      result is some(found) and not is_beyond(place_of(found), place_of(other), side)
+    }
   }
 
   match side {
@@ -138,6 +146,21 @@ pub spec fn Sweep.has(self, request: Request) -> Bool {
 }
 
 spec fn holds(lane: Lane, request: Request) -> Bool { lane.get(place_of(request)) == request }
+
+spec fn is_beyond(place: Place, from: Place, side: Side) -> Bool {
+  if side == :ahead { from < place } else { place < from }
+}
+
+spec fn lies_outside(request: Request, batch: Batch) -> Bool {
+  batch.has_on(:ahead, request) or batch.has_on(:behind, request)
+}
+
+// Nothing that's left in the lane lies among the batch's requests.
+spec fn skips_none(batch: Batch, lane: Lane) -> Bool {
+  every request: Request {
+    if holds(lane, request) { lies_outside(request, batch) }
+  }
+}
 
 // These requests, and no others, have left the lane.
 spec fn are_taken(requests: [Request], before: Lane, after: Lane) -> Bool {
