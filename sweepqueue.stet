@@ -7,7 +7,7 @@ pub module
 
 import ./core/deadlines { Deadlines }
 import ./core/ledger { Ledger }
-import ./core/merging
+import ./core/merging { could_join }
 import ./core/range
 import ./core/request { are_distinct }
 import ./core/sweep { Sweep }
@@ -129,6 +129,27 @@ pub fn Queue.dispatch(edit self, now: MonotonicTime) -> Dispatch? {
     }
   }
 
+  // Neighbors are merged. A request that could have gone too is only left behind if a nearer one of
+  // its kind, which was also free to go, couldn't join.
+  claim if result is some(dispatch) {
+    every r: Request {
+      if @is_left_by(dispatch, r) and could_join(r, dispatch.range, @limits) {
+        any nearer: Request {
+          @is_left_by(dispatch, nearer)
+            and nearer.lies_between(r, dispatch.first())
+            and not could_join(nearer, dispatch.range, @limits)
+        }
+      }
+    }
+  }
+
+  // And none is skipped over.
+  claim if result is some(dispatch) {
+    every r: Request {
+      not (@is_left_by(dispatch, r) and r.lies_between(dispatch.first(), dispatch.last()))
+    }
+  }
+
   // Nothing is held back for any other reason.
   claim if result is none {
     every r: Request {
@@ -246,6 +267,18 @@ pub type Stage = waiting | in_flight
 // This is none before a request is submitted, and after it has finished.
 pub spec fn Queue.stage_of(self, r: Request) -> Stage? {
   if (try @ledger.state_of(r)) == :in_flight { :in_flight } else { :waiting }
+}
+
+// The request is waiting, and has nothing left to follow.
+pub spec fn Queue.is_free(self, r: Request) -> Bool {
+  claim result == (@ledger.state_of(r) == :ready)
+
+  @stage_of(r) == :waiting
+    and every other: Request { not (@stage_of(other) is not none and r.must_follow(other)) }
+}
+
+pub spec fn Queue.is_left_by(self, dispatch: Dispatch, r: Request) -> Bool {
+  r.kind == dispatch.kind and @is_free(r)
 }
 
 pub spec fn Queue.is_busy(self) -> Bool {

@@ -91,6 +91,7 @@ pub fn Batch.new(first: Request, limits: Limits) -> Batch {
 pub fn Batch.join(edit self, request: Request, side: Side) -> Bool {
   proved require @has_on(side, request)
   claim @limits == old @limits
+  claim result == (request.kind == @kind and could_join(request, old @range, @limits))
   claim @requests.items()
     == if not result {
       (old @requests).items()
@@ -167,6 +168,10 @@ pub spec fn request_of(part: Part, kind: Kind) -> Request {
   Request { id: part.id, kind, range: part.range }
 }
 
+pub spec fn Dispatch.first(self) -> Request { request_of(@parts[0], @kind) }
+
+pub spec fn Dispatch.last(self) -> Request { request_of(@parts[@parts.size - 1], @kind) }
+
 pub spec fn Batch.first(self) -> Request { @requests.items()[0] }
 
 pub spec fn Batch.last(self) -> Request { @requests.items()[@requests.size - 1] }
@@ -176,5 +181,14 @@ pub spec fn Batch.has_on(self, side: Side, request: Request) -> Bool {
   match side {
     :ahead => @last().lies_before(request)
     :behind => request.lies_before(@first())
+  }
+}
+
+// Whether the limits let a request join a dispatch of its own kind that covers this range.
+pub spec fn could_join(request: Request, range: Range, limits: Limits) -> Bool {
+  own = request.range
+  max(own.end, range.end) - min(own.start, range.start) <= limits.max_size and match request.kind {
+    :read => own.start <= range.end + limits.max_gap and range.start <= own.end + limits.max_gap
+    :write => own.start == range.end or own.end == range.start
   }
 }

@@ -24,6 +24,10 @@ pub spec fn Request.lies_before(self, other: Request) -> Bool {
   (@range.start, @range.end, @id) < (other.range.start, other.range.end, other.id)
 }
 
+pub spec fn Request.lies_between(self, one: Request, other: Request) -> Bool {
+  (one.lies_before(self) and @lies_before(other)) or (other.lies_before(self) and @lies_before(one))
+}
+
 pub spec fn are_in_order(requests: [Request]) -> Bool {
   every i, request in requests {
     every j in 0..i { requests[j].lies_before(request) }

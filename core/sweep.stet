@@ -4,7 +4,7 @@
 // middle of the store twice as often as its ends.
 import sorted { SortedMap }
 
-import ./merging { Batch, Limits, Side }
+import ./merging { Batch, Limits, Side, could_join }
 import ./range { Range }
 import ./request { Kind, Request, RequestId }
 
@@ -61,6 +61,21 @@ pub fn Sweep.take_batch(edit self, seed: Request, limits: Limits) -> Batch {
     }
   }
 
+  // It takes its nearest neighbors, until the next on each side can't join.
+  claim every request: Request {
+    if @has(request) and request.kind == result.kind {
+      lies_outside(request, result)
+        and if could_join(request, result.range, limits) {
+          any nearer: Request {
+            @has(nearer)
+              and nearer.kind == result.kind
+              and nearer.lies_between(request, result.first())
+              and not could_join(nearer, result.range, limits)
+          }
+        }
+    }
+  }
+
   @last_seed = seed.range
   edit lane = if seed.kind == :read { @reads } else { @writes }
   take_from(edit lane, seed, limits)
@@ -71,6 +86,8 @@ fn take_from(edit lane: Lane, seed: Request, limits: Limits) -> Batch {
   claim is_lane_of(lane, seed.kind) and result.limits == limits and result.kind == seed.kind
   claim result.requests.items().has(seed)
   claim are_taken(result.requests.items(), old lane, lane)
+  claim skips_none(result, lane)
+  claim is_stopped(result, lane, :ahead) and is_stopped(result, lane, :behind)
 
   var batch = Batch(seed, limits)
   remove(edit lane, seed)
@@ -110,7 +127,7 @@ fn join_nearest(edit batch: Batch, lane: Lane, seed: Request, side: Side) -> Req
         if holds(lane, other) and other != joined { lies_outside(other, batch) }
       }
   } else {
-    identical(batch, old batch)
+    identical(batch, old batch) and is_stopped(batch, lane, side)
   }
 
   nearest = try neighbor(lane, place_of(seed), side)
@@ -159,6 +176,21 @@ spec fn lies_outside(request: Request, batch: Batch) -> Bool {
 spec fn skips_none(batch: Batch, lane: Lane) -> Bool {
   every request: Request {
     if holds(lane, request) { lies_outside(request, batch) }
+  }
+}
+
+// If a request on this side could join the batch, then a nearer one can't.
+spec fn is_stopped(batch: Batch, lane: Lane, side: Side) -> Bool {
+  every request: Request {
+    if holds(lane, request)
+        and batch.has_on(side, request)
+        and could_join(request, batch.range, batch.limits) {
+      any nearer: Request {
+        holds(lane, nearer)
+          and nearer.lies_between(request, batch.first())
+          and not could_join(nearer, batch.range, batch.limits)
+      }
+    }
   }
 }
 
