@@ -19,7 +19,7 @@ pub type Ledger {
   pub readonly next_id: RequestId = 0,
 }
   claim every id, entry in @entries { entry.request.id == id and id < @next_id }
-  claim are_indexed(@entries, @reads, @writes)
+  claim are_indexed(@entries, @reads, @writes) and @reads.count() + @writes.count() == @entries.size
   claim every _, entry in @entries { waits_rightly(@entries, entry) }
   claim followers_are_blocked(@entries)
 
@@ -121,7 +121,7 @@ pub fn Ledger.finish(edit self, request: Request) -> List<Request> {
       finished.followers[at..].has(key) or waits_rightly(@entries, entry)
     }
 
-    invariant followers_are_blocked(@entries)
+    invariant followers_are_blocked(@entries) and @entries.size == (old @entries).size - 1
     invariant every other: Request {
       woken.has(other)
         == (finished.followers[..at].has(other.id) and state_in(@entries, other) is not none)

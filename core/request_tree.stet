@@ -6,7 +6,8 @@ import ./range { Range }
 import ./request { Request, RequestId }
 
 pub type RequestTree { root: Tree = :empty }
-  claim is_sound(@root)
+  claim is_sound(@root) and is_balanced(@root)
+  claim @count() <= Size.max_items()
 
 type Tree = empty | node(Node)
 type Node { request: Request, left: Tree, right: Tree, height: Int, summary: Summary }
@@ -14,20 +15,28 @@ type Summary { span: Range, oldest: RequestId, newest: RequestId }
 
 pub fn RequestTree.new() -> RequestTree {
   claim every request: Request { not result.has(request) }
+  claim result.count() == 0
 
   RequestTree {}
 }
 
 pub fn RequestTree.add(edit self, request: Request) {
   proved require every other: Request { not (@has(other) and other.id == request.id) }
+  proved require @count() < Size.max_items()
   claim every other: Request { @has(other) == (other == request or (old self).has(other)) }
+  claim @count() == (old self).count() + 1
+  claim never panics except ["deep recursion"]
 
+  proof is_shallow(@root)
   insert(edit @root, request)
 }
 
 pub fn RequestTree.remove(edit self, request: Request) {
   claim every other: Request { @has(other) == (other != request and (old self).has(other)) }
+  claim if (old self).has(request) { @count() == (old self).count() - 1 }
+  claim never panics except ["deep recursion"]
 
+  proof is_shallow(@root)
   delete(edit @root, request)
 }
 
@@ -89,7 +98,10 @@ fn precedes(a: Request, b: Request) -> Bool { (a.range.start, a.id) < (b.range.s
 fn insert(edit tree: Tree, request: Request) {
   proved require is_sound(tree)
   proved require every other: Request { not (holds(tree, other) and other.id == request.id) }
-  claim is_sound(tree)
+  proved require is_balanced(tree) and height(tree) <= max_height
+  claim is_sound(tree) and is_balanced(tree)
+  claim count(tree) == count(old tree) + 1 and 0 <= height(tree) - height(old tree) <= 1
+  claim never panics except ["deep recursion"]
   claim every other: Request {
     holds(tree, other) == (other == request or holds(old tree, other))
   }
@@ -110,7 +122,11 @@ fn insert(edit tree: Tree, request: Request) {
 
 fn delete(edit tree: Tree, request: Request) {
   proved require is_sound(tree)
-  claim is_sound(tree)
+  proved require is_balanced(tree) and height(tree) <= max_height
+  claim is_sound(tree) and is_balanced(tree)
+  claim count(tree) == count(old tree) - Int(holds(old tree, request))
+  claim 0 <= height(old tree) - height(tree) <= 1
+  claim never panics except ["deep recursion"]
   claim every other: Request {
     holds(tree, other) == (other != request and holds(old tree, other))
   }
@@ -132,7 +148,11 @@ fn delete(edit tree: Tree, request: Request) {
 
 fn pop_first(edit tree: Tree) -> Request? {
   proved require is_sound(tree)
-  claim is_sound(tree) and (result is none) == (old tree is :empty)
+  proved require is_balanced(tree) and height(tree) <= max_height
+  claim is_sound(tree) and is_balanced(tree) and (result is none) == (old tree is :empty)
+  claim count(tree) == count(old tree) - Int(result is not none)
+  claim 0 <= height(old tree) - height(tree) <= 1
+  claim never panics except ["deep recursion"]
   claim every other: Request {
     holds(old tree, other) == (result == other or holds(tree, other))
   }
@@ -154,8 +174,13 @@ fn pop_first(edit tree: Tree) -> Request? {
 
 // Mends a node after one of its subtrees has changed.
 fn rebalance(edit node: Node) {
-  proved require is_ordered(node)
-  claim is_ordered(node) and is_summed_up(node)
+  proved require is_ordered(node) and is_balanced(node.left) and is_balanced(node.right)
+  proved require taller_side(node) <= max_height + 1 and imbalance(node) <= 2
+  claim is_ordered(node) and is_summed_up(node) and is_balanced_at(node)
+  claim node_count(node) == node_count(old node)
+  claim node.height == taller_side(old node) + 1
+    or (imbalance(old node) == 2 and node.height == taller_side(old node))
+  claim never panics
   claim every other: Request { node_holds(node, other) == node_holds(old node, other) }
 
   if lean(node) < -1 {
@@ -252,5 +277,54 @@ spec fn is_summed_up(node: Node) -> Bool {
       node.summary.span.contains(other.range)
         and node.summary.oldest <= other.id <= node.summary.newest
     }
+  }
+}
+
+pub spec fn RequestTree.count(self) -> Int { count(@root) }
+
+spec fn count(tree: Tree) -> Int {
+  claim result >= 0
+
+  if tree is :node(node) { count(node.left) + count(node.right) + 1 } else { 0 }
+}
+
+spec fn node_count(node: Node) -> Int { count(node.left) + count(node.right) + 1 }
+
+spec fn is_balanced(tree: Tree) -> Bool {
+  claim if result { height(tree) >= 0 }
+
+  if tree is :node(node) { is_balanced_at(node) } else { true }
+}
+
+// The node's height is its true one, and its sides' heights differ by at most 1.
+spec fn is_balanced_at(node: Node) -> Bool {
+  is_balanced(node.left)
+    and is_balanced(node.right)
+    and node.height == taller_side(node) + 1
+    and imbalance(node) <= 1
+}
+
+spec fn taller_side(node: Node) -> Int { max(height(node.left), height(node.right)) }
+
+spec fn imbalance(node: Node) -> Int { (height(node.right) - height(node.left)).abs() }
+
+// No tree that fits in memory is taller than this, so no recursion here goes deeper.
+const max_height = 96
+
+proof fn is_shallow(tree: Tree) {
+  require is_balanced(tree) and count(tree) <= Size.max_items()
+  claim height(tree) <= max_height
+
+  if height(tree) > max_height { doubles(tree, 49) }
+}
+
+// A balanced tree at least doubles in size with every two levels.
+proof fn doubles(tree: Tree, times: Int) {
+  require is_balanced(tree) and times >= 0 and height(tree) >= 2 * times - 1
+  claim count(tree) + 1 >= 1 << times
+
+  if times > 0 and tree is :node(node) {
+    doubles(node.left, times - 1)
+    doubles(node.right, times - 1)
   }
 }
