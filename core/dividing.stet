@@ -34,6 +34,8 @@ Mismatch is Shown {
 // Returns a reply for each part, given the ranges of the store that failed. Those may come in any
 // order, overlap, and reach past the dispatch. A failure in a bridged gap affects nobody.
 pub fn Dispatch.divide(self, failed: [Range] = []) -> List<Reply> fails Mismatch {
+  claim never panics
+  claim terminates
   claim succeeds == failed.all(range => range.overlaps(@range))
   claim if succeeds {
     result.size == @parts.size and every i, reply in result {
@@ -66,6 +68,8 @@ pub fn Dispatch.scatter<T>(
   from data
   require @kind == :read
 
+  claim never panics
+  claim terminates
   claim succeeds
     == (data.size <= @range.size() * unit and failed.all(range => range.overlaps(@range)))
   claim if succeeds {
@@ -85,6 +89,11 @@ pub fn Dispatch.scatter<T>(
   var replies = List<ReadReply<T>>()
   for reply in @divide(lost) {
     range = reply.range
+    prove if reply.outcome is :done { range.has(range.end - 1) and not covers(lost, range.end - 1) }
+    prove if reply.outcome is :done {
+      range.end <= data_end and (range.end - @range.start) * unit <= data.size
+    }
+
     outcome: ReadOutcome<T> = match reply.outcome {
       :done => :done(data[(range.start - @range.start) * unit..(range.end - @range.start) * unit])
       :failed(own) => :failed(own)
@@ -104,6 +113,8 @@ pub fn Dispatch.gather<T: Copy + Owned>(
 ) -> List<T> fails Mismatch {
   require @kind == :write
 
+  claim never panics
+  claim terminates
   claim succeeds == every part in @parts {
     payloads.get(part.id) is some(payload) and payload.size == part.range.size() * unit
   }

@@ -62,14 +62,19 @@ pub fn Ledger.add(edit self, kind: Kind, range: Range) -> Request {
     other == result or @state_of(other) == (old self).state_of(other)
   }
 
+  claim never panics except ["deep recursion", ids_are_used_up]
+
   request = Request { id: @next_id, kind, range }
-  @next_id += 1
+  @next_id = RequestId(Int(@next_id).checked_add(1) else ids_are_used_up())
   @entries[request.id] = Entry { request, state: :ready }
   wait_for(edit @entries, request.id, latest_blocker(@reads, @writes, request))
   edit tree = if kind == :read { @reads } else { @writes }
   tree.add(request)
   request
 }
+
+// At a million requests a second, this takes some 290,000 years.
+pub fn ids_are_used_up() -> never { panic("the queue has given out every request id") }
 
 pub fn Ledger.start(edit self, request: Request) {
   proved require @state_of(request) == :ready
@@ -96,6 +101,8 @@ pub fn Ledger.finish(edit self, request: Request) -> List<Request> {
       other == request or @state_of(other) == (old self).state_of(other)
     }
   }
+
+  claim never panics except ["deep recursion"]
 
   finished = @entries.swap_remove(request.id) else panic("a request in flight has an entry")
   edit tree = if request.kind == :read { @reads } else { @writes }
@@ -145,6 +152,8 @@ fn latest_blocker(reads: RequestTree, writes: RequestTree, request: Request) -> 
 
 // Blocks a request on another, or makes it ready if there's none.
 fn wait_for(edit entries: Map<RequestId, Entry>, id: RequestId, blocker: RequestId?) {
+  proved require entries.has(id) and if blocker is some(blocker_id) { entries.has(blocker_id) }
+
   if blocker is some(blocker_id) {
     entries[blocker_id].followers.push(id)
     entries[id].state = :blocked(blocker_id)
