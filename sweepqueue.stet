@@ -5,8 +5,10 @@
 
 pub module
 
+import sorted
+
 import ./core/deadlines { Deadlines }
-import ./core/ledger { Ledger }
+import ./core/ledger { Ledger, ids_are_used_up }
 import ./core/merging { could_join }
 import ./core/range
 import ./core/request { are_distinct }
@@ -61,6 +63,7 @@ pub type Queue {
   claim every r: Request {
     if @ledger.state_of(r) is not none { r.range.size() <= @limits.max_size }
   }
+  claim @deadlines.tracks(@ledger)
 
 // After each jump to an expired request, the queue sweeps on for `sweep_after_jump` dispatches
 // before it jumps again. With 0, expired requests always go first, but a backlog in which all have
@@ -98,6 +101,11 @@ pub fn Queue.submit(edit self, kind: Kind, range: Range, expires: MonotonicTime)
           }
     }
   }
+
+  // A panic would lose every request. The only recursion is down a balanced tree, and
+  // count_one_more only panics when a sorted map has 2^48 entries.
+  claim terminates
+  claim never panics except ["deep recursion", ids_are_used_up, sorted.SortedMap.count_one_more]
 
   if range.size() > @limits.max_size {
     fail TooLarge { size: range.size(), max_size: @limits.max_size }
@@ -157,6 +165,8 @@ pub fn Queue.dispatch(edit self, now: MonotonicTime) -> Dispatch? {
         any other: Request { @stage_of(other) is not none and r.must_follow(other) }
       }
     }
+  } by {
+    prove not @is_free(r)
   }
 
   // So the queue can't get stuck: while a request is kept waiting, the store has something to
@@ -176,31 +186,59 @@ pub fn Queue.dispatch(edit self, now: MonotonicTime) -> Dispatch? {
     }
   }
 
+  claim terminates
+  claim never panics except [sorted.SortedMap.count_one_more]
+
   @deadlines.expire(now, @ledger)
   seed = try @choose_seed()
   dispatch = @sweep.take_batch(seed, @limits).to_dispatch()
-  members = dispatch.requests()
 
   // The ledger only calls a request ready once it has nothing left to follow.
   prove every part in dispatch.parts {
     @ledger.state_of(Request { id: part.id, kind: dispatch.kind, range: part.range }) == :ready
   }
 
-  for at, member in members {
-    invariant every r: Request {
-      @ledger.state_of(r)
-        == if members[..at].has(r) { :in_flight } else { (old @ledger).state_of(r) }
-    }
+  start(dispatch, edit @ledger, edit @deadlines)
+  dispatch
+}
 
-    @ledger.start(member)
-    @deadlines.remove(member.id)
+// Puts a dispatch's requests in flight.
+fn start(dispatch: Dispatch, edit ledger: Ledger, edit deadlines: Deadlines) {
+  proved require deadlines.tracks(ledger)
+  proved require every r: Request {
+    if dispatch.carries(r) { ledger.state_of(r) == :ready }
   }
 
-  dispatch
+  claim deadlines.tracks(ledger) and ledger.size() == (old ledger).size()
+  claim every r: Request {
+    ledger.state_of(r) == if dispatch.carries(r) { :in_flight } else { (old ledger).state_of(r) }
+  }
+
+  claim never panics
+
+  members = dispatch.requests()
+  for at, member in members {
+    invariant deadlines.tracks(ledger)
+    invariant every r: Request {
+      ledger.state_of(r) == if members[..at].has(r) { :in_flight } else { (old ledger).state_of(r) }
+    }
+
+    ledger.start(member)
+    deadlines.remove(member.id)
+  }
 }
 
 // Returns the request that the next dispatch is built around.
 fn Queue.choose_seed(edit self) -> Request? {
+  claim identical(self, Queue { ..old self, sweep_owed: @sweep_owed })
+  claim if result is some(seed) {
+    @is_free(seed)
+  } else {
+    every r: Request { not @is_free(r) }
+  }
+
+  claim never panics
+
   if @sweep_owed == 0 and @deadlines.most_urgent() is some(id) {
     @sweep_owed = @sweep_after_jump
     return @ledger.ready_request(id) else panic("only a request that's ready is urgent")
@@ -226,6 +264,9 @@ pub fn Queue.finish(edit self, dispatch: Dispatch) fails NotInFlight {
       @stage_of(r) == if dispatch.carries(r) { none } else { (old self).stage_of(r) }
     }
   }
+
+  claim terminates
+  claim never panics except ["deep recursion", sorted.SortedMap.count_one_more]
 
   // Going oldest first means that a follower isn't woken by one member only to block on the next.
   members = dispatch.requests().sorted_by(member => member.id)
@@ -254,6 +295,8 @@ fn Queue.release(edit self, finished: Request) {
     invariant every r: Request {
       @sweep.has(r) == (@ledger.state_of(r) == :ready and (woken[..at].has(r) or not woken.has(r)))
     }
+
+    invariant @deadlines.tracks(@ledger)
 
     if @ledger.state_of(follower) == :ready { @sweep.add(follower) }
     @deadlines.wake(follower.id, @ledger)

@@ -3,7 +3,7 @@
 // A request is given a rank when it's found to have expired, and the lowest rank goes first. Ranks
 // only count up, so a stream of requests with backdated expiry times can't starve an older one.
 // A blocked request lends its rank to the one that it waits for, and so on down the chain.
-import sorted { SortedSet }
+import sorted { SortedMap }
 
 import ./ledger { Ledger }
 import ./request { RequestId }
@@ -14,21 +14,44 @@ type Urgency = due(MonotonicTime) | hurried(Rank)
 pub type Deadlines {
   // Every request that hasn't been dispatched.
   urgencies: Map<RequestId, Urgency> = Map(),
-  // The ones that aren't hurried yet.
-  calendar: SortedSet<(MonotonicTime, RequestId)> = SortedSet.new(),
+  // The ones that aren't hurried yet. These two are maps because a SortedSet has no claims.
+  calendar: SortedMap<(MonotonicTime, RequestId), ()> = SortedMap.new(),
   // The hurried ones that are ready to go.
-  urgent: SortedSet<(Rank, RequestId)> = SortedSet.new(),
+  urgent: SortedMap<(Rank, RequestId), ()> = SortedMap.new(),
   next_rank: Rank = 0,
 }
+  claim @calendar.is_valid() and @urgent.is_valid()
+  claim every id: RequestId {
+    every expires: MonotonicTime {
+      @calendar.has((expires, id)) == (@urgencies.get(id) == :due(expires))
+    }
+  }
+  claim every entry in @urgent.entries() { @rank_of(entry.key.1) == entry.key.0 }
+  claim every id: RequestId {
+    if @rank_of(id) is some(rank) { rank < @next_rank }
+  }
 
-pub fn Deadlines.new() -> Deadlines { Deadlines {} }
+pub fn Deadlines.new() -> Deadlines {
+  claim result.ranks_needed() == 0 and every id: RequestId { not result.has(id) }
+
+  Deadlines {}
+}
 
 pub fn Deadlines.add(edit self, id: RequestId, expires: MonotonicTime) {
+  proved require not @has(id)
+  claim @urgency_of(id) == :due(expires) and @differs_only_at(id, old self)
+  claim @ranks_needed() == (old self).ranks_needed() + 1
+
   @urgencies[id] = :due(expires)
-  _ = @calendar.add((expires, id))
+  _ = @calendar.put((expires, id), ())
 }
 
 pub fn Deadlines.remove(edit self, id: RequestId) {
+  proved require @has(id)
+  claim not @has(id) and @differs_only_at(id, old self)
+  claim @calendar.size == (old @calendar).size - Int((old self).rank_of(id) is none)
+  claim never panics
+
   match @urgencies.swap_remove(id) else panic("a request has an urgency until it's dispatched") {
     :due(expires) => _ = @calendar.remove((expires, id))
     :hurried(rank) => _ = @urgent.remove((rank, id))
@@ -37,22 +60,54 @@ pub fn Deadlines.remove(edit self, id: RequestId) {
 
 // Hurries the requests that have expired by now, earliest first.
 pub fn Deadlines.expire(edit self, now: MonotonicTime, ledger: Ledger) {
-  while @calendar.first() is some((expires, id)) and expires <= now {
-    @hurry(id, @next_rank, ledger)
+  proved require @tracks(ledger)
+  claim @tracks(ledger)
+  claim terminates
+  claim never panics except [sorted.SortedMap.count_one_more]
+
+  while @calendar.first()?.key is some((expires, id)) and expires <= now {
+    invariant @tracks(ledger)
+    decreases @calendar.size
+
+    prove @calendar.has((expires, id)) and @urgency_of(id) == :due(expires)
+    rank = @next_rank
     @next_rank += 1
+    @hurry(id, rank, ledger)
   }
 }
 
-pub fn Deadlines.most_urgent(self) -> RequestId? { (try @urgent.first()).1 }
+pub fn Deadlines.most_urgent(self) -> RequestId? {
+  claim if result is some(id) { @is_urgent(id) }
+
+  (try @urgent.first()).key.1
+}
 
 // Call this when a waiting request's blocker has finished.
 pub fn Deadlines.wake(edit self, id: RequestId, ledger: Ledger) {
+  proved require @tracks(ledger)
+  claim @tracks(ledger)
+
   if @urgencies.get(id) is some(:hurried(rank)) { @hurry(id, rank, ledger) }
 }
 
 fn Deadlines.hurry(edit self, first: RequestId, rank: Rank, ledger: Ledger) {
+  proved require @has(first) and rank < @next_rank and @tracks_ids(ledger)
+  claim @tracks_ids(ledger) and @next_rank == old @next_rank
+  claim @calendar.size <= (old @calendar).size - Int((old self).rank_of(first) is none)
+  claim terminates
+  claim never panics except [sorted.SortedMap.count_one_more]
+
   var id = first
   loop {
+    invariant @has(id) and @tracks_ids(ledger) and @next_rank == old @next_rank
+    invariant if id == first {
+      identical(self, old self)
+    } else {
+      id < first and @calendar.size <= (old @calendar).size - Int((old self).rank_of(first) is none)
+    }
+
+    decreases Int(id) - Int.min_value()
+
     @remove(id)
     @urgencies[id] = :hurried(rank)
     id = ledger.blocker_of(id) else break
@@ -62,5 +117,40 @@ fn Deadlines.hurry(edit self, first: RequestId, rank: Rank, ledger: Ledger) {
     if urgency is :hurried(lent) and lent <= rank { return }
   }
 
-  _ = @urgent.add((rank, id))
+  _ = @urgent.put((rank, id), ())
+}
+
+pub spec fn Deadlines.urgency_of(self, id: RequestId) -> Urgency? { @urgencies.get(id) }
+
+pub spec fn Deadlines.has(self, id: RequestId) -> Bool { @urgencies.has(id) }
+
+spec fn Deadlines.rank_of(self, id: RequestId) -> Rank? {
+  if @urgencies.get(id) is some(:hurried(rank)) { rank } else { none }
+}
+
+pub spec fn Deadlines.is_urgent(self, id: RequestId) -> Bool {
+  @rank_of(id) is some(rank) and @urgent.has((rank, id))
+}
+
+// Each request takes at most one new rank, so ranks can't run out before ids do.
+pub spec fn Deadlines.ranks_needed(self) -> Int { Int(@next_rank) + @calendar.size }
+
+pub spec fn Deadlines.differs_only_at(self, id: RequestId, before: Deadlines) -> Bool {
+  @next_rank == before.next_rank and every other: RequestId {
+    other == id
+      or (@urgency_of(other) == before.urgency_of(other)
+        and @is_urgent(other) == before.is_urgent(other))
+  }
+}
+
+// It has exactly the requests that are waiting, and only one that's ready is urgent.
+pub spec fn Deadlines.tracks_ids(self, ledger: Ledger) -> Bool {
+  every id: RequestId {
+    @has(id) == (ledger.state_at(id) is some(:ready | :blocked(_)))
+      and if @is_urgent(id) { ledger.state_at(id) == :ready }
+  }
+}
+
+pub spec fn Deadlines.tracks(self, ledger: Ledger) -> Bool {
+  @tracks_ids(ledger) and @ranks_needed() <= Int(ledger.next_id)
 }

@@ -25,6 +25,7 @@ pub type Ledger {
 
 pub fn Ledger.new() -> Ledger {
   claim every request: Request { result.state_of(request) is none }
+  claim result.next_id == 0 and every id: RequestId { result.state_at(id) is none }
 
   Ledger { reads: RequestTree(), writes: RequestTree() }
 }
@@ -40,6 +41,8 @@ pub fn Ledger.size(self) -> Size {
 pub fn Ledger.state_of(self, request: Request) -> State? { state_in(@entries, request) }
 
 pub fn Ledger.blocker_of(self, id: RequestId) -> RequestId? {
+  claim if result is some(blocker) { blocker < id }
+
   if @entries.get(id)?.state is some(:blocked(blocker)) { blocker } else { none }
 }
 
@@ -61,6 +64,9 @@ pub fn Ledger.add(edit self, kind: Kind, range: Range) -> Request {
   claim every other: Request {
     other == result or @state_of(other) == (old self).state_of(other)
   }
+
+  claim (old self).state_at(result.id) is none
+    and every id: RequestId { id == result.id or @state_at(id) == (old self).state_at(id) }
 
   claim never panics except ["deep recursion", ids_are_used_up]
 
@@ -84,6 +90,8 @@ pub fn Ledger.start(edit self, request: Request) {
     other == request or @state_of(other) == (old self).state_of(other)
   }
 
+  claim every id: RequestId { id == request.id or @state_at(id) == (old self).state_at(id) }
+
   @entries[request.id].state = :in_flight
 }
 
@@ -100,6 +108,12 @@ pub fn Ledger.finish(edit self, request: Request) -> List<Request> {
     } else {
       other == request or @state_of(other) == (old self).state_of(other)
     }
+  }
+
+  claim @state_at(request.id) is none and every id: RequestId {
+    id == request.id
+      or @state_at(id) == (old self).state_at(id)
+      or any woken in result { woken.id == id }
   }
 
   claim never panics except ["deep recursion"]
@@ -161,6 +175,8 @@ fn wait_for(edit entries: Map<RequestId, Entry>, id: RequestId, blocker: Request
     entries[id].state = :ready
   }
 }
+
+pub spec fn Ledger.state_at(self, id: RequestId) -> State? { @entries.get(id)?.state }
 
 // The two trees hold exactly the unfinished requests.
 spec fn are_indexed(
