@@ -63,7 +63,7 @@ pub type Queue {
   claim every r: Request {
     if @ledger.state_of(r) is not none { r.range.size() <= @limits.max_size }
   }
-  claim @deadlines.tracks(@ledger)
+  claim @deadlines.tracks(@ledger) and @deadlines.passes_all_on(@ledger)
 
 // After each jump to an expired request, the queue sweeps on for `sweep_after_jump` dispatches
 // before it jumps again. With 0, expired requests always go first, but a backlog in which all have
@@ -204,12 +204,13 @@ pub fn Queue.dispatch(edit self, now: MonotonicTime) -> Dispatch? {
 
 // Puts a dispatch's requests in flight.
 fn start(dispatch: Dispatch, edit ledger: Ledger, edit deadlines: Deadlines) {
-  proved require deadlines.tracks(ledger)
+  proved require deadlines.tracks(ledger) and deadlines.passes_all_on(ledger)
   proved require every r: Request {
     if dispatch.carries(r) { ledger.state_of(r) == :ready }
   }
 
-  claim deadlines.tracks(ledger) and ledger.size() == (old ledger).size()
+  claim deadlines.tracks(ledger) and deadlines.passes_all_on(ledger)
+  claim ledger.size() == (old ledger).size()
   claim every r: Request {
     ledger.state_of(r) == if dispatch.carries(r) { :in_flight } else { (old ledger).state_of(r) }
   }
@@ -218,7 +219,7 @@ fn start(dispatch: Dispatch, edit ledger: Ledger, edit deadlines: Deadlines) {
 
   members = dispatch.requests()
   for at, member in members {
-    invariant deadlines.tracks(ledger)
+    invariant deadlines.tracks(ledger) and deadlines.passes_all_on(ledger)
     invariant every r: Request {
       ledger.state_of(r) == if members[..at].has(r) { :in_flight } else { (old ledger).state_of(r) }
     }
@@ -297,6 +298,9 @@ fn Queue.release(edit self, finished: Request) {
     }
 
     invariant @deadlines.tracks(@ledger)
+    invariant every id: RequestId {
+      @deadlines.passes_on(id, @ledger) or any next in woken[at..] { next.id == id }
+    }
 
     if @ledger.state_of(follower) == :ready { @sweep.add(follower) }
     @deadlines.wake(follower.id, @ledger)

@@ -61,12 +61,13 @@ pub fn Deadlines.remove(edit self, id: RequestId) {
 // Hurries the requests that have expired by now, earliest first.
 pub fn Deadlines.expire(edit self, now: MonotonicTime, ledger: Ledger) {
   proved require @tracks(ledger)
-  claim @tracks(ledger)
+  proved require @passes_all_on(ledger)
+  claim @tracks(ledger) and @passes_all_on(ledger)
   claim terminates
   claim never panics except [sorted.SortedMap.count_one_more]
 
   while @calendar.first()?.key is some((expires, id)) and expires <= now {
-    invariant @tracks(ledger)
+    invariant @tracks(ledger) and @passes_all_on(ledger)
     decreases @calendar.size
 
     prove @calendar.has((expires, id)) and @urgency_of(id) == :due(expires)
@@ -78,6 +79,11 @@ pub fn Deadlines.expire(edit self, now: MonotonicTime, ledger: Ledger) {
 
 pub fn Deadlines.most_urgent(self) -> RequestId? {
   claim if result is some(id) { @is_urgent(id) }
+  claim every other: RequestId {
+    if @is_urgent(other) and @rank_of(other) is some(rank) {
+      result is some(id) and @is_hurried_to(id, rank)
+    }
+  }
 
   (try @urgent.first()).key.1
 }
@@ -86,13 +92,21 @@ pub fn Deadlines.most_urgent(self) -> RequestId? {
 pub fn Deadlines.wake(edit self, id: RequestId, ledger: Ledger) {
   proved require @tracks(ledger)
   claim @tracks(ledger)
+  claim every other: RequestId {
+    if other == id or (old self).passes_on(other, ledger) { @passes_on(other, ledger) }
+  }
 
   if @urgencies.get(id) is some(:hurried(rank)) { @hurry(id, rank, ledger) }
 }
 
 fn Deadlines.hurry(edit self, first: RequestId, rank: Rank, ledger: Ledger) {
   proved require @has(first) and rank < @next_rank and @tracks_ids(ledger)
+  proved require not (@rank_of(first) is some(own) and own < rank)
   claim @tracks_ids(ledger) and @next_rank == old @next_rank
+  claim every other: RequestId {
+    if other == first or (old self).passes_on(other, ledger) { @passes_on(other, ledger) }
+  }
+
   claim @calendar.size <= (old @calendar).size - Int((old self).rank_of(first) is none)
   claim terminates
   claim never panics except [sorted.SortedMap.count_one_more]
@@ -104,6 +118,14 @@ fn Deadlines.hurry(edit self, first: RequestId, rank: Rank, ledger: Ledger) {
       identical(self, old self)
     } else {
       id < first and @calendar.size <= (old @calendar).size - Int((old self).rank_of(first) is none)
+    }
+
+    invariant not (@rank_of(id) is some(own) and own < rank)
+    invariant every other: RequestId {
+      if other != id and (other == first or (old self).passes_on(other, ledger)) {
+        @passes_on(other, ledger)
+          or (ledger.state_at(other) == :blocked(id) and @rank_of(other) == rank)
+      }
     }
 
     decreases Int(id) - Int.min_value()
@@ -153,4 +175,23 @@ pub spec fn Deadlines.tracks_ids(self, ledger: Ledger) -> Bool {
 
 pub spec fn Deadlines.tracks(self, ledger: Ledger) -> Bool {
   @tracks_ids(ledger) and @ranks_needed() <= Int(ledger.next_id)
+}
+
+spec fn Deadlines.is_hurried_to(self, id: RequestId, rank: Rank) -> Bool {
+  @rank_of(id) is some(own) and own <= rank
+}
+
+// A hurried request is urgent if it's ready. If it's blocked, its blocker is in flight or is
+// hurried at least as much.
+pub spec fn Deadlines.passes_on(self, id: RequestId, ledger: Ledger) -> Bool {
+  rank = @rank_of(id) else return true
+  if ledger.state_at(id) is some(:blocked(blocker)) {
+    not @has(blocker) or @is_hurried_to(blocker, rank)
+  } else {
+    @is_urgent(id)
+  }
+}
+
+pub spec fn Deadlines.passes_all_on(self, ledger: Ledger) -> Bool {
+  every id: RequestId { @passes_on(id, ledger) }
 }
