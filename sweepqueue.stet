@@ -5,6 +5,8 @@
 
 pub module
 
+part proofs/queue
+
 import sorted
 
 import ./core/deadlines { Deadlines }
@@ -55,7 +57,7 @@ pub type Queue {
   ledger: Ledger,
   sweep: Sweep,
   deadlines: Deadlines,
-  sweep_after_jump: Size,
+  pub readonly sweep_after_jump: Size,
   // How many more dispatches have to follow the sweep before the next jump.
   sweep_owed: Size = 0,
 }
@@ -64,13 +66,14 @@ pub type Queue {
     if @ledger.state_of(r) is not none { r.range.size() <= @limits.max_size }
   }
   claim @deadlines.tracks(@ledger) and @deadlines.passes_all_on(@ledger)
+  claim @sweep_owed <= @sweep_after_jump
 
 // After each jump to an expired request, the queue sweeps on for `sweep_after_jump` dispatches
 // before it jumps again. With 0, expired requests always go first, but a backlog in which all have
 // expired is then served with no sweeping, and so more slowly.
 pub fn Queue.new(limits: Limits, sweep_after_jump: Size = 0) -> Queue {
   claim result.limits == limits and every r: Request { result.stage_of(r) is none }
-  claim result.size() == 0
+  claim result.size() == 0 and result.sweep_after_jump == sweep_after_jump
 
   Queue { limits, ledger: Ledger(), sweep: Sweep(), deadlines: Deadlines(), sweep_after_jump }
 }
@@ -101,6 +104,12 @@ pub fn Queue.submit(edit self, kind: Kind, range: Range, expires: MonotonicTime)
           }
     }
   }
+
+  claim if succeeds {
+    result == (old self).next_id() and @expires_by(Request { id: result, kind, range }, expires)
+  }
+
+  claim @keeps_deadlines_of(old self) and @sweeps_owed() == (old self).sweeps_owed()
 
   // A panic would lose every request. The only recursion is down a balanced tree, and
   // count_one_more only panics when a sorted map has 2^48 entries.
@@ -186,6 +195,29 @@ pub fn Queue.dispatch(edit self, now: MonotonicTime) -> Dispatch? {
     }
   }
 
+  // A request that has expired is overdue from now on.
+  claim @keeps_deadlines_of(old self)
+  claim every r: Request {
+    if (old self).expires_by(r, now) and @stage_of(r) == :waiting { @is_overdue(r, @next_id()) }
+  }
+
+  // Unless it has to wait for the store, the queue either sweeps one of the times that it owes, or
+  // serves a request that was there when this one was found expired.
+  claim every r: Request {
+    every later: RequestId {
+      if ((old self).is_overdue(r, later)
+            or ((old self).expires_by(r, now) and later == @next_id()))
+          and not (old self).waits_for_store(r) {
+        result is some(dispatch)
+          and if (old self).sweeps_owed() > 0 {
+            @sweeps_owed() == (old self).sweeps_owed() - 1
+          } else {
+            any part in dispatch.parts { part.id < later }
+          }
+      }
+    }
+  }
+
   claim terminates
   claim never panics except [sorted.SortedMap.count_one_more]
 
@@ -210,7 +242,7 @@ fn start(dispatch: Dispatch, edit ledger: Ledger, edit deadlines: Deadlines) {
   }
 
   claim deadlines.tracks(ledger) and deadlines.passes_all_on(ledger)
-  claim ledger.size() == (old ledger).size()
+  claim ledger.size() == (old ledger).size() and deadlines.sets_none_back(old deadlines)
   claim every r: Request {
     ledger.state_of(r) == if dispatch.carries(r) { :in_flight } else { (old ledger).state_of(r) }
   }
@@ -220,6 +252,7 @@ fn start(dispatch: Dispatch, edit ledger: Ledger, edit deadlines: Deadlines) {
   members = dispatch.requests()
   for at, member in members {
     invariant deadlines.tracks(ledger) and deadlines.passes_all_on(ledger)
+    invariant deadlines.sets_none_back(old deadlines)
     invariant every r: Request {
       ledger.state_of(r) == if members[..at].has(r) { :in_flight } else { (old ledger).state_of(r) }
     }
@@ -238,7 +271,24 @@ fn Queue.choose_seed(edit self) -> Request? {
     every r: Request { not @is_free(r) }
   }
 
+  claim every r: Request {
+    every later: RequestId {
+      if (old self).is_overdue(r, later) and not (old self).waits_for_store(r) {
+        result is some(seed)
+          and if old @sweep_owed > 0 { @sweep_owed == old @sweep_owed - 1 } else { seed.id < later }
+      }
+    }
+  }
+
   claim never panics
+
+  prove every r: Request {
+    every later: RequestId {
+      if @is_overdue(r, later) and not @waits_for_store(r) { @can_jump_before(later) }
+    }
+  } by {
+    ends_in_urgent(self, r, later)
+  }
 
   if @sweep_owed == 0 and @deadlines.most_urgent() is some(id) {
     @sweep_owed = @sweep_after_jump
@@ -266,6 +316,7 @@ pub fn Queue.finish(edit self, dispatch: Dispatch) fails NotInFlight {
     }
   }
 
+  claim @keeps_deadlines_of(old self) and @sweeps_owed() == (old self).sweeps_owed()
   claim terminates
   claim never panics except ["deep recursion", sorted.SortedMap.count_one_more]
 
@@ -279,6 +330,7 @@ pub fn Queue.finish(edit self, dispatch: Dispatch) fails NotInFlight {
     }
 
     invariant @size() == (old self).size() - at
+    invariant @keeps_deadlines_of(old self) and @sweep_owed == old @sweep_owed
 
     @release(member)
   }
@@ -287,9 +339,13 @@ pub fn Queue.finish(edit self, dispatch: Dispatch) fails NotInFlight {
 fn Queue.release(edit self, finished: Request) {
   proved require @stage_of(finished) == :in_flight
   claim @limits == old @limits and @size() == (old self).size() - 1
+  claim @keeps_deadlines_of(old self) and @sweep_owed == old @sweep_owed
   claim every r: Request {
     @stage_of(r) == if r == finished { none } else { (old self).stage_of(r) }
   }
+
+  claim terminates
+  claim never panics except ["deep recursion", sorted.SortedMap.count_one_more]
 
   woken = @ledger.finish(finished)
   for at, follower in woken {
@@ -297,7 +353,7 @@ fn Queue.release(edit self, finished: Request) {
       @sweep.has(r) == (@ledger.state_of(r) == :ready and (woken[..at].has(r) or not woken.has(r)))
     }
 
-    invariant @deadlines.tracks(@ledger)
+    invariant @deadlines.tracks(@ledger) and @deadlines.sets_none_back(old @deadlines)
     invariant every id: RequestId {
       @deadlines.passes_on(id, @ledger) or any next in woken[at..] { next.id == id }
     }
@@ -332,16 +388,36 @@ pub spec fn Queue.is_busy(self) -> Bool {
   any r: Request { @stage_of(r) == :in_flight }
 }
 
-// If nothing is ready, then following any request's blockers leads to one that's in flight.
-proof fn ends_in_flight(queue: Queue, r: Request) {
-  require queue.stage_of(r) is not none
-  require every other: Request { queue.ledger.state_of(other) != :ready }
-  decreases Int(r.id) - Int.min_value()
-  claim queue.is_busy()
+// Something that the request must follow, directly or through others, is in flight.
+pub spec fn Queue.waits_for_store(self, r: Request) -> Bool { @ledger.waits_for_store(r) }
 
-  prove every other: Request {
-    if queue.stage_of(other) is not none and other.id < r.id { queue.is_busy() }
-  } by {
-    ends_in_flight(queue, other)
+// The id that the next request will get.
+pub spec fn Queue.next_id(self) -> RequestId { @ledger.next_id }
+
+// How many more dispatches have to follow the sweep before the next jump.
+pub spec fn Queue.sweeps_owed(self) -> Int { @sweep_owed }
+
+// The request is waiting, and a call of `dispatch` at this time would treat it as expired.
+pub spec fn Queue.expires_by(self, r: Request, time: MonotonicTime) -> Bool {
+  @stage_of(r) == :waiting and @deadlines.expires_by(r.id, time)
+}
+
+// The request is waiting, and the queue will jump for it before it jumps for any whose id is
+// `later` or above.
+pub spec fn Queue.is_overdue(self, r: Request, later: RequestId) -> Bool {
+  @stage_of(r) == :waiting and @deadlines.outranks(r.id, later)
+}
+
+// Whatever `expires_by` and `is_overdue` said of a request before, they say while it's waiting.
+pub spec fn Queue.keeps_deadlines_of(self, before: Queue) -> Bool {
+  @sweep_after_jump == before.sweep_after_jump and every r: Request {
+    if @stage_of(r) == :waiting {
+      (every time: MonotonicTime {
+        if before.expires_by(r, time) { @expires_by(r, time) }
+      })
+        and every later: RequestId {
+          if before.is_overdue(r, later) { @is_overdue(r, later) }
+        }
+    }
   }
 }

@@ -40,7 +40,7 @@ pub fn Deadlines.new() -> Deadlines {
 pub fn Deadlines.add(edit self, id: RequestId, expires: MonotonicTime) {
   proved require not @has(id)
   claim @urgency_of(id) == :due(expires) and @differs_only_at(id, old self)
-  claim @ranks_needed() == (old self).ranks_needed() + 1
+  claim @ranks_needed() == (old self).ranks_needed() + 1 and @sets_none_back(old self)
 
   @urgencies[id] = :due(expires)
   _ = @calendar.put((expires, id), ())
@@ -48,7 +48,7 @@ pub fn Deadlines.add(edit self, id: RequestId, expires: MonotonicTime) {
 
 pub fn Deadlines.remove(edit self, id: RequestId) {
   proved require @has(id)
-  claim not @has(id) and @differs_only_at(id, old self)
+  claim not @has(id) and @differs_only_at(id, old self) and @sets_none_back(old self)
   claim @calendar.size == (old @calendar).size - Int((old self).rank_of(id) is none)
   claim never panics
 
@@ -62,12 +62,16 @@ pub fn Deadlines.remove(edit self, id: RequestId) {
 pub fn Deadlines.expire(edit self, now: MonotonicTime, ledger: Ledger) {
   proved require @tracks(ledger)
   proved require @passes_all_on(ledger)
-  claim @tracks(ledger) and @passes_all_on(ledger)
+  claim @tracks(ledger) and @passes_all_on(ledger) and @sets_none_back(old self)
+  claim every id: RequestId {
+    if (old self).expires_by(id, now) { @outranks(id, ledger.next_id) }
+  }
+
   claim terminates
   claim never panics except [sorted.SortedMap.count_one_more]
 
   while @calendar.first()?.key is some((expires, id)) and expires <= now {
-    invariant @tracks(ledger) and @passes_all_on(ledger)
+    invariant @tracks(ledger) and @passes_all_on(ledger) and @sets_none_back(old self)
     decreases @calendar.size
 
     prove @calendar.has((expires, id)) and @urgency_of(id) == :due(expires)
@@ -80,8 +84,8 @@ pub fn Deadlines.expire(edit self, now: MonotonicTime, ledger: Ledger) {
 pub fn Deadlines.most_urgent(self) -> RequestId? {
   claim if result is some(id) { @is_urgent(id) }
   claim every other: RequestId {
-    if @is_urgent(other) and @rank_of(other) is some(rank) {
-      result is some(id) and @is_hurried_to(id, rank)
+    every later: RequestId {
+      if @is_urgent(other) and @outranks(other, later) { result is some(id) and id < later }
     }
   }
 
@@ -91,7 +95,7 @@ pub fn Deadlines.most_urgent(self) -> RequestId? {
 // Call this when a waiting request's blocker has finished.
 pub fn Deadlines.wake(edit self, id: RequestId, ledger: Ledger) {
   proved require @tracks(ledger)
-  claim @tracks(ledger)
+  claim @tracks(ledger) and @sets_none_back(old self)
   claim every other: RequestId {
     if other == id or (old self).passes_on(other, ledger) { @passes_on(other, ledger) }
   }
@@ -103,6 +107,7 @@ fn Deadlines.hurry(edit self, first: RequestId, rank: Rank, ledger: Ledger) {
   proved require @has(first) and rank < @next_rank and @tracks_ids(ledger)
   proved require not (@rank_of(first) is some(own) and own < rank)
   claim @tracks_ids(ledger) and @next_rank == old @next_rank
+  claim @only_hurried(first, rank, old self)
   claim every other: RequestId {
     if other == first or (old self).passes_on(other, ledger) { @passes_on(other, ledger) }
   }
@@ -120,6 +125,7 @@ fn Deadlines.hurry(edit self, first: RequestId, rank: Rank, ledger: Ledger) {
       id < first and @calendar.size <= (old @calendar).size - Int((old self).rank_of(first) is none)
     }
 
+    invariant @only_hurried(first, rank, old self)
     invariant not (@rank_of(id) is some(own) and own < rank)
     invariant every other: RequestId {
       if other != id and (other == first or (old self).passes_on(other, ledger)) {
@@ -194,4 +200,45 @@ pub spec fn Deadlines.passes_on(self, id: RequestId, ledger: Ledger) -> Bool {
 
 pub spec fn Deadlines.passes_all_on(self, ledger: Ledger) -> Bool {
   every id: RequestId { @passes_on(id, ledger) }
+}
+
+// The only change is that some requests, no newer than `newest`, have moved up to this rank.
+spec fn Deadlines.only_hurried(self, newest: RequestId, rank: Rank, before: Deadlines) -> Bool {
+  every id: RequestId {
+    @urgency_of(id) == before.urgency_of(id)
+      or (id <= newest
+        and @rank_of(id) == rank
+        and before.has(id)
+        and not before.is_hurried_to(id, rank))
+  }
+}
+
+// A call of `expire` at this time would leave the request hurried.
+pub spec fn Deadlines.expires_by(self, id: RequestId, time: MonotonicTime) -> Bool {
+  urgency = @urgency_of(id) else return false
+  match urgency {
+    :due(expires) => expires <= time
+    :hurried(_) => true
+  }
+}
+
+// The request is hurried, and more so than any whose id is `later` or above.
+pub spec fn Deadlines.outranks(self, id: RequestId, later: RequestId) -> Bool {
+  @rank_of(id) is some(rank) and every other: RequestId {
+    if @is_hurried_to(other, rank) { other < later }
+  }
+}
+
+// No request that's still here has had its expiry put off, or been passed by a later one.
+pub spec fn Deadlines.sets_none_back(self, before: Deadlines) -> Bool {
+  every id: RequestId {
+    if @has(id) {
+      (every time: MonotonicTime {
+        if before.expires_by(id, time) { @expires_by(id, time) }
+      })
+        and every later: RequestId {
+          if before.outranks(id, later) { @outranks(id, later) }
+        }
+    }
+  }
 }

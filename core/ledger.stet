@@ -178,6 +178,17 @@ fn wait_for(edit entries: Map<RequestId, Entry>, id: RequestId, blocker: Request
 
 pub spec fn Ledger.state_at(self, id: RequestId) -> State? { @entries.get(id)?.state }
 
+// Something that the request must follow, directly or through others, is in flight.
+pub spec fn Ledger.waits_for_store(self, request: Request) -> Bool {
+  decreases Int(request.id) - Int.min_value()
+
+  any other: Request {
+    request.must_follow(other)
+      and @state_of(other) is some(state)
+      and (state == :in_flight or @waits_for_store(other))
+  }
+}
+
 // The two trees hold exactly the unfinished requests.
 spec fn are_indexed(
   entries: Map<RequestId, Entry>,
