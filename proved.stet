@@ -1,6 +1,170 @@
+// What's proved about the package as its users call it.
+import ./sweepqueue {
+  Dispatch, Kind, Queue, ReadReply, Range, Request, RequestId, Unit, only_earlier_dispatches_hold,
+}
+
+pub type Call = submit(Kind, Range, MonotonicTime) | dispatch(MonotonicTime) | finish(Dispatch)
+
+// A busy neighborhood can't keep an expired request waiting.
+//
+// Submit a request to any queue, make any calls, and then ask for a dispatch when the request has
+// expired. Whatever calls come next, it only goes on waiting for a number of turns that's set by
+// the queue's size at that moment. A turn is a call of `dispatch` at which the request isn't
+// waiting for the store to finish something.
+pub fn wait_is_bounded(
+  edit queue: Queue,
+  kind: Kind,
+  range: Range,
+  expires: MonotonicTime,
+  before: [Call],
+  now: MonotonicTime,
+  after: [Call],
+) -> ProofOnly<Bool> {
+  require range.size() <= queue.limits.max_size and expires <= now
+  claim succeeds and result
+
+  request = Request { id: queue.submit(kind, range, expires), kind, range }
+  for call in before {
+    invariant request.id < queue.next_id()
+    invariant if queue.stage_of(request) == :waiting { queue.expires_by(request, now) }
+
+    make(edit queue, call)
+  }
+
+  _ = queue.dispatch(now)
+  spec backlog = queue.requests()
+  spec limit = (queue.sweep_after_jump + 1) * queue.size()
+  spec later = queue.next_id()
+  spec start = queue
+
+  spec var turns = 0
+  for call in after {
+    invariant queue.sweep_after_jump == start.sweep_after_jump
+    invariant request.id < later and is_backlog(backlog, later, queue)
+    invariant if queue.stage_of(request) == :waiting {
+      queue.is_overdue(request, later) and turns + turns_left(queue, request, backlog) <= limit
+    }
+
+    spec turns += Int(is_turn(queue, request, call))
+    spec previous = queue
+    make(edit queue, call)
+    prove if queue.stage_of(request) == :waiting {
+      turns_left(queue, request, backlog) + Int(is_turn(previous, request, call))
+        <= turns_left(previous, request, backlog)
+    } by {
+      comes_closer(previous, queue, call, request, backlog, later)
+    }
+  }
+
+  proof_only(queue.stage_of(request) != :waiting or turns < limit)
+}
+
+fn make(edit queue: Queue, call: Call) {
+  claim is_step(old queue, queue, call)
+
+  match call {
+    :submit(kind, range, expires) => _ = queue.submit(kind, range, expires) catch _ { return }
+    :dispatch(now) => _ = queue.dispatch(now)
+    :finish(dispatch) => queue.finish(dispatch) catch _ {}
+  }
+}
+
+// What the claims of `submit`, `dispatch` and `finish` have in common, and add up to.
+spec fn is_step(before: Queue, after: Queue, call: Call) -> Bool {
+  after.keeps_deadlines_of(before)
+    and before.next_id() <= after.next_id()
+    and (every r: Request {
+      if r.id < before.next_id() and after.stage_of(r) != before.stage_of(r) {
+        after.stage_of(r) is none
+          or (before.stage_of(r) == :waiting and after.stage_of(r) == :in_flight)
+      }
+    })
+    and if call is :dispatch(_) {
+      every r: Request {
+        every later: RequestId {
+          if before.is_overdue(r, later) and not before.waits_for_store(r) {
+            after.sweeps_owed() < before.sweeps_owed() or serves_before(later, before, after)
+          }
+        }
+      }
+    } else {
+      after.sweeps_owed() == before.sweeps_owed()
+    }
+}
+
+spec fn serves_before(later: RequestId, before: Queue, after: Queue) -> Bool {
+  any r: Request {
+    r.id < later and before.stage_of(r) == :waiting and after.stage_of(r) != :waiting
+  }
+}
+
+proof fn comes_closer(
+  before: Queue,
+  after: Queue,
+  call: Call,
+  request: Request,
+  backlog: [Request],
+  later: RequestId,
+) {
+  require is_step(before, after, call) and is_backlog(backlog, later, before)
+  require request.id < later and before.is_overdue(request, later)
+  claim turns_left(after, request, backlog) + Int(is_turn(before, request, call))
+    <= turns_left(before, request, backlog)
+
+  fewer_wait(before, after, backlog)
+  if serves_before(later, before, after) {
+    prove count_waiting(after, backlog) < count_waiting(before, backlog)
+  } else {
+    only_earlier_dispatches_hold(before, after, request)
+  }
+}
+
+proof fn fewer_wait(before: Queue, after: Queue, backlog: [Request]) {
+  require every r in backlog {
+    if after.stage_of(r) == :waiting { before.stage_of(r) == :waiting }
+  }
+
+  claim count_waiting(after, backlog) <= count_waiting(before, backlog)
+  claim every r in backlog {
+    if before.stage_of(r) == :waiting and after.stage_of(r) != :waiting {
+      count_waiting(after, backlog) < count_waiting(before, backlog)
+    }
+  }
+
+  if backlog.size > 0 { fewer_wait(before, after, backlog[..backlog.size - 1]) }
+}
+
+spec fn is_turn(queue: Queue, request: Request, call: Call) -> Bool {
+  call is :dispatch(_) and not queue.waits_for_store(request)
+}
+
+// The list has every waiting request that came before the id `later`, and never will have another.
+spec fn is_backlog(backlog: [Request], later: RequestId, queue: Queue) -> Bool {
+  later <= queue.next_id() and (every r in backlog { r.id < later }) and every r: Request {
+    if r.id < later and queue.stage_of(r) == :waiting { backlog.has(r) }
+  }
+}
+
+// At worst, each request of the backlog takes a jump, and each jump has to wait for its sweeps.
+spec fn turns_left(queue: Queue, request: Request, backlog: [Request]) -> Int {
+  (queue.sweep_after_jump + 1) * (count_waiting(queue, backlog) - 1)
+    + sweeps_left(queue, request)
+    + 1
+}
+
+// While the request waits for the store, a jump for another may make it owe all its sweeps again.
+spec fn sweeps_left(queue: Queue, request: Request) -> Int {
+  claim 0 <= result <= queue.sweep_after_jump
+
+  if queue.waits_for_store(request) { queue.sweep_after_jump } else { queue.sweeps_owed() }
+}
+
+spec fn count_waiting(queue: Queue, backlog: [Request]) -> Int {
+  backlog.count(r => queue.stage_of(r) == :waiting)
+}
+
 // A generic function is only proved for the types that the package gives it, so these give it
 // bytes.
-import ./sweepqueue { Dispatch, ReadReply, Range, RequestId, Unit }
 
 pub fn scatter_bytes(
   dispatch: Dispatch,

@@ -106,7 +106,9 @@ pub fn Queue.submit(edit self, kind: Kind, range: Range, expires: MonotonicTime)
   }
 
   claim if succeeds {
-    result == (old self).next_id() and @expires_by(Request { id: result, kind, range }, expires)
+    result == (old self).next_id()
+      and @next_id() > result
+      and @expires_by(Request { id: result, kind, range }, expires)
   }
 
   claim @keeps_deadlines_of(old self) and @sweeps_owed() == (old self).sweeps_owed()
@@ -129,7 +131,9 @@ pub fn Queue.submit(edit self, kind: Kind, range: Range, expires: MonotonicTime)
 // Returns the store's next job. It returns none if no request is waiting, or if all of those that
 // are must follow a dispatch that's still in flight.
 pub fn Queue.dispatch(edit self, now: MonotonicTime) -> Dispatch? {
-  claim @limits == old @limits and @size() == (old self).size()
+  claim @limits == old @limits
+    and @next_id() == (old self).next_id()
+    and @size() == (old self).size()
   claim if result is some(dispatch) {
     dispatch.range.end - dispatch.range.start <= @limits.max_size
       and dispatch.bridges_at_most(@limits.max_gap)
@@ -303,7 +307,7 @@ fn Queue.choose_seed(edit self) -> Request? {
 // Reports that the store is done with a dispatch, whether or not it succeeded, which frees the
 // requests that must follow it. To retry without losing your place in the order, do so before this.
 pub fn Queue.finish(edit self, dispatch: Dispatch) fails NotInFlight {
-  claim @limits == old @limits
+  claim @limits == old @limits and @next_id() == (old self).next_id()
   claim succeeds == every r: Request {
     if dispatch.carries(r) { (old self).stage_of(r) == :in_flight }
   }
@@ -370,6 +374,14 @@ pub type Stage = waiting | in_flight
 // This is none before a request is submitted, and after it has finished.
 pub spec fn Queue.stage_of(self, r: Request) -> Stage? {
   if (try @ledger.state_of(r)) == :in_flight { :in_flight } else { :waiting }
+}
+
+// The requests that haven't finished, in no particular order.
+pub spec fn Queue.requests(self) -> [Request] {
+  claim result.size == @size()
+  claim every r: Request { result.has(r) == (@stage_of(r) is not none) }
+
+  @ledger.requests()
 }
 
 // The request is waiting, and has nothing left to follow.

@@ -178,6 +178,13 @@ fn wait_for(edit entries: Map<RequestId, Entry>, id: RequestId, blocker: Request
 
 pub spec fn Ledger.state_at(self, id: RequestId) -> State? { @entries.get(id)?.state }
 
+pub spec fn Ledger.requests(self) -> [Request] {
+  claim result.size == @size()
+  claim every request: Request { result.has(request) == (@state_of(request) is not none) }
+
+  @entries.entry_list().map(entry => entry.value.request)
+}
+
 // Something that the request must follow, directly or through others, is in flight.
 pub spec fn Ledger.waits_for_store(self, request: Request) -> Bool {
   decreases Int(request.id) - Int.min_value()

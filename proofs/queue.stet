@@ -43,3 +43,21 @@ proof fn ends_in_flight(queue: Queue, r: Request) {
     ends_in_flight(queue, other)
   }
 }
+
+// A request only comes to wait for the store when an earlier one is dispatched.
+pub proof fn only_earlier_dispatches_hold(before: Queue, after: Queue, r: Request) {
+  require every other: Request {
+    if other.id < r.id {
+      after.stage_of(other) is none or after.stage_of(other) == before.stage_of(other)
+    }
+  }
+
+  decreases Int(r.id) - Int.min_value()
+  claim if after.waits_for_store(r) { before.waits_for_store(r) }
+
+  prove every other: Request {
+    if other.id < r.id and after.waits_for_store(other) { before.waits_for_store(other) }
+  } by {
+    only_earlier_dispatches_hold(before, after, other)
+  }
+}
