@@ -10,6 +10,12 @@ pub data Request { id: RequestId, kind: Kind, range: Range }
 
 // Whether this request has to wait until the other has finished.
 pub fn Request.must_follow(self, other: Request) -> Bool {
+  // The queue's claims call this too, so a slip here would otherwise change both.
+  claim result
+    == (other.id < @id
+      and not (@kind == :read and other.kind == :read)
+      and any position: Int { @range.has(position) and other.range.has(position) })
+
   other.id < @id and @range.overlaps(other.range) and (@kind == :write or other.kind == :write)
 }
 
