@@ -83,7 +83,7 @@ test "later arrivals pass an expired request at most sweep_after_jump times in a
 }
 
 test "a stream just ahead of the sweep delays each link of a chain by exactly the sweeps owed" {
-  (sweep_after_jump, depth) = (each(0, 1, 3), each(1, 4))
+  (sweep_after_jump, depth) = (each(0, 1, 3, 16), each(1, 4))
   var queue = Queue(Limits { max_size: 8 }, sweep_after_jump), in_flight = Deque<Dispatch>()
   far = Range(0, 4)
   chain = [
@@ -93,7 +93,7 @@ test "a stream just ahead of the sweep delays each link of a chain by exactly th
   ]
 
   var served_at = List<Int>()
-  for now in 0..20 {
+  for now in 0..60 {
     _ = queue.submit(:write, Range(100 + now * 10, 101 + now * 10), MonotonicTime.distant_future())
     dispatch = try queue.dispatch(tick(now))
     if chain.any(id => has_part(dispatch, id)) { served_at.push(now) }
