@@ -13,7 +13,7 @@ import ./core/deadlines { Deadlines }
 import ./core/ledger { Ledger, ids_are_used_up }
 import ./core/merging { could_join }
 import ./core/range
-import ./core/request { are_distinct }
+import ./core/request
 import ./core/sweep { Sweep }
 
 pub type Position = range.Position
@@ -231,7 +231,7 @@ pub fn Queue.dispatch(edit self, now: MonotonicTime) -> Dispatch? {
 
   // The ledger only calls a request ready once it has nothing left to follow.
   prove every part in dispatch.parts {
-    @ledger.state_of(Request { id: part.id, kind: dispatch.kind, range: part.range }) == :ready
+    (old self).is_free(Request { id: part.id, kind: dispatch.kind, range: part.range })
   }
 
   start(dispatch, edit @ledger, edit @deadlines)
@@ -352,6 +352,15 @@ fn Queue.release(edit self, finished: Request) {
   claim never panics except ["deep recursion", sorted.SortedMap.count_one_more]
 
   woken = @ledger.finish(finished)
+
+  // The same requests are waiting as before, though some may now be ready.
+  prove every id: RequestId {
+    id == finished.id
+      or @ledger.state_at(id) == (old @ledger).state_at(id)
+      or ((old @ledger).state_at(id) is some(:blocked(_))
+        and @ledger.state_at(id) is some(:ready | :blocked(_)))
+  }
+
   for at, follower in woken {
     invariant every r: Request {
       @sweep.has(r) == (@ledger.state_of(r) == :ready and (woken[..at].has(r) or not woken.has(r)))
@@ -364,6 +373,11 @@ fn Queue.release(edit self, finished: Request) {
 
     if @ledger.state_of(follower) == :ready { @sweep.add(follower) }
     @deadlines.wake(follower.id, @ledger)
+  }
+
+  // The deadlines speak of ids, and the queue's claims speak of requests.
+  prove every r: Request {
+    if @stage_of(r) == :waiting { @deadlines.has(r.id) }
   }
 }
 

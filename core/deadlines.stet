@@ -60,8 +60,7 @@ pub fn Deadlines.remove(edit self, id: RequestId) {
 
 // Hurries the requests that have expired by now, earliest first.
 pub fn Deadlines.expire(edit self, now: MonotonicTime, ledger: Ledger) {
-  proved require @tracks(ledger)
-  proved require @passes_all_on(ledger)
+  proved require @tracks(ledger) and @passes_all_on(ledger)
   claim @tracks(ledger) and @passes_all_on(ledger) and @sets_none_back(old self)
   claim every id: RequestId {
     if (old self).expires_by(id, now) { @outranks(id, ledger.next_id) }
