@@ -25,6 +25,7 @@
 - A request has expired once `now` reaches its expiry time. Expired requests go in the order that
   `dispatch` found them expired, and then by expiry time and age. So a backdated request doesn't pass
   one that was already overdue.
+- A request that was found expired stays so, even if a later call gives an earlier `now`.
 - An expired request that's blocked hurries what it must follow, one at a time and latest first. While
   that one is in flight, the queue serves others.
 - A dispatch grows by one neighbor of the same kind at a time, in order of start and then end: the next

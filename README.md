@@ -43,7 +43,7 @@ demo/main.stet, which `stet run demo/main.stet` runs.
 | `queue.dispatch(now)` | Returns the store's next job, or none if nothing can go yet. Any number may be in flight. |
 | `queue.finish(dispatch)` | Says that the store is done with it. **Finish every dispatch, even one that failed,** or what must follow it waits forever. To retry in order, retry first. |
 | `queue.size()`, `queue.is_empty()` | Count the unfinished requests, including those in flight. |
-| `dispatch.kind`, `.range`, `.parts` | The job, and its map: each request's `id`, `range` and `offset`. |
+| `dispatch.kind`, `.range`, `.parts` | The job, and its map: each request's `id`, `range` and `offset`, in order of position. |
 | `dispatch.gather(payloads, unit = 1)` | Joins a write's data, from a Map of each request's id to its payload. |
 | `dispatch.divide(failed = [])` | Tells each caller that it's done, or which of its own positions failed. `failed` lists ranges of the store, so `[dispatch.range]` fails everyone. |
 | `dispatch.scatter(data, failed = [], unit = 1)` | The same for a read, with each caller's slice of the data. If the data stops short, the rest has failed. |
@@ -59,20 +59,48 @@ takes 1 to 25 µs and about 330 bytes, even if they all overlap (test/scale.stet
 wide reads behind many separate small writes, since each read may look again after each write.
 
 ## What's proved
-These hold for any sequence of calls that return.
-- No request is dispatched while an earlier one that overlaps it is unfinished, unless both are reads.
-- No dispatch is over the size limit, and a request is refused exactly when it's over that by itself.
-- A write's parts lie end to end and fill its range, and `gather` puts each payload in its place.
-- Each caller's reply is for the range that it asked for. It has exactly that range's data, or else
-  exactly the positions in it that failed.
-- A request waits until it's dispatched, goes once, and is in flight until it's finished. If any
-  request is waiting, `dispatch` only returns none while something is in flight.
+These hold for any sequence of calls.
+- **Order.** No request is dispatched while an earlier one that overlaps it is unfinished, unless both
+  are reads.
+- **Limits.** No dispatch is over the size limit, and a request is refused exactly when it's over that
+  by itself. A read bridges no gap over `max_gap`. A write's parts lie end to end and fill its range.
+- **The map.** A dispatch lists its parts by start, then end, then age. It begins with the first of
+  them, and ends with the one that reaches furthest.
+- **Merging.** Among the requests of its kind that have nothing left to follow, a dispatch skips none
+  between its first part and its last. It leaves out one that could join only if a nearer one can't.
+- **Replies.** Each caller's reply is for the range that it asked for. It has exactly that range's
+  data, or else exactly the positions in it that failed, as ascending ranges that don't touch.
+  `gather` puts each payload in its place.
+- **Nothing is lost.** A request waits until it's dispatched, goes once, and is in flight until it's
+  finished. If any request is waiting, `dispatch` only returns none while something is in flight.
+  `size` and `is_empty` count exactly the unfinished requests.
+- **Nothing expired is starved.** Say that a call of `dispatch` finds a request expired, in a queue of
+  `n` requests. It then goes within `n * (sweep_after_jump + 1)` more calls of `dispatch`, whatever
+  arrives, with whatever expiry times, and however many dispatches are in flight. That doesn't count
+  the calls made while something that it must follow, directly or through others, is in flight, since
+  that wait is up to the store. See `wait_is_bounded` in proved.stet.
+- **No panics or endless loops** in `submit`, `dispatch`, `finish`, `divide`, `scatter` and `gather`.
 
-`scatter` and `gather` are generic, and their proofs are checked for bytes.
+### Where the proofs stop
+- A call can still run out of memory, and `submit` panics once it has given out 2^63 - 1 ids. The
+  claims also allow a panic at 2^48 queued requests, which is more than memory holds.
+- Running out of stack isn't ruled out. The only recursion in the queue's own code is down a tree, which
+  is proved to stay balanced and at most 96 levels deep.
+- `scatter` and `gather` are generic, and their proofs are checked for bytes, in proved.stet.
+  (`stet prove` lists their steps as not proved for the module by itself, which gives them no type.)
+- Nothing is proved about how long a call takes, and the proofs rely on the claims of Stet's libraries.
+
+## What's checked at run time
+Calling `scatter` on a write, or `gather` on a read, panics. So does a number outside its type's range,
+such as a `max_size` or a `unit` of 0.
 
 ## What's only tested
-Which request goes next (the sweep, deadlines and `sweep_after_jump`), that neighbors do get merged,
-the limit on gaps between reads, `size`, and that calls return without panicking. tests/model.tests
-compares every dispatch with a plain model. tests/store.tests runs the queue in front of a store that
-reorders and fails its work. Calling `scatter` on a write, or `gather` on a read, is caught at run
-time by a panic.
+Which request a dispatch is built around: the order of the sweep, the order among expired requests,
+that the queue doesn't jump before something expires, and that it really sweeps `sweep_after_jump`
+times after a jump. So is that a dispatch grows ahead before it grows behind, and which `Mismatch` a
+refusal gives.
+
+- tests/model.tests compares every dispatch with a plain model.
+- tests/store.tests runs the queue in front of a store that reorders and fails its work.
+- tests/starvation.tests pits an expired request against streams of arrivals.
+- test/scale.stet drains large backlogs in awkward shapes, and prints the time that they take.
