@@ -35,11 +35,9 @@ pub fn wait_is_bounded(
   spec backlog = queue.requests()
   spec limit = (queue.sweep_after_jump + 1) * queue.size()
   spec later = queue.next_id()
-  spec start = queue
 
   spec var turns = 0
   for call in after {
-    invariant queue.sweep_after_jump == start.sweep_after_jump
     invariant request.id < later and is_backlog(backlog, later, queue)
     invariant if queue.stage_of(request) == :waiting {
       queue.is_overdue(request, later) and turns + turns_left(queue, request, backlog) <= limit
@@ -112,9 +110,7 @@ proof fn comes_closer(
     <= turns_left(before, request, backlog)
 
   fewer_wait(before, after, backlog)
-  if serves_before(later, before, after) {
-    prove count_waiting(after, backlog) < count_waiting(before, backlog)
-  } else {
+  if not serves_before(later, before, after) {
     only_earlier_dispatches_hold(before, after, request)
   }
 }

@@ -73,7 +73,6 @@ pub fn Deadlines.expire(edit self, now: MonotonicTime, ledger: Ledger) {
     invariant @tracks(ledger) and @passes_all_on(ledger) and @sets_none_back(old self)
     decreases @calendar.size
 
-    prove @calendar.has((expires, id)) and @urgency_of(id) == :due(expires)
     rank = @next_rank
     @next_rank += 1
     @hurry(id, rank, ledger)

@@ -33,7 +33,6 @@ pub fn Ledger.new() -> Ledger {
 pub fn Ledger.size(self) -> Size {
   claim (result == 0) == every request: Request { @state_of(request) is none }
 
-  prove every _, entry in @entries { @state_of(entry.request) is not none }
   @entries.size
 }
 

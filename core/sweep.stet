@@ -93,6 +93,8 @@ fn take_from(edit lane: Lane, seed: Request, limits: Limits) -> Batch {
   remove(edit lane, seed)
   loop {
     invariant are_taken(batch.requests.items(), old lane, lane)
+
+    // So the seed's nearest neighbors in the lane are also the batch's.
     invariant batch.requests.items().has(seed) and skips_none(batch, lane)
 
     joined = join_nearest(edit batch, lane, seed, :ahead)
