@@ -87,7 +87,7 @@ These hold for any sequence of calls.
 - Running out of stack isn't ruled out. The only recursion in the queue's own code is down a tree, which
   is proved to stay balanced and at most 96 levels deep.
 - `scatter` and `gather` are generic, and their proofs are checked for bytes, in proved.stet.
-  (`stet prove` lists their steps as not proved for the module by itself, which gives them no type.)
+  `stet prove` lists a few of their steps as not built, but with `-v` it shows their claims as proved.
 - Nothing is proved about how long a call takes, and the proofs rely on the claims of Stet's libraries.
 
 ## What's checked at run time
