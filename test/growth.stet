@@ -1,0 +1,126 @@
+// Checks that a request costs about the same, whatever else is in a large backlog.
+//
+// Each backlog is timed against a plain one of the same size, so the machine's speed doesn't
+// matter.
+import random
+import sweepqueue { Dispatch, Kind, Limits, Queue, Range }
+
+// Positions are bytes, and the store takes a mebibyte at a time.
+const max_size = 1 << 20
+
+const burst_size = 20_000
+
+// Work that grows with the square of the backlog is far over this, and a logarithm is far under.
+const max_slowdown = 20
+
+type Layout =
+  // Single positions.
+  | far_apart
+  | scattered
+  | first_position
+  | appended
+  // Wide ranges.
+  | whole
+  | ragged
+  | shrinking
+
+// Which requests have expired, and in what order.
+type Expiry = never_reached | reads_only
+
+data Burst { kind: Kind, layout: Layout }
+data Backlog { bursts: List<Burst>, expiry: Expiry, depth: Int = 1 }
+
+fn reads(layout: Layout) -> Burst { Burst { kind: :read, layout } }
+
+fn writes(layout: Layout) -> Burst { Burst { kind: :write, layout } }
+
+fn nth_range(layout: Layout, n: Int, edit rng: random.Rng) -> Range {
+  half = max_size / 2
+  (start, size) = match layout {
+    :far_apart => (rng.below(1 << 40), 1)
+    :scattered => (rng.below(max_size), 1)
+    :first_position => (0, 1)
+    :appended => (2 + n, 1)
+    :whole => (0, max_size)
+    :ragged => (rng.below(half), half + rng.below(half))
+    :shrinking => (0, 2 + burst_size - n)
+  }
+
+  Range(start, start + size)
+}
+
+const now = MonotonicTime.distant_past() + 2h
+
+fn nth_expiry(expiry: Expiry, n: Int, kind: Kind) -> MonotonicTime {
+  match expiry {
+    :never_reached => now + 1h
+    :reads_only => if kind == :read { now - 1h + 1us * n } else { now + 1h }
+  }
+}
+
+// Returns how long it takes to submit and serve the backlog, or none once that's over the limit.
+fn time_to_serve(backlog: Backlog, limit: Duration) -> Duration? {
+  var queue = Queue(Limits { max_size }), rng = random.new(1)
+  start = Clock.monotonic()
+  for burst in backlog.bursts {
+    for n in 0..burst_size {
+      expires = nth_expiry(backlog.expiry, queue.size(), burst.kind)
+      _ = queue.submit(burst.kind, nth_range(burst.layout, n, edit rng), expires)
+      if Clock.monotonic() - start > limit { return none }
+    }
+  }
+
+  var in_flight = Deque<Dispatch>()
+  loop {
+    while in_flight.size < backlog.depth and queue.dispatch(now) is some(sent) {
+      in_flight.push_back(sent)
+    }
+
+    queue.finish(in_flight.pop_front() else break)
+    if Clock.monotonic() - start > limit { return none }
+  }
+
+  if not queue.is_empty() { panic("{backlog} didn't drain") }
+  Clock.monotonic() - start
+}
+
+// A backlog gets a second try, in case the machine was busy for a moment.
+fn is_quick(backlog: Backlog) -> Bool {
+  plain = Backlog { bursts: backlog.bursts.map(_ => writes(:far_apart)), expiry: :never_reached }
+  for _ in 0..2 {
+    usual = time_to_serve(plain, 10m) else panic("even a plain backlog took minutes")
+    if time_to_serve(backlog, usual * max_slowdown) is not none { return true }
+  }
+
+  Console.print("over {max_slowdown} times slower than usual: {backlog}")
+  false
+}
+
+fn known_hard_cases() -> List<Backlog> {
+  [
+    // Each read has thousands of writes to wait for.
+    Backlog {
+      bursts: [writes(:scattered), reads(:whole), writes(:scattered)],
+      expiry: :reads_only,
+    },
+    // The reads that a write overlaps lie among newer ones that it doesn't.
+    Backlog {
+      bursts: [reads(:ragged), reads(:scattered), writes(:scattered)],
+      expiry: :never_reached,
+    },
+    // One dispatch wakes every read, the most urgent last, and they all hurry one long chain.
+    Backlog {
+      bursts: [writes(:first_position), writes(:appended), reads(:shrinking)],
+      expiry: :reads_only,
+    },
+  ]
+}
+
+fn main() -> u8 {
+  var slow = 0
+  for backlog in known_hard_cases() {
+    if not is_quick(backlog) { slow += 1 }
+  }
+
+  if slow == 0 { 0 } else { 1 }
+}
