@@ -1,4 +1,5 @@
-// Checks that a request costs about the same, whatever else is in a large backlog.
+// Checks that a request costs about the same, whatever else is in a large backlog. Its argument is
+// how many backlogs to draw at random.
 //
 // Each backlog is timed against a plain one of the same size, so the machine's speed doesn't
 // matter.
@@ -17,15 +18,21 @@ type Layout =
   // Single positions.
   | far_apart
   | scattered
+  | ascending
+  | descending
   | first_position
   | appended
   // Wide ranges.
   | whole
   | ragged
+  | sliding
+  | growing
   | shrinking
+  // Some of each.
+  | any_size
 
 // Which requests have expired, and in what order.
-type Expiry = never_reached | reads_only
+type Expiry = never_reached | reads_only | oldest_first | newest_first | shuffled
 
 data Burst { kind: Kind, layout: Layout }
 data Backlog { bursts: List<Burst>, expiry: Expiry, depth: Int = 1 }
@@ -35,15 +42,20 @@ fn reads(layout: Layout) -> Burst { Burst { kind: :read, layout } }
 fn writes(layout: Layout) -> Burst { Burst { kind: :write, layout } }
 
 fn nth_range(layout: Layout, n: Int, edit rng: random.Rng) -> Range {
-  half = max_size / 2
+  (half, step) = (max_size / 2, max_size / burst_size)
   (start, size) = match layout {
     :far_apart => (rng.below(1 << 40), 1)
     :scattered => (rng.below(max_size), 1)
+    :ascending => (n * step, 1)
+    :descending => ((burst_size - 1 - n) * step, 1)
     :first_position => (0, 1)
     :appended => (2 + n, 1)
     :whole => (0, max_size)
     :ragged => (rng.below(half), half + rng.below(half))
+    :sliding => (n * step, max_size)
+    :growing => (0, 3 + n)
     :shrinking => (0, 2 + burst_size - n)
+    :any_size => (rng.below(max_size), 1 + rng.below(max_size >> rng.below(20)))
   }
 
   Range(start, start + size)
@@ -51,10 +63,13 @@ fn nth_range(layout: Layout, n: Int, edit rng: random.Rng) -> Range {
 
 const now = MonotonicTime.distant_past() + 2h
 
-fn nth_expiry(expiry: Expiry, n: Int, kind: Kind) -> MonotonicTime {
+fn nth_expiry(expiry: Expiry, n: Int, kind: Kind, edit rng: random.Rng) -> MonotonicTime {
   match expiry {
     :never_reached => now + 1h
     :reads_only => if kind == :read { now - 1h + 1us * n } else { now + 1h }
+    :oldest_first => now - 1h + 1us * n
+    :newest_first => now - 1us * n
+    :shuffled => now - 1us * rng.below(1_000_000)
   }
 }
 
@@ -64,7 +79,7 @@ fn time_to_serve(backlog: Backlog, limit: Duration) -> Duration? {
   start = Clock.monotonic()
   for burst in backlog.bursts {
     for n in 0..burst_size {
-      expires = nth_expiry(backlog.expiry, queue.size(), burst.kind)
+      expires = nth_expiry(backlog.expiry, queue.size(), burst.kind, edit rng)
       _ = queue.submit(burst.kind, nth_range(burst.layout, n, edit rng), expires)
       if Clock.monotonic() - start > limit { return none }
     }
@@ -116,9 +131,19 @@ fn known_hard_cases() -> List<Backlog> {
   ]
 }
 
+fn draw(edit rng: random.Rng) -> Backlog {
+  bursts = List.filled_by(3, _ => Burst {
+    kind: Kind.all[rng.below(2)],
+    layout: Layout.all[rng.below(Layout.all.size)],
+  })
+
+  Backlog { bursts, expiry: Expiry.all[rng.below(Expiry.all.size)], depth: 8.pow(rng.below(3)) }
+}
+
 fn main() -> u8 {
-  var slow = 0
-  for backlog in known_hard_cases() {
+  count = if Env.args() is [arg] { arg.to_int() else panic("expected a count") } else { 40 }
+  var rng = random.new(1), slow = 0
+  for backlog in known_hard_cases() + List.filled_by(count, _ => draw(edit rng)) {
     if not is_quick(backlog) { slow += 1 }
   }
 
