@@ -26,8 +26,9 @@
   `dispatch` found them expired, and then by expiry time and age. So a backdated request doesn't pass
   one that was already overdue.
 - A request that was found expired stays so, even if a later call gives an earlier `now`.
-- An expired request that's blocked hurries what it must follow, one at a time and latest first. While
-  that one is in flight, the queue serves others.
+- An expired request that's blocked hurries what it must follow, one at a time. While that one is in
+  flight, the queue serves others. If the latest of them is unfinished it goes first, and the rest go in
+  no set order, though the same calls always give the same dispatches.
 - A dispatch grows by one neighbor of the same kind at a time, in order of start and then end: the next
   one ahead if it can join, and otherwise the next one behind. It stops when neither can. So a read
   ahead that was too far away still joins if a long read from behind has closed the gap.

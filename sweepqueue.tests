@@ -10,6 +10,11 @@ fn describe(dispatch: Dispatch) -> Text {
   "{dispatch.kind} {dispatch.range} for {dispatch.parts.map(part => part.id)}"
 }
 
+// The model has to be told this, since it's picked at random.
+pub fn picked_blocker(queue: Queue, id: Int) -> Int? {
+  Int(try queue.ledger.blocker_of(RequestId(id)))
+}
+
 // Serves everything, one dispatch at a time.
 fn Queue.drain(edit self, now: Int = 0) -> List<Text> {
   var served = List<Text>()

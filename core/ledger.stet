@@ -1,8 +1,13 @@
 // Tracks each request from its submission until it has finished, and decides when it may go.
 //
-// A blocked request waits for just one other: the latest that it must follow. When that one
-// finishes, it looks again. So memory stays linear however many requests overlap, and a run of
-// writes to one place forms a chain in which each wakes only the next.
+// A blocked request waits for just one of those that it must follow, and looks again when that one
+// finishes. So memory stays linear however many requests overlap.
+//
+// It begins with the latest, so that a run of writes to one place forms a chain in which each wakes
+// only the next. After that it picks at random, and so looks about log n times for n others. With
+// any fixed order, a crowd could move from each one to the next together, and all look n times.
+import random
+
 import ./range { Range }
 import ./request { Kind, Request, RequestId }
 import ./request_tree { RequestTree }
@@ -148,7 +153,14 @@ pub fn Ledger.finish(edit self, request: Request) -> List<Request> {
     }
 
     follower = @entries[id].request
-    wait_for(edit @entries, id, latest_blocker(@reads, @writes, follower))
+    blocker = random_blocker(@reads, @writes, follower, request.id)
+    prove if blocker is some(blocker_id) {
+      @entries.get(blocker_id) is some(entry) and follower.must_follow(entry.request)
+    } else {
+      every _, entry in @entries { not follower.must_follow(entry.request) }
+    }
+
+    wait_for(edit @entries, id, blocker)
     woken.push(follower)
   }
 
@@ -161,6 +173,21 @@ fn latest_blocker(reads: RequestTree, writes: RequestTree, request: Request) -> 
 
   read = reads.latest_overlap(request) else return write
   max(read, write else read)
+}
+
+// The two ids are the only seed, so the same calls always give the same dispatches.
+fn random_blocker(
+  reads: RequestTree,
+  writes: RequestTree,
+  request: Request,
+  last_blocker: RequestId,
+) -> RequestId? {
+  var rng = random.stream(Int(request.id), Int(last_blocker))
+  turns = rng.next()
+  write = writes.any_overlap(request, turns)
+  if request.kind == :read { return write }
+
+  write else reads.any_overlap(request, turns)
 }
 
 // Blocks a request on another, or makes it ready if there's none.

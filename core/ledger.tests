@@ -30,3 +30,22 @@ test "in a run of writes to one place, each wakes only the next" {
   for _ in 0..5 { writes.push(ledger.add(:write, Range(0, 4))) }
   for at in 0..4 { expect ledger.serve(writes[at]) == [writes[at + 1]] }
 }
+
+test "a crowd behind many writes looks again only a few times each, in whatever order they finish" {
+  var ledger = Ledger(), writes = List<Request>(), reads = List<Request>(), looks = 0
+  for at in 0..256 { writes.push(ledger.add(:write, Range(at, at + 1))) }
+  for _ in 0..64 { reads.push(ledger.add(:read, Range(0, 256))) }
+
+  order = each("ascending", "descending", "as one read hurries them")
+  while not writes.is_empty() {
+    next = match order {
+      "ascending" => 0
+      "descending" => writes.size - 1
+      else => try writes.find_where(write => write.id == ledger.blocker_of(reads[0].id))
+    }
+
+    looks += ledger.serve(writes.remove(next)).size
+  }
+
+  expect looks <= 256 + 64 * 10 and reads.all(request => ledger.state_of(request) == :ready)
+}

@@ -1,4 +1,4 @@
-// A set of requests that can find the latest earlier one that overlaps a given request.
+// A set of requests that can find an earlier one that overlaps a given request.
 //
 // It's an AVL tree in order of position. Each node sums up the ranges and the ids beneath it, so a
 // search skips the subtrees that lie elsewhere, came too late, or can't beat what it has found.
@@ -55,6 +55,44 @@ pub fn RequestTree.latest_overlap(self, request: Request) -> RequestId? {
   search(@root, request, none)
 }
 
+// Returns the id of any request that came before this one and overlaps it. The bits of `turns` say
+// which side to try first at each level, so random bits spread the answers over all that match.
+pub fn RequestTree.any_overlap(self, request: Request, turns: u64) -> RequestId? {
+  claim if result is some(id) {
+    any other: Request {
+      @has(other) and is_earlier_overlap(other, request) and other.id == id
+    }
+  } else {
+    every other: Request { not (@has(other) and is_earlier_overlap(other, request)) }
+  }
+
+  first_match(@root, request, turns)
+}
+
+fn first_match(tree: Tree, request: Request, turns: u64) -> RequestId? {
+  proved require is_sound(tree)
+  claim if result is some(id) {
+    any other: Request {
+      holds(tree, other) and is_earlier_overlap(other, request) and other.id == id
+    }
+  } else {
+    every other: Request {
+      not (holds(tree, other) and is_earlier_overlap(other, request))
+    }
+  }
+
+  :node(node) = tree else return none
+  if not node.summary.may_overlap_earlier(request) { return none }
+
+  own: RequestId? = if is_earlier_overlap(node.request, request) { node.request.id } else { none }
+  rest = turns.rotate_right(1)
+  if turns % 2 == 0 {
+    first_match(node.left, request, rest) else own else first_match(node.right, request, rest)
+  } else {
+    first_match(node.right, request, rest) else own else first_match(node.left, request, rest)
+  }
+}
+
 fn search(tree: Tree, request: Request, best: RequestId?) -> RequestId? {
   proved require is_sound(tree)
   claim if best is some(before) { result is some(id) and before <= id }
@@ -69,10 +107,8 @@ fn search(tree: Tree, request: Request, best: RequestId?) -> RequestId? {
   }
 
   :node(node) = tree else return best
-  Summary { span, oldest, newest } = node.summary
-  if oldest >= request.id or not span.overlaps(request.range) or not beats(newest, best) {
-    return best
-  }
+  newest = node.summary.newest
+  if not node.summary.may_overlap_earlier(request) or not beats(newest, best) { return best }
 
   var found = best
   if is_earlier_overlap(node.request, request) and beats(node.request.id, found) {
@@ -234,6 +270,10 @@ fn lean(node: Node) -> Int { height(node.right) - height(node.left) }
 
 fn summary_of(request: Request) -> Summary {
   Summary { span: request.range, oldest: request.id, newest: request.id }
+}
+
+fn Summary.may_overlap_earlier(self, request: Request) -> Bool {
+  @oldest < request.id and @span.overlaps(request.range)
 }
 
 fn Summary.including(self, tree: Tree) -> Summary {

@@ -9,7 +9,7 @@ fn balanced_height(tree: Tree) -> Int {
   max(left, right) + 1
 }
 
-test "it finds what a search of a list finds, and stays balanced" (steps: List<Step>) {
+test "it finds what a search of a list finds, and stays balanced" (steps: List<Step>, turns: u64) {
   var tree = RequestTree(), list = List<Request>()
   for id, step in steps {
     match step {
@@ -30,6 +30,11 @@ test "it finds what a search of a list finds, and stays balanced" (steps: List<S
     for at, asking in list {
       latest = list[..at].last_where(other => other.range.overlaps(asking.range))
       expect tree.latest_overlap(asking) == latest?.id
+      if tree.any_overlap(asking, turns) is some(found) {
+        expect list[..at].any(other => other.id == found and other.range.overlaps(asking.range))
+      } else {
+        expect latest is none
+      }
     }
   }
 }

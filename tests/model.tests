@@ -1,6 +1,6 @@
 // Compares the queue with a slow model that keeps one list, and searches it for every decision.
 import random
-import sweepqueue { Dispatch, Kind, Limits, Queue, Range }
+import sweepqueue { Dispatch, Kind, Limits, Queue, Range, picked_blocker }
 
 data Job { id: Int, kind: Kind, start: Int, end: Int, expires: Int, is_sent: Bool = false }
 
@@ -12,12 +12,15 @@ type Model {
   jobs: List<Job> = [],
   // Ids, in the order that their jobs were found to have expired.
   expired: List<Int> = [],
+  // For each blocked job's id, the id of the one that it's waiting for.
+  waits_for: Map<Int, Int> = Map(),
   last_seed: (Int, Int) = (-1, -1),
   sweeps_since_jump: Int = 1000,
 }
 
-fn Model.latest_blocker(self, job: Job) -> Job? {
-  try @jobs.last_where(
+// The jobs that this one must follow, oldest first.
+fn Model.blockers(self, job: Job) -> List<Job> {
+  @jobs.filter(
     other => other.id < job.id
       and other.start < job.end
       and job.start < other.end
@@ -25,11 +28,32 @@ fn Model.latest_blocker(self, job: Job) -> Job? {
   )
 }
 
+fn Model.submit(edit self, job: Job) {
+  if @blockers(job).last() is some(latest) { @waits_for[job.id] = latest.id }
+  @jobs.push(job)
+}
+
+// A job that waited for one of these goes on to any other that it must follow, as the queue picks.
+fn Model.finish(edit self, ids: [Int], queue: Queue) {
+  @jobs.retain(job => not ids.has(job.id))
+  for job in @jobs {
+    if not (@waits_for.get(job.id) is some(id) and ids.has(id)) { continue }
+    if picked_blocker(queue, job.id) is some(next) {
+      expect @blockers(job).any(blocker => blocker.id == next)
+      @waits_for[job.id] = next
+    } else {
+      expect @blockers(job).is_empty()
+      @waits_for.swap_remove(job.id)
+    }
+  }
+}
+
 // Returns the first expired job, or what it's waiting for, that can go now.
 fn Model.jump_target(self) -> Job? {
   for id in @expired {
-    var job = @jobs.first_where(each_job => each_job.id == id) else continue
-    while @latest_blocker(job) is some(blocker) { job = blocker }
+    var target = id
+    while @waits_for.get(target) is some(blocker) { target = blocker }
+    job = @jobs.first_where(each_job => each_job.id == target) else continue
     if not job.is_sent { return job }
   }
 
@@ -54,7 +78,7 @@ fn Model.dispatch(edit self, now: Int) -> List<Int>? {
   }
 
   ready = @jobs
-    .filter(job => not job.is_sent and @latest_blocker(job) is none)
+    .filter(job => not job.is_sent and @blockers(job).is_empty())
     .sorted_by(job => (job.start, job.end))
   swept = ready.first_where(job => (job.start, job.end) > @last_seed) else try ready.first()
   target = if @sweeps_since_jump >= @sweep_after_jump { @jump_target() } else { none }
@@ -99,7 +123,7 @@ test "the queue makes the same dispatches as the model" (seed: u32) {
       end = start + 1 + rng.below(1 + rng.below(max_size))
       expires = now - 3 + rng.below(patience)
       id = queue.submit(kind, Range(start, end), tick(expires))
-      model.jobs.push(Job { id: Int(id), kind, start, end, expires })
+      model.submit(Job { id: Int(id), kind, start, end, expires })
     }
 
     for _ in 0..rng.below(depth - in_flight.size + 1) {
@@ -111,7 +135,7 @@ test "the queue makes the same dispatches as the model" (seed: u32) {
     for _ in 0..rng.below(in_flight.size + 1) {
       done = in_flight.remove(rng.below(in_flight.size))
       queue.finish(done)
-      model.jobs.retain(job => not ids_of(done).has(job.id))
+      model.finish(ids_of(done), queue)
     }
 
     expect queue.size() == model.jobs.size
