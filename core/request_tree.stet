@@ -1,7 +1,8 @@
 // A set of requests that can find an earlier one that overlaps a given request.
 //
-// It's an AVL tree in order of position. Each node sums up the ranges and the ids beneath it, so a
-// search skips the subtrees that lie elsewhere, came too late, or can't beat what it has found.
+// It's an AVL tree in order of size class, and then of position. Each node sums up the ranges and
+// the ids beneath it, so a search skips the subtrees that lie elsewhere, came too late, or can't
+// beat what it has found.
 import ./range { Range }
 import ./request { Request, RequestId }
 
@@ -129,7 +130,13 @@ pub fn is_earlier_overlap(other: Request, request: Request) -> Bool {
   other.id < request.id and other.range.overlaps(request.range)
 }
 
-fn precedes(a: Request, b: Request) -> Bool { (a.range.start, a.id) < (b.range.start, b.id) }
+fn precedes(a: Request, b: Request) -> Bool {
+  (size_class(a.range), a.range.start, a.id) < (size_class(b.range), b.range.start, b.id)
+}
+
+// Sizes in one class are within a factor of 4. If wide ranges lay among narrow ones, they'd stretch
+// the span of every subtree, and a search could skip none.
+fn size_class(range: Range) -> Int { range.size().bit_width() / 2 }
 
 fn insert(edit tree: Tree, request: Request) {
   proved require is_sound(tree)
