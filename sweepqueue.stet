@@ -13,7 +13,7 @@ import ./core/deadlines { Deadlines }
 import ./core/ledger { Ledger, ids_are_used_up }
 import ./core/merging { could_join }
 import ./core/range
-import ./core/request
+import ./core/request { are_distinct, has_id }
 import ./core/sweep { Sweep }
 
 pub type Position = range.Position
@@ -328,52 +328,7 @@ pub fn Queue.finish(edit self, dispatch: Dispatch) fails NotInFlight {
   members = dispatch.requests().sorted_by(member => member.id)
   if not members.all(member => @ledger.state_of(member) == :in_flight) { fail NotInFlight {} }
 
-  for at, member in members {
-    invariant every r: Request {
-      @stage_of(r) == if members[..at].has(r) { none } else { (old self).stage_of(r) }
-    }
-
-    invariant @size() == (old self).size() - at
-    invariant @keeps_deadlines_of(old self) and @sweep_owed == old @sweep_owed
-
-    @release(member)
-  }
-}
-
-fn Queue.release(edit self, finished: Request) {
-  proved require @stage_of(finished) == :in_flight
-  claim @limits == old @limits and @size() == (old self).size() - 1
-  claim @keeps_deadlines_of(old self) and @sweep_owed == old @sweep_owed
-  claim every r: Request {
-    @stage_of(r) == if r == finished { none } else { (old self).stage_of(r) }
-  }
-
-  claim terminates
-  claim never panics except ["deep recursion", sorted.SortedMap.count_one_more]
-
-  woken = @ledger.finish(finished)
-
-  // The same requests are waiting as before, though some may now be ready.
-  prove every id: RequestId {
-    id == finished.id
-      or @ledger.state_at(id) == (old @ledger).state_at(id)
-      or ((old @ledger).state_at(id) is some(:blocked(_))
-        and @ledger.state_at(id) is some(:ready | :blocked(_)))
-  }
-
-  for at, follower in woken {
-    invariant every r: Request {
-      @sweep.has(r) == (@ledger.state_of(r) == :ready and (woken[..at].has(r) or not woken.has(r)))
-    }
-
-    invariant @deadlines.tracks(@ledger) and @deadlines.sets_none_back(old @deadlines)
-    invariant every id: RequestId {
-      @deadlines.passes_on(id, @ledger) or any next in woken[at..] { next.id == id }
-    }
-
-    if @ledger.state_of(follower) == :ready { @sweep.add(follower) }
-    @deadlines.wake(follower.id, @ledger)
-  }
+  release_all(members, edit @ledger, edit @sweep, edit @deadlines)
 
   // The deadlines speak of ids, and the queue's claims speak of requests.
   prove every r: Request {
@@ -381,13 +336,90 @@ fn Queue.release(edit self, finished: Request) {
   }
 }
 
+// Takes a dispatch's requests out of flight, and wakes those that were blocked on them.
+fn release_all(
+  members: [Request],
+  edit ledger: Ledger,
+  edit sweep: Sweep,
+  edit deadlines: Deadlines,
+) {
+  proved require are_distinct(members)
+  proved require every member in members { ledger.state_of(member) == :in_flight }
+  proved require every r: Request { sweep.has(r) == (ledger.state_of(r) == :ready) }
+  proved require deadlines.tracks(ledger) and deadlines.passes_all_on(ledger)
+  claim every r: Request { sweep.has(r) == (ledger.state_of(r) == :ready) }
+  claim deadlines.tracks(ledger) and deadlines.passes_all_on(ledger)
+  claim deadlines.sets_none_back(old deadlines)
+  claim ledger.size() == (old ledger).size() - members.size
+  claim ledger.next_id == (old ledger).next_id
+  claim every r: Request {
+    stage_in(ledger, r) == if members.has(r) { none } else { stage_in(old ledger, r) }
+  }
+
+  claim terminates
+  claim never panics except ["deep recursion", sorted.SortedMap.count_one_more]
+
+  var woken = List<Request>()
+  for at, member in members {
+    invariant every r: Request {
+      stage_in(ledger, r) == if members[..at].has(r) { none } else { stage_in(old ledger, r) }
+    }
+
+    invariant ledger.size() == (old ledger).size() - at and ledger.next_id == (old ledger).next_id
+    invariant every r: Request { sweep.has(r) == (ledger.state_of(r) == :ready) }
+    invariant deadlines.tracks(ledger)
+    invariant every id: RequestId { deadlines.passes_on(id, ledger) or has_id(woken, id) }
+
+    woken.append(release(member, edit ledger, edit sweep))
+  }
+
+  deadlines.wake(woken, ledger)
+}
+
+// Forgets a request, and returns those that were blocked on it. The ones that are now ready join
+// the sweep.
+fn release(finished: Request, edit ledger: Ledger, edit sweep: Sweep) -> List<Request> {
+  proved require ledger.state_of(finished) == :in_flight
+  proved require every r: Request { sweep.has(r) == (ledger.state_of(r) == :ready) }
+  claim every r: Request { sweep.has(r) == (ledger.state_of(r) == :ready) }
+  claim ledger.size() == (old ledger).size() - 1 and ledger.next_id == (old ledger).next_id
+  claim every r: Request {
+    stage_in(ledger, r) == if r == finished { none } else { stage_in(old ledger, r) }
+  }
+
+  // The same requests are waiting as before, though some may now be ready.
+  claim ledger.state_at(finished.id) is none and every id: RequestId {
+    id == finished.id
+      or ledger.state_at(id) == (old ledger).state_at(id)
+      or (has_id(result, id)
+        and (old ledger).state_at(id) is some(:blocked(_))
+        and ledger.state_at(id) is some(:ready | :blocked(_)))
+  }
+
+  claim terminates
+  claim never panics except ["deep recursion", sorted.SortedMap.count_one_more]
+
+  woken = ledger.finish(finished)
+  for at, follower in woken {
+    invariant every r: Request {
+      sweep.has(r) == (ledger.state_of(r) == :ready and (woken[..at].has(r) or not woken.has(r)))
+    }
+
+    if ledger.state_of(follower) == :ready { sweep.add(follower) }
+  }
+
+  woken
+}
+
 // The claims above are written in these terms.
 
 pub type Stage = waiting | in_flight
 
 // This is none before a request is submitted, and after it has finished.
-pub spec fn Queue.stage_of(self, r: Request) -> Stage? {
-  if (try @ledger.state_of(r)) == :in_flight { :in_flight } else { :waiting }
+pub spec fn Queue.stage_of(self, r: Request) -> Stage? { stage_in(@ledger, r) }
+
+spec fn stage_in(ledger: Ledger, r: Request) -> Stage? {
+  if (try ledger.state_of(r)) == :in_flight { :in_flight } else { :waiting }
 }
 
 // The requests that haven't finished, in no particular order.

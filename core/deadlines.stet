@@ -6,7 +6,7 @@
 import sorted { SortedMap }
 
 import ./ledger { Ledger }
-import ./request { RequestId }
+import ./request { Request, RequestId, has_id }
 
 type Rank = distinct Int
 type Urgency = due(MonotonicTime) | hurried(Rank)
@@ -90,15 +90,23 @@ pub fn Deadlines.most_urgent(self) -> RequestId? {
   (try @urgent.first()).key.1
 }
 
-// Call this when a waiting request's blocker has finished.
-pub fn Deadlines.wake(edit self, id: RequestId, ledger: Ledger) {
+// Call this with the waiting requests whose blockers have finished.
+pub fn Deadlines.wake(edit self, woken: [Request], ledger: Ledger) {
   proved require @tracks(ledger)
-  claim @tracks(ledger) and @sets_none_back(old self)
-  claim every other: RequestId {
-    if other == id or (old self).passes_on(other, ledger) { @passes_on(other, ledger) }
-  }
+  proved require every id: RequestId { @passes_on(id, ledger) or has_id(woken, id) }
+  claim @tracks(ledger) and @passes_all_on(ledger) and @sets_none_back(old self)
+  claim terminates
+  claim never panics except [sorted.SortedMap.count_one_more]
 
-  if @urgencies.get(id) is some(:hurried(rank)) { @hurry(id, rank, ledger) }
+  // The most urgent goes first, or each in turn could walk the same long chain to lend a lower
+  // rank.
+  by_rank = woken.sorted_by(request => @rank_of(request.id) else @next_rank)
+  for at, request in by_rank {
+    invariant @tracks(ledger) and @sets_none_back(old self)
+    invariant every id: RequestId { @passes_on(id, ledger) or has_id(by_rank[at..], id) }
+
+    if @rank_of(request.id) is some(rank) { @hurry(request.id, rank, ledger) }
+  }
 }
 
 fn Deadlines.hurry(edit self, first: RequestId, rank: Rank, ledger: Ledger) {
@@ -146,13 +154,13 @@ fn Deadlines.hurry(edit self, first: RequestId, rank: Rank, ledger: Ledger) {
   _ = @urgent.put((rank, id), ())
 }
 
+fn Deadlines.rank_of(self, id: RequestId) -> Rank? {
+  if @urgencies.get(id) is some(:hurried(rank)) { rank } else { none }
+}
+
 pub spec fn Deadlines.urgency_of(self, id: RequestId) -> Urgency? { @urgencies.get(id) }
 
 pub spec fn Deadlines.has(self, id: RequestId) -> Bool { @urgencies.has(id) }
-
-spec fn Deadlines.rank_of(self, id: RequestId) -> Rank? {
-  if @urgencies.get(id) is some(:hurried(rank)) { rank } else { none }
-}
 
 pub spec fn Deadlines.is_urgent(self, id: RequestId) -> Bool {
   @rank_of(id) is some(rank) and @urgent.has((rank, id))

@@ -19,6 +19,10 @@ pub fn Request.must_follow(self, other: Request) -> Bool {
   other.id < @id and @range.overlaps(other.range) and (@kind == :write or other.kind == :write)
 }
 
+pub spec fn has_id(requests: [Request], id: RequestId) -> Bool {
+  any request in requests { request.id == id }
+}
+
 pub spec fn are_distinct(requests: [Request]) -> Bool {
   every i, request in requests {
     every j in 0..i { requests[j] != request }
