@@ -92,6 +92,7 @@ fn take_from(edit lane: Lane, seed: Request, limits: Limits) -> Batch {
   var batch = Batch(seed, limits)
   remove(edit lane, seed)
   loop {
+    // The batch's requests have left the lane.
     invariant are_taken(batch.requests.items(), old lane, lane)
 
     // So the seed's nearest neighbors in the lane are also the batch's.
