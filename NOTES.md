@@ -8,6 +8,20 @@
   finished, and not just until they've been dispatched.
 - **What happens at an expiry time?** The request is hurried, and never dropped. Order comes first,
   so what it must follow is hurried ahead of it.
+- **Should all that an expired request must follow be hurried at once?** They go one at a time. A read
+  behind 100 separate writes was the 220th dispatch with 32 in flight, and the 101st with one. Hurrying
+  them together would shorten that wait, at the cost of the others' sweep.
+- **Should a bad spot in a bridged gap fail a caller?** It doesn't if the store says just where it
+  failed. But if the store stops short there, or can only fail the whole dispatch, callers whose own
+  positions are good hear of a failure. The queue could mark those for a retry. Today the program has to
+  retry each part itself, or set `max_gap` to 0.
+- **Should `finish` refuse another queue's identical dispatch?** It can't tell them apart, since it
+  knows a dispatch by its requests' ids, kinds and ranges. With mirrored queues, finishing in the wrong
+  one lets a write overtake another. Refusing it would mean giving each queue a name.
+- **Does the slow case in README.md matter?** It's left, since it takes an unlikely backlog. Submitting
+  20,000 reads of 500 KB, 20,000 of 140 KB that start in the same 100 KB, and then 20,000 small writes
+  that touch only the former takes about 20 s. The cure is a second index, which every request would pay
+  for.
 
 ## Rules that must always hold
 1. Overlapping requests never change order when either is a write.
@@ -27,8 +41,8 @@
   one that was already overdue.
 - A request that was found expired stays so, even if a later call gives an earlier `now`.
 - An expired request that's blocked hurries what it must follow, one at a time. While that one is in
-  flight, the queue serves others. If the latest of them is unfinished it goes first, and the rest go in
-  no set order, though the same calls always give the same dispatches.
+  flight, the queue serves others. It begins with the latest of them, unless that one has finished, and
+  takes the rest in no set order. The same calls always give the same dispatches.
 - A dispatch grows by one neighbor of the same kind at a time, in order of start and then end: the next
   one ahead if it can join, and otherwise the next one behind. It stops when neither can. So a read
   ahead that was too far away still joins if a long read from behind has closed the gap.
@@ -39,5 +53,4 @@
 - A failed write frees the requests that follow it just as a successful one does.
 - A failed range that doesn't touch the dispatch, too much data, or a payload that's missing or the
   wrong size is refused with a `Mismatch`.
-- `finish` refuses a dispatch that isn't in flight. It knows one by its requests' ids, kinds and
-  ranges, so it can't tell it from an identical one of another queue.
+- `finish` refuses a dispatch that isn't in flight.

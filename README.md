@@ -54,9 +54,13 @@ Expired requests go first, so a backlog in which all have expired loses the bene
 your store can fall that far behind, set `sweep_after_jump` to a number such as 16. The queue then
 sweeps on for that many dispatches after each jump.
 
-A request takes about 1 µs of queue time in a backlog of a thousand. In a backlog of a million, it
-takes 1 to 25 µs and about 330 bytes, even if they all overlap (test/scale.stet). The slow case is many
-wide reads behind many separate small writes, since each read may look again after each write.
+Only its expiry time protects a request from a stream of arrivals just ahead of the sweep. One that
+never expires can wait as long as the stream lasts.
+
+A request takes 1 to 4 µs of queue time in a backlog of a thousand. In a backlog of a million, it takes
+2 to 40 µs and about 330 bytes, even if they all overlap. The known slow case needs tens of thousands of
+wide requests that start close together at different positions, and whose sizes are within a factor of
+4. A later request that overlaps only the older of them may then have to search them all.
 
 ## What's proved
 These hold for any sequence of calls.
@@ -77,8 +81,8 @@ These hold for any sequence of calls.
 - **Nothing expired is starved.** Say that a call of `dispatch` finds a request expired, in a queue of
   `n` requests. It then goes within `n * (sweep_after_jump + 1)` more calls of `dispatch`, whatever
   arrives, with whatever expiry times, and however many dispatches are in flight. That doesn't count
-  the calls made while something that it must follow, directly or through others, is in flight, since
-  that wait is up to the store. See `wait_is_bounded` in proved.stet.
+  the calls made while something that it must follow, directly or through others, is in flight. Those
+  are hurried one at a time, so each can add a trip to the store. See `wait_is_bounded` in proved.stet.
 - **No panics or endless loops** in `submit`, `dispatch`, `finish`, `divide`, `scatter` and `gather`.
 
 ### Where the proofs stop
@@ -95,12 +99,16 @@ Calling `scatter` on a write, or `gather` on a read, panics. So does a number ou
 such as a `max_size` or a `unit` of 0.
 
 ## What's only tested
-Which request a dispatch is built around: the order of the sweep, the order among expired requests,
-that the queue doesn't jump before something expires, and that it really sweeps `sweep_after_jump`
-times after a jump. So is that a dispatch grows ahead before it grows behind, and which `Mismatch` a
-refusal gives.
+- That an expired request goes ahead of older ones that haven't expired. The proved bound on its wait
+  allows for serving all of those first.
+- The order of the sweep, and the order among expired requests.
+- That the queue doesn't jump before something expires, and sweeps `sweep_after_jump` times afterward.
+- That a dispatch grows ahead before it grows behind, and which `Mismatch` a refusal gives.
 
-- tests/model.tests compares every dispatch with a plain model.
+The main tests are these.
+- tests/model.tests compares every dispatch with a plain model. Where the queue may hurry any of
+  several requests, the model follows its pick.
 - tests/store.tests runs the queue in front of a store that reorders and fails its work.
 - tests/starvation.tests pits an expired request against streams of arrivals.
 - test/scale.stet drains large backlogs in awkward shapes, and prints the time that they take.
+- test/growth.stet draws backlogs of 60,000 requests, and fails if one takes 20 times as long as usual.

@@ -39,7 +39,7 @@ pub type Mismatch = merging.Mismatch
 // The request is over the size limit by itself, so no dispatch could carry it.
 pub data TooLarge { size: Int, max_size: Int }
 
-// The dispatch has already been finished, or came from another queue.
+// The dispatch has already been finished, or is another queue's and matches none of this one's.
 pub data NotInFlight {}
 
 TooLarge is Shown {
