@@ -100,12 +100,15 @@ pub fn Deadlines.wake(edit self, woken: [Request], ledger: Ledger) {
 
   // The most urgent goes first, or each in turn could walk the same long chain to lend a lower
   // rank.
-  by_rank = woken.sorted_by(request => @rank_of(request.id) else @next_rank)
+  by_rank = woken.sorted_by(request => {
+    if @urgencies.get(request.id) is some(:hurried(rank)) { rank } else { @next_rank }
+  })
+
   for at, request in by_rank {
     invariant @tracks(ledger) and @sets_none_back(old self)
     invariant every id: RequestId { @passes_on(id, ledger) or has_id(by_rank[at..], id) }
 
-    if @rank_of(request.id) is some(rank) { @hurry(request.id, rank, ledger) }
+    if @urgencies.get(request.id) is some(:hurried(rank)) { @hurry(request.id, rank, ledger) }
   }
 }
 
@@ -154,13 +157,13 @@ fn Deadlines.hurry(edit self, first: RequestId, rank: Rank, ledger: Ledger) {
   _ = @urgent.put((rank, id), ())
 }
 
-fn Deadlines.rank_of(self, id: RequestId) -> Rank? {
-  if @urgencies.get(id) is some(:hurried(rank)) { rank } else { none }
-}
-
 pub spec fn Deadlines.urgency_of(self, id: RequestId) -> Urgency? { @urgencies.get(id) }
 
 pub spec fn Deadlines.has(self, id: RequestId) -> Bool { @urgencies.has(id) }
+
+spec fn Deadlines.rank_of(self, id: RequestId) -> Rank? {
+  if @urgencies.get(id) is some(:hurried(rank)) { rank } else { none }
+}
 
 pub spec fn Deadlines.is_urgent(self, id: RequestId) -> Bool {
   @rank_of(id) is some(rank) and @urgent.has((rank, id))
