@@ -1,36 +1,20 @@
 # Notes
 
 ## Open questions about the spec
-- **What about one request that's over the size limit by itself?** It's refused, since the limit
-  usually stands for what the store can take. Splitting it is left to the caller.
-- **Does "never change order" hold while the store is at work?** Yes. A store may finish its
-  dispatches in any order, so a request is held until the ones that it must follow have been reported
-  finished, and not just until they've been dispatched.
-- **What happens at an expiry time?** The request is hurried, and never dropped. Order comes first,
-  so what it must follow is hurried ahead of it.
-- **Should all that an expired request must follow be hurried at once?** They go one at a time. A read
-  behind 100 separate writes was the 220th dispatch with 32 in flight, and the 101st with one. Hurrying
-  them together would shorten that wait, at the cost of the others' sweep.
 - **Should a bad spot in a bridged gap fail a caller?** It doesn't if the store says just where it
   failed. But if the store stops short there, or can only fail the whole dispatch, callers whose own
   positions are good hear of a failure. The queue could mark those for a retry. Today the program has to
   retry each part itself, or set `max_gap` to 0.
-- **Should `finish` refuse another queue's identical dispatch?** It can't tell them apart, since it
-  knows a dispatch by its requests' ids, kinds and ranges. With mirrored queues, finishing in the wrong
-  one lets a write overtake another. Refusing it would mean giving each queue a name.
-- **Does the slow case in README.md matter?** It's left, since it takes an unlikely backlog. Submitting
-  20,000 reads of 500 KB, 20,000 of 140 KB that start in the same 100 KB, and then 20,000 small writes
-  that touch only the former takes about 20 s. The cure is a second index, which every request would pay
-  for.
 
 ## Rules that must always hold
-1. Overlapping requests never change order when either is a write.
-2. A merged request never exceeds the size limit.
+1. Overlapping requests never change order when either is a write. A store may finish its dispatches
+   in any order, so a request is held until all that it must follow has finished.
+2. A merged request never exceeds the size limit. A request that's over it by itself is refused.
 3. Writes are never joined across a gap, so nothing is written that nobody asked to write.
 4. Every caller receives exactly the range that it asked for, and hears of a failure exactly when
    part of that range failed.
 5. No request is lost, stuck or served twice.
-6. A busy neighborhood can't keep an expired request waiting.
+6. A busy neighborhood can't keep an expired request waiting. It's hurried, and never dropped.
 
 ## Other rules
 - A sweep only goes up, by start and then end, and then begins again at the lowest request. A request
@@ -53,4 +37,5 @@
 - A failed write frees the requests that follow it just as a successful one does.
 - A failed range that doesn't touch the dispatch, too much data, or a payload that's missing or the
   wrong size is refused with a `Mismatch`.
-- `finish` refuses a dispatch that isn't in flight.
+- `finish` refuses a dispatch that isn't in flight. It needn't tell another queue's identical dispatch
+  from its own.

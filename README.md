@@ -57,6 +57,10 @@ sweeps on for that many dispatches after each jump.
 Only its expiry time protects a request from a stream of arrivals just ahead of the sweep. One that
 never expires can wait as long as the stream lasts.
 
+**If you mirror queues, finish each dispatch in the queue that sent it.** `finish` knows a dispatch
+only by its requests' ids, kinds and ranges, so it accepts another queue's identical one. That frees
+what must follow the queue's own dispatch too early, and a write can then overtake another.
+
 A request takes 1 to 4 µs of queue time in a backlog of a thousand. In a backlog of a million, it takes
 2 to 40 µs and about 330 bytes, even if they all overlap. The known slow case needs tens of thousands of
 wide requests that start close together at different positions, and whose sizes are within a factor of
