@@ -8,12 +8,16 @@ const width = 48
 // Each position holds two items, so that a slip between positions and items shows.
 const unit = 2
 
+// What a store does with a job that has a bad position in it.
+type Failure = says_where | stops_short | fails_whole_job
+
 data Caller { range: Range, expected: List<Int> }
 
 type World {
   queue: Queue,
   // Every read or write of these positions fails.
   bad: List<Int>,
+  failure: Failure = :says_where,
   store: List<Int> = List.filled(width * unit, -1),
   // What the store would hold if nothing were queued.
   unqueued: List<Int> = List.filled(width * unit, -1),
@@ -22,13 +26,24 @@ type World {
   items_written: Int = 0,
 }
 
+// How many of a job's positions the store gets through.
+fn World.reach(self, job: Range) -> Int {
+  first_bad = @bad.filter(at => job.has(at)).min() else return job.size()
+  match @failure {
+    :says_where => job.size()
+    :stops_short => first_bad - job.start
+    :fails_whole_job => 0
+  }
+}
+
 fn World.submit(edit self, kind: Kind, range: Range, expires: MonotonicTime) {
   id = @queue.submit(kind, range, expires)
   (first, last) = (range.start * unit, range.end * unit)
   if kind == :write {
     @payloads[id] = List.filled_by(last - first, i => @items_written + i)
     @items_written += last - first
-    @unqueued[first..last].copy_from(@payloads[id])
+    written = @reach(range) * unit
+    @unqueued[first..first + written].copy_from(@payloads[id][..written])
   }
 
   @callers[id] = Caller { range, expected: copy @unqueued[first..last] }
@@ -36,8 +51,16 @@ fn World.submit(edit self, kind: Kind, range: Range, expires: MonotonicTime) {
 
 fn World.carry_out(edit self, dispatch: Dispatch) {
   expect dispatch.range.size() <= @queue.limits.max_size
-  (first, last) = (dispatch.range.start * unit, dispatch.range.end * unit)
-  failed = @bad.filter(at => dispatch.range.has(at)).map(at => Range(at, at + 1))
+  reach = @reach(dispatch.range)
+  (first, last) = (dispatch.range.start * unit, (dispatch.range.start + reach) * unit)
+  failed = if @failure == :says_where {
+    @bad.filter(at => dispatch.range.has(at)).map(at => Range(at, at + 1))
+  } else if reach < dispatch.range.size() {
+    [Range(dispatch.range.start + reach, dispatch.range.end)]
+  } else {
+    List<Range>()
+  }
+
   match dispatch.kind {
     :read => {
       data = copy @store[first..last]
@@ -47,7 +70,7 @@ fn World.carry_out(edit self, dispatch: Dispatch) {
       }
     }
     :write => {
-      @store[first..last].copy_from(dispatch.gather(@payloads, unit))
+      @store[first..last].copy_from(dispatch.gather(@payloads, unit)[..last - first])
       for reply in dispatch.divide(failed) {
         @answer(reply.id, reply.range, if reply.outcome is :failed(own) { own } else { [] })
       }
@@ -60,9 +83,31 @@ fn World.carry_out(edit self, dispatch: Dispatch) {
 fn World.answer(edit self, id: RequestId, range: Range, failed: [Range]) {
   caller = @callers.swap_remove(id) else panic("a caller was answered twice")
   expect range == caller.range
+  reached = range.start + @reach(range)
   for at in 0..width {
-    expect failed.any(own => own.has(at)) == (range.has(at) and @bad.has(at))
+    expect failed.any(own => own.has(at)) == (range.has(at) and (@bad.has(at) or at >= reached))
   }
+}
+
+// Submits requests that go as one dispatch, and carries it out.
+fn World.serve_together(edit self, kind: Kind, ranges: [Range]) {
+  now = MonotonicTime.distant_past()
+  for range in ranges { @submit(kind, range, now + 1h) }
+  dispatch = @queue.dispatch(now) else panic("nothing was dispatched")
+  expect dispatch.parts.size == ranges.size
+  @carry_out(dispatch)
+  expect @callers.is_empty() and @store == @unqueued
+}
+
+test "a bad spot in a bridged gap fails no reader" {
+  queue = Queue(Limits { max_size: 16, max_gap: 2 })
+  var world = World { queue, bad: [5], failure: each(Failure.all) }
+  world.serve_together(:read, [Range(0, 4), Range(6, 10), Range(12, 16)])
+}
+
+test "a bad spot in one of several joined writes fails only that one" {
+  var world = World { queue: Queue(Limits { max_size: 16 }), bad: [5], failure: each(Failure.all) }
+  world.serve_together(:write, [Range(0, 4), Range(4, 8), Range(8, 12)])
 }
 
 test "every caller is answered once, with what it would have got without the queue" (seed: u32) {
