@@ -115,6 +115,7 @@ test "every caller is answered once, with what it would have got without the que
   var world = World {
     queue: Queue(Limits { max_size: 6 + rng.below(20), max_gap: rng.below(5) }),
     bad: List.filled_by(rng.below(5), _ => rng.below(width)),
+    failure: each(Failure.all),
   }
 
   var now = MonotonicTime.distant_past(), to_submit = 100
