@@ -1,10 +1,7 @@
 # Notes
 
 ## Open questions about the spec
-- **Should a bad spot in a bridged gap fail a caller?** It doesn't if the store says just where it
-  failed. But if the store stops short there, or can only fail the whole dispatch, callers whose own
-  positions are good hear of a failure. The queue could mark those for a retry. Today the program has to
-  retry each part itself, or set `max_gap` to 0.
+None.
 
 ## Rules that must always hold
 1. Overlapping requests never change order when either is a write. A store may finish its dispatches
@@ -15,6 +12,11 @@
    part of that range failed.
 5. No request is lost, stuck or served twice.
 6. A busy neighborhood can't keep an expired request waiting. It's hurried, and never dropped.
+7. A caller that's answered by `scatter_prefix` or `divide_prefix` is done only if its whole range
+   succeeded, and fails only if the bad position has to be one of its own.
+8. A retry ends in done or failed, and never in another retry.
+9. Retrying never lets overlapping requests change order when either is a write, and leaves no request
+   stuck.
 
 ## Other rules
 - A sweep only goes up, by start and then end, and then begins again at the lowest request. A request
@@ -36,6 +38,6 @@
 - A bridged gap may cover positions that are being written, since nobody is given the gap's data.
 - A failed write frees the requests that follow it just as a successful one does.
 - A failed range that doesn't touch the dispatch, too much data, or a payload that's missing or the
-  wrong size is refused with a `Mismatch`.
-- `finish` refuses a dispatch that isn't in flight. It needn't tell another queue's identical dispatch
-  from its own.
+  wrong size is refused with a `Mismatch`. A count over the dispatch's size is refused as too much data.
+- `finish` refuses a dispatch that isn't in flight, and any retry, with `NotInFlight`. It needn't tell
+  another queue's identical dispatch from its own.

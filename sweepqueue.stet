@@ -34,12 +34,18 @@ pub type Reply = merging.Reply
 pub type Outcome = merging.Outcome
 pub type ReadReply<T> = merging.ReadReply<T>
 pub type ReadOutcome<T> = merging.ReadOutcome<T>
+pub type Count = merging.Count
+pub type PrefixReply = merging.PrefixReply
+pub type PrefixOutcome = merging.PrefixOutcome
+pub type PrefixReadReply<T> = merging.PrefixReadReply<T>
+pub type PrefixReadOutcome<T> = merging.PrefixReadOutcome<T>
 pub type Mismatch = merging.Mismatch
 
 // The request is over the size limit by itself, so no dispatch could carry it.
 pub data TooLarge { size: Int, max_size: Int }
 
-// The dispatch has already been finished, or is another queue's and matches none of this one's.
+// The dispatch has already been finished, is a retry, or is another queue's and matches none of
+// this one's.
 pub data NotInFlight {}
 
 TooLarge is Shown {
@@ -137,6 +143,7 @@ pub fn Queue.dispatch(edit self, now: MonotonicTime) -> Dispatch? {
   claim if result is some(dispatch) {
     dispatch.range.end - dispatch.range.start <= @limits.max_size
       and dispatch.bridges_at_most(@limits.max_gap)
+      and not dispatch.is_retry
   }
 
   // Nothing goes while an earlier request that overlaps it is unfinished, unless both are reads.
@@ -305,12 +312,14 @@ fn Queue.choose_seed(edit self) -> Request? {
 }
 
 // Reports that the store is done with a dispatch, whether or not it succeeded, which frees the
-// requests that must follow it. To retry without losing your place in the order, do so before this.
+// requests that must follow it. Carry out its retries before this, so that they keep their place in
+// the order. A retry is never finished itself.
 pub fn Queue.finish(edit self, dispatch: Dispatch) fails NotInFlight {
   claim @limits == old @limits and @next_id() == (old self).next_id()
-  claim succeeds == every r: Request {
-    if dispatch.carries(r) { (old self).stage_of(r) == :in_flight }
-  }
+  claim succeeds
+    == (not dispatch.is_retry and every r: Request {
+      if dispatch.carries(r) { (old self).stage_of(r) == :in_flight }
+    })
 
   claim if fails { identical(self, old self) }
   claim if succeeds { @size() == (old self).size() - dispatch.parts.size }
@@ -323,6 +332,8 @@ pub fn Queue.finish(edit self, dispatch: Dispatch) fails NotInFlight {
   claim @keeps_deadlines_of(old self) and @sweeps_owed() == (old self).sweeps_owed()
   claim terminates
   claim never panics except ["deep recursion", sorted.SortedMap.count_one_more]
+
+  if dispatch.is_retry { fail NotInFlight {} }
 
   // Going oldest first means that a follower isn't woken by one member only to block on the next.
   members = dispatch.requests().sorted_by(member => member.id)

@@ -1,7 +1,7 @@
 // Merges neighboring requests into one dispatch, with a map of where each of them lies in it.
-part dividing
+part dividing, retrying
 
-import ./range { Range }
+import ./range { Position, Range }
 import ./range_set { RangeSet, are_apart, covers }
 import ./request { Kind, Request, RequestId, are_distinct, are_in_order }
 
@@ -24,8 +24,11 @@ pub type Dispatch {
   pub readonly kind: Kind,
   pub readonly range: Range,
   pub readonly parts: List<Part>,
+  // A retry repeats one part of another dispatch. It's that one that's in flight, and gets
+  // finished.
+  pub readonly is_retry: Bool = false,
 }
-  claim @parts.size > 0
+  claim @parts.size > 0 and if @is_retry { @parts.size == 1 }
   claim every part in @parts {
     @range.contains(part.range) and @range.start + part.offset == part.range.start
   }
@@ -127,7 +130,7 @@ fn Batch.can_join(self, request: Request, side: Side) -> Bool {
 }
 
 pub fn Batch.to_dispatch(self) -> Dispatch {
-  claim result.bridges_at_most(@limits.max_gap)
+  claim result.bridges_at_most(@limits.max_gap) and not result.is_retry
   claim every request: Request { result.carries(request) == @requests.items().has(request) }
   claim result.kind == @kind and result.range == @range and result.parts.size == @requests.size
   claim every i, part in result.parts {

@@ -1,7 +1,7 @@
 // Runs the queue in front of a store that carries out its dispatches in any order, and sometimes
 // fails. Callers must see what they'd have seen if each request had run alone, as it was submitted.
 import random
-import sweepqueue { Dispatch, Kind, Limits, Queue, Range, RequestId }
+import sweepqueue { Dispatch, Kind, Limits, NotInFlight, Queue, Range, RequestId }
 
 const width = 48
 
@@ -12,6 +12,9 @@ const unit = 2
 type Failure = says_where | stops_short | fails_whole_job
 
 data Caller { range: Range, expected: List<Int> }
+
+// A dispatch in flight, and the jobs that the store has left to do for it.
+data Trip { dispatch: Dispatch, jobs: List<Dispatch> }
 
 type World {
   queue: Queue,
@@ -49,35 +52,70 @@ fn World.submit(edit self, kind: Kind, range: Range, expires: MonotonicTime) {
   @callers[id] = Caller { range, expected: copy @unqueued[first..last] }
 }
 
-fn World.carry_out(edit self, dispatch: Dispatch) {
-  expect dispatch.range.size() <= @queue.limits.max_size
-  reach = @reach(dispatch.range)
-  (first, last) = (dispatch.range.start * unit, (dispatch.range.start + reach) * unit)
-  failed = if @failure == :says_where {
-    @bad.filter(at => dispatch.range.has(at)).map(at => Range(at, at + 1))
-  } else if reach < dispatch.range.size() {
-    [Range(dispatch.range.start + reach, dispatch.range.end)]
-  } else {
-    List<Range>()
+// Carries out one of the trip's jobs, and finishes its dispatch if that leaves none.
+fn World.advance(edit self, edit trip: Trip, job_index: Int) {
+  retries = @carry_out(trip.jobs.remove(job_index))
+  for retry in retries { expect @queue.finish(retry) fails NotInFlight {} }
+  trip.jobs.append(retries)
+  if trip.jobs.is_empty() { @queue.finish(trip.dispatch) }
+}
+
+// Answers the callers that it can, and returns the others' retries.
+fn World.carry_out(edit self, job: Dispatch) -> List<Dispatch> {
+  expect job.range.size() <= @queue.limits.max_size
+  reach = @reach(job.range)
+  (first, last) = (job.range.start * unit, (job.range.start + reach) * unit)
+  if job.kind == :write {
+    @store[first..last].copy_from(job.gather(@payloads, unit)[..last - first])
   }
 
-  match dispatch.kind {
-    :read => {
-      data = copy @store[first..last]
-      for reply in dispatch.scatter(data, failed, unit) {
-        if reply.outcome is :done(own) { expect own == @callers[reply.id].expected }
-        @answer(reply.id, reply.range, if reply.outcome is :failed(own) { own } else { [] })
+  data = copy @store[first..last]
+  if @failure == :says_where {
+    @answer_exactly(job, data)
+    return []
+  }
+
+  retries = @answer_from_prefix(job, data)
+  expect retries.is_empty() or not job.is_retry
+  retries
+}
+
+fn World.answer_exactly(edit self, job: Dispatch, data: [Int]) {
+  failed = @bad.filter(at => job.range.has(at)).map(at => Range(at, at + 1))
+  match job.kind {
+    :read => for reply in job.scatter(data, failed, unit) {
+      if reply.outcome is :done(own) { expect own == @callers[reply.id].expected }
+      @answer(reply.id, reply.range, if reply.outcome is :failed(own) { own } else { [] })
+    }
+    :write => for reply in job.divide(failed) {
+      @answer(reply.id, reply.range, if reply.outcome is :failed(own) { own } else { [] })
+    }
+  }
+}
+
+fn World.answer_from_prefix(edit self, job: Dispatch, data: [Int]) -> List<Dispatch> {
+  var retries = List<Dispatch>()
+  match job.kind {
+    :read => for reply in job.scatter_prefix(data, unit) {
+      match reply.outcome {
+        :done(own) => {
+          expect own == @callers[reply.id].expected
+          @answer(reply.id, reply.range, [])
+        }
+        :failed(rest) => @answer(reply.id, reply.range, [rest])
+        :retry(retry) => retries.push(retry)
       }
     }
-    :write => {
-      @store[first..last].copy_from(dispatch.gather(@payloads, unit)[..last - first])
-      for reply in dispatch.divide(failed) {
-        @answer(reply.id, reply.range, if reply.outcome is :failed(own) { own } else { [] })
+    :write => for reply in job.divide_prefix(data.size / unit) {
+      match reply.outcome {
+        :done => @answer(reply.id, reply.range, [])
+        :failed(rest) => @answer(reply.id, reply.range, [rest])
+        :retry(retry) => retries.push(retry)
       }
     }
   }
 
-  @queue.finish(dispatch)
+  retries
 }
 
 fn World.answer(edit self, id: RequestId, range: Range, failed: [Range]) {
@@ -95,8 +133,9 @@ fn World.serve_together(edit self, kind: Kind, ranges: [Range]) {
   for range in ranges { @submit(kind, range, now + 1h) }
   dispatch = @queue.dispatch(now) else panic("nothing was dispatched")
   expect dispatch.parts.size == ranges.size
-  @carry_out(dispatch)
-  expect @callers.is_empty() and @store == @unqueued
+  var trip = Trip { dispatch, jobs: [dispatch] }
+  while not trip.jobs.is_empty() { @advance(edit trip, 0) }
+  expect @queue.is_empty() and @callers.is_empty() and @store == @unqueued
 }
 
 test "a bad spot in a bridged gap fails no reader" {
@@ -111,7 +150,7 @@ test "a bad spot in one of several joined writes fails only that one" {
 }
 
 test "every caller is answered once, with what it would have got without the queue" (seed: u32) {
-  var rng = random.new(seed), in_flight = List<Dispatch>()
+  var rng = random.new(seed), in_flight = List<Trip>()
   var world = World {
     queue: Queue(Limits { max_size: 6 + rng.below(20), max_gap: rng.below(5) }),
     bad: List.filled_by(rng.below(5), _ => rng.below(width)),
@@ -127,9 +166,17 @@ test "every caller is answered once, with what it would have got without the que
       to_submit -= 1
     }
 
-    while in_flight.size < 4 and world.queue.dispatch(now) is some(sent) { in_flight.push(sent) }
+    while in_flight.size < 4 and world.queue.dispatch(now) is some(sent) {
+      in_flight.push(Trip { dispatch: sent, jobs: [sent] })
+    }
+
     expect in_flight.is_empty() == world.queue.is_empty()
-    if not in_flight.is_empty() { world.carry_out(in_flight.remove(rng.below(in_flight.size))) }
+    if in_flight.is_empty() { continue }
+
+    // Other dispatches come and go between a dispatch and its retries, which run in any order.
+    edit trip = in_flight[rng.below(in_flight.size)]
+    world.advance(edit trip, rng.below(trip.jobs.size))
+    in_flight.retain(other => not other.jobs.is_empty())
   }
 
   expect world.callers.is_empty() and world.store == world.unqueued
