@@ -1,6 +1,7 @@
 // What's proved about the package as its users call it.
 import ./sweepqueue {
-  Dispatch, Kind, Queue, ReadReply, Range, Request, RequestId, Unit, only_earlier_dispatches_hold,
+  Dispatch, Kind, PrefixReadReply, Queue, ReadReply, Range, Request, RequestId, Unit,
+  only_earlier_dispatches_hold,
 }
 
 pub type Call = submit(Kind, Range, MonotonicTime) | dispatch(MonotonicTime) | finish(Dispatch)
@@ -169,6 +170,14 @@ pub fn scatter_bytes(
   unit: Unit,
 ) -> List<ReadReply<u8>> {
   dispatch.scatter(data, failed, unit)
+}
+
+pub fn scatter_prefix_bytes(
+  dispatch: Dispatch,
+  data: [u8],
+  unit: Unit,
+) -> List<PrefixReadReply<u8>> {
+  dispatch.scatter_prefix(data, unit)
 }
 
 pub fn gather_bytes(

@@ -1,7 +1,7 @@
 // Merges neighboring requests into one dispatch, with a map of where each of them lies in it.
 part dividing, retrying
 
-import ./range { Position, Range }
+import ./range { Range }
 import ./range_set { RangeSet, are_apart, covers }
 import ./request { Kind, Request, RequestId, are_distinct, are_in_order }
 
