@@ -1,6 +1,6 @@
 // What's proved about the package as its users call it.
 import ./sweepqueue {
-  Dispatch, Kind, PrefixReadReply, Queue, ReadReply, Range, Request, RequestId, Unit,
+  Count, Dispatch, Kind, PrefixReadReply, Queue, ReadReply, Range, Request, RequestId, Unit,
   only_earlier_dispatches_hold,
 }
 
@@ -158,6 +158,106 @@ spec fn sweeps_left(queue: Queue, request: Request) -> Int {
 
 spec fn count_waiting(queue: Queue, backlog: [Request]) -> Int {
   backlog.count(r => queue.stage_of(r) == :waiting)
+}
+
+// Nobody fails for a bad spot that isn't their own, and nobody with one of their own is done.
+//
+// The store's bad positions can lie anywhere. All that it promises is that none is among those that
+// succeeded, and that it only falls short if the dispatch has one.
+pub proof fn only_own_bad_spots_count(dispatch: Dispatch, bad: [Int], count: Count) {
+  require is_honest(dispatch.range, bad, count)
+  claim every reply in dispatch.divide_prefix(count) {
+    (if reply.outcome is :done { not is_bad(reply.range, bad) })
+      and if reply.outcome is :failed(_) { is_bad(reply.range, bad) }
+  }
+
+  tells_bad_from_good(dispatch, bad, count)
+}
+
+pub proof fn only_own_bad_spots_count_for_reads(
+  dispatch: Dispatch,
+  bad: [Int],
+  data: [u8],
+  unit: Unit,
+) {
+  require dispatch.kind == :read and is_honest(dispatch.range, bad, data.size / unit)
+  claim if dispatch.scatter_prefix(data, unit) returns replies {
+    every reply in replies {
+      (if reply.outcome is :done(_) { not is_bad(reply.range, bad) })
+        and if reply.outcome is :failed(_) { is_bad(reply.range, bad) }
+    }
+  }
+
+  tells_bad_from_good(dispatch, bad, data.size / unit)
+}
+
+proof fn tells_bad_from_good(dispatch: Dispatch, bad: [Int], count: Int) {
+  require count >= 0 and is_honest(dispatch.range, bad, count)
+  claim every part in dispatch.parts {
+    if dispatch.spares(part, count) { not is_bad(part.range, bad) }
+  }
+
+  claim every part in dispatch.parts {
+    every rest: Range {
+      if dispatch.blames(part, count, rest) { is_bad(part.range, bad) }
+    }
+  } by {
+    prove if dispatch.blames(part, count, rest) {
+      rest.has(rest.start) and dispatch.has_in_rest(rest.start, count)
+    }
+  }
+
+  prove every position in bad {
+    dispatch.range.has(position) == dispatch.has_in_rest(position, count)
+  }
+}
+
+spec fn is_honest(job: Range, bad: [Int], count: Int) -> Bool {
+  (every position in bad { not (job.start <= position < job.start + count) })
+    and (count == job.size() or is_bad(job, bad))
+}
+
+spec fn is_bad(range: Range, bad: [Int]) -> Bool {
+  any position in bad { range.has(position) }
+}
+
+// A retry neither lets anything overtake its request, nor leaves anything stuck.
+//
+// It only serves a request that's in flight, and `dispatch` sends nothing that must follow one of
+// those. Trying to finish it changes nothing, and the original dispatch can still be finished.
+pub fn retries_keep_their_place(
+  edit queue: Queue,
+  now: MonotonicTime,
+  count: Count,
+) -> ProofOnly<Bool> {
+  claim succeeds and result
+
+  dispatch = queue.dispatch(now) else return proof_only(true)
+  replies = dispatch.divide_prefix(count) catch _ {
+    return proof_only(count > dispatch.range.size())
+  }
+
+  spec sent = queue
+  for reply in replies {
+    invariant identical(queue, sent)
+
+    :retry(job) = reply.outcome else continue
+    queue.finish(job) catch _ { continue }
+    return proof_only(false)
+  }
+
+  spec are_held = identical(queue, sent) and every reply in replies {
+    every r: Request {
+      if reply.outcome is :retry(job) and job.carries(r) { queue.stage_of(r) == :in_flight }
+    }
+  }
+
+  queue.finish(dispatch)
+  proof_only(
+    are_held and every r: Request {
+      if dispatch.carries(r) { queue.stage_of(r) is none }
+    }
+  )
 }
 
 // A generic function is only proved for the types that the package gives it, so these give it
