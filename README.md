@@ -21,13 +21,14 @@ fn main() {
 
   while queue.dispatch(Clock.monotonic()) is some(dispatch) {
     data = store[dispatch.range.start..dispatch.range.end]  // One read, of 4..15.
-    queue.finish(dispatch)
     for reply in dispatch.scatter(data) {
       match reply.outcome {
         :done(own) => Console.print("request {reply.id}: {own.utf8_lossy()}")
         :failed(ranges) => Console.print("request {reply.id} failed at {ranges}")
       }
     }
+
+    queue.finish(dispatch)
   }
 }
 ```
@@ -41,15 +42,86 @@ demo/main.stet, which `stet run demo/main.stet` runs.
 | `Queue(limits, sweep_after_jump = 0)` | Makes a queue. `max_size` limits a dispatch, gaps included. `max_gap` is the longest gap to read across. |
 | `queue.submit(kind, range, expires)` | Adds a `:read` or a `:write`, and returns its id. It fails if the range alone is over `max_size`. |
 | `queue.dispatch(now)` | Returns the store's next job, or none if nothing can go yet. Any number may be in flight. |
-| `queue.finish(dispatch)` | Says that the store is done with it. **Finish every dispatch, even one that failed,** or what must follow it waits forever. To retry in order, retry first. |
+| `queue.finish(dispatch)` | Says that the store is done with it. **Finish every dispatch, even one that failed,** or what must follow it waits forever. Carry out its retries first. A retry itself is refused, which changes nothing. |
 | `queue.size()`, `queue.is_empty()` | Count the unfinished requests, including those in flight. |
 | `dispatch.kind`, `.range`, `.parts` | The job, and its map: each request's `id`, `range` and `offset`, in order of position. |
 | `dispatch.gather(payloads, unit = 1)` | Joins a write's data, from a Map of each request's id to its payload. |
 | `dispatch.divide(failed = [])` | Tells each caller that it's done, or which of its own positions failed. `failed` lists ranges of the store, so `[dispatch.range]` fails everyone. |
 | `dispatch.scatter(data, failed = [], unit = 1)` | The same for a read, with each caller's slice of the data. If the data stops short, the rest has failed. |
+| `dispatch.divide_prefix(count)` | Given how many positions succeeded from the start, tells each caller that it's done, has failed, or is to retry. |
+| `dispatch.scatter_prefix(data, unit = 1)` | The same for a read, given the data that it got, with each caller's slice of it. |
+| `dispatch.is_retry` | Whether this job came from one of those two, and not from the queue. |
 
-If positions are blocks and data is bytes, pass the block size as `unit`.
+If positions are blocks and data is bytes, pass the block size as `unit`. A `count` is always in positions.
 
+### Which call suits your store
+| When a job goes wrong, the store | For a read | For a write |
+|-|-|-|
+| says exactly which positions failed | `scatter(data, failed)` | `divide(failed)` |
+| stops because nothing further can succeed, as at the end of a file | `scatter(data)` | `divide([rest])` |
+| stops at or before a bad spot, and what's beyond may be good | `scatter_prefix(data)` | `divide_prefix(count)` |
+| can only fail the whole job | `scatter_prefix` with no data | `divide_prefix(0)` |
+
+With the last two kinds of store, `scatter` and `divide` would fail callers for a bad spot in a gap, or
+in a neighbor's range. The prefix calls only assume that some position is bad in *the rest*, which is
+what remains of the dispatch after what succeeded. Each caller gets the first of these that fits.
+1. `:done`, if none of its range is in the rest.
+2. `:failed(rest)`, if all of the rest lies within its range.
+3. `:retry(job)`, with a `Dispatch` for that request alone and its whole range. Gather for it and divide
+   its answer as for any other. It ends in done or failed.
+
+**Carry out the retries, and then finish the original dispatch.** Until then it holds back whatever must
+follow it. The queue can't tell if you finish it too early, and a retry could then run out of order.
+
+```stet
+import local/sweepqueue { Limits, Queue, Range }
+
+const tape = "the quick brown fox"
+const bad_spot = 9
+
+fn read_tape(range: Range) -> [u8] {
+  tape.bytes[range.start..if range.has(bad_spot) { bad_spot } else { range.end }]
+}
+
+fn main() {
+  var queue = Queue(Limits { max_size: 16, max_gap: 2 })
+  for range in [Range(4, 9), Range(8, 12), Range(10, 15)] {
+    _ = queue.submit(:read, range, expires: Clock.monotonic() + 50ms)
+  }
+
+  while queue.dispatch(Clock.monotonic()) is some(dispatch) {
+    var jobs = Deque.of([dispatch])
+    while jobs.pop_front() is some(job) {
+      Console.print("read {job.range}")
+      for reply in job.scatter_prefix(read_tape(job.range)) {
+        match reply.outcome {
+          :done(own) => Console.print("  request {reply.id}: {own.utf8_lossy()}")
+          :failed(rest) => Console.print("  request {reply.id} failed at {rest}")
+          :retry(alone) => jobs.push_back(alone)
+        }
+      }
+    }
+
+    queue.finish(dispatch)  // Only now, since its retries are over.
+  }
+}
+```
+
+That's demo/retries.stet, and `stet run demo/retries.stet` prints:
+
+```text
+read 4..15
+  request 0: quick
+read 8..12
+  request 1 failed at 9..12
+read 10..15
+  request 2: brown
+```
+
+A write's loop is the same, with `job.gather(payloads)` and `job.divide_prefix(count)`. Keep each
+payload until its request is done or has failed, since a retry needs it again.
+
+### What to watch for
 Expired requests go first, so a backlog in which all have expired loses the benefit of sweeping. If
 your store can fall that far behind, set `sweep_after_jump` to a number such as 16. The queue then
 sweeps on for that many dispatches after each jump.
@@ -76,9 +148,16 @@ These hold for any sequence of calls.
   them, and ends with the one that reaches furthest.
 - **Merging.** Among the requests of its kind that have nothing left to follow, a dispatch skips none
   between its first part and its last. It leaves out one that could join only if a nearer one can't.
-- **Replies.** Each caller's reply is for the range that it asked for. It has exactly that range's
-  data, or else exactly the positions in it that failed, as ascending ranges that don't touch.
-  `gather` puts each payload in its place.
+- **Replies.** Each caller's reply is for the range that it asked for. From `scatter` or `divide`, it's
+  done, or else has exactly the positions in it that failed, as ascending ranges that don't touch. A
+  reader that's done has exactly its range's data. `gather` puts each payload in its place.
+- **Bad spots.** `scatter_prefix` and `divide_prefix` answer by the three rules above, and refuse only
+  too much data or too large a count. Say that no position that succeeded is bad, and that the store
+  only falls short if the job has a bad one. Then a caller that's done has no bad position of its own,
+  and one that has failed does.
+- **Retries.** Dividing a retry's answer never gives another retry. A retry covers only its own request,
+  which is in flight until the original dispatch is finished, so nothing that must follow it is
+  dispatched before then. `finish` refuses a retry and changes nothing, and still accepts the original.
 - **Nothing is lost.** A request waits until it's dispatched, goes once, and is in flight until it's
   finished. If any request is waiting, `dispatch` only returns none while something is in flight.
   `size` and `is_empty` count exactly the unfinished requests.
@@ -87,20 +166,23 @@ These hold for any sequence of calls.
   arrives, with whatever expiry times, and however many dispatches are in flight. That doesn't count
   the calls made while something that it must follow, directly or through others, is in flight. Those
   are hurried one at a time, so each can add a trip to the store. See `wait_is_bounded` in proved.stet.
-- **No panics or endless loops** in `submit`, `dispatch`, `finish`, `divide`, `scatter` and `gather`.
+- **No panics or endless loops** in `submit`, `dispatch`, `finish`, `gather`, `divide`, `scatter` and
+  their prefix forms.
 
 ### Where the proofs stop
 - A call can still run out of memory, and `submit` panics once it has given out 2^63 - 1 ids. The
   claims also allow a panic at 2^48 queued requests, which is more than memory holds.
 - Running out of stack isn't ruled out. The only recursion in the queue's own code is down a tree, which
   is proved to stay balanced and at most 96 levels deep.
-- `scatter` and `gather` are generic, and their proofs are checked for bytes, in proved.stet.
-  `stet prove` lists a few of their steps as not built, but with `-v` it shows their claims as proved.
+- `scatter`, `scatter_prefix` and `gather` are generic, and their proofs are checked for bytes, in
+  proved.stet. `stet prove` lists a few of their steps as not built, but with `-v` it shows their claims
+  as proved.
+- It's up to your program to carry out a dispatch's retries before it finishes the dispatch.
 - Nothing is proved about how long a call takes, and the proofs rely on the claims of Stet's libraries.
 
 ## What's checked at run time
-Calling `scatter` on a write, or `gather` on a read, panics. So does a number outside its type's range,
-such as a `max_size` or a `unit` of 0.
+Calling `scatter` or `scatter_prefix` on a write, or `gather` on a read, panics. So does a number outside
+its type's range, such as a `max_size` or a `unit` of 0, or a negative `count`.
 
 ## What's only tested
 - That an expired request goes ahead of older ones that haven't expired. The proved bound on its wait
@@ -112,7 +194,8 @@ such as a `max_size` or a `unit` of 0.
 The main tests are these.
 - tests/model.tests compares every dispatch with a plain model. Where the queue may hurry any of
   several requests, the model follows its pick.
-- tests/store.tests runs the queue in front of a store that reorders and fails its work.
+- tests/store.tests runs the queue in front of a store that reorders and fails its work. The store
+  says where it failed, stops short or fails whole jobs, and retries run among the other dispatches.
 - tests/starvation.tests pits an expired request against streams of arrivals.
 - test/scale.stet drains large backlogs in awkward shapes, and prints the time that they take.
 - test/growth.stet draws backlogs of 60,000 requests, and fails if one takes 20 times as long as usual.
