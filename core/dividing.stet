@@ -90,6 +90,8 @@ pub fn Dispatch.scatter<T>(
   for reply in @divide(lost) {
     range = reply.range
     prove if reply.outcome is :done { range.has(range.end - 1) and not covers(lost, range.end - 1) }
+
+    // So the data reaches the end of the slice below.
     prove if reply.outcome is :done {
       range.end <= data_end and (range.end - @range.start) * unit <= data.size
     }
