@@ -4,9 +4,11 @@
 None.
 
 ## Rules that must always hold
-1. Overlapping requests never change order when either is a write. A store may finish its dispatches
-   in any order, so a request is held until all that it must follow has finished.
-2. A merged request never exceeds the size limit. A request that's over it by itself is refused.
+1. Overlapping requests never change order when either is a write, however they're cut. A store may
+   finish its dispatches in any order, so a request is held until all that it must follow has finished.
+   A large request has one place in the order, for its whole range, until its last piece has finished.
+2. No dispatch or retry exceeds the size limit. `submit` refuses a request that's over it by itself, and
+   `submit_large` cuts one at every multiple of it, unless that makes more than 65,536 pieces.
 3. Writes are never joined across a gap, so nothing is written that nobody asked to write.
 4. Every caller receives exactly the range that it asked for, and hears of a failure exactly when
    part of that range failed.
@@ -17,6 +19,9 @@ None.
 8. A retry ends in done or failed, and never in another retry.
 9. Retrying never lets overlapping requests change order when either is a write, and leaves no request
    stuck.
+10. A large request gets exactly one reply, for exactly the range that it asked for, and is done only if
+    all of that range succeeded. Nothing of it is kept once it's answered and finished.
+11. A piece is answered once, and an answer that's refused changes nothing for anyone in that dispatch.
 
 ## Other rules
 - A sweep only goes up, by start and then end, and then begins again at the lowest request. A request
@@ -41,3 +46,11 @@ None.
   wrong size is refused with a `Mismatch`. A count over the dispatch's size is refused as too much data.
 - `finish` refuses a dispatch that isn't in flight, and any retry, with `NotInFlight`. It needn't tell
   another queue's identical dispatch from its own.
+- A piece is swept and joined as a request of its range and its request's age would be. A large request
+  that's hurried stays so until its last piece has gone, and each jump takes its lowest waiting piece.
+- A request with too many pieces gets the same `TooLarge` as from `submit`, with the queue's `max_size`.
+- Once a piece has been given a retry, only that retry can answer it. Answering its first dispatch again
+  counts as a second answer.
+- Empty data has no unit, so it's never refused for its unit and doesn't settle the request's.
+- `divide` and `divide_prefix` can fail any piece of a read. If they call one done, it has no data, which
+  counts as a unit of its own. So a reader that's done gets all of its data, or none was ever given.
