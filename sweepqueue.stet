@@ -9,9 +9,11 @@ part proofs/queue
 
 import sorted
 
+import ./core/cutting { count_pieces, cut, max_pieces }
 import ./core/deadlines { Deadlines }
 import ./core/ledger { Ledger, ids_are_used_up }
 import ./core/merging { could_join }
+import ./core/pieces { Pieces }
 import ./core/range
 import ./core/request { are_distinct, has_id }
 import ./core/sweep { Sweep }
@@ -41,7 +43,8 @@ pub type PrefixReadReply<T> = merging.PrefixReadReply<T>
 pub type PrefixReadOutcome<T> = merging.PrefixReadOutcome<T>
 pub type Mismatch = merging.Mismatch
 
-// The request is over the size limit by itself, so no dispatch could carry it.
+// The request is over the size limit by itself, so no dispatch could carry it. From `submit_large`,
+// it's so far over that it would have too many pieces.
 pub data TooLarge { size: Int, max_size: Int }
 
 // The dispatch has already been finished, is a retry, or is another queue's and matches none of
@@ -61,6 +64,7 @@ NotInFlight is Shown {
 pub type Queue {
   pub readonly limits: Limits,
   ledger: Ledger,
+  pieces: Pieces = Pieces(),
   sweep: Sweep,
   deadlines: Deadlines,
   pub readonly sweep_after_jump: Size,
@@ -132,6 +136,26 @@ pub fn Queue.submit(edit self, kind: Kind, range: Range, expires: MonotonicTime)
   if @ledger.state_of(added) == :ready { @sweep.add(added) }
   @deadlines.add(added.id, expires)
   added.id
+}
+
+// Like `submit`, but a request that's over the size limit is cut at every multiple of it, into at
+// most 65,536 pieces. They all have its id and its place in the order.
+pub fn Queue.submit_large(edit self, kind: Kind, range: Range, expires: MonotonicTime) -> RequestId
+    fails TooLarge {
+  if range.size() <= @limits.max_size { return @submit(kind, range, expires) }
+  if count_pieces(range, @limits.max_size) > max_pieces {
+    fail TooLarge { size: range.size(), max_size: @limits.max_size }
+  }
+
+  added = @ledger.add(kind, range)
+  @pieces.add(added, cut(range, @limits.max_size))
+  if @ledger.state_of(added) == :ready { add_to_sweep(added, @pieces, edit @sweep) }
+  @deadlines.add(added.id, expires)
+  added.id
+}
+
+fn add_to_sweep(whole: Request, pieces: Pieces, edit sweep: Sweep) {
+  for piece in pieces.waiting_of(whole) { sweep.add(piece) }
 }
 
 // Returns the store's next job. It returns none if no request is waiting, or if all of those that
@@ -234,33 +258,33 @@ pub fn Queue.dispatch(edit self, now: MonotonicTime) -> Dispatch? {
 
   @deadlines.expire(now, @ledger)
   seed = try @choose_seed()
-  dispatch = @sweep.take_batch(seed, @limits).to_dispatch()
+  dispatch = @sweep.take_batch(seed, @limits).to_dispatch(@pieces)
 
   // The ledger only calls a request ready once it has nothing left to follow.
   prove every part in dispatch.parts {
     (old self).is_free(Request { id: part.id, kind: dispatch.kind, range: part.range })
   }
 
-  start(dispatch, edit @ledger, edit @deadlines)
+  // A large request goes on waiting, and keeps its deadline, until its last piece goes.
+  start(@pieces.start(dispatch.requests()), edit @ledger, edit @deadlines)
   dispatch
 }
 
-// Puts a dispatch's requests in flight.
-fn start(dispatch: Dispatch, edit ledger: Ledger, edit deadlines: Deadlines) {
+// Puts requests in flight.
+fn start(members: [Request], edit ledger: Ledger, edit deadlines: Deadlines) {
   proved require deadlines.tracks(ledger) and deadlines.passes_all_on(ledger)
   proved require every r: Request {
-    if dispatch.carries(r) { ledger.state_of(r) == :ready }
+    if members.has(r) { ledger.state_of(r) == :ready }
   }
 
   claim deadlines.tracks(ledger) and deadlines.passes_all_on(ledger)
   claim ledger.size() == (old ledger).size() and deadlines.sets_none_back(old deadlines)
   claim every r: Request {
-    ledger.state_of(r) == if dispatch.carries(r) { :in_flight } else { (old ledger).state_of(r) }
+    ledger.state_of(r) == if members.has(r) { :in_flight } else { (old ledger).state_of(r) }
   }
 
   claim never panics
 
-  members = dispatch.requests()
   for at, member in members {
     invariant deadlines.tracks(ledger) and deadlines.passes_all_on(ledger)
     invariant deadlines.sets_none_back(old deadlines)
@@ -273,7 +297,7 @@ fn start(dispatch: Dispatch, edit ledger: Ledger, edit deadlines: Deadlines) {
   }
 }
 
-// Returns the request that the next dispatch is built around.
+// Returns the piece that the next dispatch is built around.
 fn Queue.choose_seed(edit self) -> Request? {
   claim identical(self, Queue { ..old self, sweep_owed: @sweep_owed })
   claim if result is some(seed) {
@@ -303,7 +327,8 @@ fn Queue.choose_seed(edit self) -> Request? {
 
   if @sweep_owed == 0 and @deadlines.most_urgent() is some(id) {
     @sweep_owed = @sweep_after_jump
-    return @ledger.ready_request(id) else panic("only a request that's ready is urgent")
+    urgent = @ledger.ready_request(id) else panic("only a request that's ready is urgent")
+    return @pieces.lowest_waiting_of(urgent)
   }
 
   next = try @sweep.next()
@@ -337,9 +362,9 @@ pub fn Queue.finish(edit self, dispatch: Dispatch) fails NotInFlight {
 
   // Going oldest first means that a follower isn't woken by one member only to block on the next.
   members = dispatch.requests().sorted_by(member => member.id)
-  if not members.all(member => @ledger.state_of(member) == :in_flight) { fail NotInFlight {} }
+  if not members.all(member => @is_in_flight(member)) { fail NotInFlight {} }
 
-  release_all(members, edit @ledger, edit @sweep, edit @deadlines)
+  release_all(@pieces.finish(members), @pieces, edit @ledger, edit @sweep, edit @deadlines)
 
   // The deadlines speak of ids, and the queue's claims speak of requests.
   prove every r: Request {
@@ -347,9 +372,14 @@ pub fn Queue.finish(edit self, dispatch: Dispatch) fails NotInFlight {
   }
 }
 
-// Takes a dispatch's requests out of flight, and wakes those that were blocked on them.
+fn Queue.is_in_flight(self, piece: Request) -> Bool {
+  @pieces.is_in_flight(piece) else (@ledger.state_of(piece) == :in_flight)
+}
+
+// Takes requests out of flight, and wakes those that were blocked on them.
 fn release_all(
   members: [Request],
+  pieces: Pieces,
   edit ledger: Ledger,
   edit sweep: Sweep,
   edit deadlines: Deadlines,
@@ -381,7 +411,7 @@ fn release_all(
     invariant deadlines.tracks(ledger)
     invariant every id: RequestId { deadlines.passes_on(id, ledger) or has_id(woken, id) }
 
-    woken.append(release(member, edit ledger, edit sweep))
+    woken.append(release(member, pieces, edit ledger, edit sweep))
   }
 
   deadlines.wake(woken, ledger)
@@ -389,7 +419,12 @@ fn release_all(
 
 // Forgets a request, and returns those that were blocked on it. The ones that are now ready join
 // the sweep.
-fn release(finished: Request, edit ledger: Ledger, edit sweep: Sweep) -> List<Request> {
+fn release(
+  finished: Request,
+  pieces: Pieces,
+  edit ledger: Ledger,
+  edit sweep: Sweep,
+) -> List<Request> {
   proved require ledger.state_of(finished) == :in_flight
   proved require every r: Request { sweep.has(r) == (ledger.state_of(r) == :ready) }
   claim every r: Request { sweep.has(r) == (ledger.state_of(r) == :ready) }
@@ -416,7 +451,7 @@ fn release(finished: Request, edit ledger: Ledger, edit sweep: Sweep) -> List<Re
       sweep.has(r) == (ledger.state_of(r) == :ready and (woken[..at].has(r) or not woken.has(r)))
     }
 
-    if ledger.state_of(follower) == :ready { sweep.add(follower) }
+    if ledger.state_of(follower) == :ready { add_to_sweep(follower, pieces, edit sweep) }
   }
 
   woken

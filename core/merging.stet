@@ -1,6 +1,7 @@
 // Merges neighboring requests into one dispatch, with a map of where each of them lies in it.
 part dividing, retrying
 
+import ./pieces { Pieces }
 import ./range { Range }
 import ./range_set { RangeSet, are_apart, covers }
 import ./request { Kind, Request, RequestId, are_distinct, are_in_order }
@@ -17,7 +18,13 @@ pub data Limits {
 }
 
 // One request's place in a dispatch. The offset counts positions from the dispatch's start.
-pub data Part { id: RequestId, range: Range, offset: Int }
+pub data Part {
+  id: RequestId,
+  range: Range,
+  offset: Int,
+  // If this is just a piece of a large request, the range of all of that request.
+  piece_of: Range? = none,
+}
 
 // One read or write for the store to carry out. Its parts are in order of position.
 pub type Dispatch {
@@ -129,7 +136,7 @@ fn Batch.can_join(self, request: Request, side: Side) -> Bool {
   }
 }
 
-pub fn Batch.to_dispatch(self) -> Dispatch {
+pub fn Batch.to_dispatch(self, pieces: Pieces = Pieces()) -> Dispatch {
   claim result.bridges_at_most(@limits.max_gap) and not result.is_retry
   claim every request: Request { result.carries(request) == @requests.items().has(request) }
   claim result.kind == @kind and result.range == @range and result.parts.size == @requests.size
@@ -141,6 +148,7 @@ pub fn Batch.to_dispatch(self) -> Dispatch {
     id: request.id,
     range: request.range,
     offset: request.range.start - @range.start,
+    piece_of: pieces.whole_range(request.id),
   })
 
   Dispatch { kind: @kind, range: @range, parts }

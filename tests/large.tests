@@ -1,0 +1,140 @@
+// Examples of how a request that's over the size limit is cut, swept and kept in order.
+import sweepqueue { Dispatch, Kind, Limits, NotInFlight, Part, Queue, Range, RequestId, TooLarge }
+
+fn tick(n: Int) -> MonotonicTime { MonotonicTime.distant_past() + 1ms * n }
+
+type Program { queue: Queue = Queue(Limits { max_size: 16, max_gap: 2 }) }
+
+fn Program.submit(edit self, kind: Kind, start: Int, end: Int, expires: Int = 1000) {
+  _ = @queue.submit_large(kind, Range(start, end), tick(expires))
+}
+
+// Returns all the dispatches that can go, and finishes none of them.
+fn Program.send_all(edit self, now: Int = 0) -> List<Dispatch> {
+  var sent = List<Dispatch>()
+  while @queue.dispatch(tick(now)) is some(dispatch) { sent.push(dispatch) }
+  sent
+}
+
+fn ranges_of(sent: [Dispatch]) -> Text { sent.map(dispatch => "{dispatch.range}").join(" ") }
+
+fn map_of(dispatch: Dispatch) -> Text {
+  dispatch.parts.map(part => "{part.id}: {part.range}").join(", ")
+}
+
+test "all of a large request's pieces may be in flight, and it counts once until they've finished" {
+  var program = Program {}
+  expect program.queue.submit(:read, Range(10, 50), tick(0)) fails TooLarge {
+    size: 40,
+    max_size: 16,
+  }
+
+  program.submit(:read, 10, 50)
+  sent = program.send_all()
+  expect ranges_of(sent) == "10..16 16..32 32..48 48..50"
+  expect sent[1].parts == [Part { id: 0, range: Range(16, 32), offset: 0, piece_of: Range(10, 50) }]
+  for dispatch in reverse sent {
+    expect program.queue.size() == 1
+    program.queue.finish(dispatch)
+    expect program.queue.finish(dispatch) fails NotInFlight {}
+  }
+
+  expect program.queue.is_empty()
+}
+
+test "a request that fits isn't cut" {
+  var program = Program {}
+  program.submit(:read, 10, 26)
+  expect program.send_all().map(dispatch => dispatch.parts)
+    == [[Part { id: 0, range: Range(10, 26), offset: 0 }]]
+}
+
+test "pieces share dispatches with other pieces and with ordinary requests" {
+  var program = Program {}
+  for (start, end) in [(0, 40), (2, 42), (44, 46)] { program.submit(:read, start, end) }
+  sent = program.send_all()
+  expect ranges_of(sent) == "0..16 16..32 32..46"
+  expect sent.map(map_of)
+    == ["0: 0..16, 1: 2..16", "0: 16..32, 1: 16..32", "0: 32..40, 1: 32..42, 2: 44..46"]
+}
+
+test "a large request has one place in the order, for its whole range" {
+  var program = Program {}
+  program.submit(:write, 36, 38)
+  program.submit(:read, 0, 40)
+  program.submit(:write, 2, 4)
+
+  first = program.send_all()
+  expect ranges_of(first) == "36..38"
+  program.queue.finish(first[0])
+
+  pieces = program.send_all()
+  expect ranges_of(pieces) == "0..16 16..32 32..40"
+  for at in [0, 2] { program.queue.finish(pieces[at]) }
+  expect program.send_all().is_empty()
+  program.queue.finish(pieces[1])
+  expect ranges_of(program.send_all()) == "2..4"
+}
+
+test "a request holds its place while none of its pieces is in flight" {
+  var program = Program {}
+  program.submit(:write, 0, 40)
+  program.submit(:read, 2, 4)
+  program.queue.finish(try program.queue.dispatch(tick(0)))
+  expect program.queue.size() == 2 and ranges_of(program.send_all()) == "16..32 32..40"
+}
+
+test "the queue jumps elsewhere between pieces" {
+  var program = Program {}
+  program.submit(:read, 0, 64)
+  program.submit(:read, 1000, 1002, expires: 5)
+  expect program.queue.dispatch(tick(0))?.range == Range(0, 16)
+  expect ranges_of(program.send_all(now: 5)) == "1000..1002 16..32 32..48 48..64"
+}
+
+test "an expired request hurries every piece of one that it must follow" {
+  var program = Program {}
+  program.submit(:read, 0, 2)
+  program.submit(:write, 100, 140)
+  program.submit(:read, 138, 140, expires: 0)
+  sent = program.send_all()
+  expect ranges_of(sent) == "100..112 112..128 128..140 0..2"
+  for piece in reverse sent[..3] {
+    expect program.send_all().is_empty()
+    program.queue.finish(piece)
+  }
+
+  expect ranges_of(program.send_all()) == "138..140"
+}
+
+test "a large request that expires sends its lowest waiting piece first, wherever the sweep is" {
+  var program = Program {}
+  program.submit(:read, 20, 21)
+  expect ranges_of(program.send_all()) == "20..21"
+  program.submit(:read, 0, 64, expires: 5)
+  program.submit(:read, 90, 91)
+  expect program.queue.dispatch(tick(0))?.range == Range(32, 48)
+  expect ranges_of(program.send_all(now: 5)) == "0..16 16..32 48..64 90..91"
+}
+
+test "a request with over 65,536 pieces is refused, and changes nothing" {
+  var program = Program {}
+  program.submit(:read, 0, 1_048_576)
+  top = Int.max_value()
+  expect program.submit(:read, 1, 1_048_577) fails TooLarge { size: 1_048_576, max_size: 16 }
+  expect program.submit(:read, 0, top) fails TooLarge { size: top, max_size: 16 }
+  expect program.queue.size() == 1
+  expect program.queue.submit(:read, Range(0, 1), tick(0)) == RequestId(1)
+}
+
+test "a piece can't be finished in a queue that hasn't sent it" {
+  var program = Program {}, unsent = Program {}, writing = Program {}
+  program.submit(:read, 0, 40)
+  unsent.submit(:read, 0, 40)
+  writing.submit(:write, 0, 40)
+  _ = writing.send_all()
+
+  piece = program.send_all()[0]
+  expect unsent.queue.finish(piece) fails NotInFlight {}
+  expect writing.queue.finish(piece) fails NotInFlight {}
+}
