@@ -1,14 +1,26 @@
 // Compares the queue with a slow model that keeps one list, and searches it for every decision.
 import random
-import sweepqueue { Dispatch, Kind, Limits, Queue, Range, picked_blocker }
+import sweepqueue { Dispatch, Kind, Limits, Part, Queue, Range, picked_blocker }
 
-data Job { id: Int, kind: Kind, start: Int, end: Int, expires: Int, is_sent: Bool = false }
+// A request, or one piece of a large one.
+data Job {
+  id: Int,
+  kind: Kind,
+  whole: Range,
+  start: Int,
+  end: Int,
+  expires: Int,
+  is_sent: Bool = false,
+}
+
+// A job's id and start.
+type JobName = (Int, Int)
 
 type Model {
   max_size: Int,
   max_gap: Int,
   sweep_after_jump: Int,
-  // The unfinished jobs, oldest first.
+  // The unfinished jobs, oldest first and then lowest first.
   jobs: List<Job> = [],
   // Ids, in the order that their jobs were found to have expired.
   expired: List<Int> = [],
@@ -22,22 +34,31 @@ type Model {
 fn Model.blockers(self, job: Job) -> List<Job> {
   @jobs.filter(
     other => other.id < job.id
-      and other.start < job.end
-      and job.start < other.end
+      and other.whole.start < job.whole.end
+      and job.whole.start < other.whole.end
       and (other.kind == :write or job.kind == :write)
   )
 }
 
 fn Model.submit(edit self, job: Job) {
   if @blockers(job).last() is some(latest) { @waits_for[job.id] = latest.id }
-  @jobs.push(job)
+  var start = job.start
+  for at in job.start + 1..job.end {
+    if job.end - job.start > @max_size and at % @max_size == 0 {
+      @jobs.push(Job { ..job, start, end: at })
+      start = at
+    }
+  }
+
+  @jobs.push(Job { ..job, start })
 }
 
-// A job that waited for one of these goes on to any other that it must follow, as the queue picks.
-fn Model.finish(edit self, ids: [Int], queue: Queue) {
-  @jobs.retain(job => not ids.has(job.id))
+// A job whose blocker has no piece left goes on to any other that it must follow, as the queue
+// picks.
+fn Model.finish(edit self, names: [JobName], queue: Queue) {
+  @jobs.retain(job => not names.has((job.id, job.start)))
   for job in @jobs {
-    if not (@waits_for.get(job.id) is some(id) and ids.has(id)) { continue }
+    if not (@waits_for.get(job.id) is some(id) and @jobs.all(other => other.id != id)) { continue }
     if picked_blocker(queue, job.id) is some(next) {
       expect @blockers(job).any(blocker => blocker.id == next)
       @waits_for[job.id] = next
@@ -53,8 +74,7 @@ fn Model.jump_target(self) -> Job? {
   for id in @expired {
     var target = id
     while @waits_for.get(target) is some(blocker) { target = blocker }
-    job = @jobs.first_where(each_job => each_job.id == target) else continue
-    if not job.is_sent { return job }
+    if @jobs.first_where(job => job.id == target and not job.is_sent) is some(job) { return job }
   }
 
   none
@@ -71,8 +91,8 @@ fn Model.can_merge(self, jobs: [Job]) -> Bool {
   end - jobs[0].start <= @max_size
 }
 
-// Returns the ids of the jobs that go next, in order of position.
-fn Model.dispatch(edit self, now: Int) -> List<Int>? {
+// Returns the jobs that go next, in order of position.
+fn Model.dispatch(edit self, now: Int) -> List<Job>? {
   for job in @jobs.sorted_by(job => job.expires) {
     if job.expires <= now { @expired.push_unique(job.id) }
   }
@@ -98,17 +118,24 @@ fn Model.dispatch(edit self, now: Int) -> List<Int>? {
     }
   }
 
-  ids = alike[low..high].map(job => job.id)
+  sent = copy alike[low..high]
   for edit job in @jobs {
-    if ids.has(job.id) { job.is_sent = true }
+    if sent.has(job) { job.is_sent = true }
   }
 
-  ids
+  sent
 }
 
 fn tick(n: Int) -> MonotonicTime { MonotonicTime.distant_past() + 1s + 1ms * n }
 
-fn ids_of(dispatch: Dispatch) -> List<Int> { dispatch.parts.map(part => Int(part.id)) }
+fn names_of(dispatch: Dispatch) -> List<JobName> {
+  dispatch.parts.map(part => (Int(part.id), part.range.start))
+}
+
+fn is_map_of(parts: [Part], jobs: [Job]) -> Bool {
+  parts.map(part => (Int(part.id), part.range, part.piece_of else part.range))
+    == jobs.map(job => (job.id, Range(job.start, job.end), job.whole))
+}
 
 test "the queue makes the same dispatches as the model" (seed: u32) {
   var rng = random.new(seed)
@@ -116,28 +143,39 @@ test "the queue makes the same dispatches as the model" (seed: u32) {
   (width, patience, depth) = (1 + rng.below(80), 1 + rng.below(80), 1 + rng.below(5))
   var queue = Queue(Limits { max_size, max_gap }, sweep_after_jump)
   var model = Model { max_size, max_gap, sweep_after_jump }, in_flight = List<Dispatch>()
+  has_large = each(false, true)
 
   for now in 0..80 {
     for _ in 0..(if now < 40 { rng.below(4) } else { 0 }) {
       (kind, start) = (Kind.all[rng.below(2)], rng.below(width))
-      end = start + 1 + rng.below(1 + rng.below(max_size))
+      may_be_large = has_large and rng.below(4) == 0
+      end = start + 1 + rng.below(if may_be_large { 4 * max_size } else { 1 + rng.below(max_size) })
       expires = now - 3 + rng.below(patience)
-      id = queue.submit(kind, Range(start, end), tick(expires))
-      model.submit(Job { id: Int(id), kind, start, end, expires })
+      whole = Range(start, end)
+      id = if may_be_large {
+        queue.submit_large(kind, whole, tick(expires))
+      } else {
+        queue.submit(kind, whole, tick(expires))
+      }
+
+      model.submit(Job { id: Int(id), kind, whole, start, end, expires })
     }
 
     for _ in 0..rng.below(depth - in_flight.size + 1) {
-      dispatch = queue.dispatch(tick(now))
-      expect dispatch.map(sent => ids_of(sent)) == model.dispatch(now)
-      if dispatch is some(sent) { in_flight.push(sent) }
+      if queue.dispatch(tick(now)) is some(sent) {
+        expect is_map_of(sent.parts, try model.dispatch(now))
+        in_flight.push(sent)
+      } else {
+        expect model.dispatch(now) is none
+      }
     }
 
     for _ in 0..rng.below(in_flight.size + 1) {
       done = in_flight.remove(rng.below(in_flight.size))
       queue.finish(done)
-      model.finish(ids_of(done), queue)
+      model.finish(names_of(done), queue)
     }
 
-    expect queue.size() == model.jobs.size
+    expect queue.size() == Set.of(model.jobs.map(job => job.id)).size
   }
 }
