@@ -107,7 +107,8 @@ pub fn Dispatch.scatter<T>(
   replies
 }
 
-// Joins the payloads of a write's parts into the data for its whole range.
+// Joins the payloads of a write's parts into the data for its whole range. A large request has one
+// payload for all of its range, and each piece takes its share of that.
 pub fn Dispatch.gather<T: Copy + Owned>(
   self,
   payloads: Map<RequestId, List<T>>,
@@ -118,7 +119,7 @@ pub fn Dispatch.gather<T: Copy + Owned>(
   claim never panics
   claim terminates
   claim succeeds == every part in @parts {
-    payloads.get(part.id) is some(payload) and payload.size == part.range.size() * unit
+    payloads.get(part.id) is some(payload) and payload.size == part.whole_range().size() * unit
   }
 
   claim if succeeds {
@@ -135,8 +136,11 @@ pub fn Dispatch.gather<T: Copy + Owned>(
     invariant every done in @parts[..at] { is_placed(done, data, payloads, unit) }
 
     payload = payloads.get(part.id) else fail :no_payload(part.id)
-    if part.range.size().checked_mul(unit) != payload.size { fail :wrong_payload_size(part.id) }
-    data.extend(payload)
+    whole = part.whole_range()
+    if whole.size().checked_mul(unit) != payload.size { fail :wrong_payload_size(part.id) }
+    data.extend(
+      payload[(part.range.start - whole.start) * unit..(part.range.end - whole.start) * unit]
+    )
   }
 
   // The last part ends where the dispatch does.
@@ -185,15 +189,17 @@ pub spec fn is_read_outcome_of<T>(
   }
 }
 
-// The part's payload lies in the data, at the part's offset.
+// The part's share of its payload lies in the data, at the part's offset.
 pub spec fn is_placed<T>(
   part: Part,
   data: [T],
   payloads: Map<RequestId, List<T>>,
   unit: Unit,
 ) -> Bool {
-  first = part.offset * unit
+  (first, size) = (part.offset * unit, part.range.size() * unit)
+  skipped = if part.piece_of is some(whole) { (part.range.start - whole.start) * unit } else { 0 }
   payloads.get(part.id) is some(payload)
-    and 0 <= first <= data.size - payload.size
-    and identical(data[first..first + payload.size], payload[..])
+    and 0 <= first <= data.size - size
+    and 0 <= skipped <= payload.size - size
+    and identical(data[first..first + size], payload[skipped..skipped + size])
 }

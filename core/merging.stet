@@ -26,6 +26,9 @@ pub data Part {
   piece_of: Range? = none,
 }
 
+// The range that the part's caller asked for.
+pub fn Part.whole_range(self) -> Range { @piece_of else @range }
+
 // One read or write for the store to carry out. Its parts are in order of position.
 pub type Dispatch {
   pub readonly kind: Kind,
@@ -39,6 +42,8 @@ pub type Dispatch {
   claim every part in @parts {
     @range.contains(part.range) and @range.start + part.offset == part.range.start
   }
+
+  claim every part in @parts { part.whole_range().contains(part.range) }
 
   // No request is listed twice.
   claim every i, part in @parts {

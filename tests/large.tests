@@ -1,5 +1,7 @@
 // Examples of how a request that's over the size limit is cut, swept and kept in order.
-import sweepqueue { Dispatch, Kind, Limits, NotInFlight, Part, Queue, Range, RequestId, TooLarge }
+import sweepqueue {
+  Dispatch, Kind, Limits, Mismatch, NotInFlight, Part, Queue, Range, RequestId, TooLarge,
+}
 
 fn tick(n: Int) -> MonotonicTime { MonotonicTime.distant_past() + 1ms * n }
 
@@ -137,4 +139,33 @@ test "a piece can't be finished in a queue that hasn't sent it" {
   piece = program.send_all()[0]
   expect unsent.queue.finish(piece) fails NotInFlight {}
   expect writing.queue.finish(piece) fails NotInFlight {}
+}
+
+// The items that a store would hold for these positions, each of which is different.
+fn items(start: Int, end: Int, unit: Int = 1) -> List<Int> {
+  List.filled_by((end - start) * unit, i => start * unit + i)
+}
+
+fn payloads_of(payloads: [List<Int>]) -> Map<RequestId, List<Int>> {
+  var by_id = Map<RequestId, List<Int>>()
+  for id, payload in payloads { by_id[RequestId(id)] = payload }
+  by_id
+}
+
+test "gathering takes each piece's share out of the whole payload" {
+  (start, unit) = (each(0, 3), each(1, 2))
+  var program = Program {}
+  program.submit(:write, start, 20)
+  program.submit(:write, 20, 24)
+  sent = program.send_all()
+  expect ranges_of(sent) == "{start}..16 16..24"
+
+  payloads = payloads_of([items(start, 20, unit), items(20, 24, unit)])
+  expect sent[0].gather(payloads, unit) == items(start, 16, unit)
+  expect sent[1].gather(payloads, unit) == items(16, 24, unit)
+
+  just_a_piece = payloads_of([items(start, 16, unit), items(20, 24, unit)])
+  for dispatch in sent {
+    expect dispatch.gather(just_a_piece, unit) fails Mismatch.wrong_payload_size(RequestId(0))
+  }
 }
