@@ -1,7 +1,8 @@
 // An elevator queue for reads and writes on numbered ranges.
 //
 // Submit requests, ask for a dispatch whenever the store has room for one, and finish each dispatch
-// when the store is done with it. The queue does no input or output, and holds no data.
+// when the store is done with it. The queue does no input or output, and holds no data. A collector
+// holds what a large request's pieces have returned, until it can give the request's one reply.
 
 pub module
 
@@ -9,6 +10,8 @@ part proofs/queue
 
 import sorted
 
+import ./core/assembly
+import ./core/collector as collecting { await_pieces }
 import ./core/cutting { count_pieces, cut, max_pieces }
 import ./core/deadlines { Deadlines }
 import ./core/ledger { Ledger, ids_are_used_up }
@@ -42,6 +45,11 @@ pub type PrefixOutcome = merging.PrefixOutcome
 pub type PrefixReadReply<T> = merging.PrefixReadReply<T>
 pub type PrefixReadOutcome<T> = merging.PrefixReadOutcome<T>
 pub type Mismatch = merging.Mismatch
+
+pub type Collector<T: Owned + Copy> = collecting.Collector<T>
+pub type WholeReply<T: Owned> = collecting.WholeReply<T>
+pub type WholeOutcome<T: Owned> = assembly.WholeOutcome<T>
+pub type BadAnswer = collecting.BadAnswer
 
 // The request is over the size limit by itself, so no dispatch could carry it. From `submit_large`,
 // it's so far over that it would have too many pieces.
@@ -139,16 +147,24 @@ pub fn Queue.submit(edit self, kind: Kind, range: Range, expires: MonotonicTime)
 }
 
 // Like `submit`, but a request that's over the size limit is cut at every multiple of it, into at
-// most 65,536 pieces. They all have its id and its place in the order.
-pub fn Queue.submit_large(edit self, kind: Kind, range: Range, expires: MonotonicTime) -> RequestId
-    fails TooLarge {
+// most 65,536 pieces. They all have its id and its place in the order. Answer every dispatch
+// through the collector, which gives its caller one reply.
+pub fn Queue.submit_large<T: Owned + Copy>(
+  edit self,
+  kind: Kind,
+  range: Range,
+  expires: MonotonicTime,
+  edit collector: Collector<T>,
+) -> RequestId fails TooLarge {
   if range.size() <= @limits.max_size { return @submit(kind, range, expires) }
   if count_pieces(range, @limits.max_size) > max_pieces {
     fail TooLarge { size: range.size(), max_size: @limits.max_size }
   }
 
   added = @ledger.add(kind, range)
-  @pieces.add(added, cut(range, @limits.max_size))
+  ranges = cut(range, @limits.max_size)
+  @pieces.add(added, ranges)
+  await_pieces(edit collector, added, ranges)
   if @ledger.state_of(added) == :ready { add_to_sweep(added, @pieces, edit @sweep) }
   @deadlines.add(added.id, expires)
   added.id

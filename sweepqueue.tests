@@ -195,4 +195,8 @@ test "a refusal says what was wrong" {
   expect "{Mismatch.too_much_data}" == "there's more data than the dispatch asked for"
   expect "{Mismatch.no_payload(3)}" == "request 3 has no payload"
   expect "{Mismatch.wrong_payload_size(3)}" == "request 3's payload isn't the size of its range"
+  expect "{BadAnswer.not_awaited(3)}"
+    == "request 3's piece was answered already, or isn't this collector's"
+  expect "{BadAnswer.different_unit(3)}"
+    == "request 3's data isn't in the unit of its earlier pieces"
 }

@@ -34,6 +34,8 @@ Mismatch is Shown {
 // Returns a reply for each part, given the ranges of the store that failed. Those may come in any
 // order, overlap, and reach past the dispatch. A failure in a bridged gap affects nobody.
 pub fn Dispatch.divide(self, failed: [Range] = []) -> List<Reply> fails Mismatch {
+  require not @has_pieces()
+
   claim never panics
   claim terminates
   claim succeeds == failed.all(range => range.overlaps(@range))
@@ -67,6 +69,7 @@ pub fn Dispatch.scatter<T>(
 ) -> List<ReadReply<T>> fails Mismatch {
   from data
   require @kind == :read
+  require not @has_pieces()
 
   claim never panics
   claim terminates

@@ -71,6 +71,16 @@ pub fn Dispatch.requests(self) -> List<Request> {
   @parts.map(part => Request { id: part.id, kind: @kind, range: part.range })
 }
 
+// Whether it carries a piece of a large request. If so, only a Collector may answer it, since a
+// reply for one piece would pass for the whole request's.
+pub fn Dispatch.has_pieces(self) -> Bool { @parts.any(part => part.piece_of is not none) }
+
+// The same job, with each piece standing as a request of its own. The collector divides this.
+internal fn Dispatch.piecemeal(self) -> Dispatch {
+  parts = @parts.map(part => Part { ..part, piece_of: none })
+  Dispatch { kind: @kind, range: @range, parts, is_retry: @is_retry }
+}
+
 // A dispatch that's still growing.
 pub type Batch {
   pub readonly limits: Limits,

@@ -1,14 +1,20 @@
-// Examples of how a request that's over the size limit is cut, swept and kept in order.
+// Examples of how a request that's over the size limit is cut, swept, kept in order and answered.
+import sim
 import sweepqueue {
-  Dispatch, Kind, Limits, Mismatch, NotInFlight, Part, Queue, Range, RequestId, TooLarge,
+  BadAnswer, Collector, Dispatch, Kind, Limits, Mismatch, NotInFlight, Part, Queue, Range,
+  RequestId, TooLarge, WholeReply,
 }
+import tasks
 
 fn tick(n: Int) -> MonotonicTime { MonotonicTime.distant_past() + 1ms * n }
 
-type Program { queue: Queue = Queue(Limits { max_size: 16, max_gap: 2 }) }
+type Program {
+  queue: Queue = Queue(Limits { max_size: 16, max_gap: 2 }),
+  collector: Collector<Int> = Collector(),
+}
 
 fn Program.submit(edit self, kind: Kind, start: Int, end: Int, expires: Int = 1000) {
-  _ = @queue.submit_large(kind, Range(start, end), tick(expires))
+  _ = @queue.submit_large(kind, Range(start, end), tick(expires), edit @collector)
 }
 
 // Returns all the dispatches that can go, and finishes none of them.
@@ -168,4 +174,142 @@ test "gathering takes each piece's share out of the whole payload" {
   for dispatch in sent {
     expect dispatch.gather(just_a_piece, unit) fails Mismatch.wrong_payload_size(RequestId(0))
   }
+}
+
+// A reader's data is checked here, so the text only has to say how much there is.
+fn describe(replies: [WholeReply<Int>], unit: Int = 1) -> List<Text> {
+  replies.map(reply => match reply.outcome {
+    :done(own) => {
+      expect own.is_empty() or own == items(reply.range.start, reply.range.end, unit)
+      "{reply.id}: done {reply.range} with {own.size}"
+    }
+    :failed(own) => "{reply.id}: {reply.range} failed at {own}"
+    :retry(job) => "{reply.id}: retry {job.range}"
+  })
+}
+
+// Answers a read with all of its data.
+fn Program.read(edit self, job: Dispatch, failed: [Range] = [], unit: Int = 1) -> List<Text> {
+  data = items(job.range.start, job.range.end, unit)
+  describe(@collector.scatter(job, data, failed, unit), unit)
+}
+
+test "a large read gets one reply, in order of position, whether or not its pieces have finished" {
+  (unit, finishes_first) = (each(1, 2), each(false, true))
+  var program = Program {}
+  program.submit(:read, 10, 50)
+  for at, dispatch in reverse program.send_all() {
+    expect program.queue.size() == 1
+    if finishes_first { program.queue.finish(dispatch) }
+    replies = program.read(dispatch, unit: unit)
+    if at > 0 {
+      expect replies.is_empty()
+    } else {
+      expect replies == ["0: done 10..50 with {40 * unit}"]
+    }
+
+    if not finishes_first { program.queue.finish(dispatch) }
+  }
+
+  expect program.queue.is_empty() and program.collector.is_empty()
+}
+
+test "one answer can complete several large requests and an ordinary one" {
+  var program = Program {}
+  for (start, end) in [(0, 40), (2, 42), (44, 46)] { program.submit(:read, start, end) }
+  sent = program.send_all()
+  expect program.read(sent[0]).is_empty() and program.read(sent[1]).is_empty()
+  expect program.read(sent[2])
+    == ["0: done 0..40 with 40", "1: done 2..42 with 40", "2: done 44..46 with 2"]
+}
+
+test "a failed piece doesn't stop the others, and failures that touch are joined" {
+  var program = Program {}
+  program.submit(:read, 0, 40)
+  first = try program.queue.dispatch(tick(0))
+  expect program.read(first, [Range(14, 16)]).is_empty()
+  program.queue.finish(first)
+
+  rest = program.send_all()
+  expect ranges_of(rest) == "16..32 32..40"
+  expect program.read(rest[0], [Range(16, 18), Range(30, 31)]).is_empty()
+  expect program.read(rest[1]) == ["0: 0..40 failed at [14..18, 30..31]"]
+}
+
+test "a second answer for a piece is refused, and so is data in another unit" {
+  var program = Program {}
+  program.submit(:read, 0, 20)
+  sent = program.send_all()
+  expect ranges_of(sent) == "0..16 16..20"
+  expect program.read(sent[0]).is_empty()
+  expect program.read(sent[0]) fails BadAnswer.not_awaited(RequestId(0))
+  expect program.read(sent[1], unit: 2) fails BadAnswer.different_unit(RequestId(0))
+  expect program.read(sent[1]) == ["0: done 0..20 with 20"]
+  for dispatch in sent {
+    expect program.read(dispatch) fails BadAnswer.not_awaited(RequestId(0))
+  }
+}
+
+test "a refusal changes nothing for the others in the dispatch" {
+  var program = Program {}
+  program.submit(:read, 0, 20)
+  first = try program.queue.dispatch(tick(0))
+  expect program.read(first).is_empty()
+
+  // These lie on each side of the first request's last piece.
+  program.submit(:read, 16, 18)
+  program.submit(:read, 16, 34)
+  program.submit(:read, 17, 40)
+  sent = program.send_all()
+  expect map_of(sent[0]) == "1: 16..18, 0: 16..20, 2: 16..32, 3: 17..32"
+
+  before = copy program.collector
+  expect program.read(sent[0], unit: 2) fails BadAnswer.different_unit(RequestId(0))
+  expect program.read(sent[0], [Range(0, 1)]) fails Mismatch.failure_elsewhere(_)
+  expect program.collector == before
+  expect program.read(sent[0]) == ["1: done 16..18 with 2", "0: done 0..20 with 20"]
+  expect program.read(sent[1]) == ["2: done 16..34 with 18", "3: done 17..40 with 23"]
+}
+
+test "a read's piece can fail with no data, but can't be done without it if another had some" {
+  var program = Program {}
+  program.submit(:read, 0, 50)
+  sent = program.send_all()
+  expect program.collector.scatter(sent[0], []).is_empty()
+  expect program.read(sent[1], unit: 2).is_empty()
+  expect program.collector.divide(sent[2]) fails BadAnswer.different_unit(RequestId(0))
+  expect program.collector.divide(sent[2], [sent[2].range]).is_empty()
+  expect describe(program.collector.scatter(sent[3], [])) == ["0: 0..50 failed at [0..16, 32..50]"]
+}
+
+test "a request whose pieces are all divided is done with no data" {
+  var program = Program {}
+  program.submit(each(Kind.all), 0, 20)
+  sent = program.send_all()
+  expect program.collector.divide(sent[1]).is_empty()
+  expect describe(program.collector.divide(sent[0])) == ["0: done 0..20 with 0"]
+}
+
+test "a collector refuses a piece of a request that it wasn't given" {
+  var program = Program {}, other = Program {}
+  program.submit(:read, 0, 20)
+  piece = program.send_all()[0]
+  expect other.read(piece) fails BadAnswer.not_awaited(RequestId(0))
+
+  (kind, end) = each((Kind.read, 21), (Kind.write, 20))
+  other.submit(kind, 0, end)
+  expect other.read(piece) fails BadAnswer.not_awaited(RequestId(0))
+}
+
+test "a piece can't be answered without a collector, and two queues can't share one" {
+  sim.allow_panics(3)
+  var program = Program {}
+  program.submit(:read, 0, 20)
+  piece = program.send_all()[0]
+  expect tasks.isolated(() => piece.divide().size) fails tasks.StopReport { .. }
+  expect tasks.isolated(() => piece.scatter(items(0, 16)).size) fails tasks.StopReport { .. }
+  expect tasks.isolated(() => {
+    var other = Program { collector: program.collector }
+    other.submit(:read, 0, 20)
+  }) fails tasks.StopReport { .. }
 }

@@ -1,6 +1,6 @@
 // Compares the queue with a slow model that keeps one list, and searches it for every decision.
 import random
-import sweepqueue { Dispatch, Kind, Limits, Part, Queue, Range, picked_blocker }
+import sweepqueue { Collector, Dispatch, Kind, Limits, Part, Queue, Range, picked_blocker }
 
 // A request, or one piece of a large one.
 data Job {
@@ -143,6 +143,7 @@ test "the queue makes the same dispatches as the model" (seed: u32) {
   (width, patience, depth) = (1 + rng.below(80), 1 + rng.below(80), 1 + rng.below(5))
   var queue = Queue(Limits { max_size, max_gap }, sweep_after_jump)
   var model = Model { max_size, max_gap, sweep_after_jump }, in_flight = List<Dispatch>()
+  var collector = Collector<u8>()
   has_large = each(false, true)
 
   for now in 0..80 {
@@ -153,7 +154,7 @@ test "the queue makes the same dispatches as the model" (seed: u32) {
       expires = now - 3 + rng.below(patience)
       whole = Range(start, end)
       id = if may_be_large {
-        queue.submit_large(kind, whole, tick(expires))
+        queue.submit_large(kind, whole, tick(expires), edit collector)
       } else {
         queue.submit(kind, whole, tick(expires))
       }
