@@ -4,7 +4,7 @@
 // answered before or after it's finished. It learns of a large request as that's submitted, and
 // forgets it with its reply. So a piece that it doesn't know is one that it mustn't answer again.
 import ./assembly { Assembly, WholeOutcome }
-import ./merging { Dispatch, Mismatch, Part, Unit }
+import ./merging { Count, Dispatch, Mismatch, Part, Unit }
 import ./range { Range }
 import ./request { Request, RequestId }
 
@@ -68,6 +68,43 @@ pub fn Collector.scatter(
     :done(own) => WholeOutcome<T>.done(copy own)
     :failed(own) => :failed(own)
   })
+
+  @collect(dispatch, outcomes, if data.is_empty() { none } else { unit })
+}
+
+// Like `Dispatch.divide_prefix`. A piece's retry is a job for that piece alone, and the piece isn't
+// answered until that job is.
+pub fn Collector.divide_prefix(edit self, dispatch: Dispatch, count: Count) -> List<WholeReply<T>>
+    fails Mismatch | BadAnswer {
+  var outcomes = List<WholeOutcome<T>>()
+  for at, reply in dispatch.piecemeal().divide_prefix(count) {
+    outcomes.push(match reply.outcome {
+      :done => :done([])
+      :failed(rest) => :failed([rest])
+      :retry(_) => :retry(dispatch.retry_of(dispatch.parts[at]))
+    })
+  }
+
+  @collect(dispatch, outcomes, none)
+}
+
+// Like `Dispatch.scatter_prefix`.
+pub fn Collector.scatter_prefix(
+  edit self,
+  dispatch: Dispatch,
+  data: [T],
+  unit: Unit = 1,
+) -> List<WholeReply<T>> fails Mismatch | BadAnswer {
+  require dispatch.kind == :read
+
+  var outcomes = List<WholeOutcome<T>>()
+  for at, reply in dispatch.piecemeal().scatter_prefix(data, unit) {
+    outcomes.push(match reply.outcome {
+      :done(own) => :done(copy own)
+      :failed(rest) => :failed([rest])
+      :retry(_) => :retry(dispatch.retry_of(dispatch.parts[at]))
+    })
+  }
 
   @collect(dispatch, outcomes, if data.is_empty() { none } else { unit })
 }

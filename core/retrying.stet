@@ -19,6 +19,8 @@ pub data PrefixReadReply<T> { id: RequestId, range: Range, outcome: PrefixReadOu
 // Returns a reply for each part, given how many positions succeeded from the start of the dispatch.
 // That's 0 if the store failed the whole job. Carry out the retries before finishing the dispatch.
 pub fn Dispatch.divide_prefix(self, count: Count) -> List<PrefixReply> fails Mismatch {
+  require not @has_pieces()
+
   claim never panics
   claim terminates
   claim succeeds == (count <= @range.size())
@@ -52,6 +54,7 @@ pub fn Dispatch.scatter_prefix<T>(self, data: [T], unit: Unit = 1) -> List<Prefi
     fails Mismatch {
   from data
   require @kind == :read
+  require not @has_pieces()
 
   claim never panics
   claim terminates
@@ -107,8 +110,14 @@ fn Dispatch.prefix_outcome_of(self, part: Part, count: Count) -> PrefixOutcome {
   spec lacked = if part.range.has(rest.start) { rest.end - 1 } else { rest.start }
   prove @has_in_rest(lacked, count) and not part.range.has(lacked)
 
+  :retry(@retry_of(part))
+}
+
+internal fn Dispatch.retry_of(self, part: Part) -> Dispatch {
+  proved require part.whole_range().contains(part.range)
+
   alone = Part { ..part, offset: 0 }
-  :retry(Dispatch { kind: @kind, range: part.range, parts: [alone], is_retry: true })
+  Dispatch { kind: @kind, range: part.range, parts: [alone], is_retry: true }
 }
 
 // The claims above are written in these terms, where `count` positions have succeeded.
@@ -141,5 +150,5 @@ pub spec fn Dispatch.retries(self, part: Part, count: Int, job: Dispatch) -> Boo
     and job.is_retry
     and job.kind == @kind
     and job.range == part.range
-    and job.parts == [Part { id: part.id, range: part.range, offset: 0 }]
+    and job.parts == [Part { ..part, offset: 0 }]
 }

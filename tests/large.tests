@@ -302,14 +302,75 @@ test "a collector refuses a piece of a request that it wasn't given" {
 }
 
 test "a piece can't be answered without a collector, and two queues can't share one" {
-  sim.allow_panics(3)
+  sim.allow_panics(5)
   var program = Program {}
   program.submit(:read, 0, 20)
   piece = program.send_all()[0]
   expect tasks.isolated(() => piece.divide().size) fails tasks.StopReport { .. }
   expect tasks.isolated(() => piece.scatter(items(0, 16)).size) fails tasks.StopReport { .. }
+  expect tasks.isolated(() => piece.divide_prefix(16).size) fails tasks.StopReport { .. }
+  expect tasks.isolated(() => piece.scatter_prefix(items(0, 16)).size) fails tasks.StopReport { .. }
   expect tasks.isolated(() => {
     var other = Program { collector: program.collector }
     other.submit(:read, 0, 20)
   }) fails tasks.StopReport { .. }
+}
+
+fn retries_in(replies: [WholeReply<Int>]) -> List<Dispatch> {
+  replies.filter_map(reply => if reply.outcome is :retry(job) { job } else { none })
+}
+
+test "a piece's retry is for that piece alone, and the reply waits for it" {
+  var program = Program {}
+  program.submit(:write, 0, 20)
+  program.submit(:write, 20, 24)
+  sent = program.send_all()
+  expect program.collector.divide_prefix(sent[0], 16).is_empty()
+
+  replies = program.collector.divide_prefix(sent[1], 0)
+  expect describe(replies) == ["0: retry 16..20", "1: retry 20..24"]
+  retry = retries_in(replies)[0]
+  expect retry.gather(payloads_of([items(0, 20)])) == items(16, 20)
+  expect program.queue.finish(retry) fails NotInFlight {}
+  expect program.collector.divide_prefix(sent[1], 8) fails BadAnswer.not_awaited(RequestId(0))
+  expect program.collector.divide_prefix(retry, 5) fails Mismatch.too_much_data
+
+  (count, reply) = each((4, "0: done 0..20 with 0"), (1, "0: 0..20 failed at [17..20]"))
+  expect describe(program.collector.divide_prefix(retry, count)) == [reply]
+  expect program.collector.divide_prefix(retry, 4) fails BadAnswer.not_awaited(RequestId(0))
+  expect program.collector.is_empty()
+}
+
+test "a reader gets its retry's data in its place, in whichever way the retry is answered" {
+  var program = Program {}
+  program.submit(:read, 4, 40)
+  program.submit(:read, 0, 2)
+  sent = program.send_all()
+  expect ranges_of(sent) == "0..16 16..32 32..40"
+
+  replies = program.collector.scatter_prefix(sent[0], items(0, 3, unit: 2), unit: 2)
+  expect describe(replies, unit: 2) == ["1: done 0..2 with 4", "0: retry 4..16"]
+  for dispatch in sent[1..] { expect program.read(dispatch, unit: 2).is_empty() }
+
+  retry = retries_in(replies)[0]
+  expect program.collector.scatter_prefix(retry, items(4, 16)) fails BadAnswer.different_unit(
+    RequestId(0)
+  )
+  last = if each(false, true) {
+    program.read(retry, unit: 2)
+  } else {
+    describe(program.collector.scatter_prefix(retry, items(4, 16, unit: 2), unit: 2), unit: 2)
+  }
+
+  expect last == ["0: done 4..40 with 72"]
+}
+
+test "a job that fails whole needs no unit" {
+  var program = Program {}
+  program.submit(:read, 0, 40)
+  sent = program.send_all()
+  expect program.collector.scatter_prefix(sent[0], []).is_empty()
+  expect program.read(sent[1], unit: 2).is_empty()
+  expect describe(program.collector.scatter_prefix(sent[2], []))
+    == ["0: 0..40 failed at [0..16, 32..40]"]
 }
