@@ -1,7 +1,9 @@
 // Runs the queue in front of a store that carries out its dispatches in any order, and sometimes
 // fails. Callers must see what they'd have seen if each request had run alone, as it was submitted.
 import random
-import sweepqueue { Dispatch, Kind, Limits, NotInFlight, Queue, Range, RequestId }
+import sweepqueue {
+  BadAnswer, Collector, Dispatch, Kind, Limits, NotInFlight, Queue, Range, RequestId, WholeReply,
+}
 
 const width = 48
 
@@ -18,6 +20,9 @@ data Trip { dispatch: Dispatch, jobs: List<Dispatch> }
 
 type World {
   queue: Queue,
+  // If this is set, requests may be large, and every job is answered through the collector.
+  collects: Bool = false,
+  collector: Collector<Int> = Collector(),
   // Every read or write of these positions fails.
   bad: List<Int>,
   failure: Failure = :says_where,
@@ -39,14 +44,33 @@ fn World.reach(self, job: Range) -> Int {
   }
 }
 
+// Whether the store would get to a position of a request, if each of its pieces went alone.
+fn World.reaches(self, request: Range, at: Int) -> Bool {
+  max_size = @queue.limits.max_size
+  block = at - at % max_size
+  piece = if request.size() <= max_size {
+    request
+  } else {
+    Range { start: max(request.start, block), end: min(request.end, block + max_size) }
+  }
+
+  at < piece.start + @reach(piece)
+}
+
 fn World.submit(edit self, kind: Kind, range: Range, expires: MonotonicTime) {
-  id = @queue.submit(kind, range, expires)
+  id = if @collects {
+    @queue.submit_large(kind, range, expires, edit @collector)
+  } else {
+    @queue.submit(kind, range, expires)
+  }
+
   (first, last) = (range.start * unit, range.end * unit)
   if kind == :write {
     @payloads[id] = List.filled_by(last - first, i => @items_written + i)
     @items_written += last - first
-    written = @reach(range) * unit
-    @unqueued[first..first + written].copy_from(@payloads[id][..written])
+    for i, item in @payloads[id] {
+      if @reaches(range, range.start + i / unit) { @unqueued[first + i] = item }
+    }
   }
 
   @callers[id] = Caller { range, expected: copy @unqueued[first..last] }
@@ -70,6 +94,7 @@ fn World.carry_out(edit self, job: Dispatch) -> List<Dispatch> {
   }
 
   data = copy @store[first..last]
+  if @collects { return @answer_wholes(job, data) }
   if @failure == :says_where {
     @answer_exactly(job, data)
     return []
@@ -118,12 +143,43 @@ fn World.answer_from_prefix(edit self, job: Dispatch, data: [Int]) -> List<Dispa
   retries
 }
 
+fn World.collect(edit self, job: Dispatch, data: [Int]) -> List<WholeReply<Int>> {
+  failed = @bad.filter(at => job.range.has(at)).map(at => Range(at, at + 1))
+  match (job.kind, @failure) {
+    (:read, :says_where) => @collector.scatter(job, data, failed, unit)
+    (:write, :says_where) => @collector.divide(job, failed)
+    (:read, _) => @collector.scatter_prefix(job, data, unit)
+    (:write, _) => @collector.divide_prefix(job, data.size / unit)
+  }
+}
+
+fn World.answer_wholes(edit self, job: Dispatch, data: [Int]) -> List<Dispatch> {
+  var retries = List<Dispatch>()
+  for reply in @collect(job, data) {
+    match reply.outcome {
+      :done(own) => {
+        if job.kind == :read { expect own == @callers[reply.id].expected }
+        @answer(reply.id, reply.range, [])
+      }
+      :failed(own) => {
+        expect own.size > 0 and every i in 1..own.size { own[i - 1].end < own[i].start }
+        @answer(reply.id, reply.range, own)
+      }
+      :retry(retry) => retries.push(retry)
+    }
+  }
+
+  if job.has_pieces() { expect @collect(job, data) fails BadAnswer.not_awaited(_) }
+  expect retries.is_empty() or not job.is_retry
+  retries
+}
+
 fn World.answer(edit self, id: RequestId, range: Range, failed: [Range]) {
   caller = @callers.swap_remove(id) else panic("a caller was answered twice")
   expect range == caller.range
-  reached = range.start + @reach(range)
   for at in 0..width {
-    expect failed.any(own => own.has(at)) == (range.has(at) and (@bad.has(at) or at >= reached))
+    expect failed.any(own => own.has(at))
+      == (range.has(at) and (@bad.has(at) or not @reaches(range, at)))
   }
 }
 
@@ -155,13 +211,15 @@ test "every caller is answered once, with what it would have got without the que
     queue: Queue(Limits { max_size: 6 + rng.below(20), max_gap: rng.below(5) }),
     bad: List.filled_by(rng.below(5), _ => rng.below(width)),
     failure: each(Failure.all),
+    collects: each(false, true),
   }
 
   var now = MonotonicTime.distant_past(), to_submit = 100
   while to_submit > 0 or not world.queue.is_empty() {
     now += 1ms
     for _ in 0..min(to_submit, rng.below(8)) {
-      (start, size) = (rng.below(width - 5), 1 + rng.below(6))
+      start = rng.below(width - 5)
+      size = 1 + rng.below(if world.collects and rng.below(3) == 0 { width - start } else { 6 })
       world.submit(Kind.all[rng.below(2)], Range(start, start + size), now + 1ms * rng.below(40))
       to_submit -= 1
     }
@@ -179,7 +237,7 @@ test "every caller is answered once, with what it would have got without the que
     in_flight.retain(other => not other.jobs.is_empty())
   }
 
-  expect world.callers.is_empty() and world.store == world.unqueued
+  expect world.collector.is_empty() and world.callers.is_empty() and world.store == world.unqueued
 }
 
 test "once a request expires, no later arrival is served ahead of it on its own account" (
