@@ -171,7 +171,11 @@ pub fn Queue.submit_large<T: Owned + Copy>(
 }
 
 fn add_to_sweep(whole: Request, pieces: Pieces, edit sweep: Sweep) {
-  for piece in pieces.waiting_of(whole) { sweep.add(piece) }
+  if pieces.whole_range(whole.id) is none {
+    sweep.add(whole)
+  } else {
+    for piece in pieces.waiting_of(whole) { sweep.add(piece) }
+  }
 }
 
 // Returns the store's next job. It returns none if no request is waiting, or if all of those that

@@ -43,7 +43,9 @@ pub fn Pieces.is_in_flight(self, piece: Request) -> Bool? {
 }
 
 // Puts pieces in flight, and returns the requests that this leaves with none waiting.
-pub fn Pieces.start(edit self, pieces: [Request]) -> List<Request> {
+pub fn Pieces.start(edit self, take pieces: List<Request>) -> List<Request> {
+  if @cuts.is_empty() { return pieces }
+
   var wholes = List<Request>()
   for piece in pieces {
     if edit @cuts.get(piece.id) is some(cut) {
@@ -59,7 +61,9 @@ pub fn Pieces.start(edit self, pieces: [Request]) -> List<Request> {
 }
 
 // Forgets pieces that were in flight, and returns the requests that this leaves with none at all.
-pub fn Pieces.finish(edit self, pieces: [Request]) -> List<Request> {
+pub fn Pieces.finish(edit self, take pieces: List<Request>) -> List<Request> {
+  if @cuts.is_empty() { return pieces }
+
   var wholes = List<Request>()
   for piece in pieces {
     if edit @cuts.get(piece.id) is some(cut) {
