@@ -3,7 +3,8 @@
 An elevator queue for reads and writes on numbered ranges, for stores that are much faster when nearby
 positions are visited together. It serves requests in sweeps by position, joins neighbors, bridges small
 gaps between reads, and jumps to a request that has expired. Each dispatch has a map that divides its
-result, or a partial failure, among the original callers.
+result, or a partial failure, among the original callers. A request that's over the size limit can be
+served in pieces, and still gets one reply.
 
 The queue is a plain value. It does no input or output, holds no data and reads no clock.
 
@@ -41,10 +42,11 @@ demo/main.stet, which `stet run demo/main.stet` runs.
 | `Range(start, end)` | The positions from `start` up to `end`, not including `end`. It fails unless `0 <= start < end`. |
 | `Queue(limits, sweep_after_jump = 0)` | Makes a queue. `max_size` limits a dispatch, gaps included. `max_gap` is the longest gap to read across. |
 | `queue.submit(kind, range, expires)` | Adds a `:read` or a `:write`, and returns its id. It fails if the range alone is over `max_size`. |
+| `queue.submit_large(kind, range, expires, edit collector)` | The same, but cuts a range that's over `max_size` into pieces. See [Large requests](#large-requests). |
 | `queue.dispatch(now)` | Returns the store's next job, or none if nothing can go yet. Any number may be in flight. |
 | `queue.finish(dispatch)` | Says that the store is done with it. **Finish every dispatch, even one that failed,** or what must follow it waits forever. Carry out its retries first. A retry itself is refused, which changes nothing. |
-| `queue.size()`, `queue.is_empty()` | Count the unfinished requests, including those in flight. |
-| `dispatch.kind`, `.range`, `.parts` | The job, and its map: each request's `id`, `range` and `offset`, in order of position. |
+| `queue.size()`, `queue.is_empty()` | Count the unfinished requests, including those in flight. A large one counts once. |
+| `dispatch.kind`, `.range`, `.parts` | The job, and its map: each request's `id`, `range` and `offset`, in order of position. A piece also has `piece_of`, which is its request's whole range. |
 | `dispatch.gather(payloads, unit = 1)` | Joins a write's data, from a Map of each request's id to its payload. |
 | `dispatch.divide(failed = [])` | Tells each caller that it's done, or which of its own positions failed. `failed` lists ranges of the store, so `[dispatch.range]` fails everyone. |
 | `dispatch.scatter(data, failed = [], unit = 1)` | The same for a read, with each caller's slice of the data. If the data stops short, the rest has failed. |
@@ -121,6 +123,90 @@ read 10..15
 A write's loop is the same, with `job.gather(payloads)` and `job.divide_prefix(count)`. Keep each
 payload until its request is done or has failed, since a retry needs it again.
 
+### Large requests
+`submit_large` takes a request that may be over the size limit. One that fits is an ordinary request. A
+larger one is cut at every multiple of `max_size`, and is refused with `TooLarge` if that would make more
+than 65,536 pieces. Each piece is swept and joined like any request, and all of them may be in flight at
+once. The request keeps one id and one place in the order, so none of it goes before what it must follow
+has finished, and nothing that must follow it goes until all of it has finished.
+
+Give the queue one `Collector`, and **answer every job through it,** whether its requests are large or
+not. It has the same four calls as a dispatch, each with the job as its first argument.
+
+```stet
+import local/sweepqueue { Collector, Limits, Queue, Range, RequestId }
+
+fn main() {
+  var tape = copy "the quick brown fox jumps over the lazy dog".bytes
+  var queue = Queue(Limits { max_size: 16, max_gap: 2 }), collector = Collector<u8>()
+  var payloads = Map<RequestId, List<u8>>()
+
+  soon = Clock.monotonic() + 1m
+  write = queue.submit_large(:write, Range(4, 25), soon, edit collector)
+  payloads[write] = copy "small white cat leaps".bytes
+  _ = queue.submit_large(:read, Range(0, 39), soon, edit collector)
+  _ = queue.submit(:read, Range(40, 43), soon + 1m)
+
+  while queue.dispatch(Clock.monotonic()) is some(dispatch) {
+    var jobs = Deque.of([dispatch])
+    while jobs.pop_front() is some(job) {
+      Console.print("{job.kind} {job.range}")
+      (start, end) = (job.range.start, job.range.end)
+      replies = match job.kind {
+        :read => collector.scatter_prefix(job, tape[start..end])
+        :write => {
+          tape[start..end].copy_from(job.gather(payloads))
+          collector.divide_prefix(job, end - start)
+        }
+      }
+
+      for reply in replies {
+        match reply.outcome {
+          :done(own) => Console.print("  request {reply.id} is done: '{own.utf8_lossy()}'")
+          :failed(ranges) => Console.print("  request {reply.id} failed at {ranges}")
+          :retry(alone) => {
+            jobs.push_back(alone)
+            continue  // The retry still needs the payload.
+          }
+        }
+
+        payloads.swap_remove(reply.id)
+      }
+    }
+
+    queue.finish(dispatch)
+  }
+}
+```
+
+That's demo/large.stet, and `stet run demo/large.stet` prints:
+
+```text
+write 4..16
+write 16..25
+  request 0 is done: ''
+read 16..32
+read 32..43
+  request 2 is done: 'dog'
+read 0..16
+  request 1 is done: 'the small white cat leaps over the lazy'
+```
+
+**A large write that has failed may be partly written.** A failed piece doesn't stop the others, and
+nothing is undone. The reply lists the positions that failed.
+
+- A large request's reply comes with the answer for its last piece, in whatever order you answer them.
+  It has the request's id and whole range. It's `:done` if every piece was, with a reader's data in order
+  of position, and otherwise `:failed`, with ascending ranges that don't touch.
+- All four calls return `WholeReply`s. Their data is a copy, which is empty for a write. Only the prefix
+  calls give a `:retry`, which is a job for one piece or one ordinary request, and isn't yet the reply.
+- Give a large write's payload whole, and keep it until the reply. `gather` takes out each piece's share.
+- A second answer for a piece is refused with `BadAnswer.not_awaited`, and data in another unit than an
+  earlier piece's with `BadAnswer.different_unit`. A refusal changes nothing for anyone in that dispatch.
+- The collector holds a large read's data until the reply, and then keeps nothing of the request. So
+  **answer every piece, even one that failed.** `collector.is_empty()` says that no large request is
+  still waiting for its reply.
+
 ### What to watch for
 Expired requests go first, so a backlog in which all have expired loses the benefit of sweeping. If
 your store can fall that far behind, set `sweep_after_jump` to a number such as 16. The queue then
@@ -184,6 +270,10 @@ These hold for any sequence of calls.
 Calling `scatter` or `scatter_prefix` on a write, or `gather` on a read, panics. So does a number outside
 its type's range, such as a `max_size` or a `unit` of 0, or a negative `count`.
 
+A dispatch's own `scatter`, `divide` and their prefix forms panic if it has a piece of a large request,
+since a reply for that piece would pass for the whole. `dispatch.has_pieces()` tells. `submit_large`
+panics if the collector already holds another queue's request with the same id.
+
 ## What's only tested
 - That an expired request goes ahead of older ones that haven't expired. The proved bound on its wait
   allows for serving all of those first.
@@ -198,4 +288,6 @@ The main tests are these.
   says where it failed, stops short or fails whole jobs, and retries run among the other dispatches.
 - tests/starvation.tests pits an expired request against streams of arrivals.
 - test/scale.stet drains large backlogs in awkward shapes, and prints the time that they take.
+- test/pieces.stet fails if 65,536 pieces take 4 times as long as that many requests. They take about
+  half as long.
 - test/growth.stet draws backlogs of 60,000 requests, and fails if one takes 20 times as long as usual.
