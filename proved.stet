@@ -1,19 +1,25 @@
 // What's proved about the package as its users call it.
 import ./sweepqueue {
-  Count, Dispatch, Kind, PrefixReadReply, Queue, ReadReply, Range, Request, RequestId, Unit,
-  only_earlier_dispatches_hold,
+  Collector, Count, Dispatch, Kind, PrefixReadReply, Queue, ReadReply, Range, Request, RequestId,
+  Unit, only_earlier_dispatches_hold, pieces_make_up_requests,
 }
 
-pub type Call = submit(Kind, Range, MonotonicTime) | dispatch(MonotonicTime) | finish(Dispatch)
+pub type Call =
+  | submit(Kind, Range, MonotonicTime)
+  | submit_large(Kind, Range, MonotonicTime)
+  | dispatch(MonotonicTime)
+  | finish(Dispatch)
 
 // A busy neighborhood can't keep an expired request waiting.
 //
 // Submit a request to any queue, make any calls, and then ask for a dispatch when the request has
 // expired. Whatever calls come next, it only goes on waiting for a number of turns that's set by
-// the queue's size at that moment. A turn is a call of `dispatch` at which the request isn't
-// waiting for the store to finish something.
+// the queue's size at that moment, with each large request counted as its waiting pieces. A turn is
+// a call of `dispatch` at which the request isn't waiting for the store to finish something. A
+// large request waits until its last piece goes.
 pub fn wait_is_bounded(
   edit queue: Queue,
+  is_large: Bool,
   kind: Kind,
   range: Range,
   expires: MonotonicTime,
@@ -21,10 +27,18 @@ pub fn wait_is_bounded(
   now: MonotonicTime,
   after: [Call],
 ) -> ProofOnly<Bool> {
-  require range.size() <= queue.limits.max_size and expires <= now
-  claim succeeds and result
+  require expires <= now
+  claim if range.size() <= queue.limits.max_size { succeeds }
+  claim if succeeds { result }
 
-  request = Request { id: queue.submit(kind, range, expires), kind, range }
+  var collector = Collector<u8>()
+  id = if is_large {
+    queue.submit_large(kind, range, expires, edit collector)
+  } else {
+    queue.submit(kind, range, expires)
+  }
+
+  request = Request { id, kind, range }
   for call in before {
     invariant request.id < queue.next_id()
     invariant if queue.stage_of(request) == :waiting { queue.expires_by(request, now) }
@@ -33,8 +47,8 @@ pub fn wait_is_bounded(
   }
 
   _ = queue.dispatch(now)
-  spec backlog = queue.requests()
-  spec limit = (queue.sweep_after_jump + 1) * queue.size()
+  spec backlog = queue.backlog()
+  spec limit = (queue.sweep_after_jump + 1) * backlog.size
   spec later = queue.next_id()
 
   spec var turns = 0
@@ -55,6 +69,7 @@ pub fn wait_is_bounded(
     }
   }
 
+  proof pieces_make_up_requests(queue)
   proof_only(queue.stage_of(request) != :waiting or turns < limit)
 }
 
@@ -63,19 +78,34 @@ fn make(edit queue: Queue, call: Call) {
 
   match call {
     :submit(kind, range, expires) => _ = queue.submit(kind, range, expires) catch _ { return }
-    :dispatch(now) => _ = queue.dispatch(now)
+    :submit_large(kind, range, expires) => {
+      var collector = Collector<u8>()
+      _ = queue.submit_large(kind, range, expires, edit collector) catch _ { return }
+    }
+    :dispatch(now) => if queue.dispatch(now) is some(sent) {
+      prove every part in sent.parts { sends_piece_of(part.id, old queue, queue) } by {
+        prove sent.carries(Request { id: part.id, kind: sent.kind, range: part.range })
+      }
+    }
     :finish(dispatch) => queue.finish(dispatch) catch _ {}
   }
 }
 
-// What the claims of `submit`, `dispatch` and `finish` have in common, and add up to.
+// What the claims of the queue's calls have in common, and add up to.
 spec fn is_step(before: Queue, after: Queue, call: Call) -> Bool {
   after.keeps_deadlines_of(before)
     and before.next_id() <= after.next_id()
     and (every r: Request {
       if r.id < before.next_id() and after.stage_of(r) != before.stage_of(r) {
         after.stage_of(r) is none
-          or (before.stage_of(r) == :waiting and after.stage_of(r) == :in_flight)
+          or (before.stage_of(r) == :waiting
+            and after.stage_of(r) == :in_flight
+            and sends_piece_of(r.id, before, after))
+      }
+    })
+    and (every r: Request {
+      if r.id < before.next_id() and after.piece_stage_of(r) == :waiting {
+        before.piece_stage_of(r) == :waiting
       }
     })
     and if call is :dispatch(_) {
@@ -93,7 +123,13 @@ spec fn is_step(before: Queue, after: Queue, call: Call) -> Bool {
 
 spec fn serves_before(later: RequestId, before: Queue, after: Queue) -> Bool {
   any r: Request {
-    r.id < later and before.stage_of(r) == :waiting and after.stage_of(r) != :waiting
+    r.id < later and before.piece_stage_of(r) == :waiting and after.piece_stage_of(r) != :waiting
+  }
+}
+
+spec fn sends_piece_of(id: RequestId, before: Queue, after: Queue) -> Bool {
+  any r: Request {
+    r.id == id and before.piece_stage_of(r) == :waiting and after.piece_stage_of(r) != :waiting
   }
 }
 
@@ -118,12 +154,12 @@ proof fn comes_closer(
 
 proof fn fewer_wait(before: Queue, after: Queue, backlog: [Request]) {
   require every r in backlog {
-    if after.stage_of(r) == :waiting { before.stage_of(r) == :waiting }
+    if after.piece_stage_of(r) == :waiting { before.piece_stage_of(r) == :waiting }
   }
 
   claim count_waiting(after, backlog) <= count_waiting(before, backlog)
   claim every r in backlog {
-    if before.stage_of(r) == :waiting and after.stage_of(r) != :waiting {
+    if before.piece_stage_of(r) == :waiting and after.piece_stage_of(r) != :waiting {
       count_waiting(after, backlog) < count_waiting(before, backlog)
     }
   }
@@ -135,14 +171,14 @@ spec fn is_turn(queue: Queue, request: Request, call: Call) -> Bool {
   call is :dispatch(_) and not queue.waits_for_store(request)
 }
 
-// The list has every waiting request that came before the id `later`, and never will have another.
+// The list has every waiting piece that came before the id `later`, and never will have another.
 spec fn is_backlog(backlog: [Request], later: RequestId, queue: Queue) -> Bool {
   later <= queue.next_id() and (every r in backlog { r.id < later }) and every r: Request {
-    if r.id < later and queue.stage_of(r) == :waiting { backlog.has(r) }
+    if r.id < later and queue.piece_stage_of(r) == :waiting { backlog.has(r) }
   }
 }
 
-// At worst, each request of the backlog takes a jump, and each jump has to wait for its sweeps.
+// At worst, each piece of the backlog takes a jump, and each jump has to wait for its sweeps.
 spec fn turns_left(queue: Queue, request: Request, backlog: [Request]) -> Int {
   (queue.sweep_after_jump + 1) * (count_waiting(queue, backlog) - 1)
     + sweeps_left(queue, request)
@@ -157,7 +193,7 @@ spec fn sweeps_left(queue: Queue, request: Request) -> Int {
 }
 
 spec fn count_waiting(queue: Queue, backlog: [Request]) -> Int {
-  backlog.count(r => queue.stage_of(r) == :waiting)
+  backlog.count(r => queue.piece_stage_of(r) == :waiting)
 }
 
 // Nobody fails for a bad spot that isn't their own, and nobody with one of their own is done.
@@ -165,7 +201,7 @@ spec fn count_waiting(queue: Queue, backlog: [Request]) -> Int {
 // The store's bad positions can lie anywhere. All that it promises is that none is among those that
 // succeeded, and that it only falls short if the dispatch has one.
 pub proof fn only_own_bad_spots_count(dispatch: Dispatch, bad: [Int], count: Count) {
-  require is_honest(dispatch.range, bad, count)
+  require not dispatch.has_pieces() and is_honest(dispatch.range, bad, count)
   claim every reply in dispatch.divide_prefix(count) {
     (if reply.outcome is :done { not is_bad(reply.range, bad) })
       and if reply.outcome is :failed(_) { is_bad(reply.range, bad) }
@@ -180,6 +216,7 @@ pub proof fn only_own_bad_spots_count_for_reads(
   data: [u8],
   unit: Unit,
 ) {
+  require not dispatch.has_pieces()
   require dispatch.kind == :read and is_honest(dispatch.range, bad, data.size / unit)
   claim if dispatch.scatter_prefix(data, unit) returns replies {
     every reply in replies {
@@ -233,6 +270,8 @@ pub fn retries_keep_their_place(
   claim succeeds and result
 
   dispatch = queue.dispatch(now) else return proof_only(true)
+  if dispatch.has_pieces() { return proof_only(true) }
+
   replies = dispatch.divide_prefix(count) catch _ {
     return proof_only(count > dispatch.range.size())
   }

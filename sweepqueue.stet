@@ -11,12 +11,12 @@ part proofs/queue
 import sorted
 
 import ./core/assembly
-import ./core/collector as collecting { await_pieces }
-import ./core/cutting { count_pieces, cut, max_pieces }
+import ./core/collector as collecting { await_pieces, collector_serves_two_queues }
+import ./core/cutting { count_pieces, cut, is_piece_of, max_pieces, pieces_go_apart }
 import ./core/deadlines { Deadlines }
 import ./core/ledger { Ledger, ids_are_used_up }
 import ./core/merging { could_join }
-import ./core/pieces { Pieces }
+import ./core/pieces { Pieces, has_a_piece }
 import ./core/range
 import ./core/request { are_distinct, has_id }
 import ./core/sweep { Sweep }
@@ -79,9 +79,19 @@ pub type Queue {
   // How many more dispatches have to follow the sweep before the next jump.
   sweep_owed: Size = 0,
 }
-  claim every r: Request { @sweep.has(r) == (@ledger.state_of(r) == :ready) }
+  claim has_ready_pieces(@sweep, @ledger, @pieces) and are_in_step(@ledger, @pieces)
+  claim every id: RequestId {
+    if @pieces.whole_at(id) is some(whole) { whole.range.size() > @limits.max_size }
+  }
   claim every r: Request {
-    if @ledger.state_of(r) is not none { r.range.size() <= @limits.max_size }
+    if @ledger.state_of(r) is not none {
+      r.range.size() <= @limits.max_size or @pieces.is_cut(r.id)
+    }
+  }
+  claim every r: Request {
+    if @pieces.stage_of(r) is not none {
+      is_piece_of(r.range, @pieces.whole_of(r).range, @limits.max_size)
+    }
   }
   claim @deadlines.tracks(@ledger) and @deadlines.passes_all_on(@ledger)
   claim @sweep_owed <= @sweep_after_jump
@@ -129,6 +139,10 @@ pub fn Queue.submit(edit self, kind: Kind, range: Range, expires: MonotonicTime)
       and @expires_by(Request { id: result, kind, range }, expires)
   }
 
+  claim if succeeds {
+    @has_new_pieces(Request { id: result, kind, range }, old self)
+  }
+
   claim @keeps_deadlines_of(old self) and @sweeps_owed() == (old self).sweeps_owed()
 
   // A panic would lose every request. The only recursion is down a balanced tree, and
@@ -156,6 +170,38 @@ pub fn Queue.submit_large<T: Owned + Copy>(
   expires: MonotonicTime,
   edit collector: Collector<T>,
 ) -> RequestId fails TooLarge {
+  claim @limits == old @limits
+  claim fails == ((range.end - 1) / @limits.max_size - range.start / @limits.max_size >= 65_536)
+  claim if fails { identical(self, old self) } else { @size() == (old self).size() + 1 }
+  claim if fails or range.size() <= @limits.max_size { identical(collector, old collector) }
+  claim if succeeds {
+    every r: Request {
+      (if (old self).stage_of(r) is not none { r.id < result })
+        and @stage_of(r)
+          == if r == Request { id: result, kind, range } {
+            :waiting
+          } else {
+            (old self).stage_of(r)
+          }
+    }
+  }
+
+  claim if succeeds {
+    result == (old self).next_id()
+      and @next_id() > result
+      and @expires_by(Request { id: result, kind, range }, expires)
+      and @has_new_pieces(Request { id: result, kind, range }, old self)
+  }
+
+  claim @keeps_deadlines_of(old self) and @sweeps_owed() == (old self).sweeps_owed()
+  claim terminates
+  claim never panics except [
+    "deep recursion",
+    ids_are_used_up,
+    sorted.SortedMap.count_one_more,
+    collector_serves_two_queues,
+  ]
+
   if range.size() <= @limits.max_size { return @submit(kind, range, expires) }
   if count_pieces(range, @limits.max_size) > max_pieces {
     fail TooLarge { size: range.size(), max_size: @limits.max_size }
@@ -171,10 +217,20 @@ pub fn Queue.submit_large<T: Owned + Copy>(
 }
 
 fn add_to_sweep(whole: Request, pieces: Pieces, edit sweep: Sweep) {
+  proved require pieces.whole_of(whole) == whole
+  claim every r: Request {
+    sweep.has(r) == ((old sweep).has(r) or (pieces.whole_of(r) == whole and pieces.is_unsent(r)))
+  }
+
   if pieces.whole_range(whole.id) is none {
     sweep.add(whole)
   } else {
-    for piece in pieces.waiting_of(whole) { sweep.add(piece) }
+    waiting = pieces.waiting_of(whole)
+    for at, piece in waiting {
+      invariant every r: Request { sweep.has(r) == ((old sweep).has(r) or waiting[..at].has(r)) }
+
+      sweep.add(piece)
+    }
   }
 }
 
@@ -191,13 +247,25 @@ pub fn Queue.dispatch(edit self, now: MonotonicTime) -> Dispatch? {
   }
 
   // Nothing goes while an earlier request that overlaps it is unfinished, unless both are reads.
+  // For a piece, that's one that overlaps any of its request.
   claim if result is some(dispatch) {
     every part in dispatch.parts {
       every r: Request {
-        if (old self).stage_of(r) is not none and r.id < part.id and r.range.overlaps(part.range) {
+        if (old self).stage_of(r) is not none
+            and r.id < part.id
+            and r.range.overlaps(part.whole_range()) {
           r.kind == :read and dispatch.kind == :read
         }
       }
+    }
+  }
+
+  // The map says whose each part is, and marks it as a piece exactly if that request is large.
+  claim if result is some(dispatch) {
+    every part in dispatch.parts {
+      (old self).stage_of(Request { id: part.id, kind: dispatch.kind, range: part.whole_range() })
+          == :waiting
+        and (part.piece_of is none) == (part.whole_range().size() <= @limits.max_size)
     }
   }
 
@@ -241,12 +309,22 @@ pub fn Queue.dispatch(edit self, now: MonotonicTime) -> Dispatch? {
     ends_in_flight(self, r)
   }
 
-  // Exactly the requests in the dispatch go from waiting to being in flight.
+  // Exactly the pieces in the dispatch go from waiting to being in flight.
   claim every r: Request {
     if result is some(dispatch) and dispatch.carries(r) {
-      (old self).stage_of(r) == :waiting and @stage_of(r) == :in_flight
+      (old self).piece_stage_of(r) == :waiting and @piece_stage_of(r) == :in_flight
     } else {
-      @stage_of(r) == (old self).stage_of(r)
+      @piece_stage_of(r) == (old self).piece_stage_of(r)
+    }
+  }
+
+  // A request only moves on with one of its pieces. `pieces_make_up_requests` says with which.
+  claim every r: Request {
+    if @stage_of(r) != (old self).stage_of(r) {
+      (old self).stage_of(r) == :waiting
+        and @stage_of(r) == :in_flight
+        and result is some(dispatch)
+        and dispatch.serves(r.id)
     }
   }
 
@@ -278,32 +356,61 @@ pub fn Queue.dispatch(edit self, now: MonotonicTime) -> Dispatch? {
 
   @deadlines.expire(now, @ledger)
   seed = try @choose_seed()
-  dispatch = @sweep.take_batch(seed, @limits).to_dispatch(@pieces)
+  spec ready = self
+  proof ready_pieces_fit(self)
+  batch = @sweep.take_batch(seed, @limits)
+  prove every r in batch.requests.items() { ready.is_free_piece(r) }
+  dispatch = batch.to_dispatch(@pieces)
 
   // The ledger only calls a request ready once it has nothing left to follow.
   prove every part in dispatch.parts {
-    (old self).is_free(Request { id: part.id, kind: dispatch.kind, range: part.range })
+    (old self).is_free_piece(Request { id: part.id, kind: dispatch.kind, range: part.range })
+      and (old self).is_free(Request {
+        id: part.id,
+        kind: dispatch.kind,
+        range: part.whole_range(),
+      })
   }
 
-  // A large request goes on waiting, and keeps its deadline, until its last piece goes.
-  start(@pieces.start(dispatch.requests()), edit @ledger, edit @deadlines)
+  start(dispatch, edit @ledger, edit @pieces, edit @deadlines)
   dispatch
 }
 
-// Puts requests in flight.
-fn start(members: [Request], edit ledger: Ledger, edit deadlines: Deadlines) {
+// Puts a dispatch's pieces in flight. A large request goes on waiting, and keeps its deadline,
+// until its last piece goes.
+fn start(dispatch: Dispatch, edit ledger: Ledger, edit pieces: Pieces, edit deadlines: Deadlines) {
   proved require deadlines.tracks(ledger) and deadlines.passes_all_on(ledger)
-  proved require every r: Request {
-    if members.has(r) { ledger.state_of(r) == :ready }
+  proved require are_in_step(ledger, pieces) and every r: Request {
+    if dispatch.carries(r) { is_ready(r, ledger, pieces) }
   }
 
   claim deadlines.tracks(ledger) and deadlines.passes_all_on(ledger)
   claim ledger.size() == (old ledger).size() and deadlines.sets_none_back(old deadlines)
+  claim are_in_step(ledger, pieces)
+    and every id: RequestId { pieces.whole_at(id) == (old pieces).whole_at(id) }
   claim every r: Request {
-    ledger.state_of(r) == if members.has(r) { :in_flight } else { (old ledger).state_of(r) }
+    piece_stage_in(ledger, pieces, r)
+      == if dispatch.carries(r) { :in_flight } else { piece_stage_in(old ledger, old pieces, r) }
+  }
+
+  claim every r: Request {
+    is_ready(r, ledger, pieces) == (is_ready(r, old ledger, old pieces) and not dispatch.carries(r))
+  }
+
+  claim every r: Request {
+    if ledger.state_of(r) != (old ledger).state_of(r) {
+      (old ledger).state_of(r) == :ready
+        and ledger.state_of(r) == :in_flight
+        and dispatch.serves(r.id)
+    }
   }
 
   claim never panics
+
+  members = pieces.start(dispatch.requests())
+  prove every whole in members {
+    ledger.state_of(whole) == :ready and dispatch.serves(whole.id)
+  }
 
   for at, member in members {
     invariant deadlines.tracks(ledger) and deadlines.passes_all_on(ledger)
@@ -321,7 +428,7 @@ fn start(members: [Request], edit ledger: Ledger, edit deadlines: Deadlines) {
 fn Queue.choose_seed(edit self) -> Request? {
   claim identical(self, Queue { ..old self, sweep_owed: @sweep_owed })
   claim if result is some(seed) {
-    @is_free(seed)
+    @is_free_piece(seed)
   } else {
     every r: Request { not @is_free(r) }
   }
@@ -345,6 +452,8 @@ fn Queue.choose_seed(edit self) -> Request? {
     ends_in_urgent(self, r, later)
   }
 
+  proof pieces_make_up_requests(self)
+
   if @sweep_owed == 0 and @deadlines.most_urgent() is some(id) {
     @sweep_owed = @sweep_after_jump
     urgent = @ledger.ready_request(id) else panic("only a request that's ready is urgent")
@@ -363,14 +472,27 @@ pub fn Queue.finish(edit self, dispatch: Dispatch) fails NotInFlight {
   claim @limits == old @limits and @next_id() == (old self).next_id()
   claim succeeds
     == (not dispatch.is_retry and every r: Request {
-      if dispatch.carries(r) { (old self).stage_of(r) == :in_flight }
+      if dispatch.carries(r) { (old self).piece_stage_of(r) == :in_flight }
     })
 
   claim if fails { identical(self, old self) }
-  claim if succeeds { @size() == (old self).size() - dispatch.parts.size }
+
+  // A large request leaves the size with its last piece, since `size` counts what's unfinished.
+  claim if succeeds and every r: Request {
+    if dispatch.carries(r) { (old self).stage_of(r) == :in_flight }
+  } {
+    @size() == (old self).size() - dispatch.parts.size
+  }
+
   claim if succeeds {
     every r: Request {
-      @stage_of(r) == if dispatch.carries(r) { none } else { (old self).stage_of(r) }
+      @piece_stage_of(r) == if dispatch.carries(r) { none } else { (old self).piece_stage_of(r) }
+    }
+  }
+
+  claim every r: Request {
+    if @stage_of(r) != (old self).stage_of(r) {
+      (old self).stage_of(r) == :in_flight and @stage_of(r) is none and dispatch.serves(r.id)
     }
   }
 
@@ -384,7 +506,23 @@ pub fn Queue.finish(edit self, dispatch: Dispatch) fails NotInFlight {
   members = dispatch.requests().sorted_by(member => member.id)
   if not members.all(member => @is_in_flight(member)) { fail NotInFlight {} }
 
-  release_all(@pieces.finish(members), @pieces, edit @ledger, edit @sweep, edit @deadlines)
+  prove every r: Request { members.has(r) == dispatch.carries(r) }
+  prove every member in members {
+    if @stage_of(member) is not none { not @pieces.is_cut(member.id) }
+  } by {
+    pieces_are_not_wholes(self, member)
+  }
+
+  wholes = @pieces.finish(members)
+  prove every whole in wholes {
+    @ledger.state_of(whole) == :in_flight and dispatch.serves(whole.id)
+  }
+
+  release_all(wholes, @pieces, edit @ledger, edit @sweep, edit @deadlines)
+  prove every r: Request {
+    piece_stage_in(@ledger, @pieces, r)
+      == if dispatch.carries(r) { none } else { (old self).piece_stage_of(r) }
+  }
 
   // The deadlines speak of ids, and the queue's claims speak of requests.
   prove every r: Request {
@@ -393,6 +531,8 @@ pub fn Queue.finish(edit self, dispatch: Dispatch) fails NotInFlight {
 }
 
 fn Queue.is_in_flight(self, piece: Request) -> Bool {
+  claim result == (@piece_stage_of(piece) == :in_flight)
+
   @pieces.is_in_flight(piece) else (@ledger.state_of(piece) == :in_flight)
 }
 
@@ -406,9 +546,9 @@ fn release_all(
 ) {
   proved require are_distinct(members)
   proved require every member in members { ledger.state_of(member) == :in_flight }
-  proved require every r: Request { sweep.has(r) == (ledger.state_of(r) == :ready) }
+  proved require has_ready_pieces(sweep, ledger, pieces) and agree(ledger, pieces)
   proved require deadlines.tracks(ledger) and deadlines.passes_all_on(ledger)
-  claim every r: Request { sweep.has(r) == (ledger.state_of(r) == :ready) }
+  claim has_ready_pieces(sweep, ledger, pieces)
   claim deadlines.tracks(ledger) and deadlines.passes_all_on(ledger)
   claim deadlines.sets_none_back(old deadlines)
   claim ledger.size() == (old ledger).size() - members.size
@@ -427,7 +567,7 @@ fn release_all(
     }
 
     invariant ledger.size() == (old ledger).size() - at and ledger.next_id == (old ledger).next_id
-    invariant every r: Request { sweep.has(r) == (ledger.state_of(r) == :ready) }
+    invariant has_ready_pieces(sweep, ledger, pieces) and agree(ledger, pieces)
     invariant deadlines.tracks(ledger)
     invariant every id: RequestId { deadlines.passes_on(id, ledger) or has_id(woken, id) }
 
@@ -446,8 +586,8 @@ fn release(
   edit sweep: Sweep,
 ) -> List<Request> {
   proved require ledger.state_of(finished) == :in_flight
-  proved require every r: Request { sweep.has(r) == (ledger.state_of(r) == :ready) }
-  claim every r: Request { sweep.has(r) == (ledger.state_of(r) == :ready) }
+  proved require has_ready_pieces(sweep, ledger, pieces) and agree(ledger, pieces)
+  claim has_ready_pieces(sweep, ledger, pieces)
   claim ledger.size() == (old ledger).size() - 1 and ledger.next_id == (old ledger).next_id
   claim every r: Request {
     stage_in(ledger, r) == if r == finished { none } else { stage_in(old ledger, r) }
@@ -468,7 +608,9 @@ fn release(
   woken = ledger.finish(finished)
   for at, follower in woken {
     invariant every r: Request {
-      sweep.has(r) == (ledger.state_of(r) == :ready and (woken[..at].has(r) or not woken.has(r)))
+      sweep.has(r)
+        == (is_ready(r, ledger, pieces)
+          and (woken[..at].has(pieces.whole_of(r)) or not woken.has(pieces.whole_of(r))))
     }
 
     if ledger.state_of(follower) == :ready { add_to_sweep(follower, pieces, edit sweep) }
@@ -477,15 +619,71 @@ fn release(
   woken
 }
 
+spec fn has_ready_pieces(sweep: Sweep, ledger: Ledger, pieces: Pieces) -> Bool {
+  every r: Request { sweep.has(r) == is_ready(r, ledger, pieces) }
+}
+
+spec fn is_ready(piece: Request, ledger: Ledger, pieces: Pieces) -> Bool {
+  ledger.state_of(pieces.whole_of(piece)) == :ready and pieces.is_unsent(piece)
+}
+
+// A large request is waiting exactly while one of its pieces is.
+spec fn are_in_step(ledger: Ledger, pieces: Pieces) -> Bool {
+  every id: RequestId {
+    if pieces.whole_at(id) is some(whole) {
+      stage_in(ledger, whole) == if pieces.has_waiting(id) { :waiting } else { :in_flight }
+    }
+  }
+}
+
+// An id stands for the same request in both.
+spec fn agree(ledger: Ledger, pieces: Pieces) -> Bool {
+  every r: Request {
+    if ledger.state_of(r) is not none { pieces.whole_of(r) == r }
+  }
+}
+
 // The claims above are written in these terms.
 
-pub type Stage = waiting | in_flight
+pub type Stage = request.Stage
 
-// This is none before a request is submitted, and after it has finished.
+// This is none before a request is submitted, and after it has finished. A large request is waiting
+// until its last piece goes.
 pub spec fn Queue.stage_of(self, r: Request) -> Stage? { stage_in(@ledger, r) }
 
 spec fn stage_in(ledger: Ledger, r: Request) -> Stage? {
   if (try ledger.state_of(r)) == :in_flight { :in_flight } else { :waiting }
+}
+
+// The same for a piece, which has its request's id and kind. An ordinary request is its own only
+// piece.
+pub spec fn Queue.piece_stage_of(self, piece: Request) -> Stage? {
+  piece_stage_in(@ledger, @pieces, piece)
+}
+
+spec fn piece_stage_in(ledger: Ledger, pieces: Pieces, piece: Request) -> Stage? {
+  if pieces.is_cut(piece.id) { pieces.stage_of(piece) } else { stage_in(ledger, piece) }
+}
+
+// The request that an unfinished piece belongs to.
+pub spec fn Queue.whole_of(self, piece: Request) -> Request { @pieces.whole_of(piece) }
+
+// Exactly this request's pieces have been added, and they're waiting.
+pub spec fn Queue.has_new_pieces(self, whole: Request, before: Queue) -> Bool {
+  every r: Request {
+    is_own = if whole.range.size() <= @limits.max_size {
+      r.range == whole.range
+    } else {
+      is_piece_of(r.range, whole.range, @limits.max_size)
+    }
+
+    @piece_stage_of(r)
+      == if r.id == whole.id and r.kind == whole.kind and is_own {
+        :waiting
+      } else {
+        before.piece_stage_of(r)
+      }
+  }
 }
 
 // The requests that haven't finished, in no particular order.
@@ -496,6 +694,22 @@ pub spec fn Queue.requests(self) -> [Request] {
   @ledger.requests()
 }
 
+// The same, with each large request replaced by those of its pieces that are waiting.
+pub spec fn Queue.backlog(self) -> [Request] {
+  claim every r: Request {
+    if @piece_stage_of(r) == :waiting { result.has(r) }
+  }
+
+  claim every r in result { r.id < @next_id() }
+  claim if (every r in @requests() { r.range.size() <= @limits.max_size }) {
+    result.size == @size()
+  }
+
+  proof pieces_make_up_requests(self)
+
+  @pieces.in_place_of(@requests())
+}
+
 // The request is waiting, and has nothing left to follow.
 pub spec fn Queue.is_free(self, r: Request) -> Bool {
   claim result == (@ledger.state_of(r) == :ready)
@@ -504,8 +718,15 @@ pub spec fn Queue.is_free(self, r: Request) -> Bool {
     and every other: Request { not (@stage_of(other) is not none and r.must_follow(other)) }
 }
 
+// The piece is waiting, and its request has nothing left to follow.
+pub spec fn Queue.is_free_piece(self, piece: Request) -> Bool {
+  claim result == @sweep.has(piece)
+
+  @piece_stage_of(piece) == :waiting and @is_free(@whole_of(piece))
+}
+
 pub spec fn Queue.is_left_by(self, dispatch: Dispatch, r: Request) -> Bool {
-  r.kind == dispatch.kind and @is_free(r)
+  r.kind == dispatch.kind and @is_free_piece(r)
 }
 
 pub spec fn Queue.is_busy(self) -> Bool {

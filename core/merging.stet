@@ -45,9 +45,9 @@ pub type Dispatch {
 
   claim every part in @parts { part.whole_range().contains(part.range) }
 
-  // No request is listed twice.
+  // No request is listed twice, even in different pieces.
   claim every i, part in @parts {
-    every j in 0..i { @parts[j] != part }
+    every j in 0..i { @parts[j].id != part.id }
   }
 
   // The parts go by start, then by end, and then by age.
@@ -152,6 +152,12 @@ fn Batch.can_join(self, request: Request, side: Side) -> Bool {
 }
 
 pub fn Batch.to_dispatch(self, pieces: Pieces = Pieces()) -> Dispatch {
+  proved require are_distinct(@requests.items())
+  proved require every request in @requests.items() {
+    pieces.whole_of(request).range.contains(request.range)
+  }
+
+  claim every part in result.parts { part.piece_of == pieces.whole_range(part.id) }
   claim result.bridges_at_most(@limits.max_gap) and not result.is_retry
   claim every request: Request { result.carries(request) == @requests.items().has(request) }
   claim result.kind == @kind and result.range == @range and result.parts.size == @requests.size
@@ -179,6 +185,10 @@ pub spec fn lie_end_to_end(ranges: [Range], whole: Range) -> Bool {
 pub spec fn Dispatch.carries(self, request: Request) -> Bool {
   request.kind == @kind
     and any part in @parts { part.id == request.id and part.range == request.range }
+}
+
+pub spec fn Dispatch.serves(self, id: RequestId) -> Bool {
+  any part in @parts { part.id == id }
 }
 
 // Any longer run of its positions has one that somebody asked for.

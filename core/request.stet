@@ -8,6 +8,8 @@ pub type RequestId = distinct Int
 
 pub data Request { id: RequestId, kind: Kind, range: Range }
 
+pub type Stage = waiting | in_flight
+
 // Whether this request has to wait until the other has finished.
 pub fn Request.must_follow(self, other: Request) -> Bool {
   // The queue's claims call this too, so a slip here would otherwise change both.
@@ -23,9 +25,10 @@ pub spec fn has_id(requests: [Request], id: RequestId) -> Bool {
   any request in requests { request.id == id }
 }
 
+// No two have the same id.
 pub spec fn are_distinct(requests: [Request]) -> Bool {
   every i, request in requests {
-    every j in 0..i { requests[j] != request }
+    every j in 0..i { requests[j].id != request.id }
   }
 }
 

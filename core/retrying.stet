@@ -92,7 +92,7 @@ pub fn Dispatch.scatter_prefix<T>(self, data: [T], unit: Unit = 1) -> List<Prefi
 }
 
 fn Dispatch.prefix_outcome_of(self, part: Part, count: Count) -> PrefixOutcome {
-  proved require @range.contains(part.range) and count <= @range.size()
+  proved require @range.contains(part.range) and count <= @range.size() and part.piece_of is none
   claim match result {
     :done => @spares(part, count)
     :failed(rest) => @blames(part, count, rest)

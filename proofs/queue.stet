@@ -61,3 +61,65 @@ pub proof fn only_earlier_dispatches_hold(before: Queue, after: Queue, r: Reques
     only_earlier_dispatches_hold(before, after, other)
   }
 }
+
+// A request is waiting while any of its pieces is, and unfinished while any of them is. One that
+// fits is its own only piece.
+pub proof fn pieces_make_up_requests(queue: Queue) {
+  claim every piece: Request {
+    if queue.piece_stage_of(piece) is some(stage) {
+      whole = queue.whole_of(piece)
+      whole.id == piece.id
+        and whole.kind == piece.kind
+        and (queue.stage_of(whole) == :waiting or queue.stage_of(whole) == stage)
+    }
+  }
+
+  claim every r: Request {
+    if queue.stage_of(r) is some(stage) {
+      any piece: Request {
+        queue.whole_of(piece) == r and queue.piece_stage_of(piece) == stage
+      }
+    }
+  } by {
+    has_a_piece(queue.pieces, r.id)
+  }
+
+  claim every r: Request {
+    if queue.stage_of(r) is not none and r.range.size() <= queue.limits.max_size {
+      queue.whole_of(r) == r and queue.piece_stage_of(r) == queue.stage_of(r)
+    }
+  }
+}
+
+// Each piece that's ready fits in a dispatch, and no two of one request's fit in the same one.
+proof fn ready_pieces_fit(queue: Queue) {
+  claim every r: Request {
+    if queue.sweep.has(r) {
+      r.range.size() <= queue.limits.max_size and queue.whole_of(r).range.contains(r.range)
+    }
+  } by {
+    if queue.pieces.whole_at(r.id) is some(whole) {
+      pieces_go_apart(whole.range, queue.limits.max_size)
+    }
+  }
+
+  claim every a: Request {
+    every b: Request {
+      if queue.sweep.has(a) and queue.sweep.has(b) and a.id == b.id and a != b {
+        a.range.span(b.range).size() > queue.limits.max_size
+      }
+    }
+  } by {
+    if queue.pieces.whole_at(a.id) is some(whole) {
+      pieces_go_apart(whole.range, queue.limits.max_size)
+    }
+  }
+}
+
+proof fn pieces_are_not_wholes(queue: Queue, piece: Request) {
+  claim if queue.pieces.stage_of(piece) is not none { queue.stage_of(piece) is none }
+
+  if queue.pieces.whole_at(piece.id) is some(whole) {
+    pieces_go_apart(whole.range, queue.limits.max_size)
+  }
+}
