@@ -1,7 +1,7 @@
 // What's proved about the package as its users call it.
 import ./sweepqueue {
   Collector, Count, Dispatch, Kind, PrefixReadReply, Queue, ReadReply, Range, Request, RequestId,
-  Unit, only_earlier_dispatches_hold, pieces_make_up_requests,
+  Unit, WholeReply, only_earlier_dispatches_hold, pieces_make_up_requests,
 }
 
 pub type Call =
@@ -299,6 +299,29 @@ pub fn retries_keep_their_place(
   )
 }
 
+// The same for a dispatch that's answered through a collector, and may have pieces.
+pub fn collected_retries_keep_their_place(
+  edit queue: Queue,
+  edit collector: Collector<u8>,
+  now: MonotonicTime,
+  count: Count,
+) -> ProofOnly<Bool> {
+  claim succeeds and result
+
+  dispatch = queue.dispatch(now) else return proof_only(true)
+  replies = collector.divide_prefix(dispatch, count) catch _ { return proof_only(true) }
+  spec are_held = every reply in replies {
+    if reply.outcome is :retry(job) {
+      job.is_retry and job.range.size() <= queue.limits.max_size and every r: Request {
+        if job.carries(r) { queue.piece_stage_of(r) == :in_flight }
+      }
+    }
+  }
+
+  queue.finish(dispatch)
+  proof_only(are_held)
+}
+
 // A generic function is only proved for the types that the package gives it, so these give it
 // bytes.
 
@@ -325,4 +348,20 @@ pub fn gather_bytes(
   unit: Unit,
 ) -> List<u8> {
   dispatch.gather(payloads, unit)
+}
+
+pub fn collect_bytes(
+  edit collector: Collector<u8>,
+  dispatch: Dispatch,
+  data: [u8],
+  failed: [Range],
+  unit: Unit,
+  count: Count,
+) -> [List<WholeReply<u8>>; 4] {
+  [
+    collector.divide(dispatch, failed),
+    collector.scatter(dispatch, data, failed, unit),
+    collector.divide_prefix(dispatch, count),
+    collector.scatter_prefix(dispatch, data, unit),
+  ]
 }

@@ -174,6 +174,17 @@ pub fn Queue.submit_large<T: Owned + Copy>(
   claim fails == ((range.end - 1) / @limits.max_size - range.start / @limits.max_size >= 65_536)
   claim if fails { identical(self, old self) } else { @size() == (old self).size() + 1 }
   claim if fails or range.size() <= @limits.max_size { identical(collector, old collector) }
+
+  // The collector waits for exactly the pieces that the queue will send.
+  claim if succeeds and range.size() > @limits.max_size {
+    collector.differs_only_at(result, old collector)
+      and (every position: Int { not collector.has_succeeded(result, position) })
+      and every piece: Range {
+        collector.awaits(Request { id: result, kind, range }, piece, false)
+          == is_piece_of(piece, range, @limits.max_size)
+      }
+  }
+
   claim if succeeds {
     every r: Request {
       (if (old self).stage_of(r) is not none { r.id < result })

@@ -3,10 +3,12 @@
 // This is apart from the queue so that the queue holds no data, and so that a dispatch can be
 // answered before or after it's finished. It learns of a large request as that's submitted, and
 // forgets it with its reply. So a piece that it doesn't know is one that it mustn't answer again.
-import ./assembly { Assembly, WholeOutcome }
-import ./merging { Count, Dispatch, Mismatch, Part, Unit }
+import ./assembly { Assembly, WholeOutcome, leave_no_hole, suits }
+import ./cutting { are_ascending }
+import ./merging { Count, Dispatch, Mismatch, Part, Unit, lie_end_to_end }
 import ./range { Range }
-import ./request { Request, RequestId }
+import ./range_set { covers }
+import ./request { Kind, Request, RequestId }
 
 // The range is all that the caller asked for. The data is the caller's own, and isn't borrowed.
 pub data WholeReply<T: Owned> { id: RequestId, range: Range, outcome: WholeOutcome<T> }
@@ -25,6 +27,8 @@ BadAnswer is Shown {
 
 // A collector serves one queue, whose store holds items of type T.
 pub type Collector<T: Owned + Copy> { assemblies: Map<RequestId, Assembly<T>> = Map() }
+  // A request gets its reply, and is forgotten, as soon as its last piece is answered.
+  claim every _, assembly in @assemblies { assembly.unanswered > 0 }
 
 pub fn Collector.new() -> Collector<T> { Collector {} }
 
@@ -37,6 +41,14 @@ pub fn await_pieces<T: Owned + Copy>(
   whole: Request,
   take pieces: List<Range>,
 ) {
+  proved require lie_end_to_end(pieces, whole.range) and are_ascending(pieces)
+  claim not (old collector).has(whole.id) and collector.differs_only_at(whole.id, old collector)
+  claim every range: Range {
+    collector.awaits(whole, range, false) == (old pieces).has(range)
+  }
+
+  claim every position: Int { not collector.has_succeeded(whole.id, position) }
+
   if collector.assemblies.has(whole.id) { collector_serves_two_queues() }
   collector.assemblies[whole.id] = Assembly<T>.new(whole.kind, whole.range, pieces)
 }
@@ -46,6 +58,20 @@ pub fn collector_serves_two_queues() -> never { panic("each queue needs a collec
 // Like `Dispatch.divide`. A piece only gives a reply if it's its request's last to be answered.
 pub fn Collector.divide(edit self, dispatch: Dispatch, failed: [Range] = []) -> List<WholeReply<T>>
     fails Mismatch | BadAnswer {
+  claim if failed.all(range => range.overlaps(dispatch.range))
+      and (old self).accepts_all(dispatch, 0) {
+    succeeds
+  }
+
+  claim if fails { identical(self, old self) }
+  claim if succeeds {
+    @answers_once(dispatch, result, old self)
+      and @credits_only(dispatch, dispatch.range.end, failed, result, old self)
+  }
+
+  claim terminates
+  claim never panics
+
   outcomes = dispatch.piecemeal().divide(failed).map(reply => match reply.outcome {
     :done => WholeOutcome<T>.done([])
     :failed(own) => :failed(own)
@@ -64,6 +90,19 @@ pub fn Collector.scatter(
 ) -> List<WholeReply<T>> fails Mismatch | BadAnswer {
   require dispatch.kind == :read
 
+  claim succeeds
+    == (data.size <= dispatch.range.size() * unit
+      and failed.all(range => range.overlaps(dispatch.range))
+      and (old self).accepts_all(dispatch, if data.is_empty() { none } else { Int(unit) }))
+  claim if fails { identical(self, old self) }
+  claim if succeeds {
+    @answers_once(dispatch, result, old self)
+      and @credits_only(dispatch, dispatch.range.start + data.size / unit, failed, result, old self)
+  }
+
+  claim terminates
+  claim never panics
+
   outcomes = dispatch.piecemeal().scatter(data, failed, unit).map(reply => match reply.outcome {
     :done(own) => WholeOutcome<T>.done(copy own)
     :failed(own) => :failed(own)
@@ -76,8 +115,23 @@ pub fn Collector.scatter(
 // answered until that job is.
 pub fn Collector.divide_prefix(edit self, dispatch: Dispatch, count: Count) -> List<WholeReply<T>>
     fails Mismatch | BadAnswer {
+  claim if count <= dispatch.range.size() and (old self).accepts_all(dispatch, 0) { succeeds }
+  claim if fails { identical(self, old self) }
+  claim if succeeds {
+    @answers_once(dispatch, result, old self)
+      and @credits_only(dispatch, dispatch.range.start + count, [], result, old self)
+  }
+
+  claim terminates
+  claim never panics
+
   var outcomes = List<WholeOutcome<T>>()
   for at, reply in dispatch.piecemeal().divide_prefix(count) {
+    invariant outcomes.size == at and every i, outcome in outcomes {
+      is_for(outcome, dispatch, dispatch.parts[i], none)
+        and if outcome is :done(_) { dispatch.parts[i].range.end <= dispatch.range.start + count }
+    }
+
     outcomes.push(match reply.outcome {
       :done => :done([])
       :failed(rest) => :failed([rest])
@@ -97,8 +151,28 @@ pub fn Collector.scatter_prefix(
 ) -> List<WholeReply<T>> fails Mismatch | BadAnswer {
   require dispatch.kind == :read
 
+  claim succeeds
+    == (data.size <= dispatch.range.size() * unit
+      and (old self).accepts_all(dispatch, if data.is_empty() { none } else { Int(unit) }))
+  claim if fails { identical(self, old self) }
+  claim if succeeds {
+    @answers_once(dispatch, result, old self)
+      and @credits_only(dispatch, dispatch.range.start + data.size / unit, [], result, old self)
+  }
+
+  claim terminates
+  claim never panics
+
+  data_unit: Unit? = if data.is_empty() { none } else { unit }
   var outcomes = List<WholeOutcome<T>>()
   for at, reply in dispatch.piecemeal().scatter_prefix(data, unit) {
+    invariant outcomes.size == at and every i, outcome in outcomes {
+      is_for(outcome, dispatch, dispatch.parts[i], data_unit)
+        and if outcome is :done(_) {
+          dispatch.parts[i].range.end <= dispatch.range.start + data.size / unit
+        }
+    }
+
     outcomes.push(match reply.outcome {
       :done(own) => :done(copy own)
       :failed(rest) => :failed([rest])
@@ -106,7 +180,7 @@ pub fn Collector.scatter_prefix(
     })
   }
 
-  @collect(dispatch, outcomes, if data.is_empty() { none } else { unit })
+  @collect(dispatch, outcomes, data_unit)
 }
 
 // Takes an outcome for each part, and the unit of the data if there was any.
@@ -116,13 +190,34 @@ fn Collector.collect(
   take outcomes: List<WholeOutcome<T>>,
   data_unit: Unit?,
 ) -> List<WholeReply<T>> fails BadAnswer {
+  proved require outcomes.size == dispatch.parts.size
+  proved require every i, part in dispatch.parts { is_for(outcomes[i], dispatch, part, data_unit) }
+  spec given = old outcomes
+  claim succeeds == every i, part in dispatch.parts {
+    part.piece_of is none or (old self).accepts(dispatch, part, unit_of(given[i], data_unit))
+  }
+
+  claim if fails { identical(self, old self) }
+  claim if succeeds { @answers_once(dispatch, result, old self) }
+  claim if succeeds { @credits_parts(dispatch.parts, given, result, old self) }
+  claim terminates
+  claim never panics
+
   // Every piece is checked before any is kept, so that a refusal changes nothing.
   for at, part in dispatch.parts {
+    invariant every i in 0..at {
+      dispatch.parts[i].piece_of is none
+        or @accepts(dispatch, dispatch.parts[i], unit_of(given[i], data_unit))
+    }
+
     if part.piece_of is not none { @check(dispatch, part, unit_of(outcomes[at], data_unit)) }
   }
 
   var replies = List<WholeReply<T>>()
   for at, outcome in take outcomes {
+    invariant @has_answered(dispatch, dispatch.parts[..at], replies, old self)
+    invariant @credits_parts(dispatch.parts[..at], given, replies, old self)
+
     part = dispatch.parts[at]
     whole_outcome = if part.piece_of is none {
       outcome
@@ -143,6 +238,8 @@ fn unit_of<T: Owned>(outcome: WholeOutcome<T>, data_unit: Unit?) -> Int? {
 }
 
 fn Collector.check(self, dispatch: Dispatch, piece: Part, unit: Int?) fails BadAnswer {
+  claim succeeds == @accepts(dispatch, piece, unit)
+
   assembly = @assemblies.get(piece.id) else fail :not_awaited(piece.id)
   is_awaited = assembly.kind == dispatch.kind
     and assembly.whole == piece.piece_of
@@ -159,6 +256,23 @@ fn Collector.keep(
   take outcome: WholeOutcome<T>,
   data_unit: Unit?,
 ) -> WholeOutcome<T>? {
+  proved require @accepts(dispatch, piece, unit_of(outcome, data_unit))
+  proved require is_for(outcome, dispatch, piece, data_unit)
+  claim @differs_only_at(piece.id, old self) and @has_kept(dispatch, piece, old self)
+  claim @has(piece.id) == (result is none or result is some(:retry(_)))
+  claim (result is some(:retry(_))) == @awaits_part(dispatch.kind, piece, true)
+  claim if result is some(:retry(job)) { is_retry_of(job, dispatch, piece) }
+  claim every position: Int {
+    if @has_succeeded(piece.id, position)
+        or (result is some(:done(_)) and piece.whole_range().has(position)) {
+      (old self).has_succeeded(piece.id, position)
+        or (piece.range.has(position) and old outcome is :done(_))
+    }
+  }
+
+  claim terminates
+  claim never panics
+
   edit assembly = @assemblies[piece.id]
   at = assembly.find_awaited(piece.range, dispatch.is_retry) else panic("the piece was checked")
   unit = unit_of(outcome, data_unit)
@@ -166,6 +280,182 @@ fn Collector.keep(
   if assembly.unanswered > 0 { return none }
 
   joined = assembly.join()
+  prove every position: Int {
+    if joined is :done(_) and assembly.whole.has(position) { assembly.has_succeeded(position) }
+  } by {
+    leave_no_hole(assembly.pieces, assembly.whole, position)
+  }
+
   @assemblies.swap_remove(piece.id)
   joined
+}
+
+// The claims above are written in these terms.
+
+// The large request hasn't had its reply.
+pub spec fn Collector.has(self, id: RequestId) -> Bool { @assemblies.has(id) }
+
+// This piece of the request is waiting for the answer to its dispatch, or else to its retry.
+pub spec fn Collector.awaits(self, whole: Request, piece: Range, is_retry: Bool) -> Bool {
+  @assemblies.get(whole.id) is some(assembly)
+    and assembly.kind == whole.kind
+    and assembly.whole == whole.range
+    and assembly.awaits(piece, is_retry)
+}
+
+pub spec fn Collector.awaits_part(self, kind: Kind, part: Part, is_retry: Bool) -> Bool {
+  part.piece_of is some(range)
+    and @awaits(Request { id: part.id, kind, range }, part.range, is_retry)
+}
+
+// Each piece is waiting for this answer, and no earlier piece's data had another unit.
+pub spec fn Collector.accepts_all(self, dispatch: Dispatch, unit: Int?) -> Bool {
+  every part in dispatch.parts { part.piece_of is none or @accepts(dispatch, part, unit) }
+}
+
+spec fn Collector.accepts(self, dispatch: Dispatch, piece: Part, unit: Int?) -> Bool {
+  @awaits_part(dispatch.kind, piece, dispatch.is_retry)
+    and (unit is none or @assemblies[piece.id].unit is none or @assemblies[piece.id].unit == unit)
+}
+
+// The position is in one of the request's pieces that's done.
+pub spec fn Collector.has_succeeded(self, id: RequestId, position: Int) -> Bool {
+  @assemblies.get(id) is some(assembly) and assembly.has_succeeded(position)
+}
+
+pub spec fn Collector.differs_only_at(self, id: RequestId, before: Collector<T>) -> Bool {
+  every other: RequestId {
+    other == id or identical(@assemblies.get(other), before.assemblies.get(other))
+  }
+}
+
+// The piece was waiting for this answer and isn't now, and its request's other pieces wait as they
+// did.
+spec fn Collector.has_kept(self, dispatch: Dispatch, piece: Part, before: Collector<T>) -> Bool {
+  whole = Request { id: piece.id, kind: dispatch.kind, range: piece.whole_range() }
+  before.awaits(whole, piece.range, dispatch.is_retry)
+    and not @awaits(whole, piece.range, false)
+    and not (dispatch.is_retry and @awaits(whole, piece.range, true))
+    and every other: Range {
+      other == piece.range
+        or (@awaits(whole, other, false) == before.awaits(whole, other, false)
+          and @awaits(whole, other, true) == before.awaits(whole, other, true))
+    }
+}
+
+// Each request in the dispatch hears at most once, for the range that it asked for. An ordinary one
+// always does. A large one hears of its piece's retry, and has its reply exactly as it's forgotten.
+pub spec fn Collector.answers_once(
+  self,
+  dispatch: Dispatch,
+  replies: [WholeReply<T>],
+  before: Collector<T>,
+) -> Bool {
+  @has_answered(dispatch, dispatch.parts, replies, before)
+}
+
+spec fn Collector.has_answered(
+  self,
+  dispatch: Dispatch,
+  parts: [Part],
+  replies: [WholeReply<T>],
+  before: Collector<T>,
+) -> Bool {
+  (every i, reply in replies {
+    every j in 0..i { replies[j].id != reply.id }
+  })
+    and (every reply in replies {
+      any part in parts { @is_reply_to(reply, dispatch, part) }
+    })
+    and (every part in parts {
+      (part.piece_of is none or @has_kept(dispatch, part, before))
+        and if part.piece_of is none
+            or not @has(part.id)
+            or @awaits_part(dispatch.kind, part, true) {
+              any reply in replies { reply.id == part.id }
+            }
+    })
+    and every id: RequestId {
+      identical(@assemblies.get(id), before.assemblies.get(id))
+        or any part in parts { part.id == id and part.piece_of is not none }
+    }
+}
+
+spec fn Collector.is_reply_to(self, reply: WholeReply<T>, dispatch: Dispatch, part: Part) -> Bool {
+  reply.id == part.id
+    and reply.range == part.whole_range()
+    and if reply.outcome is :retry(job) {
+      is_retry_of(job, dispatch, part)
+        and (part.piece_of is none or @awaits_part(dispatch.kind, part, true))
+    } else {
+      part.piece_of is none or not @has(part.id)
+    }
+}
+
+// The job is for that part alone, and isn't a retry's retry.
+spec fn is_retry_of(job: Dispatch, dispatch: Dispatch, part: Part) -> Bool {
+  job.is_retry
+    and not dispatch.is_retry
+    and job.kind == dispatch.kind
+    and job.range == part.range
+    and job.parts == [Part { ..part, offset: 0 }]
+}
+
+spec fn is_for<T: Owned>(
+  outcome: WholeOutcome<T>,
+  dispatch: Dispatch,
+  part: Part,
+  data_unit: Unit?,
+) -> Bool {
+  suits(outcome, part.range, unit_of(outcome, data_unit))
+    and if outcome is :retry(job) { is_retry_of(job, dispatch, part) }
+}
+
+// The position counts as a success for the request, in what's kept or in a reply that's done.
+spec fn Collector.credits(self, id: RequestId, position: Int, replies: [WholeReply<T>]) -> Bool {
+  @has_succeeded(id, position) or any reply in replies {
+    reply.id == id and reply.outcome is :done(_) and reply.range.has(position)
+  }
+}
+
+// A position only comes to count as a success if it's in that request's part of this dispatch, the
+// store got past it, and it didn't fail.
+pub spec fn Collector.credits_only(
+  self,
+  dispatch: Dispatch,
+  reached: Int,
+  failed: [Range],
+  replies: [WholeReply<T>],
+  before: Collector<T>,
+) -> Bool {
+  every id: RequestId {
+    every position: Int {
+      if @credits(id, position, replies) and not before.has_succeeded(id, position) {
+        position < reached
+          and not covers(failed, position)
+          and any part in dispatch.parts { part.id == id and part.range.has(position) }
+      }
+    }
+  }
+}
+
+spec fn Collector.credits_parts(
+  self,
+  parts: [Part],
+  outcomes: [WholeOutcome<T>],
+  replies: [WholeReply<T>],
+  before: Collector<T>,
+) -> Bool {
+  every id: RequestId {
+    every position: Int {
+      if @credits(id, position, replies) and not before.has_succeeded(id, position) {
+        any i, part in parts {
+          part.id == id
+            and part.range.has(position)
+            and i < outcomes.size
+            and outcomes[i] is :done(_)
+        }
+      }
+    }
+  }
 }

@@ -77,6 +77,10 @@ pub fn Dispatch.has_pieces(self) -> Bool { @parts.any(part => part.piece_of is n
 
 // The same job, with each piece standing as a request of its own. The collector divides this.
 internal fn Dispatch.piecemeal(self) -> Dispatch {
+  claim result.kind == @kind and result.range == @range and result.is_retry == @is_retry
+  claim result.parts.size == @parts.size
+    and every i, part in result.parts { part == Part { ..@parts[i], piece_of: none } }
+
   parts = @parts.map(part => Part { ..part, piece_of: none })
   Dispatch { kind: @kind, range: @range, parts, is_retry: @is_retry }
 }
