@@ -198,8 +198,9 @@ nothing is undone. The reply lists the positions that failed.
 - A large request's reply comes with the answer for its last piece, in whatever order you answer them.
   It has the request's id and whole range. It's `:done` if every piece was, with a reader's data in order
   of position, and otherwise `:failed`, with ascending ranges that don't touch.
-- All four calls return `WholeReply`s. Their data is a copy, which is empty for a write. Only the prefix
-  calls give a `:retry`, which is a job for one piece or one ordinary request, and isn't yet the reply.
+- All four calls return `WholeReply`s. Their data is a copy, and is empty from `divide` and
+  `divide_prefix`. Only the prefix calls give a `:retry`, which is a job for one piece or one ordinary
+  request, and isn't yet the reply.
 - Give a large write's payload whole, and keep it until the reply. `gather` takes out each piece's share.
 - A second answer for a piece is refused with `BadAnswer.not_awaited`, and data in another unit than an
   earlier piece's with `BadAnswer.different_unit`. A refusal changes nothing for anyone in that dispatch.
@@ -224,45 +225,60 @@ A request takes 1 to 4 µs of queue time in a backlog of a thousand. In a backlo
 wide requests that start close together at different positions, and whose sizes are within a factor of
 4. A later request that overlaps only the older of them may then have to search them all.
 
+Each piece of a large request takes 80 to 200 bytes, from when it's submitted. A large read needs room
+for twice its data as its reply is put together.
+
 ## What's proved
 These hold for any sequence of calls.
 - **Order.** No request is dispatched while an earlier one that overlaps it is unfinished, unless both
-  are reads.
-- **Limits.** No dispatch is over the size limit, and a request is refused exactly when it's over that
-  by itself. A read bridges no gap over `max_gap`. A write's parts lie end to end and fill its range.
+  are reads. For a piece, that goes by its request's whole range, and a large request is unfinished
+  until all of its pieces have finished.
+- **Limits.** No dispatch or retry is over the size limit. `submit` refuses a request exactly when it's
+  over that by itself, and `submit_large` exactly when it would have over 65,536 pieces. A read bridges
+  no gap over `max_gap`. A write's parts lie end to end and fill its range.
+- **Cutting.** A request that fits isn't cut. A large one's pieces lie end to end, fill its range and
+  meet at every multiple of the size limit. The collector waits for exactly those pieces.
 - **The map.** A dispatch lists its parts by start, then end, then age. It begins with the first of
-  them, and ends with the one that reaches furthest.
-- **Merging.** Among the requests of its kind that have nothing left to follow, a dispatch skips none
-  between its first part and its last. It leaves out one that could join only if a nearer one can't.
-- **Replies.** Each caller's reply is for the range that it asked for. From `scatter` or `divide`, it's
-  done, or else has exactly the positions in it that failed, as ascending ranges that don't touch. A
-  reader that's done has exactly its range's data. `gather` puts each payload in its place.
-- **Bad spots.** `scatter_prefix` and `divide_prefix` answer by the three rules above, and refuse only
-  too much data or too large a count. Say that no position that succeeded is bad, and that the store
-  only falls short if the job has a bad one. Then a caller that's done has no bad position of its own,
-  and one that has failed does.
-- **Retries.** Dividing a retry's answer never gives another retry. A retry covers only its own request,
-  which is in flight until the original dispatch is finished, so nothing that must follow it is
+  them, and ends with the one that reaches furthest. A piece has its request's id and whole range.
+- **Merging.** Among the requests and pieces of its kind that have nothing left to follow, a dispatch
+  skips none between its first part and its last. It leaves out one that could join only if a nearer one
+  can't.
+- **Replies.** Each caller's reply is for the range that it asked for. From a dispatch's `scatter` or
+  `divide`, it's done, or else has exactly the positions in it that failed, as ascending ranges that don't
+  touch. A reader that's done has exactly its range's data. `gather` puts each payload in its place, or
+  a piece's share of it, and refuses exactly those that are missing or aren't their whole request's size.
+- **Collecting.** A large request gets one reply, as its last piece is answered, and the collector then
+  forgets it. It's done only if the store said that every position of its range succeeded. The reply
+  joins what was kept for the pieces, with each one's data in its place, or else exactly their failed
+  positions as ascending ranges that don't touch. A second answer for a piece is refused, and a refusal
+  changes nothing. An answer that fits its job is accepted if every piece is waiting for it in that unit.
+- **Bad spots.** A dispatch's `scatter_prefix` and `divide_prefix` answer by the three rules above, and
+  refuse only too much data or too large a count. Say that no position that succeeded is bad, and that the
+  store only falls short if the job has a bad one. Then a caller that's done has no bad position of its
+  own, and one that has failed does.
+- **Retries.** Dividing a retry's answer never gives another retry. A retry covers only its own request
+  or piece, which is in flight until the original dispatch is finished, so nothing that must follow it is
   dispatched before then. `finish` refuses a retry and changes nothing, and still accepts the original.
-- **Nothing is lost.** A request waits until it's dispatched, goes once, and is in flight until it's
-  finished. If any request is waiting, `dispatch` only returns none while something is in flight.
+- **Nothing is lost.** A request or piece waits until it's dispatched, goes once, and is in flight until
+  it's finished. If any request is waiting, `dispatch` only returns none while something is in flight.
   `size` and `is_empty` count exactly the unfinished requests.
 - **Nothing expired is starved.** Say that a call of `dispatch` finds a request expired, in a queue of
-  `n` requests. It then goes within `n * (sweep_after_jump + 1)` more calls of `dispatch`, whatever
-  arrives, with whatever expiry times, and however many dispatches are in flight. That doesn't count
-  the calls made while something that it must follow, directly or through others, is in flight. Those
-  are hurried one at a time, so each can add a trip to the store. See `wait_is_bounded` in proved.stet.
-- **No panics or endless loops** in `submit`, `dispatch`, `finish`, `gather`, `divide`, `scatter` and
-  their prefix forms.
+  `n` requests, counting a large one as its waiting pieces. All of it then goes within
+  `n * (sweep_after_jump + 1)` more calls of `dispatch`, whatever arrives, with whatever expiry times, and
+  however many dispatches are in flight. That doesn't count the calls made while something that it must
+  follow, directly or through others, is in flight. Those are hurried one at a time, so each can add a
+  trip to the store. See `wait_is_bounded` in proved.stet.
+- **No panics or endless loops** in `submit`, `submit_large`, `dispatch`, `finish`, `gather`, `divide`,
+  `scatter`, their prefix forms and the collector's, apart from the misuses that are checked at run time.
 
 ### Where the proofs stop
 - A call can still run out of memory, and `submit` panics once it has given out 2^63 - 1 ids. The
   claims also allow a panic at 2^48 queued requests, which is more than memory holds.
 - Running out of stack isn't ruled out. The only recursion in the queue's own code is down a tree, which
   is proved to stay balanced and at most 96 levels deep.
-- `scatter`, `scatter_prefix` and `gather` are generic, and their proofs are checked for bytes, in
-  proved.stet. `stet prove` lists a few of their steps as not built, but with `-v` it shows their claims
-  as proved.
+- `scatter`, `scatter_prefix`, `gather`, `submit_large` and the collector are generic, and their proofs
+  are checked for bytes, in proved.stet. `stet prove` lists a few of their steps as not built, but with
+  `-v` it shows their claims as proved.
 - It's up to your program to carry out a dispatch's retries before it finishes the dispatch.
 - Nothing is proved about how long a call takes, and the proofs rely on the claims of Stet's libraries.
 
@@ -277,15 +293,20 @@ panics if the collector already holds another queue's request with the same id.
 ## What's only tested
 - That an expired request goes ahead of older ones that haven't expired. The proved bound on its wait
   allows for serving all of those first.
-- The order of the sweep, and the order among expired requests.
+- The order of the sweep, and the order among expired requests. That a hurried request's pieces go lowest
+  first.
+- That the collector takes each part's data, failed positions or retry unchanged from the dispatch's own
+  call, and that it remembers the unit of a piece that failed.
 - That the queue doesn't jump before something expires, and sweeps `sweep_after_jump` times afterward.
 - That a dispatch grows ahead before it grows behind, and which `Mismatch` a refusal gives.
 
 The main tests are these.
-- tests/model.tests compares every dispatch with a plain model. Where the queue may hurry any of
-  several requests, the model follows its pick.
+- tests/model.tests compares every dispatch with a plain model, with and without large requests. Where
+  the queue may hurry any of several requests, the model follows its pick.
 - tests/store.tests runs the queue in front of a store that reorders and fails its work. The store
   says where it failed, stops short or fails whole jobs, and retries run among the other dispatches.
+  Half of its runs have large requests and a collector.
+- tests/large.tests has examples of cutting, ordering and answering large requests.
 - tests/starvation.tests pits an expired request against streams of arrivals.
 - test/scale.stet drains large backlogs in awkward shapes, and prints the time that they take.
 - test/pieces.stet fails if 65,536 pieces take 4 times as long as that many requests. They take about

@@ -27,7 +27,12 @@ pub data Part {
 }
 
 // The range that the part's caller asked for.
-pub fn Part.whole_range(self) -> Range { @piece_of else @range }
+pub fn Part.whole_range(self) -> Range {
+  // Many claims call this too, so a slip here would otherwise change both.
+  claim if @piece_of is some(whole) { result == whole } else { result == @range }
+
+  @piece_of else @range
+}
 
 // One read or write for the store to carry out. Its parts are in order of position.
 pub type Dispatch {
