@@ -276,6 +276,15 @@ pub fn retries_keep_their_place(
     return proof_only(count > dispatch.range.size())
   }
 
+  // With no pieces, each part is a whole request that fits, and so is its own only piece.
+  prove every r: Request {
+    if dispatch.carries(r) {
+      r.range.size() <= queue.limits.max_size and queue.stage_of(r) == :in_flight
+    }
+  } by {
+    pieces_make_up_requests(queue)
+  }
+
   spec sent = queue
   for reply in replies {
     invariant identical(queue, sent)
@@ -292,6 +301,14 @@ pub fn retries_keep_their_place(
   }
 
   queue.finish(dispatch)
+
+  // So finishing those pieces has finished the requests.
+  prove every r: Request {
+    if dispatch.carries(r) { queue.stage_of(r) is none }
+  } by {
+    pieces_make_up_requests(queue)
+  }
+
   proof_only(
     are_held and every r: Request {
       if dispatch.carries(r) { queue.stage_of(r) is none }
