@@ -23,7 +23,6 @@ pub fn cut(range: Range, max_size: MaxSize) -> List<Range> {
 
   var pieces = List<Range>(), start = range.start
   while start < range.end {
-    invariant range.start <= start <= range.end and are_ascending(pieces)
     invariant if start == range.start {
       pieces.is_empty()
     } else {
@@ -32,7 +31,6 @@ pub fn cut(range: Range, max_size: MaxSize) -> List<Range> {
         and pieces.size == (start - 1) / max_size - range.start / max_size + 1
     }
 
-    invariant every piece in pieces { piece.end <= start }
     invariant every piece: Range {
       pieces.has(piece) == (piece.start < start and is_piece_of(piece, range, max_size))
     }
@@ -41,7 +39,6 @@ pub fn cut(range: Range, max_size: MaxSize) -> List<Range> {
 
     // Adding first could overflow, since the next multiple may be past the largest position.
     end = start + min(max_size - start % max_size, range.end - start)
-    proof is_next_piece(Range { start, end }, range, max_size)
     pieces.push(Range { start, end })
     start = end
   }
@@ -59,20 +56,6 @@ pub spec fn is_piece_of(piece: Range, whole: Range, max_size: MaxSize) -> Bool {
 pub spec fn are_ascending(ranges: [Range]) -> Bool {
   every j in 0..ranges.size {
     every i in 0..j { ranges[i].end <= ranges[j].start }
-  }
-}
-
-proof fn is_next_piece(piece: Range, whole: Range, max_size: MaxSize) {
-  require whole.contains(piece) and (piece.start == whole.start or piece.start % max_size == 0)
-  require piece.end == min(whole.end, piece.start + max_size - piece.start % max_size)
-  claim is_piece_of(piece, whole, max_size)
-  claim piece.end == whole.end or piece.end % max_size == 0
-  claim (piece.end - 1) / max_size == piece.start / max_size
-  claim if piece.start > whole.start { (piece.start - 1) / max_size + 1 == piece.start / max_size }
-  claim every other: Range {
-    if is_piece_of(other, whole, max_size) and piece.start <= other.start < piece.end {
-      other == piece
-    }
   }
 }
 

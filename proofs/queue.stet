@@ -109,17 +109,9 @@ proof fn ready_pieces_fit(queue: Queue) {
         a.range.span(b.range).size() > queue.limits.max_size
       }
     }
-  } by {
-    if queue.pieces.whole_at(a.id) is some(whole) {
-      pieces_go_apart(whole.range, queue.limits.max_size)
-    }
   }
 }
 
 proof fn pieces_are_not_wholes(queue: Queue, piece: Request) {
   claim if queue.pieces.stage_of(piece) is not none { queue.stage_of(piece) is none }
-
-  if queue.pieces.whole_at(piece.id) is some(whole) {
-    pieces_go_apart(whole.range, queue.limits.max_size)
-  }
 }
