@@ -1,7 +1,10 @@
 # Notes
 
 ## Open questions about the spec
-None.
+- With `reads_first`, should a read hurry an earlier write that it overlaps, even before the read
+  expires? The ticket puts a read before every waiting write, but rule 1 outranks that, so such a read
+  stays behind that write. Today it doesn't hurry it, and other writes may go in the meantime, since the
+  ticket says that deadlines don't change and that the sweep never chooses a write over a read.
 
 ## Rules that must always hold
 1. Overlapping requests never change order when either is a write, however they're cut. A store may
@@ -13,7 +16,8 @@ None.
 4. Every caller receives exactly the range that it asked for, and hears of a failure exactly when
    part of that range failed.
 5. No request is lost, stuck or served twice.
-6. A busy neighborhood can't keep an expired request waiting. It's hurried, and never dropped.
+6. A busy neighborhood can't keep an expired request waiting, and nor can a stream of reads with
+   `reads_first`. It's hurried, and never dropped.
 7. A caller that's answered by `scatter_prefix` or `divide_prefix` is done only if its whole range
    succeeded, and fails only if the bad position has to be one of its own.
 8. A retry ends in done or failed, and never in another retry.
@@ -22,11 +26,18 @@ None.
 10. A large request gets exactly one reply, for exactly the range that it asked for, and is done only if
     all of that range succeeded. Nothing of it is kept once it's answered and finished.
 11. A piece is answered once, and an answer that's refused changes nothing for anyone in that dispatch.
+12. With `reads_first`, the sweep never chooses a write over a read that has nothing left to follow.
+    Rule 1 still holds, so no read passes an earlier write that it overlaps.
+13. Without `reads_first`, which is off unless it's asked for, the sweep treats reads and writes alike.
 
 ## Other rules
 - A sweep only goes up, by start and then end, and then begins again at the lowest request. A request
   that arrives at or behind the sweep's place waits for the next sweep, unless it can join a dispatch.
-- After a jump, the sweep goes on from the request that it jumped to.
+- With `reads_first`, the sweep takes the next read ahead, or else begins again at the lowest read. It
+  sweeps the writes only while no read can go, from the same place. A read that's in flight, or that has
+  something left to follow, doesn't hold them back. A large read's pieces count as reads.
+- After a jump, the sweep goes on from the request that it jumped to. With `reads_first`, a jump may be
+  to a write while reads are waiting, and the sweeps that follow it put reads first.
 - A request has expired once `now` reaches its expiry time. Expired requests go in the order that
   `dispatch` found them expired, and then by expiry time and age. So a backdated request doesn't pass
   one that was already overdue.
