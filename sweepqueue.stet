@@ -76,6 +76,7 @@ pub type Queue {
   sweep: Sweep,
   deadlines: Deadlines,
   pub readonly sweep_after_jump: Size,
+  pub readonly reads_first: Bool,
   // How many more dispatches have to follow the sweep before the next jump.
   sweep_owed: Size = 0,
 }
@@ -99,11 +100,21 @@ pub type Queue {
 // After each jump to an expired request, the queue sweeps on for `sweep_after_jump` dispatches
 // before it jumps again. With 0, expired requests always go first, but a backlog in which all have
 // expired is then served with no sweeping, and so more slowly.
-pub fn Queue.new(limits: Limits, sweep_after_jump: Size = 0) -> Queue {
+//
+// With `reads_first`, the sweep only takes a write while no read can go, so only its expiry time
+// protects a write from a stream of reads. A read still follows an earlier write that it overlaps.
+pub fn Queue.new(limits: Limits, sweep_after_jump: Size = 0, reads_first: Bool = false) -> Queue {
   claim result.limits == limits and every r: Request { result.stage_of(r) is none }
   claim result.size() == 0 and result.sweep_after_jump == sweep_after_jump
 
-  Queue { limits, ledger: Ledger(), sweep: Sweep(), deadlines: Deadlines(), sweep_after_jump }
+  Queue {
+    limits,
+    ledger: Ledger(),
+    sweep: Sweep(),
+    deadlines: Deadlines(),
+    sweep_after_jump,
+    reads_first,
+  }
 }
 
 // How many requests haven't finished, including those in flight.
@@ -471,7 +482,7 @@ fn Queue.choose_seed(edit self) -> Request? {
     return @pieces.lowest_waiting_of(urgent)
   }
 
-  next = try @sweep.next()
+  next = try @sweep.next(@reads_first)
   if @sweep_owed > 0 { @sweep_owed -= 1 }
   next
 }

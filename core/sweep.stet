@@ -30,22 +30,29 @@ pub fn Sweep.add(edit self, request: Request) {
   _ = lane.put(place_of(request), request)
 }
 
-// Returns the request that the sweep comes to next.
-pub fn Sweep.next(self) -> Request? {
+// Returns the request that the sweep comes to next. With `reads_first`, it passes over the writes
+// while it has any read.
+pub fn Sweep.next(self, reads_first: Bool) -> Request? {
   claim if result is some(next) {
     @has(next)
   } else {
     every request: Request { not @has(request) }
   }
 
-  if @last_seed is some(range) {
-    // This passes every request for the same range, or a stream of them would hold the sweep still.
-    passed = (range.start, range.end, RequestId(Int.max_value()))
-    ahead = lower(neighbor(@reads, passed, :ahead), neighbor(@writes, passed, :ahead))
-    if ahead is not none { return ahead }
+  if reads_first and not @reads.is_empty() {
+    return next_ahead(@reads, @last_seed) else @reads.first()?.value
   }
 
-  lower(@reads.first()?.value, @writes.first()?.value)
+  lower(next_ahead(@reads, @last_seed), next_ahead(@writes, @last_seed))
+    else lower(@reads.first()?.value, @writes.first()?.value)
+}
+
+fn next_ahead(lane: Lane, last_seed: Range?) -> Request? {
+  proved require is_lane_of(lane, :read) or is_lane_of(lane, :write)
+
+  // This passes every request for the same range, or a stream of them would hold the sweep still.
+  range = try last_seed
+  neighbor(lane, (range.start, range.end, RequestId(Int.max_value())), :ahead)
 }
 
 // Removes the seed and the neighbors that can join it. The sweep goes on from the seed and not from

@@ -10,7 +10,7 @@ fn sweep_of(requests: [(Kind, Int, Int)]) -> Sweep {
 const limits = Limits { max_size: 10, max_gap: 2 }
 
 fn Sweep.take_next(edit self) -> Text {
-  seed = @next() else return "nothing"
+  seed = @next(reads_first: false) else return "nothing"
   batch = @take_batch(seed, limits)
   "{batch.kind} {batch.range} of {batch.requests.size}"
 }
