@@ -20,6 +20,7 @@ type Model {
   max_size: Int,
   max_gap: Int,
   sweep_after_jump: Int,
+  reads_first: Bool,
   // The unfinished jobs, oldest first and then lowest first.
   jobs: List<Job> = [],
   // Ids, in the order that their jobs were found to have expired.
@@ -100,7 +101,9 @@ fn Model.dispatch(edit self, now: Int) -> List<Job>? {
   ready = @jobs
     .filter(job => not job.is_sent and @blockers(job).is_empty())
     .sorted_by(job => (job.start, job.end))
-  swept = ready.first_where(job => (job.start, job.end) > @last_seed) else try ready.first()
+  skips_writes = @reads_first and ready.any(job => job.kind == :read)
+  stops = ready.filter(job => job.kind == :read or not skips_writes)
+  swept = stops.first_where(job => (job.start, job.end) > @last_seed) else try stops.first()
   target = if @sweeps_since_jump >= @sweep_after_jump { @jump_target() } else { none }
   @sweeps_since_jump = if target is none { @sweeps_since_jump + 1 } else { 0 }
   seed = target else swept
@@ -141,9 +144,10 @@ test "the queue makes the same dispatches as the model" (seed: u32) {
   var rng = random.new(seed)
   (max_size, max_gap, sweep_after_jump) = (1 + rng.below(16), rng.below(4), rng.below(3))
   (width, patience, depth) = (1 + rng.below(80), 1 + rng.below(80), 1 + rng.below(5))
-  var queue = Queue(Limits { max_size, max_gap }, sweep_after_jump)
-  var model = Model { max_size, max_gap, sweep_after_jump }, in_flight = List<Dispatch>()
-  var collector = Collector<u8>()
+  reads_first = each(false, true)
+  var queue = Queue(Limits { max_size, max_gap }, sweep_after_jump, reads_first)
+  var model = Model { max_size, max_gap, sweep_after_jump, reads_first }
+  var in_flight = List<Dispatch>(), collector = Collector<u8>()
   has_large = each(false, true)
 
   for now in 0..80 {

@@ -207,8 +207,9 @@ test "a bad spot in one of several joined writes fails only that one" {
 
 test "every caller is answered once, with what it would have got without the queue" (seed: u32) {
   var rng = random.new(seed), in_flight = List<Trip>()
+  limits = Limits { max_size: 6 + rng.below(20), max_gap: rng.below(5) }
   var world = World {
-    queue: Queue(Limits { max_size: 6 + rng.below(20), max_gap: rng.below(5) }),
+    queue: Queue(limits, reads_first: each(false, true)),
     bad: List.filled_by(rng.below(5), _ => rng.below(width)),
     failure: each(Failure.all),
     collects: each(false, true),
@@ -243,7 +244,8 @@ test "every caller is answered once, with what it would have got without the que
 test "once a request expires, no later arrival is served ahead of it on its own account" (
   seed: u32,
 ) {
-  var rng = random.new(seed), queue = Queue(Limits { max_size: 8, max_gap: 1 })
+  var rng = random.new(seed)
+  var queue = Queue(Limits { max_size: 8, max_gap: 1 }, reads_first: each(false, true))
   var now = MonotonicTime.distant_past()
   for _ in 0..20 {
     start = rng.below(width)
