@@ -1,5 +1,7 @@
-// Examples of the order in which a queue that puts reads first serves its requests.
-import sweepqueue { Collector, Dispatch, Kind, Limits, Queue, Range }
+// Examples of the order in which a queue that puts reads first serves its requests, and of what
+// that gains on a simulated disk.
+import random
+import sweepqueue { Collector, Dispatch, Kind, Limits, Queue, Range, RequestId }
 
 const limits = Limits { max_size: 16, max_gap: 2 }
 
@@ -135,4 +137,51 @@ test "a large write that has expired keeps its turn when a read arrives" {
   expect program.send(at_most: 1) == "write 0..16"
   program.submit(:read, 100, 102)
   expect program.send() == "write 16..32, write 32..40, read 100..102"
+}
+
+const disk_size = 1_000_000
+
+// A dispatch takes 2 ms, and a seek across the whole disk takes 8 ms more.
+fn disk_time(head: Int, range: Range) -> Duration {
+  2ms + 8ms * (range.start - head).abs() / disk_size
+}
+
+fn any_block(edit rng: random.Rng) -> Range {
+  start = rng.below(disk_size)
+  Range(start, start + 1)
+}
+
+data Timings { median_read: Duration, all_writes: Duration }
+
+// Serves a burst of 5,000 scattered writes that can wait 30 s, while 20 reads a second arrive that
+// expire after half a second.
+fn serve_burst(reads_first: Bool) -> Timings {
+  var queue = Queue(limits, reads_first: reads_first), rng = random.new(1)
+  for _ in 0..5000 { _ = queue.submit(:write, any_block(edit rng), tick(0) + 30s) }
+
+  var now = tick(0), next_read = tick(0), head = 0, writes_left = 5000
+  var arrivals = Map<RequestId, MonotonicTime>(), read_times = List<Duration>()
+  while writes_left > 0 {
+    while next_read <= now {
+      arrivals[queue.submit(:read, any_block(edit rng), next_read + 500ms)] = next_read
+      next_read += 50ms
+    }
+
+    dispatch = queue.dispatch(now) else panic("an idle disk was given nothing")
+    now += disk_time(head, dispatch.range)
+    head = dispatch.range.end
+    queue.finish(dispatch)
+    match dispatch.kind {
+      :read => for part in dispatch.parts { read_times.push(now - arrivals[part.id]) }
+      :write => writes_left -= dispatch.parts.size
+    }
+  }
+
+  Timings { median_read: read_times.sorted()[read_times.size / 2], all_writes: now - tick(0) }
+}
+
+test "reads don't have to expire to get through a burst of writes" {
+  (without, with_option) = (serve_burst(reads_first: false), serve_burst(reads_first: true))
+  expect without.median_read > 400ms and with_option.median_read < 10ms
+  expect with_option.all_writes < 30s
 }

@@ -1,7 +1,7 @@
 // Pits an expired request against a stream of arrivals, with several dispatches in flight and with
 // sweeps between the jumps. It only watches what a caller could see.
 import random
-import sweepqueue { Dispatch, Kind, Limits, Queue, Range, Request, RequestId }
+import sweepqueue { Collector, Dispatch, Kind, Limits, Queue, Range, Request, RequestId }
 
 const width = 48
 
@@ -35,7 +35,8 @@ fn submit_any(edit queue: Queue, edit rng: random.Rng, expires: Int) -> Request 
 test "later arrivals pass an expired request at most sweep_after_jump times in a row" (seed: u32) {
   var rng = random.new(seed)
   (sweep_after_jump, depth) = (rng.below(5), 1 + rng.below(6))
-  var queue = Queue(Limits { max_size: 8, max_gap: 1 }, sweep_after_jump)
+  var queue =
+    Queue(Limits { max_size: 8, max_gap: 1 }, sweep_after_jump, reads_first: each(false, true))
 
   // The backlog is what's there when the victim expires, at tick 0.
   var backlog = List<Request>(), in_flight = List<Dispatch>()
@@ -104,6 +105,28 @@ test "a stream just ahead of the sweep delays each link of a chain by exactly th
   // Each link waits for the one before it to finish, and for the sweeps, which overlap with that.
   step = max(sweep_after_jump + 1, depth)
   expect served_at == [0, step, 2 * step]
+}
+
+test "with reads first, a stream of reads holds a write back until it expires, and no longer" {
+  (sweep_after_jump, depth, piece_count) = (each(0, 1, 3, 16), each(1, 4), each(1, 3))
+  var queue = Queue(Limits { max_size: 8 }, sweep_after_jump, reads_first: true)
+  var collector = Collector<u8>(), in_flight = Deque<Dispatch>()
+  _ = queue.submit_large(:write, Range(1000, 1000 + 8 * piece_count), tick(20), edit collector)
+
+  // The reads come on both sides of the write, and faster than the store works.
+  var served_at = List<Int>()
+  for now in 0..80 {
+    for start in [now * 10, 2000 + now * 10] {
+      _ = queue.submit(:read, Range(start, start + 1), MonotonicTime.distant_future())
+    }
+
+    dispatch = try queue.dispatch(tick(now))
+    if dispatch.kind == :write { served_at.push(now) }
+    in_flight.push_back(dispatch)
+    if in_flight.size == depth { queue.finish(try in_flight.pop_front()) }
+  }
+
+  expect served_at == List.filled_by(piece_count, n => 20 + n * (sweep_after_jump + 1))
 }
 
 test "a request that was found expired stays so when the caller's clock goes back" {
