@@ -96,6 +96,7 @@ pub type Queue {
   }
   claim @deadlines.tracks(@ledger) and @deadlines.passes_all_on(@ledger)
   claim @sweep_owed <= @sweep_after_jump
+  claim every pub method { @reads_first == old @reads_first }
 
 // After each jump to an expired request, the queue sweeps on for `sweep_after_jump` dispatches
 // before it jumps again. With 0, expired requests always go first, but a backlog in which all have
@@ -106,6 +107,7 @@ pub type Queue {
 pub fn Queue.new(limits: Limits, sweep_after_jump: Size = 0, reads_first: Bool = false) -> Queue {
   claim result.limits == limits and every r: Request { result.stage_of(r) is none }
   claim result.size() == 0 and result.sweep_after_jump == sweep_after_jump
+  claim result.reads_first == reads_first
 
   Queue {
     limits,
@@ -373,12 +375,26 @@ pub fn Queue.dispatch(edit self, now: MonotonicTime) -> Dispatch? {
     }
   }
 
+  // With `reads_first`, only a jump sends a write while a read could go.
+  claim every r: Request {
+    if @reads_first and r.kind == :read and (old self).is_free(r) {
+      result is some(dispatch)
+        and (dispatch.kind == :read or any piece: Request {
+          dispatch.carries(piece) and (old self).may_jump_to(piece, now)
+        })
+    }
+  }
+
   claim terminates
   claim never panics except [sorted.SortedMap.count_one_more]
 
   @deadlines.expire(now, @ledger)
   seed = try @choose_seed()
   spec ready = self
+  prove if @deadlines.is_urgent(seed.id) { (old self).is_hurried_by(@whole_of(seed), now) } by {
+    ends_in_expired(old self, @deadlines, @whole_of(seed), now)
+  }
+
   proof ready_pieces_fit(self)
   batch = @sweep.take_batch(seed, @limits)
   prove every r in batch.requests.items() { ready.is_free_piece(r) }
@@ -394,6 +410,7 @@ pub fn Queue.dispatch(edit self, now: MonotonicTime) -> Dispatch? {
       })
   }
 
+  prove dispatch.carries(seed)
   start(dispatch, edit @ledger, edit @pieces, edit @deadlines)
   dispatch
 }
@@ -461,6 +478,13 @@ fn Queue.choose_seed(edit self) -> Request? {
         result is some(seed)
           and if old @sweep_owed > 0 { @sweep_owed == old @sweep_owed - 1 } else { seed.id < later }
       }
+    }
+  }
+
+  claim every r: Request {
+    if @reads_first and r.kind == :read and @is_free(r) {
+      result is some(seed)
+        and (seed.kind == :read or (old @sweep_owed == 0 and @deadlines.is_urgent(seed.id)))
     }
   }
 
@@ -773,6 +797,20 @@ pub spec fn Queue.expires_by(self, r: Request, time: MonotonicTime) -> Bool {
 // `later` or above.
 pub spec fn Queue.is_overdue(self, r: Request, later: RequestId) -> Bool {
   @stage_of(r) == :waiting and @deadlines.outranks(r.id, later)
+}
+
+// The request has expired by this time, or an expired one must follow it, directly or through
+// others.
+pub spec fn Queue.is_hurried_by(self, r: Request, time: MonotonicTime) -> Bool {
+  decreases Int.max_value() - Int(r.id)
+
+  @expires_by(r, time)
+    or any follower: Request { follower.must_follow(r) and @is_hurried_by(follower, time) }
+}
+
+// No sweep is owed, and the piece's request is hurried.
+pub spec fn Queue.may_jump_to(self, piece: Request, time: MonotonicTime) -> Bool {
+  @sweeps_owed() == 0 and @is_hurried_by(@whole_of(piece), time)
 }
 
 // Whatever `expires_by` and `is_overdue` said of a request before, they say while it's waiting.

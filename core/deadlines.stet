@@ -66,11 +66,17 @@ pub fn Deadlines.expire(edit self, now: MonotonicTime, ledger: Ledger) {
     if (old self).expires_by(id, now) { @outranks(id, ledger.next_id) }
   }
 
+  claim @hurries_only_expired(now, old self, ledger)
   claim terminates
   claim never panics except [sorted.SortedMap.count_one_more]
 
   while @calendar.first()?.key is some((expires, id)) and expires <= now {
     invariant @tracks(ledger) and @passes_all_on(ledger) and @sets_none_back(old self)
+    invariant @hurries_only_expired(now, old self, ledger)
+    invariant every other: RequestId {
+      @is_hurried(other) or @urgency_of(other) == (old self).urgency_of(other)
+    }
+
     decreases @calendar.size
 
     rank = @next_rank
@@ -121,6 +127,12 @@ fn Deadlines.hurry(edit self, first: RequestId, rank: Rank, ledger: Ledger) {
     if other == first or (old self).passes_on(other, ledger) { @passes_on(other, ledger) }
   }
 
+  claim every other: RequestId {
+    other == first
+      or @urgency_of(other) == (old self).urgency_of(other)
+      or @blocks_hurried(other, ledger)
+  }
+
   claim @calendar.size <= (old @calendar).size - Int((old self).rank_of(first) is none)
   claim terminates
   claim never panics except [sorted.SortedMap.count_one_more]
@@ -141,6 +153,13 @@ fn Deadlines.hurry(edit self, first: RequestId, rank: Rank, ledger: Ledger) {
         @passes_on(other, ledger)
           or (ledger.state_at(other) == :blocked(id) and @rank_of(other) == rank)
       }
+    }
+
+    invariant id == first or @blocks_hurried(id, ledger)
+    invariant every other: RequestId {
+      other == first
+        or @urgency_of(other) == (old self).urgency_of(other)
+        or @blocks_hurried(other, ledger)
     }
 
     decreases Int(id) - Int.min_value()
@@ -164,6 +183,8 @@ pub spec fn Deadlines.has(self, id: RequestId) -> Bool { @urgencies.has(id) }
 spec fn Deadlines.rank_of(self, id: RequestId) -> Rank? {
   if @urgencies.get(id) is some(:hurried(rank)) { rank } else { none }
 }
+
+pub spec fn Deadlines.is_hurried(self, id: RequestId) -> Bool { @rank_of(id) is not none }
 
 pub spec fn Deadlines.is_urgent(self, id: RequestId) -> Bool {
   @rank_of(id) is some(rank) and @urgent.has((rank, id))
@@ -228,6 +249,25 @@ pub spec fn Deadlines.expires_by(self, id: RequestId, time: MonotonicTime) -> Bo
   match urgency {
     :due(expires) => expires <= time
     :hurried(_) => true
+  }
+}
+
+// A hurried request is blocked on this one.
+spec fn Deadlines.blocks_hurried(self, id: RequestId, ledger: Ledger) -> Bool {
+  any other: RequestId {
+    ledger.state_at(other) == :blocked(id) and @is_hurried(other)
+  }
+}
+
+// Each hurried request had expired by this time, or has been lent its rank.
+pub spec fn Deadlines.hurries_only_expired(
+  self,
+  time: MonotonicTime,
+  before: Deadlines,
+  ledger: Ledger,
+) -> Bool {
+  every id: RequestId {
+    if @is_hurried(id) { before.expires_by(id, time) or @blocks_hurried(id, ledger) }
   }
 }
 

@@ -204,6 +204,8 @@ fn wait_for(edit entries: Map<RequestId, Entry>, id: RequestId, blocker: Request
 
 pub spec fn Ledger.state_at(self, id: RequestId) -> State? { @entries.get(id)?.state }
 
+pub spec fn Ledger.request_at(self, id: RequestId) -> Request? { @entries.get(id)?.request }
+
 pub spec fn Ledger.requests(self) -> [Request] {
   claim result.size == @size()
   claim every request: Request { result.has(request) == (@state_of(request) is not none) }

@@ -39,6 +39,10 @@ pub fn Sweep.next(self, reads_first: Bool) -> Request? {
     every request: Request { not @has(request) }
   }
 
+  claim every request: Request {
+    if reads_first and @has(request) and request.kind == :read { result?.kind == :read }
+  }
+
   if reads_first and not @reads.is_empty() {
     return next_ahead(@reads, @last_seed) else @reads.first()?.value
   }

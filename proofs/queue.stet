@@ -1,4 +1,4 @@
-// Lemmas that follow a waiting request's blockers to the end of their chain.
+// Lemmas that follow a waiting request's blockers or followers to the end of their chain.
 part of sweepqueue
 
 spec fn Queue.can_jump_before(self, later: RequestId) -> Bool {
@@ -26,6 +26,25 @@ proof fn ends_in_urgent(queue: Queue, r: Request, later: RequestId) {
       }
     } by {
       ends_in_urgent(queue, other, later)
+    }
+  }
+}
+
+// Following the ranks that were lent leads back to a request that has expired.
+proof fn ends_in_expired(queue: Queue, found: Deadlines, r: Request, now: MonotonicTime) {
+  require found.hurries_only_expired(now, queue.deadlines, queue.ledger)
+  require queue.stage_of(r) == :waiting and found.is_hurried(r.id)
+  decreases Int.max_value() - Int(r.id)
+  claim queue.is_hurried_by(r, now)
+
+  prove every id: RequestId {
+    if queue.ledger.state_at(id) == :blocked(r.id) and found.is_hurried(id) {
+      queue.is_hurried_by(r, now)
+    }
+  } by {
+    if queue.ledger.request_at(id) is some(follower) {
+      prove follower.must_follow(r)
+      ends_in_expired(queue, found, follower, now)
     }
   }
 }
