@@ -97,6 +97,7 @@ pub type Queue {
   claim @deadlines.tracks(@ledger) and @deadlines.passes_all_on(@ledger)
   claim @sweep_owed <= @sweep_after_jump
   claim every pub method { @reads_first == old @reads_first }
+  claim every pub method except [dispatch] { @sweep_place() == (old self).sweep_place() }
 
 // After each jump to an expired request, the queue sweeps on for `sweep_after_jump` dispatches
 // before it jumps again. With 0, expired requests always go first, but a backlog in which all have
@@ -107,7 +108,7 @@ pub type Queue {
 pub fn Queue.new(limits: Limits, sweep_after_jump: Size = 0, reads_first: Bool = false) -> Queue {
   claim result.limits == limits and every r: Request { result.stage_of(r) is none }
   claim result.size() == 0 and result.sweep_after_jump == sweep_after_jump
-  claim result.reads_first == reads_first
+  claim result.reads_first == reads_first and result.sweep_place() is none
 
   Queue {
     limits,
@@ -375,6 +376,17 @@ pub fn Queue.dispatch(edit self, now: MonotonicTime) -> Dispatch? {
     }
   }
 
+  // Unless the queue jumps, it serves what the sweep comes to next. The sweep goes on from there.
+  claim if result is some(dispatch) {
+    any piece: Request {
+      dispatch.carries(piece)
+        and @sweep_place() == piece.range
+        and ((old self).sweeps_to(piece) or (old self).may_jump_to(piece, now))
+    }
+  } else {
+    @sweep_place() == (old self).sweep_place()
+  }
+
   // With `reads_first`, only a jump sends a write while a read could go.
   claim every r: Request {
     if @reads_first and r.kind == :read and (old self).is_free(r) {
@@ -468,6 +480,7 @@ fn Queue.choose_seed(edit self) -> Request? {
   claim identical(self, Queue { ..old self, sweep_owed: @sweep_owed })
   claim if result is some(seed) {
     @is_free_piece(seed)
+      and (@sweeps_to(seed) or (old @sweep_owed == 0 and @deadlines.is_urgent(seed.id)))
   } else {
     every r: Request { not @is_free(r) }
   }
@@ -787,6 +800,14 @@ pub spec fn Queue.next_id(self) -> RequestId { @ledger.next_id }
 
 // How many more dispatches have to follow the sweep before the next jump.
 pub spec fn Queue.sweeps_owed(self) -> Int { @sweep_owed }
+
+// The range of the piece that the last dispatch was built around.
+pub spec fn Queue.sweep_place(self) -> Range? { @sweep.last_seed }
+
+// Of the pieces that are free, the sweep comes to none sooner than this one.
+pub spec fn Queue.sweeps_to(self, piece: Request) -> Bool {
+  @sweep.comes_first(piece, @reads_first)
+}
 
 // The request is waiting, and a call of `dispatch` at this time would treat it as expired.
 pub spec fn Queue.expires_by(self, r: Request, time: MonotonicTime) -> Bool {

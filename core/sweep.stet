@@ -14,11 +14,11 @@ type Place = (Int, Int, RequestId)
 // Reads and writes are kept apart, so that the nearest neighbor is always of the same kind.
 type Lane = SortedMap<Place, Request>
 
-pub type Sweep { reads: Lane, writes: Lane, last_seed: Range? = none }
+pub type Sweep { reads: Lane, writes: Lane, pub readonly last_seed: Range? = none }
   claim is_lane_of(@reads, :read) and is_lane_of(@writes, :write)
 
 pub fn Sweep.new() -> Sweep {
-  claim every request: Request { not result.has(request) }
+  claim result.last_seed is none and every request: Request { not result.has(request) }
 
   Sweep { reads: SortedMap.new(), writes: SortedMap.new() }
 }
@@ -34,7 +34,7 @@ pub fn Sweep.add(edit self, request: Request) {
 // while it has any read.
 pub fn Sweep.next(self, reads_first: Bool) -> Request? {
   claim if result is some(next) {
-    @has(next)
+    @has(next) and @comes_first(next, reads_first)
   } else {
     every request: Request { not @has(request) }
   }
@@ -63,7 +63,7 @@ fn next_ahead(lane: Lane, last_seed: Range?) -> Request? {
 // the end of the batch, so that it skips nothing that lay inside the batch but couldn't join.
 pub fn Sweep.take_batch(edit self, seed: Request, limits: Limits) -> Batch {
   proved require @has(seed) and seed.range.size() <= limits.max_size
-  claim result.limits == limits and result.requests.items().has(seed)
+  claim result.limits == limits and result.requests.items().has(seed) and @last_seed == seed.range
   claim every request: Request {
     if result.requests.items().has(request) {
       (old self).has(request) and not @has(request)
@@ -174,6 +174,29 @@ fn place_of(request: Request) -> Place { (request.range.start, request.range.end
 
 pub spec fn Sweep.has(self, request: Request) -> Bool {
   holds(@reads, request) or holds(@writes, request)
+}
+
+// The sweep comes to none of its requests sooner than this one.
+pub spec fn Sweep.comes_first(self, request: Request, reads_first: Bool) -> Bool {
+  every other: Request {
+    if @has(other) { not @comes_sooner(other, request, reads_first) }
+  }
+}
+
+// Reads go before writes if that's asked for, then what's ahead before what's been passed, and then
+// the lower.
+spec fn Sweep.comes_sooner(self, a: Request, b: Request, reads_first: Bool) -> Bool {
+  if reads_first and a.kind != b.kind {
+    a.kind == :read
+  } else if @has_passed(a) != @has_passed(b) {
+    @has_passed(b)
+  } else {
+    a.lies_before(b)
+  }
+}
+
+spec fn Sweep.has_passed(self, request: Request) -> Bool {
+  @last_seed is some(seed) and (request.range.start, request.range.end) <= (seed.start, seed.end)
 }
 
 spec fn holds(lane: Lane, request: Request) -> Bool { lane.get(place_of(request)) == request }
