@@ -36,8 +36,8 @@ fn nth_request(shape: Shape, n: Int, count: Int, edit rng: random.Rng) -> (Kind,
 }
 
 // The newest requests expire first, so that every chain is hurried from its far end.
-fn run(shape: Shape, count: Int, are_expired: Bool) -> Int {
-  var queue = Queue(Limits { max_size, max_gap: 4 }), rng = random.new(1)
+fn run(shape: Shape, count: Int, are_expired: Bool, reads_first: Bool) -> Int {
+  var queue = Queue(Limits { max_size, max_gap: 4 }, reads_first: reads_first), rng = random.new(1)
   epoch = MonotonicTime.distant_past()
   for n in 0..count {
     (kind, start, size) = nth_request(shape, n, count, edit rng)
@@ -61,11 +61,13 @@ fn run(shape: Shape, count: Int, are_expired: Bool) -> Int {
 fn main() {
   count = if Env.args() is [arg] { arg.to_int() else panic("expected a count") } else { 50_000 }
   for shape in Shape.all {
-    for are_expired in [false, true] {
+    for (are_expired, reads_first) in [(false, false), (true, false), (false, true), (true, true)] {
       start = Clock.monotonic()
-      dispatches = run(shape, count, are_expired)
+      dispatches = run(shape, count, are_expired, reads_first)
       each_ns = (Clock.monotonic() - start).micros() * 1000 / count
-      label = if are_expired { "{shape}, expired" } else { "{shape}" }
+      var label = "{shape}"
+      if are_expired { label.add(", expired") }
+      if reads_first { label.add(", reads first") }
       Console.print("{label}: {dispatches} dispatches, {each_ns} ns a request")
     }
   }
