@@ -4,7 +4,7 @@ An elevator queue for reads and writes on numbered ranges, for stores that are m
 positions are visited together. It serves requests in sweeps by position, joins neighbors, bridges small
 gaps between reads, and jumps to a request that has expired. Each dispatch has a map that divides its
 result, or a partial failure, among the original callers. A request that's over the size limit can be
-served in pieces, and still gets one reply.
+served in pieces, and still gets one reply. An option puts reads ahead of writes.
 
 The queue is a plain value. It does no input or output, holds no data and reads no clock.
 
@@ -40,7 +40,7 @@ demo/main.stet, which `stet run demo/main.stet` runs.
 | Call | What it does |
 |-|-|
 | `Range(start, end)` | The positions from `start` up to `end`, not including `end`. It fails unless `0 <= start < end`. |
-| `Queue(limits, sweep_after_jump = 0)` | Makes a queue. `max_size` limits a dispatch, gaps included. `max_gap` is the longest gap to read across. |
+| `Queue(limits, sweep_after_jump = 0, reads_first = false)` | Makes a queue. `max_size` limits a dispatch, gaps included. `max_gap` is the longest gap to read across. See also [Putting reads first](#putting-reads-first). |
 | `queue.submit(kind, range, expires)` | Adds a `:read` or a `:write`, and returns its id. It fails if the range alone is over `max_size`. |
 | `queue.submit_large(kind, range, expires, edit collector)` | The same, but cuts a range that's over `max_size` into pieces. See [Large requests](#large-requests). |
 | `queue.dispatch(now)` | Returns the store's next job, or none if nothing can go yet. Any number may be in flight. |
@@ -208,6 +208,27 @@ nothing is undone. The reply lists the positions that failed.
   **answer every piece, even one that failed.** `collector.is_empty()` says that no large request is
   still waiting for its reply.
 
+### Putting reads first
+`Queue(limits, reads_first: true)` helps when someone is waiting for each read, writes can be left for
+later, and a backlog of them builds up. On the simulated disk in tests/reads_first.tests, 20 reads a
+second arrive during a burst of 5,000 scattered writes. The option cuts the median read from 505 ms to
+6 ms, and the writes take 2% longer. It gains little if few writes are ever waiting, and it's the wrong
+choice if someone is waiting for the writes too.
+
+- The sweep takes the next read ahead of its place, or else begins again at the lowest read, however old
+  the writes are. A large read's pieces count as reads, and a read can go between a large write's pieces.
+- When no read can go, it sweeps the writes, from where the last read left it. It doesn't wait for the
+  reads that are in flight.
+- The queue still jumps to an expired write, even if reads are waiting. The sweeps after a jump put reads
+  first.
+- **A read never passes an earlier write that it overlaps,** or any piece of such a write. It doesn't
+  hurry that write until the read expires, and other writes may go in the meantime.
+
+**With this option, only its expiry time protects a write from a stream of reads.** A write that never
+expires can wait as long as the stream lasts, and so can a read that must follow it and never expires.
+Give each write an expiry time that you can live with. If a burst of writes may expire together, set
+`sweep_after_jump` too, or the reads will wait for all of them.
+
 ### What to watch for
 Expired requests go first, so a backlog in which all have expired loses the benefit of sweeping. If
 your store can fall that far behind, set `sweep_after_jump` to a number such as 16. The queue then
@@ -229,7 +250,7 @@ Each piece of a large request takes 80 to 200 bytes, from when it's submitted. A
 for twice its data as its reply is put together.
 
 ## What's proved
-These hold for any sequence of calls.
+These hold for any sequence of calls, with `reads_first` or without.
 - **Order.** No request is dispatched while an earlier one that overlaps it is unfinished, unless both
   are reads. For a piece, that goes by its request's whole range, and a large request is unfinished
   until all of its pieces have finished.
@@ -243,6 +264,12 @@ These hold for any sequence of calls.
 - **Merging.** Among the requests and pieces of its kind that have nothing left to follow, a dispatch
   skips none between its first part and its last. It leaves out one that could join only if a nearer one
   can't.
+- **The sweep.** Unless it jumps, a dispatch has the next request or piece ahead of the sweep's place, or
+  else the lowest, among those that have nothing left to follow. Without `reads_first` its kind makes no
+  difference, and with it the writes only count if there's no such read. The place then moves to it.
+- **Reads first.** With the option, a write is only dispatched by a jump while any waiting read has
+  nothing left to follow. A jump, with or without it, is only made when no sweep is owed, and only to a
+  request that the queue counts as expired, or that such a one must follow, directly or through others.
 - **Replies.** Each caller's reply is for the range that it asked for. From a dispatch's `scatter` or
   `divide`, it's done, or else has exactly the positions in it that failed, as ascending ranges that don't
   touch. A reader that's done has exactly its range's data. `gather` puts each payload in its place, or
@@ -293,21 +320,22 @@ panics if the collector already holds another queue's request with the same id.
 ## What's only tested
 - That an expired request goes ahead of older ones that haven't expired. The proved bound on its wait
   allows for serving all of those first.
-- The order of the sweep, and the order among expired requests. That a hurried request's pieces go lowest
-  first.
+- The order among expired requests, and that a hurried request's pieces go lowest first.
 - That the collector takes each part's data, failed positions or retry unchanged from the dispatch's own
   call, and that it remembers the unit of a piece that failed.
-- That the queue doesn't jump before something expires, and sweeps `sweep_after_jump` times afterward.
+- That the queue counts no request as expired too soon, and sweeps `sweep_after_jump` times after a jump.
 - That a dispatch grows ahead before it grows behind, and which `Mismatch` a refusal gives.
 
 The main tests are these.
-- tests/model.tests compares every dispatch with a plain model, with and without large requests. Where
-  the queue may hurry any of several requests, the model follows its pick.
+- tests/model.tests compares every dispatch with a plain model, with and without large requests and
+  `reads_first`. Where the queue may hurry any of several requests, the model follows its pick.
 - tests/store.tests runs the queue in front of a store that reorders and fails its work. The store
   says where it failed, stops short or fails whole jobs, and retries run among the other dispatches.
-  Half of its runs have large requests and a collector.
+  Half of its runs have large requests and a collector, and half put reads first.
 - tests/large.tests has examples of cutting, ordering and answering large requests.
-- tests/starvation.tests pits an expired request against streams of arrivals.
+- tests/reads_first.tests has examples of putting reads first, and the simulated disk.
+- tests/starvation.tests pits an expired request against streams of arrivals, including a write against
+  reads that go first.
 - test/scale.stet drains large backlogs in awkward shapes, and prints the time that they take.
 - test/pieces.stet fails if 65,536 pieces take 4 times as long as that many requests. They take about
   half as long.
