@@ -424,6 +424,13 @@ pub fn Queue.dispatch(edit self, now: MonotonicTime) -> Dispatch? {
 
   prove dispatch.carries(seed)
   start(dispatch, edit @ledger, edit @pieces, edit @deadlines)
+
+  // Neither expiring nor starting sets back a request that's still waiting.
+  prove @deadlines.sets_none_back(old @deadlines)
+  prove every r: Request {
+    if @stage_of(r) == :waiting { @deadlines.has(r.id) }
+  }
+
   dispatch
 }
 
