@@ -250,7 +250,8 @@ Each piece of a large request takes 80 to 200 bytes, from when it's submitted. A
 for twice its data as its reply is put together.
 
 ## What's proved
-These hold for any sequence of calls, with `reads_first` or without.
+These hold for any sequence of calls, with `reads_first` or without. A request or piece is *free* if it's
+waiting and has nothing left to follow.
 - **Order.** No request is dispatched while an earlier one that overlaps it is unfinished, unless both
   are reads. For a piece, that goes by its request's whole range, and a large request is unfinished
   until all of its pieces have finished.
@@ -261,28 +262,28 @@ These hold for any sequence of calls, with `reads_first` or without.
   meet at every multiple of the size limit. The collector waits for exactly those pieces.
 - **The map.** A dispatch lists its parts by start, then end, then age. It begins with the first of
   them, and ends with the one that reaches furthest. A piece has its request's id and whole range.
-- **Merging.** Among the requests and pieces of its kind that have nothing left to follow, a dispatch
-  skips none between its first part and its last. It leaves out one that could join only if a nearer one
-  can't.
-- **The sweep.** Unless it jumps, a dispatch has the next request or piece ahead of the sweep's place, or
-  else the lowest, among those that have nothing left to follow. Without `reads_first` its kind makes no
-  difference, and with it the writes only count if there's no such read. The place then moves to it.
-- **Reads first.** With the option, a write is only dispatched by a jump while any waiting read has
-  nothing left to follow. A jump, with or without it, is only made when no sweep is owed, and only to a
-  request that the queue counts as expired, or that such a one must follow, directly or through others.
+- **Merging.** A dispatch skips no free request or piece of its kind between its first part and its last.
+  It leaves out one that could join only if a nearer one can't.
+- **The sweep.** Unless it jumps, a dispatch has the next free request or piece ahead of the sweep's
+  place, or else the lowest. The place then moves to it. Without `reads_first`, its kind makes no
+  difference.
+- **Reads first.** With the option, the sweep passes over the writes while any read is free. Only a jump
+  can send a write then.
+- **Jumps.** The queue only jumps if it counts some waiting request as expired, and has no sweeps left to
+  make after its last jump. Where it jumps to is [only tested](#whats-only-tested).
 - **Replies.** Each caller's reply is for the range that it asked for. From a dispatch's `scatter` or
   `divide`, it's done, or else has exactly the positions in it that failed, as ascending ranges that don't
   touch. A reader that's done has exactly its range's data. `gather` puts each payload in its place, or
   a piece's share of it, and refuses exactly those that are missing or aren't their whole request's size.
 - **Collecting.** A large request gets one reply, as its last piece is answered, and the collector then
-  forgets it. It's done only if the store said that every position of its range succeeded. The reply
-  joins what was kept for the pieces, with each one's data in its place, or else exactly their failed
-  positions as ascending ranges that don't touch. A second answer for a piece is refused, and a refusal
-  changes nothing. An answer that fits its job is accepted if every piece is waiting for it in that unit.
+  forgets it. It's done only if the store said that every position of its range succeeded. A second
+  answer for a piece is refused, and a refusal changes nothing. An answer that fits its job is accepted
+  if every piece is waiting for it in that unit. What else the reply holds is
+  [only tested](#whats-only-tested).
 - **Bad spots.** A dispatch's `scatter_prefix` and `divide_prefix` answer by the three rules above, and
-  refuse only too much data or too large a count. Say that no position that succeeded is bad, and that the
-  store only falls short if the job has a bad one. Then a caller that's done has no bad position of its
-  own, and one that has failed does.
+  refuse only too much data or too large a count. So a caller that's done has no bad position of its own,
+  and one that has failed does. That assumes that the store never counts a bad position as a success, and
+  only falls short if the job has one.
 - **Retries.** Dividing a retry's answer never gives another retry. A retry covers only its own request
   or piece, which is in flight until the original dispatch is finished, so nothing that must follow it is
   dispatched before then. `finish` refuses a retry and changes nothing, and still accepts the original.
@@ -318,11 +319,16 @@ since a reply for that piece would pass for the whole. `dispatch.has_pieces()` t
 panics if the collector already holds another queue's request with the same id.
 
 ## What's only tested
+- That a collector's reply, even to an ordinary request, has the right data or the right failed
+  positions, is a retry only when it should be, and is done whenever all of its range succeeded. Dividing
+  a job's answer and joining the pieces are each proved, but not that the collector passes their results
+  on unchanged.
+- That the collector remembers the unit of a piece that failed.
+- That a jump goes to an expired request, or to one that it must follow, directly or through others. The
+  step that picks the request is proved, but the claim on `dispatch` would allow almost any older one.
 - That an expired request goes ahead of older ones that haven't expired. The proved bound on its wait
   allows for serving all of those first.
 - The order among expired requests, and that a hurried request's pieces go lowest first.
-- That the collector takes each part's data, failed positions or retry unchanged from the dispatch's own
-  call, and that it remembers the unit of a piece that failed.
 - That the queue counts no request as expired too soon, and sweeps `sweep_after_jump` times after a jump.
 - That a dispatch grows ahead before it grows behind, and which `Mismatch` a refusal gives.
 
