@@ -135,6 +135,17 @@ test "a request with over 65,536 pieces is refused, and changes nothing" {
   expect program.queue.submit(:read, Range(0, 1), tick(0)) == RequestId(1)
 }
 
+fn Program.refusal_of(edit self, start: Int, end: Int) -> Text {
+  @submit(:read, start, end) catch e { return "{e}" }
+  "accepted"
+}
+
+test "a request with too many pieces is told so, and not that it's over the size limit" {
+  var program = Program {}
+  expect program.refusal_of(1, 1_048_577)
+    == "the request would need 65,537 pieces, and 65,536 is the most"
+}
+
 test "a piece can't be finished in a queue that hasn't sent it" {
   var program = Program {}, unsent = Program {}, writing = Program {}
   program.submit(:read, 0, 40)
