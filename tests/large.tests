@@ -146,6 +146,22 @@ test "a request with too many pieces is told so, and not that it's over the size
     == "the request would need 65,537 pieces, and 65,536 is the most"
 }
 
+type Upto99 = Int where 0 <= it <= 99
+
+test "a large request's refusal gives the pieces that it needs, and the most that it may have" (
+  size_step: Upto99,
+  skipped: Upto99,
+  cut_short: Upto99,
+  extra: u32,
+) {
+  (max_size, pieces) = (1 + size_step, 65_537 + Int(extra))
+  var program = Program { queue: Queue(Limits { max_size }) }
+  start = skipped
+  end = (start / max_size + pieces) * max_size - cut_short % max_size
+  expect program.refusal_of(start, end)
+    == "the request would need {pieces.with_commas()} pieces, and 65,536 is the most"
+}
+
 test "a piece can't be finished in a queue that hasn't sent it" {
   var program = Program {}, unsent = Program {}, writing = Program {}
   program.submit(:read, 0, 40)
