@@ -59,7 +59,6 @@
   another queue's identical dispatch from its own.
 - A piece is swept and joined as a request of its range and its request's age would be. A large request
   that's hurried stays so until its last piece has gone, and each jump takes its lowest waiting piece.
-- A request with too many pieces gets the same `TooLarge` as from `submit`, with the queue's `max_size`.
 - Once a piece has been given a retry, only that retry can answer it. Answering its first dispatch again
   counts as a second answer.
 - Empty data has no unit, so it's never refused for its unit and doesn't settle the request's.

@@ -41,7 +41,7 @@ demo/main.stet, which `stet run demo/main.stet` runs.
 |-|-|
 | `Range(start, end)` | The positions from `start` up to `end`, not including `end`. It fails unless `0 <= start < end`. |
 | `Queue(limits, sweep_after_jump = 0, reads_first = false)` | Makes a queue. `max_size` limits a dispatch, gaps included. `max_gap` is the longest gap to read across. See also [Putting reads first](#putting-reads-first). |
-| `queue.submit(kind, range, expires)` | Adds a `:read` or a `:write`, and returns its id. It fails if the range alone is over `max_size`. |
+| `queue.submit(kind, range, expires)` | Adds a `:read` or a `:write`, and returns its id. It fails with `TooLarge` if the range alone is over `max_size`. |
 | `queue.submit_large(kind, range, expires, edit collector)` | The same, but cuts a range that's over `max_size` into pieces. See [Large requests](#large-requests). |
 | `queue.dispatch(now)` | Returns the store's next job, or none if nothing can go yet. Any number may be in flight. |
 | `queue.finish(dispatch)` | Says that the store is done with it. **Finish every dispatch, even one that failed,** or what must follow it waits forever. Carry out its retries first. A retry itself is refused, which changes nothing. |
@@ -125,10 +125,11 @@ payload until its request is done or has failed, since a retry needs it again.
 
 ### Large requests
 `submit_large` takes a request that may be over the size limit. One that fits is an ordinary request. A
-larger one is cut at every multiple of `max_size`, and is refused with `TooLarge` if that would make more
-than 65,536 pieces. Each piece is swept and joined like any request, and all of them may be in flight at
-once. The request keeps one id and one place in the order, so none of it goes before what it must follow
-has finished, and nothing that must follow it goes until all of it has finished.
+larger one is cut at every multiple of `max_size`, and is refused if that would make more than 65,536
+pieces, with a `TooManyPieces` that says how many. Each piece is swept and joined like any request, and
+all of them may be in flight at once. The request keeps one id and one place in the order, so none of it
+goes before what it must follow has finished, and nothing that must follow it goes until all of it has
+finished.
 
 Give the queue one `Collector`, and **answer every job through it,** whether its requests are large or
 not. It has the same four calls as a dispatch, each with the job as its first argument.
@@ -330,7 +331,7 @@ panics if the collector already holds another queue's request with the same id.
   allows for serving all of those first.
 - The order among expired requests, and that a hurried request's pieces go lowest first.
 - That the queue counts no request as expired too soon, and sweeps `sweep_after_jump` times after a jump.
-- That a dispatch grows ahead before it grows behind, and which `Mismatch` a refusal gives.
+- That a dispatch grows ahead before it grows behind, and which reason a refusal gives.
 
 The main tests are these.
 - tests/model.tests compares every dispatch with a plain model, with and without large requests and

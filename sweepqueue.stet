@@ -51,9 +51,11 @@ pub type WholeReply<T: Owned> = collecting.WholeReply<T>
 pub type WholeOutcome<T: Owned> = assembly.WholeOutcome<T>
 pub type BadAnswer = collecting.BadAnswer
 
-// The request is over the size limit by itself, so no dispatch could carry it. From `submit_large`,
-// it's so far over that it would have too many pieces.
+// The request is over the size limit by itself, so no dispatch could carry it.
 pub data TooLarge { size: Int, max_size: Int }
+
+// The large request would have to be cut into more pieces than a request may have.
+pub data TooManyPieces { pieces: Int, max_pieces: Int }
 
 // The dispatch has already been finished, is a retry, or is another queue's and matches none of
 // this one's.
@@ -62,6 +64,13 @@ pub data NotInFlight {}
 TooLarge is Shown {
   fn text(self) -> Text {
     "a request for {@size} positions is over the max_size of {@max_size}"
+  }
+}
+
+TooManyPieces is Shown {
+  fn text(self) -> Text {
+    (needed, most) = (@pieces.with_commas(), @max_pieces.with_commas())
+    "the request would need {needed} pieces, and {most} is the most"
   }
 }
 
@@ -183,7 +192,7 @@ pub fn Queue.submit_large<T: Owned + Copy>(
   range: Range,
   expires: MonotonicTime,
   edit collector: Collector<T>,
-) -> RequestId fails TooLarge {
+) -> RequestId fails TooManyPieces {
   claim @limits == old @limits
   claim fails == ((range.end - 1) / @limits.max_size - range.start / @limits.max_size >= 65_536)
   claim if fails { identical(self, old self) } else { @size() == (old self).size() + 1 }
@@ -227,10 +236,12 @@ pub fn Queue.submit_large<T: Owned + Copy>(
     collector_serves_two_queues,
   ]
 
-  if range.size() <= @limits.max_size { return @submit(kind, range, expires) }
-  if count_pieces(range, @limits.max_size) > max_pieces {
-    fail TooLarge { size: range.size(), max_size: @limits.max_size }
+  if range.size() <= @limits.max_size {
+    return @submit(kind, range, expires) catch _ { panic("a request that fits is never refused") }
   }
+
+  pieces = count_pieces(range, @limits.max_size)
+  if pieces > max_pieces { fail TooManyPieces { pieces, max_pieces } }
 
   added = @ledger.add(kind, range)
   ranges = cut(range, @limits.max_size)

@@ -2,7 +2,7 @@
 import sim
 import sweepqueue {
   BadAnswer, Collector, Dispatch, Kind, Limits, Mismatch, NotInFlight, Part, Queue, Range,
-  RequestId, TooLarge, WholeReply,
+  RequestId, TooLarge, TooManyPieces, WholeReply,
 }
 import tasks
 
@@ -129,8 +129,16 @@ test "a request with over 65,536 pieces is refused, and changes nothing" {
   var program = Program {}
   program.submit(:read, 0, 1_048_576)
   top = Int.max_value()
-  expect program.submit(:read, 1, 1_048_577) fails TooLarge { size: 1_048_576, max_size: 16 }
-  expect program.submit(:read, 0, top) fails TooLarge { size: top, max_size: 16 }
+  expect program.submit(:read, 1, 1_048_577) fails TooManyPieces {
+    pieces: 65_537,
+    max_pieces: 65_536,
+  }
+
+  expect program.submit(:read, 0, top) fails TooManyPieces {
+    pieces: 576_460_752_303_423_488,
+    max_pieces: 65_536,
+  }
+
   expect program.queue.size() == 1
   expect program.queue.submit(:read, Range(0, 1), tick(0)) == RequestId(1)
 }
