@@ -317,6 +317,40 @@ test "a read's piece can fail with no data, but can't be done without it if anot
   expect describe(program.collector.scatter(sent[3], [])) == ["0: 0..50 failed at [0..16, 32..50]"]
 }
 
+test "an answer without data can't call a read or a piece done, and doesn't spoil the real answer" {
+  var program = Program {}
+  program.submit(:read, 0, 20)
+  program.submit(:read, 20, 24)
+  sent = program.send_all()
+  expect ranges_of(sent) == "0..16 16..24"
+
+  expect program.collector.divide(sent[0]) fails BadAnswer(_)
+  expect program.collector.divide(sent[1], [Range(22, 23)]) fails BadAnswer(_)
+  expect program.collector.divide_prefix(sent[1], 4) fails BadAnswer(_)
+  expect program.read(sent[0]).is_empty()
+  expect program.read(sent[1]) == ["0: done 0..20 with 20", "1: done 20..24 with 4"]
+}
+
+test "an answer without data can still fail reads, or give them retries" {
+  var program = Program {}
+  program.submit(:read, 0, 20)
+  program.submit(:read, 20, 24)
+  sent = program.send_all()
+  expect program.collector.divide(sent[0], [Range(14, 16)]).is_empty()
+  expect describe(program.collector.divide_prefix(sent[1], 0))
+    == ["0: retry 16..20", "1: retry 20..24"]
+}
+
+test "the collector won't call an ordinary read done without data, though its dispatch does" {
+  var program = Program {}
+  program.submit(:read, 0, 4)
+  program.submit(:read, 4, 8)
+  job = program.send_all()[0]
+  expect job.range == Range(0, 8)
+  expect program.collector.divide(job, [Range(5, 6)]) fails BadAnswer(_)
+  expect job.divide([Range(5, 6)]).map(reply => reply.outcome) == [:done, :failed([Range(5, 6)])]
+}
+
 test "a request whose pieces are all divided is done with no data" {
   var program = Program {}
   program.submit(each(Kind.all), 0, 20)
