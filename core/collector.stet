@@ -69,6 +69,7 @@ pub fn Collector.divide(edit self, dispatch: Dispatch, failed: [Range] = []) -> 
       and @credits_only(dispatch, dispatch.range.end, failed, result, old self)
   }
 
+  claim if succeeds { have_their_data(result, dispatch, none) }
   claim terminates
   claim never panics
 
@@ -100,6 +101,7 @@ pub fn Collector.scatter(
       and @credits_only(dispatch, dispatch.range.start + data.size / unit, failed, result, old self)
   }
 
+  claim if succeeds { have_their_data(result, dispatch, unit) }
   claim terminates
   claim never panics
 
@@ -122,6 +124,7 @@ pub fn Collector.divide_prefix(edit self, dispatch: Dispatch, count: Count) -> L
       and @credits_only(dispatch, dispatch.range.start + count, [], result, old self)
   }
 
+  claim if succeeds { have_their_data(result, dispatch, none) }
   claim terminates
   claim never panics
 
@@ -160,6 +163,7 @@ pub fn Collector.scatter_prefix(
       and @credits_only(dispatch, dispatch.range.start + data.size / unit, [], result, old self)
   }
 
+  claim if succeeds { have_their_data(result, dispatch, unit) }
   claim terminates
   claim never panics
 
@@ -200,6 +204,7 @@ fn Collector.collect(
   claim if fails { identical(self, old self) }
   claim if succeeds { @answers_once(dispatch, result, old self) }
   claim if succeeds { @credits_parts(dispatch.parts, given, result, old self) }
+  claim if succeeds { have_their_data(result, dispatch, data_unit) }
   claim terminates
   claim never panics
 
@@ -217,6 +222,7 @@ fn Collector.collect(
   for at, outcome in take outcomes {
     invariant @has_answered(dispatch, dispatch.parts[..at], replies, old self)
     invariant @credits_parts(dispatch.parts[..at], given, replies, old self)
+    invariant have_their_data(replies, dispatch, data_unit)
 
     part = dispatch.parts[at]
     whole_outcome = if part.piece_of is none {
@@ -262,6 +268,11 @@ fn Collector.keep(
   claim @has(piece.id) == (result is none or result is some(:retry(_)))
   claim (result is some(:retry(_))) == @awaits_part(dispatch.kind, piece, true)
   claim if result is some(:retry(job)) { is_retry_of(job, dispatch, piece) }
+  claim if result is some(:done(data)) {
+    old outcome is :done(_)
+      and suits(:done(data), piece.whole_range(), unit_of(old outcome, data_unit))
+  }
+
   claim every position: Int {
     if @has_succeeded(piece.id, position)
         or (result is some(:done(_)) and piece.whole_range().has(position)) {
@@ -390,6 +401,20 @@ spec fn Collector.is_reply_to(self, reply: WholeReply<T>, dispatch: Dispatch, pa
     } else {
       part.piece_of is none or not @has(part.id)
     }
+}
+
+// A reader is only done if the answer had data, and then has a unit of it for every position that
+// it asked for.
+pub spec fn have_their_data<T: Owned>(
+  replies: [WholeReply<T>],
+  dispatch: Dispatch,
+  data_unit: Unit?,
+) -> Bool {
+  every reply in replies {
+    if dispatch.kind == :read and reply.outcome is :done(data) {
+      data_unit is some(unit) and data.size == reply.range.size() * unit
+    }
+  }
 }
 
 // The job is for that part alone, and isn't a retry's retry.
