@@ -29,6 +29,7 @@
 12. With `reads_first`, the sweep never chooses a write over a read that has nothing left to follow.
     Rule 1 still holds, so no read passes an earlier write that it overlaps.
 13. Without `reads_first`, which is off unless it's asked for, the sweep treats reads and writes alike.
+14. A reader that the collector calls done gets all of its data.
 
 ## Other rules
 - A sweep only goes up, by start and then end, and then begins again at the lowest request. A request
@@ -62,5 +63,4 @@
 - Once a piece has been given a retry, only that retry can answer it. Answering its first dispatch again
   counts as a second answer.
 - Empty data has no unit, so it's never refused for its unit and doesn't settle the request's.
-- `divide` and `divide_prefix` can fail any piece of a read. If they call one done, it has no data, which
-  counts as a unit of its own. So a reader that's done gets all of its data, or none was ever given.
+- A second answer for a piece is refused as that, even if its data is missing too.

@@ -199,9 +199,11 @@ nothing is undone. The reply lists the positions that failed.
 - A large request's reply comes with the answer for its last piece, in whatever order you answer them.
   It has the request's id and whole range. It's `:done` if every piece was, with a reader's data in order
   of position, and otherwise `:failed`, with ascending ranges that don't touch.
-- All four calls return `WholeReply`s. Their data is a copy, and is empty from `divide` and
-  `divide_prefix`. Only the prefix calls give a `:retry`, which is a job for one piece or one ordinary
-  request, and isn't yet the reply.
+- All four calls return `WholeReply`s. A reader's data is a copy, and a writer's is empty. Only the prefix
+  calls give a `:retry`, which is a job for one piece or one ordinary request, and isn't yet the reply.
+- **A read is only done with its data.** The collector's `divide` and `divide_prefix` have none, so they're
+  refused with `BadAnswer.missing_data` if they would call any read, or piece of a read, done. They may
+  still fail reads or give them retries. A dispatch's own calls have no such rule.
 - Give a large write's payload whole, and keep it until the reply. `gather` takes out each piece's share.
 - A second answer for a piece is refused with `BadAnswer.not_awaited`, and data in another unit than an
   earlier piece's with `BadAnswer.different_unit`. A refusal changes nothing for anyone in that dispatch.
@@ -279,8 +281,9 @@ waiting and has nothing left to follow.
 - **Collecting.** A large request gets one reply, as its last piece is answered, and the collector then
   forgets it. It's done only if the store said that every position of its range succeeded. A second
   answer for a piece is refused, and a refusal changes nothing. An answer that fits its job is accepted
-  if every piece is waiting for it in that unit. What else the reply holds is
-  [only tested](#whats-only-tested).
+  if every piece is waiting for it in that unit, unless it has no data and would call a read or a piece
+  of one done. A reader that's done, large or not, gets a unit of data for every position that it asked
+  for. That it's the right data, and what else the reply holds, is [only tested](#whats-only-tested).
 - **Bad spots.** A dispatch's `scatter_prefix` and `divide_prefix` answer by the three rules above, and
   refuse only too much data or too large a count. So a caller that's done has no bad position of its own,
   and one that has failed does. That assumes that the store never counts a bad position as a success, and

@@ -199,4 +199,6 @@ test "a refusal says what was wrong" {
     == "request 3's piece was answered already, or isn't this collector's"
   expect "{BadAnswer.different_unit(3)}"
     == "request 3's data isn't in the unit of its earlier pieces"
+  expect "{BadAnswer.missing_data(3)}"
+    == "request 3's data is missing, and a read can't be done without it"
 }

@@ -3,7 +3,7 @@
 // This is apart from the queue so that the queue holds no data, and so that a dispatch can be
 // answered before or after it's finished. It learns of a large request as that's submitted, and
 // forgets it with its reply. So a piece that it doesn't know is one that it mustn't answer again.
-import ./assembly { Assembly, WholeOutcome, leave_no_hole, suits }
+import ./assembly { Assembly, WholeOutcome, lacks_data, leave_no_hole, suits }
 import ./cutting { are_ascending }
 import ./merging { Count, Dispatch, Mismatch, Part, Unit, lie_end_to_end }
 import ./range { Range }
@@ -13,14 +13,15 @@ import ./request { Kind, Request, RequestId }
 // The range is all that the caller asked for. The data is the caller's own, and isn't borrowed.
 pub data WholeReply<T: Owned> { id: RequestId, range: Range, outcome: WholeOutcome<T> }
 
-// Taking either of these would give a caller a second reply, or data that's out of place.
-pub type BadAnswer = not_awaited(RequestId) | different_unit(RequestId)
+// Taking any of these would give a caller a second reply, data that's out of place, or no data.
+pub type BadAnswer = not_awaited(RequestId) | different_unit(RequestId) | missing_data(RequestId)
 
 BadAnswer is Shown {
   fn text(self) -> Text {
     match self {
       :not_awaited(id) => "request {id}'s piece was answered already, or isn't this collector's"
       :different_unit(id) => "request {id}'s data isn't in the unit of its earlier pieces"
+      :missing_data(id) => "request {id}'s data is missing, and a read can't be done without it"
     }
   }
 }
@@ -56,12 +57,15 @@ pub fn await_pieces<T: Owned + Copy>(
 pub fn collector_serves_two_queues() -> never { panic("each queue needs a collector of its own") }
 
 // Like `Dispatch.divide`. A piece only gives a reply if it's its request's last to be answered.
+// There's no data, so for a read, this is refused unless it fails every part.
 pub fn Collector.divide(edit self, dispatch: Dispatch, failed: [Range] = []) -> List<WholeReply<T>>
     fails Mismatch | BadAnswer {
-  claim if failed.all(range => range.overlaps(dispatch.range))
-      and (old self).accepts_all(dispatch, 0) {
-    succeeds
-  }
+  claim succeeds
+    == (failed.all(range => range.overlaps(dispatch.range))
+      and (old self).accepts_all(dispatch, none)
+      and (dispatch.kind == :write or every part in dispatch.parts {
+        any position: Int { part.range.has(position) and covers(failed, position) }
+      }))
 
   claim if fails { identical(self, old self) }
   claim if succeeds {
@@ -77,6 +81,15 @@ pub fn Collector.divide(edit self, dispatch: Dispatch, failed: [Range] = []) -> 
     :done => WholeOutcome<T>.done([])
     :failed(own) => :failed(own)
   })
+
+  // A part has failed exactly if one of its positions has, such as the first that it's told of.
+  prove every i, part in dispatch.parts {
+    if outcomes[i] is :failed(own) {
+      covers(own, own[0].start) and part.range.has(own[0].start) and covers(failed, own[0].start)
+    } else {
+      every position: Int { not (part.range.has(position) and covers(failed, position)) }
+    }
+  }
 
   @collect(dispatch, outcomes, none)
 }
@@ -94,7 +107,7 @@ pub fn Collector.scatter(
   claim succeeds
     == (data.size <= dispatch.range.size() * unit
       and failed.all(range => range.overlaps(dispatch.range))
-      and (old self).accepts_all(dispatch, if data.is_empty() { none } else { Int(unit) }))
+      and (old self).accepts_all(dispatch, if data.is_empty() { none } else { unit }))
   claim if fails { identical(self, old self) }
   claim if succeeds {
     @answers_once(dispatch, result, old self)
@@ -114,10 +127,14 @@ pub fn Collector.scatter(
 }
 
 // Like `Dispatch.divide_prefix`. A piece's retry is a job for that piece alone, and the piece isn't
-// answered until that job is.
+// answered until that job is. For a read, this is refused if any part would be done.
 pub fn Collector.divide_prefix(edit self, dispatch: Dispatch, count: Count) -> List<WholeReply<T>>
     fails Mismatch | BadAnswer {
-  claim if count <= dispatch.range.size() and (old self).accepts_all(dispatch, 0) { succeeds }
+  claim succeeds
+    == (count <= dispatch.range.size()
+      and (old self).accepts_all(dispatch, none)
+      and (dispatch.kind == :write
+        or every part in dispatch.parts { part.range.end > dispatch.range.start + count }))
   claim if fails { identical(self, old self) }
   claim if succeeds {
     @answers_once(dispatch, result, old self)
@@ -132,7 +149,7 @@ pub fn Collector.divide_prefix(edit self, dispatch: Dispatch, count: Count) -> L
   for at, reply in dispatch.piecemeal().divide_prefix(count) {
     invariant outcomes.size == at and every i, outcome in outcomes {
       is_for(outcome, dispatch, dispatch.parts[i], none)
-        and if outcome is :done(_) { dispatch.parts[i].range.end <= dispatch.range.start + count }
+        and (outcome is :done(_)) == (dispatch.parts[i].range.end <= dispatch.range.start + count)
     }
 
     outcomes.push(match reply.outcome {
@@ -156,7 +173,7 @@ pub fn Collector.scatter_prefix(
 
   claim succeeds
     == (data.size <= dispatch.range.size() * unit
-      and (old self).accepts_all(dispatch, if data.is_empty() { none } else { Int(unit) }))
+      and (old self).accepts_all(dispatch, if data.is_empty() { none } else { unit }))
   claim if fails { identical(self, old self) }
   claim if succeeds {
     @answers_once(dispatch, result, old self)
@@ -196,11 +213,11 @@ fn Collector.collect(
 ) -> List<WholeReply<T>> fails BadAnswer {
   proved require outcomes.size == dispatch.parts.size
   proved require every i, part in dispatch.parts { is_for(outcomes[i], dispatch, part, data_unit) }
+  proved require dispatch.kind == :read or data_unit is none
   spec given = old outcomes
-  claim succeeds == every i, part in dispatch.parts {
-    part.piece_of is none or (old self).accepts(dispatch, part, unit_of(given[i], data_unit))
-  }
-
+  claim succeeds
+    == ((old self).accepts_all(dispatch, data_unit)
+      and every outcome in given { not lacks_data(outcome, dispatch.kind, data_unit) })
   claim if fails { identical(self, old self) }
   claim if succeeds { @answers_once(dispatch, result, old self) }
   claim if succeeds { @credits_parts(dispatch.parts, given, result, old self) }
@@ -208,14 +225,17 @@ fn Collector.collect(
   claim terminates
   claim never panics
 
-  // Every piece is checked before any is kept, so that a refusal changes nothing.
+  // Every part is checked before any is kept, so that a refusal changes nothing.
   for at, part in dispatch.parts {
     invariant every i in 0..at {
-      dispatch.parts[i].piece_of is none
-        or @accepts(dispatch, dispatch.parts[i], unit_of(given[i], data_unit))
+      dispatch.parts[i].piece_of is none or @accepts(dispatch, dispatch.parts[i], data_unit)
     }
 
-    if part.piece_of is not none { @check(dispatch, part, unit_of(outcomes[at], data_unit)) }
+    if part.piece_of is not none { @check(dispatch, part, data_unit) }
+  }
+
+  if outcomes.find_where(outcome => lacks_data(outcome, dispatch.kind, data_unit)) is some(at) {
+    fail :missing_data(dispatch.parts[at].id)
   }
 
   var replies = List<WholeReply<T>>()
@@ -237,13 +257,7 @@ fn Collector.collect(
   replies
 }
 
-// A piece that's done with no data has 0 items for each position. Joining it to one that has data
-// would leave a hole.
-fn unit_of<T: Owned>(outcome: WholeOutcome<T>, data_unit: Unit?) -> Int? {
-  if data_unit is some(unit) { Int(unit) } else if outcome is :done(_) { 0 } else { none }
-}
-
-fn Collector.check(self, dispatch: Dispatch, piece: Part, unit: Int?) fails BadAnswer {
+fn Collector.check(self, dispatch: Dispatch, piece: Part, unit: Unit?) fails BadAnswer {
   claim succeeds == @accepts(dispatch, piece, unit)
 
   assembly = @assemblies.get(piece.id) else fail :not_awaited(piece.id)
@@ -262,15 +276,16 @@ fn Collector.keep(
   take outcome: WholeOutcome<T>,
   data_unit: Unit?,
 ) -> WholeOutcome<T>? {
-  proved require @accepts(dispatch, piece, unit_of(outcome, data_unit))
+  proved require @accepts(dispatch, piece, data_unit)
   proved require is_for(outcome, dispatch, piece, data_unit)
+  proved require dispatch.kind == :read or data_unit is none
+  proved require not lacks_data(outcome, dispatch.kind, data_unit)
   claim @differs_only_at(piece.id, old self) and @has_kept(dispatch, piece, old self)
   claim @has(piece.id) == (result is none or result is some(:retry(_)))
   claim (result is some(:retry(_))) == @awaits_part(dispatch.kind, piece, true)
   claim if result is some(:retry(job)) { is_retry_of(job, dispatch, piece) }
   claim if result is some(:done(data)) {
-    old outcome is :done(_)
-      and suits(:done(data), piece.whole_range(), unit_of(old outcome, data_unit))
+    old outcome is :done(_) and suits(:done(data), piece.whole_range(), data_unit)
   }
 
   claim every position: Int {
@@ -286,8 +301,7 @@ fn Collector.keep(
 
   edit assembly = @assemblies[piece.id]
   at = assembly.find_awaited(piece.range, dispatch.is_retry) else panic("the piece was checked")
-  unit = unit_of(outcome, data_unit)
-  if assembly.record(at, outcome, unit) is some(job) { return :retry(job) }
+  if assembly.record(at, outcome, data_unit) is some(job) { return :retry(job) }
   if assembly.unanswered > 0 { return none }
 
   joined = assembly.join()
@@ -320,11 +334,11 @@ pub spec fn Collector.awaits_part(self, kind: Kind, part: Part, is_retry: Bool) 
 }
 
 // Each piece is waiting for this answer, and no earlier piece's data had another unit.
-pub spec fn Collector.accepts_all(self, dispatch: Dispatch, unit: Int?) -> Bool {
+pub spec fn Collector.accepts_all(self, dispatch: Dispatch, unit: Unit?) -> Bool {
   every part in dispatch.parts { part.piece_of is none or @accepts(dispatch, part, unit) }
 }
 
-spec fn Collector.accepts(self, dispatch: Dispatch, piece: Part, unit: Int?) -> Bool {
+spec fn Collector.accepts(self, dispatch: Dispatch, piece: Part, unit: Unit?) -> Bool {
   @awaits_part(dispatch.kind, piece, dispatch.is_retry)
     and (unit is none or @assemblies[piece.id].unit is none or @assemblies[piece.id].unit == unit)
 }
@@ -432,7 +446,7 @@ spec fn is_for<T: Owned>(
   part: Part,
   data_unit: Unit?,
 ) -> Bool {
-  suits(outcome, part.range, unit_of(outcome, data_unit))
+  suits(outcome, part.range, data_unit)
     and if outcome is :retry(job) { is_retry_of(job, dispatch, part) }
 }
 

@@ -278,6 +278,7 @@ test "a second answer for a piece is refused, and so is data in another unit" {
   expect ranges_of(sent) == "0..16 16..20"
   expect program.read(sent[0]).is_empty()
   expect program.read(sent[0]) fails BadAnswer.not_awaited(RequestId(0))
+  expect program.collector.divide(sent[0]) fails BadAnswer.not_awaited(RequestId(0))
   expect program.read(sent[1], unit: 2) fails BadAnswer.different_unit(RequestId(0))
   expect program.read(sent[1]) == ["0: done 0..20 with 20"]
   for dispatch in sent {
@@ -306,13 +307,13 @@ test "a refusal changes nothing for the others in the dispatch" {
   expect program.read(sent[1]) == ["2: done 16..34 with 18", "3: done 17..40 with 23"]
 }
 
-test "a read's piece can fail with no data, but can't be done without it if another had some" {
+test "a read's piece can fail with no data, but can't be done without it" {
   var program = Program {}
   program.submit(:read, 0, 50)
   sent = program.send_all()
   expect program.collector.scatter(sent[0], []).is_empty()
   expect program.read(sent[1], unit: 2).is_empty()
-  expect program.collector.divide(sent[2]) fails BadAnswer.different_unit(RequestId(0))
+  expect program.collector.divide(sent[2]) fails BadAnswer.missing_data(RequestId(0))
   expect program.collector.divide(sent[2], [sent[2].range]).is_empty()
   expect describe(program.collector.scatter(sent[3], [])) == ["0: 0..50 failed at [0..16, 32..50]"]
 }
@@ -324,9 +325,11 @@ test "an answer without data can't call a read or a piece done, and doesn't spoi
   sent = program.send_all()
   expect ranges_of(sent) == "0..16 16..24"
 
-  expect program.collector.divide(sent[0]) fails BadAnswer(_)
-  expect program.collector.divide(sent[1], [Range(22, 23)]) fails BadAnswer(_)
-  expect program.collector.divide_prefix(sent[1], 4) fails BadAnswer(_)
+  expect program.collector.divide(sent[0]) fails BadAnswer.missing_data(RequestId(0))
+  expect program.collector.divide(sent[1], [Range(22, 23)]) fails BadAnswer.missing_data(
+    RequestId(0)
+  )
+  expect program.collector.divide_prefix(sent[1], 4) fails BadAnswer.missing_data(RequestId(0))
   expect program.read(sent[0]).is_empty()
   expect program.read(sent[1]) == ["0: done 0..20 with 20", "1: done 20..24 with 4"]
 }
@@ -347,13 +350,13 @@ test "the collector won't call an ordinary read done without data, though its di
   program.submit(:read, 4, 8)
   job = program.send_all()[0]
   expect job.range == Range(0, 8)
-  expect program.collector.divide(job, [Range(5, 6)]) fails BadAnswer(_)
+  expect program.collector.divide(job, [Range(5, 6)]) fails BadAnswer.missing_data(RequestId(0))
   expect job.divide([Range(5, 6)]).map(reply => reply.outcome) == [:done, :failed([Range(5, 6)])]
 }
 
-test "a request whose pieces are all divided is done with no data" {
+test "a write whose pieces are all divided is done with no data" {
   var program = Program {}
-  program.submit(each(Kind.all), 0, 20)
+  program.submit(:write, 0, 20)
   sent = program.send_all()
   expect program.collector.divide(sent[1]).is_empty()
   expect describe(program.collector.divide(sent[0])) == ["0: done 0..20 with 0"]
