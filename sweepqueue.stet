@@ -387,12 +387,14 @@ pub fn Queue.dispatch(edit self, now: MonotonicTime) -> Dispatch? {
     }
   }
 
-  // Unless the queue jumps, it serves what the sweep comes to next. The sweep goes on from there.
+  // Unless the queue jumps, it serves what the sweep comes to next. A jump starts the sweep afresh,
+  // and so does coming to a piece that it had passed.
   claim if result is some(dispatch) {
     any piece: Request {
       dispatch.carries(piece)
-        and @sweep_place() == piece.range
-        and ((old self).sweeps_to(piece) or (old self).may_jump_to(piece, now))
+        and (((old self).sweeps_to(piece)
+          and @has_swept(dispatch, piece, (old self).has_passed(piece), old self))
+          or ((old self).may_jump_to(piece, now) and @has_swept(dispatch, piece, true, old self)))
     }
   } else {
     @sweep_place() == (old self).sweep_place()
@@ -821,6 +823,26 @@ pub spec fn Queue.sweeps_owed(self) -> Int { @sweep_owed }
 
 // The range of the piece that the last dispatch was built around.
 pub spec fn Queue.sweep_place(self) -> Range? { @sweep.last_seed }
+
+// If this piece were free, it would wait for the next sweep, unless it joined or was jumped to.
+pub spec fn Queue.has_passed(self, piece: Request) -> Bool { @sweep.has_passed(piece) }
+
+// The sweep has passed the dispatch's last part, and for the other kind, just the piece that the
+// dispatch was built around. Unless it started afresh, what it had passed before stays passed.
+pub spec fn Queue.has_swept(
+  self,
+  dispatch: Dispatch,
+  seed: Request,
+  is_afresh: Bool,
+  before: Queue,
+) -> Bool {
+  every r: Request {
+    reached = if r.kind == dispatch.kind { dispatch.last().range } else { seed.range }
+    @has_passed(r)
+      == ((r.range.start, r.range.end) <= (reached.start, reached.end)
+        or (not is_afresh and before.has_passed(r)))
+  }
+}
 
 // Of the pieces that are free, the sweep comes to none sooner than this one.
 pub spec fn Queue.sweeps_to(self, piece: Request) -> Bool {

@@ -195,7 +195,7 @@ spec fn Sweep.comes_sooner(self, a: Request, b: Request, reads_first: Bool) -> B
   }
 }
 
-spec fn Sweep.has_passed(self, request: Request) -> Bool {
+pub spec fn Sweep.has_passed(self, request: Request) -> Bool {
   @last_seed is some(seed) and (request.range.start, request.range.end) <= (seed.start, seed.end)
 }
 

@@ -16,6 +16,9 @@ data Job {
 // A job's id and start.
 type JobName = (Int, Int)
 
+// A dispatch's kind, and the start and end of the job that it was built around and of its last job.
+data Stop { kind: Kind, seed: (Int, Int), last: (Int, Int) }
+
 type Model {
   max_size: Int,
   max_gap: Int,
@@ -27,7 +30,8 @@ type Model {
   expired: List<Int> = [],
   // For each blocked job's id, the id of the one that it's waiting for.
   waits_for: Map<Int, Int> = Map(),
-  last_seed: (Int, Int) = (-1, -1),
+  // The dispatches since the sweep last started afresh.
+  this_sweep: List<Stop> = [],
   sweeps_since_jump: Int = 1000,
 }
 
@@ -81,6 +85,12 @@ fn Model.jump_target(self) -> Job? {
   none
 }
 
+fn Model.has_passed(self, job: Job) -> Bool {
+  @this_sweep.any(
+    stop => (job.start, job.end) <= if stop.kind == job.kind { stop.last } else { stop.seed }
+  )
+}
+
 // Whether jobs in order of position make a lawful dispatch.
 fn Model.can_merge(self, jobs: [Job]) -> Bool {
   var end = jobs[0].end
@@ -103,11 +113,12 @@ fn Model.dispatch(edit self, now: Int) -> List<Job>? {
     .sorted_by(job => (job.start, job.end))
   skips_writes = @reads_first and ready.any(job => job.kind == :read)
   stops = ready.filter(job => job.kind == :read or not skips_writes)
-  swept = stops.first_where(job => (job.start, job.end) > @last_seed) else try stops.first()
+  ahead = stops.first_where(job => not @has_passed(job))
+  swept = ahead else try stops.first()
   target = if @sweeps_since_jump >= @sweep_after_jump { @jump_target() } else { none }
   @sweeps_since_jump = if target is none { @sweeps_since_jump + 1 } else { 0 }
   seed = target else swept
-  @last_seed = (seed.start, seed.end)
+  if target is not none or ahead is none { @this_sweep.clear() }
 
   alike = ready.filter(job => job.kind == seed.kind)
   var low = try alike.find(seed), high = low + 1
@@ -122,6 +133,13 @@ fn Model.dispatch(edit self, now: Int) -> List<Job>? {
   }
 
   sent = copy alike[low..high]
+  last = alike[high - 1]
+  @this_sweep.push(Stop {
+    kind: seed.kind,
+    seed: (seed.start, seed.end),
+    last: (last.start, last.end),
+  })
+
   for edit job in @jobs {
     if sent.has(job) { job.is_sent = true }
   }
