@@ -30,15 +30,14 @@
     Rule 1 still holds, so no read passes an earlier write that it overlaps.
 13. Without `reads_first`, which is off unless it's asked for, the sweep treats reads and writes alike.
 14. A reader that the collector calls done gets all of its data.
+15. A sweep never goes back for a request that it has passed, except to join or jump to it, and skips none
+    that's free ahead of it, except writes while reads go first.
 
 ## Other rules
-- A sweep only goes up, by start and then end, and then begins again at the lowest request. A request
-  that arrives at or behind the sweep's place waits for the next sweep, unless it can join a dispatch.
-- With `reads_first`, the sweep takes the next read ahead, or else begins again at the lowest read. It
-  sweeps the writes only while no read can go, from the same place. A read that's in flight, or that has
-  something left to follow, doesn't hold them back. A large read's pieces count as reads.
-- After a jump, the sweep goes on from the request that it jumped to. With `reads_first`, a jump may be
-  to a write while reads are waiting, and the sweeps that follow it put reads first.
+- The sweep keeps its place while the queue is empty.
+- Starting afresh forgets what the sweep had passed of both kinds. That includes a jump to the request
+  that the sweep would have come to anyway, and, with `reads_first`, beginning again at the lowest read.
+- With `reads_first`, a read that has something left to follow doesn't hold the writes back.
 - A request has expired once `now` reaches its expiry time. Expired requests go in the order that
   `dispatch` found them expired, and then by expiry time and age. So a backdated request doesn't pass
   one that was already overdue.

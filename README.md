@@ -56,6 +56,17 @@ demo/main.stet, which `stet run demo/main.stet` runs.
 
 If positions are blocks and data is bytes, pass the block size as `unit`. A `count` is always in positions.
 
+### How it sweeps
+A sweep goes up, by start and then end. When nothing is left ahead of it, it begins again at the lowest
+request. Each dispatch is built around the request that the sweep comes to, or that the queue jumps to.
+- Once a dispatch has gone, the sweep has passed its last part. A request of the same kind that's at or
+  behind that part waits for the next sweep, unless it joins a dispatch or is jumped to.
+- Requests of the other kind keep their turn, even inside that dispatch's range: the sweep has only passed
+  those at or behind the request that the dispatch was built around. Serving the rest doesn't bring back
+  what it has passed.
+- A jump starts the sweep afresh from the request that it jumped to, and so does beginning again at the
+  lowest. The two rules above apply to that dispatch too.
+
 ### Which call suits your store
 | When a job goes wrong, the store | For a read | For a write |
 |-|-|-|
@@ -218,10 +229,10 @@ second arrive during a burst of 5,000 scattered writes. The option cuts the medi
 6 ms, and the writes take 2% longer. It gains little if few writes are ever waiting, and it's the wrong
 choice if someone is waiting for the writes too.
 
-- The sweep takes the next read ahead of its place, or else begins again at the lowest read, however old
-  the writes are. A large read's pieces count as reads, and a read can go between a large write's pieces.
-- When no read can go, it sweeps the writes, from where the last read left it. It doesn't wait for the
-  reads that are in flight.
+- The sweep takes the next read ahead of it, or else begins again at the lowest read, however old the
+  writes are. A large read's pieces count as reads, and a read can go between a large write's pieces.
+- When no read can go, it goes on to the writes that it hasn't passed. It doesn't wait for the reads that
+  are in flight.
 - The queue still jumps to an expired write, even if reads are waiting. The sweeps after a jump put reads
   first.
 - **A read never passes an earlier write that it overlaps,** or any piece of such a write. It doesn't
@@ -267,9 +278,9 @@ waiting and has nothing left to follow.
   them, and ends with the one that reaches furthest. A piece has its request's id and whole range.
 - **Merging.** A dispatch skips no free request or piece of its kind between its first part and its last.
   It leaves out one that could join only if a nearer one can't.
-- **The sweep.** Unless it jumps, a dispatch has the next free request or piece ahead of the sweep's
-  place, or else the lowest. The place then moves to it. Without `reads_first`, its kind makes no
-  difference.
+- **The sweep.** Unless it jumps, a dispatch has the lowest free request or piece that the sweep hasn't
+  passed, or else the lowest of all. Without `reads_first`, its kind makes no difference. What the sweep
+  has passed then follows [the three rules above](#how-it-sweeps), and no other call changes that.
 - **Reads first.** With the option, the sweep passes over the writes while any read is free. Only a jump
   can send a write then.
 - **Jumps.** The queue only jumps if it counts some waiting request as expired, and has no sweeps left to
@@ -342,10 +353,13 @@ The main tests are these.
 - tests/store.tests runs the queue in front of a store that reorders and fails its work. The store
   says where it failed, stops short or fails whole jobs, and retries run among the other dispatches.
   Half of its runs have large requests and a collector, and half put reads first.
+- tests/sweeping.tests has examples of what a sweep has passed.
 - tests/large.tests has examples of cutting, ordering and answering large requests.
 - tests/reads_first.tests has examples of putting reads first, and the simulated disk.
 - tests/starvation.tests pits an expired request against streams of arrivals, including a write against
   reads that go first.
+- test/load.stet has 4,000 callers keep reading random blocks. It fails if a million reads take 2,300 trips
+  to the store, or one waits for over 20. They take about 1,150, and none waits for over 10.
 - test/scale.stet drains large backlogs in awkward shapes, and prints the time that they take.
 - test/pieces.stet fails if 65,536 pieces take 4 times as long as that many requests. They take about
   half as long.

@@ -117,7 +117,7 @@ pub type Queue {
 pub fn Queue.new(limits: Limits, sweep_after_jump: Size = 0, reads_first: Bool = false) -> Queue {
   claim result.limits == limits and every r: Request { result.stage_of(r) is none }
   claim result.size() == 0 and result.sweep_after_jump == sweep_after_jump
-  claim result.reads_first == reads_first and result.sweep_place() is none
+  claim result.reads_first == reads_first and every r: Request { not result.has_passed(r) }
 
   Queue {
     limits,
@@ -393,7 +393,7 @@ pub fn Queue.dispatch(edit self, now: MonotonicTime) -> Dispatch? {
     any piece: Request {
       dispatch.carries(piece)
         and (((old self).sweeps_to(piece)
-          and @has_swept(dispatch, piece, (old self).has_passed(piece), old self))
+            and @has_swept(dispatch, piece, (old self).has_passed(piece), old self))
           or ((old self).may_jump_to(piece, now) and @has_swept(dispatch, piece, true, old self)))
     }
   } else {
@@ -414,14 +414,14 @@ pub fn Queue.dispatch(edit self, now: MonotonicTime) -> Dispatch? {
   claim never panics except [sorted.SortedMap.count_one_more]
 
   @deadlines.expire(now, @ledger)
-  seed = try @choose_seed()
+  (seed, is_jump) = try @choose_seed()
   spec ready = self
   prove if @deadlines.is_urgent(seed.id) { (old self).is_hurried_by(@whole_of(seed), now) } by {
     ends_in_expired(old self, @deadlines, @whole_of(seed), now)
   }
 
   proof ready_pieces_fit(self)
-  batch = @sweep.take_batch(seed, @limits)
+  batch = @sweep.take_batch(seed, @limits, is_jump)
   prove every r in batch.requests.items() { ready.is_free_piece(r) }
   dispatch = batch.to_dispatch(@pieces)
 
@@ -495,12 +495,16 @@ fn start(dispatch: Dispatch, edit ledger: Ledger, edit pieces: Pieces, edit dead
   }
 }
 
-// Returns the piece that the next dispatch is built around.
-fn Queue.choose_seed(edit self) -> Request? {
+// Returns the piece that the next dispatch is built around, and whether the queue jumps to it.
+fn Queue.choose_seed(edit self) -> (Request, Bool)? {
   claim identical(self, Queue { ..old self, sweep_owed: @sweep_owed })
-  claim if result is some(seed) {
+  claim if result is some((seed, is_jump)) {
     @is_free_piece(seed)
-      and (@sweeps_to(seed) or (old @sweep_owed == 0 and @deadlines.is_urgent(seed.id)))
+      and if is_jump {
+        old @sweep_owed == 0 and @deadlines.is_urgent(seed.id)
+      } else {
+        @sweeps_to(seed)
+      }
   } else {
     every r: Request { not @is_free(r) }
   }
@@ -508,7 +512,7 @@ fn Queue.choose_seed(edit self) -> Request? {
   claim every r: Request {
     every later: RequestId {
       if (old self).is_overdue(r, later) and not (old self).waits_for_store(r) {
-        result is some(seed)
+        result is some((seed, _))
           and if old @sweep_owed > 0 { @sweep_owed == old @sweep_owed - 1 } else { seed.id < later }
       }
     }
@@ -516,7 +520,7 @@ fn Queue.choose_seed(edit self) -> Request? {
 
   claim every r: Request {
     if @reads_first and r.kind == :read and @is_free(r) {
-      result is some(seed)
+      result is some((seed, _))
         and (seed.kind == :read or (old @sweep_owed == 0 and @deadlines.is_urgent(seed.id)))
     }
   }
@@ -536,12 +540,12 @@ fn Queue.choose_seed(edit self) -> Request? {
   if @sweep_owed == 0 and @deadlines.most_urgent() is some(id) {
     @sweep_owed = @sweep_after_jump
     urgent = @ledger.ready_request(id) else panic("only a request that's ready is urgent")
-    return @pieces.lowest_waiting_of(urgent)
+    return (@pieces.lowest_waiting_of(urgent), true)
   }
 
   next = try @sweep.next(@reads_first)
   if @sweep_owed > 0 { @sweep_owed -= 1 }
-  next
+  (next, false)
 }
 
 // Reports that the store is done with a dispatch, whether or not it succeeded, which frees the
@@ -821,8 +825,10 @@ pub spec fn Queue.next_id(self) -> RequestId { @ledger.next_id }
 // How many more dispatches have to follow the sweep before the next jump.
 pub spec fn Queue.sweeps_owed(self) -> Int { @sweep_owed }
 
-// The range of the piece that the last dispatch was built around.
-pub spec fn Queue.sweep_place(self) -> Range? { @sweep.last_seed }
+// How far the sweep has got among the reads and among the writes, which settles what it has passed.
+pub spec fn Queue.sweep_place(self) -> (Range?, Range?) {
+  (@sweep.marks.reads, @sweep.marks.writes)
+}
 
 // If this piece were free, it would wait for the next sweep, unless it joined or was jumped to.
 pub spec fn Queue.has_passed(self, piece: Request) -> Bool { @sweep.has_passed(piece) }
@@ -836,12 +842,7 @@ pub spec fn Queue.has_swept(
   is_afresh: Bool,
   before: Queue,
 ) -> Bool {
-  every r: Request {
-    reached = if r.kind == dispatch.kind { dispatch.last().range } else { seed.range }
-    @has_passed(r)
-      == ((r.range.start, r.range.end) <= (reached.start, reached.end)
-        or (not is_afresh and before.has_passed(r)))
-  }
+  @sweep.has_swept(seed, dispatch.last(), is_afresh, before.sweep)
 }
 
 // Of the pieces that are free, the sweep comes to none sooner than this one.

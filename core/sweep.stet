@@ -14,11 +14,15 @@ type Place = (Int, Int, RequestId)
 // Reads and writes are kept apart, so that the nearest neighbor is always of the same kind.
 type Lane = SortedMap<Place, Request>
 
-pub type Sweep { reads: Lane, writes: Lane, pub readonly last_seed: Range? = none }
+// The furthest range that this sweep has passed, for each kind. They differ because a dispatch
+// reaches past requests of the other kind, and those keep their turn.
+pub data Marks { reads: Range? = none, writes: Range? = none }
+
+pub type Sweep { reads: Lane, writes: Lane, pub readonly marks: Marks = Marks {} }
   claim is_lane_of(@reads, :read) and is_lane_of(@writes, :write)
 
 pub fn Sweep.new() -> Sweep {
-  claim result.last_seed is none and every request: Request { not result.has(request) }
+  claim result.marks == Marks {} and every request: Request { not result.has(request) }
 
   Sweep { reads: SortedMap.new(), writes: SortedMap.new() }
 }
@@ -44,26 +48,27 @@ pub fn Sweep.next(self, reads_first: Bool) -> Request? {
   }
 
   if reads_first and not @reads.is_empty() {
-    return next_ahead(@reads, @last_seed) else @reads.first()?.value
+    return next_ahead(@reads, @marks.reads) else @reads.first()?.value
   }
 
-  lower(next_ahead(@reads, @last_seed), next_ahead(@writes, @last_seed))
+  lower(next_ahead(@reads, @marks.reads), next_ahead(@writes, @marks.writes))
     else lower(@reads.first()?.value, @writes.first()?.value)
 }
 
-fn next_ahead(lane: Lane, last_seed: Range?) -> Request? {
+fn next_ahead(lane: Lane, mark: Range?) -> Request? {
   proved require is_lane_of(lane, :read) or is_lane_of(lane, :write)
 
   // This passes every request for the same range, or a stream of them would hold the sweep still.
-  range = try last_seed
+  range = mark else return lane.first()?.value
   neighbor(lane, (range.start, range.end, RequestId(Int.max_value())), :ahead)
 }
 
-// Removes the seed and the neighbors that can join it. The sweep goes on from the seed and not from
-// the end of the batch, so that it skips nothing that lay inside the batch but couldn't join.
-pub fn Sweep.take_batch(edit self, seed: Request, limits: Limits) -> Batch {
+// Removes the seed and the neighbors that can join it, and passes them. A jump starts the sweep
+// afresh, and so does a seed that it had passed, which means that it has begun again.
+pub fn Sweep.take_batch(edit self, seed: Request, limits: Limits, is_jump: Bool = false) -> Batch {
   proved require @has(seed) and seed.range.size() <= limits.max_size
-  claim result.limits == limits and result.requests.items().has(seed) and @last_seed == seed.range
+  claim result.limits == limits and result.requests.items().has(seed)
+  claim @has_swept(seed, result.last(), is_jump or (old self).has_passed(seed), old self)
   claim every request: Request {
     if result.requests.items().has(request) {
       (old self).has(request) and not @has(request)
@@ -87,9 +92,26 @@ pub fn Sweep.take_batch(edit self, seed: Request, limits: Limits) -> Batch {
     }
   }
 
-  @last_seed = seed.range
   edit lane = if seed.kind == :read { @reads } else { @writes }
-  take_from(edit lane, seed, limits)
+  batch = take_from(edit lane, seed, limits)
+
+  // It passes the batch's last request and not its end, since one that starts inside the batch may
+  // have been too long to join.
+  if is_jump or @marks.cover(seed.kind, seed.range) { @marks = Marks {} }
+  @marks.raise(:read, seed.range)
+  @marks.raise(:write, seed.range)
+  @marks.raise(seed.kind, batch.requests[batch.requests.size - 1].range)
+  batch
+}
+
+fn Marks.cover(self, kind: Kind, range: Range) -> Bool {
+  mark = if kind == :read { @reads } else { @writes }
+  mark is some(passed) and (range.start, range.end) <= (passed.start, passed.end)
+}
+
+fn Marks.raise(edit self, kind: Kind, range: Range) {
+  if @cover(kind, range) { return }
+  if kind == :read { @reads = range } else { @writes = range }
 }
 
 fn take_from(edit lane: Lane, seed: Request, limits: Limits) -> Batch {
@@ -196,7 +218,32 @@ spec fn Sweep.comes_sooner(self, a: Request, b: Request, reads_first: Bool) -> B
 }
 
 pub spec fn Sweep.has_passed(self, request: Request) -> Bool {
-  @last_seed is some(seed) and (request.range.start, request.range.end) <= (seed.start, seed.end)
+  mark = match request.kind {
+    :read => @marks.reads
+    :write => @marks.writes
+  }
+
+  mark is some(range) and is_at_or_behind(request, range)
+}
+
+// It has passed a dispatch's last part, and for the other kind, just the seed that the dispatch was
+// built around. Unless it started afresh, what it had passed before stays passed.
+pub spec fn Sweep.has_swept(
+  self,
+  seed: Request,
+  last: Request,
+  is_afresh: Bool,
+  before: Sweep,
+) -> Bool {
+  every request: Request {
+    @has_passed(request)
+      == (is_at_or_behind(request, if request.kind == last.kind { last.range } else { seed.range })
+        or (not is_afresh and before.has_passed(request)))
+  }
+}
+
+spec fn is_at_or_behind(request: Request, range: Range) -> Bool {
+  (request.range.start, request.range.end) <= (range.start, range.end)
 }
 
 spec fn holds(lane: Lane, request: Request) -> Bool { lane.get(place_of(request)) == request }
