@@ -280,7 +280,9 @@ waiting and has nothing left to follow.
   It leaves out one that could join only if a nearer one can't.
 - **The sweep.** Unless it jumps, a dispatch has the lowest free request or piece that the sweep hasn't
   passed, or else the lowest of all. Without `reads_first`, its kind makes no difference. What the sweep
-  has passed then follows [the three rules above](#how-it-sweeps), and no other call changes that.
+  has passed then follows [the three rules above](#how-it-sweeps), and no other call changes that. So a sweep
+  only goes back if nothing is free ahead of it, and passes nothing that's free without serving it, apart
+  from writes while reads go first. See `sweep_moves_on` in proved.stet.
 - **Reads first.** With the option, the sweep passes over the writes while any read is free. Only a jump
   can send a write then.
 - **Jumps.** The queue only jumps if it counts some waiting request as expired, and has no sweeps left to

@@ -1,7 +1,7 @@
 // What's proved about the package as its users call it.
 import ./sweepqueue {
   Collector, Count, Dispatch, Kind, PrefixReadReply, Queue, ReadReply, Range, Request, RequestId,
-  Unit, WholeReply, only_earlier_dispatches_hold, pieces_make_up_requests,
+  Unit, WholeReply, only_earlier_dispatches_hold, pieces_make_up_requests, sweeps_in_order,
 }
 
 pub type Call =
@@ -194,6 +194,56 @@ spec fn sweeps_left(queue: Queue, request: Request) -> Int {
 
 spec fn count_waiting(queue: Queue, backlog: [Request]) -> Int {
   backlog.count(r => queue.piece_stage_of(r) == :waiting)
+}
+
+// A sweep neither goes back nor skips.
+//
+// Take a dispatch that isn't a jump, and any piece that was free, unless it's a write that has to
+// let reads go first. If that piece was ahead of the sweep, the dispatch is for something ahead
+// too, and brings back nothing that was passed. If it was ahead, or the sweep begins again, it
+// either goes in the dispatch or is left ahead.
+pub fn sweep_moves_on(edit queue: Queue, now: MonotonicTime, piece: Request) -> ProofOnly<Bool> {
+  claim result
+
+  spec before = queue
+  dispatch = queue.dispatch(now) else return proof_only(true)
+  spec may_be_jump = any seed: Request { dispatch.carries(seed) and before.may_jump_to(seed, now) }
+  spec gives_way = before.reads_first and piece.kind == :write and dispatch.kind == :read
+  spec has_turn = before.is_free_piece(piece) and not may_be_jump and not gives_way
+  spec moves_on = any seed: Request {
+    dispatch.carries(seed) and has_moved_on(before, queue, dispatch, seed, piece)
+  }
+
+  prove dispatch.carries(dispatch.last())
+  prove every seed: Request {
+    if has_turn
+        and dispatch.carries(seed)
+        and before.sweeps_to(seed)
+        and queue.has_swept(dispatch, seed, before.has_passed(seed), before) {
+      has_moved_on(before, queue, dispatch, seed, piece)
+    }
+  } by {
+    sweeps_in_order(before, queue, dispatch, seed, piece)
+  }
+
+  proof_only(if has_turn { moves_on })
+}
+
+spec fn has_moved_on(
+  before: Queue,
+  after: Queue,
+  dispatch: Dispatch,
+  seed: Request,
+  piece: Request,
+) -> Bool {
+  (if not before.has_passed(piece) {
+    not before.has_passed(seed) and every r: Request {
+      if before.has_passed(r) { after.has_passed(r) }
+    }
+  })
+    and if not before.has_passed(piece) or before.has_passed(seed) {
+      dispatch.carries(piece) or not after.has_passed(piece)
+    }
 }
 
 // Nobody fails for a bad spot that isn't their own, and nobody with one of their own is done.

@@ -354,6 +354,13 @@ pub fn Queue.dispatch(edit self, now: MonotonicTime) -> Dispatch? {
     }
   }
 
+  // Those pieces were free, and any other that was still is.
+  claim if result is some(dispatch) {
+    every r: Request {
+      (old self).is_free_piece(r) == (dispatch.carries(r) or @is_free_piece(r))
+    }
+  }
+
   // A request only moves on with one of its pieces. `pieces_make_up_requests` says with which.
   claim every r: Request {
     if @stage_of(r) != (old self).stage_of(r) {

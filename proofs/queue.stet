@@ -134,3 +134,67 @@ proof fn ready_pieces_fit(queue: Queue) {
 proof fn pieces_are_not_wholes(queue: Queue, piece: Request) {
   claim if queue.pieces.stage_of(piece) is not none { queue.stage_of(piece) is none }
 }
+
+// The sweep comes to its seed before any other free piece, and stops short of each that it leaves.
+pub proof fn sweeps_in_order(
+  before: Queue,
+  after: Queue,
+  dispatch: Dispatch,
+  seed: Request,
+  piece: Request,
+) {
+  require dispatch.carries(seed) and before.sweeps_to(seed) and before.is_free_piece(piece)
+  require after.has_swept(dispatch, seed, before.has_passed(seed), before)
+  require not (before.reads_first and piece.kind == :write and dispatch.kind == :read)
+  require before.is_free_piece(seed) and before.is_free_piece(dispatch.last())
+  require dispatch.carries(piece) or after.is_free_piece(piece)
+  require not dispatch.is_retry and dispatch.range.size() <= after.limits.max_size
+  require every r: Request {
+    not (after.is_left_by(dispatch, r) and r.lies_between(dispatch.first(), dispatch.last()))
+  }
+
+  require if after.is_left_by(dispatch, piece) and could_join(piece, dispatch.range, after.limits) {
+    any nearer: Request {
+      after.is_left_by(dispatch, nearer)
+        and nearer.lies_between(piece, dispatch.first())
+        and not could_join(nearer, dispatch.range, after.limits)
+    }
+  }
+
+  claim if not before.has_passed(piece) { not before.has_passed(seed) }
+  claim if not before.has_passed(piece) or before.has_passed(seed) {
+    dispatch.carries(piece) or not after.has_passed(piece)
+  }
+
+  if not dispatch.carries(piece) and (not before.has_passed(piece) or before.has_passed(seed)) {
+    prove seed.lies_before(piece)
+    free_pieces_differ(before, piece, seed)
+    if piece.kind == dispatch.kind {
+      prove dispatch.carries(dispatch.last())
+      prove not seed.lies_before(dispatch.first())
+      prove dispatch.last().lies_before(piece)
+      free_pieces_differ(before, piece, dispatch.last())
+      if piece.range == dispatch.last().range {
+        prove could_join(piece, dispatch.range, after.limits)
+        prove every nearer: Request {
+          if after.is_left_by(dispatch, nearer) and nearer.lies_between(piece, dispatch.first()) {
+            nearer.range == piece.range
+          }
+        }
+      }
+
+      prove piece.range != dispatch.last().range
+    }
+  }
+}
+
+// Two free pieces only have the same range if they're reads.
+proof fn free_pieces_differ(queue: Queue, a: Request, b: Request) {
+  require queue.is_free_piece(a) and queue.is_free_piece(b)
+  claim a == b or a.range != b.range or (a.kind == :read and b.kind == :read)
+
+  ready_pieces_fit(queue)
+  pieces_make_up_requests(queue)
+  prove not queue.whole_of(a).must_follow(queue.whole_of(b))
+  prove not queue.whole_of(b).must_follow(queue.whole_of(a))
+}
