@@ -362,6 +362,9 @@ The main tests are these.
   reads that go first.
 - test/load.stet has 4,000 callers keep reading random blocks. It fails if a million reads take 2,300 trips
   to the store, or one waits for over 20. They take about 1,150, and none waits for over 10.
+- test/finishing.stet puts expired reads behind long runs of writes, and finishes their dispatches in
+  several orders. It fails if last to first takes 4 times as long as first to last, or if a backlog takes
+  8 times as long as it does with nothing expired.
 - test/scale.stet drains large backlogs in awkward shapes, and prints the time that they take.
 - test/pieces.stet fails if 65,536 pieces take 4 times as long as that many requests. They take about
   half as long.

@@ -650,7 +650,7 @@ fn release_all(
   claim terminates
   claim never panics except ["deep recursion", sorted.SortedMap.count_one_more]
 
-  var woken = List<Request>()
+  var woken = List<RequestId>()
   for at, member in members {
     invariant every r: Request {
       stage_in(ledger, r) == if members[..at].has(r) { none } else { stage_in(old ledger, r) }
@@ -659,9 +659,10 @@ fn release_all(
     invariant ledger.size() == (old ledger).size() - at and ledger.next_id == (old ledger).next_id
     invariant has_ready_pieces(sweep, ledger, pieces) and agree(ledger, pieces)
     invariant deadlines.tracks(ledger)
-    invariant every id: RequestId { deadlines.passes_on(id, ledger) or has_id(woken, id) }
+    invariant every id: RequestId { deadlines.passes_on(id, ledger) or woken.has(id) }
 
-    woken.append(release(member, pieces, edit ledger, edit sweep))
+    woken.append(release(member, pieces, edit ledger, edit sweep).map(follower => follower.id))
+    woken.append(deadlines.drop_shortcuts_to(member.id))
   }
 
   deadlines.wake(woken, ledger)
@@ -692,6 +693,7 @@ fn release(
         and ledger.state_at(id) is some(:ready | :blocked(_)))
   }
 
+  claim ledger.keeps_chains_of(old ledger)
   claim terminates
   claim never panics except ["deep recursion", sorted.SortedMap.count_one_more]
 

@@ -3,10 +3,16 @@
 // A request is given a rank when it's found to have expired, and the lowest rank goes first. Ranks
 // only count up, so a stream of requests with backdated expiry times can't starve an older one.
 // A blocked request lends its rank to the one that it waits for, and so on down the chain.
+//
+// Requests may come to one long chain in any order, each with a lower rank than the last. So a walk
+// down a chain that's hurried already takes two links at a time, and leaves a shortcut over each
+// request that it skips. A few walks make any chain short. When the request that a shortcut leads
+// to finishes, the rank is lent again, so those that were skipped have it before they can go.
 import sorted { SortedMap }
 
-import ./ledger { Ledger }
-import ./request { Request, RequestId, has_id }
+import ./ledger { Ledger, chains_join }
+import ./request { RequestId }
+import ./shortcuts { Shortcuts }
 
 type Rank = distinct Int
 type Urgency = due(MonotonicTime) | hurried(Rank)
@@ -19,6 +25,7 @@ pub type Deadlines {
   // The hurried ones that are ready to go.
   urgent: SortedMap<(Rank, RequestId), ()> = SortedMap.new(),
   next_rank: Rank = 0,
+  shortcuts: Shortcuts = Shortcuts(),
 }
   claim @calendar.is_valid() and @urgent.is_valid()
   claim every id: RequestId {
@@ -33,6 +40,7 @@ pub type Deadlines {
 
 pub fn Deadlines.new() -> Deadlines {
   claim result.ranks_needed() == 0 and every id: RequestId { not result.has(id) }
+  claim every id: RequestId { result.shortcut_of(id) is none }
 
   Deadlines {}
 }
@@ -96,25 +104,35 @@ pub fn Deadlines.most_urgent(self) -> RequestId? {
   (try @urgent.first()).key.1
 }
 
-// Call this with the waiting requests whose blockers have finished.
-pub fn Deadlines.wake(edit self, woken: [Request], ledger: Ledger) {
+// Drops the shortcuts to a request that has finished, and returns those that had them.
+pub fn Deadlines.drop_shortcuts_to(edit self, finished: RequestId) -> List<RequestId> {
+  claim identical(self, Deadlines { ..old self, shortcuts: @shortcuts })
+  claim every id: RequestId {
+    result.has(id) == ((old self).shortcut_of(id) == finished)
+      and @shortcut_of(id) == if result.has(id) { none } else { (old self).shortcut_of(id) }
+  }
+
+  @shortcuts.drop_to(finished)
+}
+
+// Call this with the waiting requests whose blockers, or whose shortcuts' targets, have finished.
+pub fn Deadlines.wake(edit self, woken: [RequestId], ledger: Ledger) {
   proved require @tracks(ledger)
-  proved require every id: RequestId { @passes_on(id, ledger) or has_id(woken, id) }
+  proved require every id: RequestId { @passes_on(id, ledger) or woken.has(id) }
   claim @tracks(ledger) and @passes_all_on(ledger) and @sets_none_back(old self)
   claim terminates
   claim never panics except [sorted.SortedMap.count_one_more]
 
-  // The most urgent goes first, or each in turn could walk the same long chain to lend a lower
-  // rank.
-  by_rank = woken.sorted_by(request => {
-    if @urgencies.get(request.id) is some(:hurried(rank)) { rank } else { @next_rank }
+  // The most urgent goes first, so that the others needn't walk the same chain again.
+  by_rank = woken.sorted_by(id => {
+    if @urgencies.get(id) is some(:hurried(rank)) { rank } else { @next_rank }
   })
 
-  for at, request in by_rank {
+  for at, next in by_rank {
     invariant @tracks(ledger) and @sets_none_back(old self)
-    invariant every id: RequestId { @passes_on(id, ledger) or has_id(by_rank[at..], id) }
+    invariant every id: RequestId { @passes_on(id, ledger) or by_rank[at..].has(id) }
 
-    if @urgencies.get(request.id) is some(:hurried(rank)) { @hurry(request.id, rank, ledger) }
+    if @urgencies.get(next) is some(:hurried(rank)) { @hurry(next, rank, ledger) }
   }
 }
 
@@ -150,8 +168,7 @@ fn Deadlines.hurry(edit self, first: RequestId, rank: Rank, ledger: Ledger) {
     invariant not (@rank_of(id) is some(own) and own < rank)
     invariant every other: RequestId {
       if other != id and (other == first or (old self).passes_on(other, ledger)) {
-        @passes_on(other, ledger)
-          or (ledger.state_at(other) == :blocked(id) and @rank_of(other) == rank)
+        @passes_on_through(other, id, rank, ledger)
       }
     }
 
@@ -164,16 +181,94 @@ fn Deadlines.hurry(edit self, first: RequestId, rank: Rank, ledger: Ledger) {
 
     decreases Int(id) - Int.min_value()
 
-    @remove(id)
-    @urgencies[id] = :hurried(rank)
-    id = ledger.blocker_of(id) else break
+    // The first never skips, or a whole crowd behind one request could be woken for each link.
+    id = @hurry_one(id, rank, ledger, may_skip: id != first) else return
+  }
+}
 
-    // Stopping at one that's already hurried enough keeps a long chain from being walked again.
-    urgency = @urgencies.get(id) else return  // It's in flight.
-    if urgency is :hurried(lent) and lent <= rank { return }
+// Gives one request a rank, and returns the next in its chain that needs it.
+fn Deadlines.hurry_one(
+  edit self,
+  id: RequestId,
+  rank: Rank,
+  ledger: Ledger,
+  may_skip: Bool,
+) -> RequestId? {
+  proved require @has(id) and rank < @next_rank and @tracks_ids(ledger)
+  proved require not (@rank_of(id) is some(own) and own < rank)
+  claim @tracks_ids(ledger) and @next_rank == old @next_rank and @urgency_of(id) == :hurried(rank)
+  claim every other: RequestId {
+    other == id or @urgency_of(other) == (old self).urgency_of(other)
   }
 
-  _ = @urgent.put((rank, id), ())
+  claim every other: RequestId {
+    if other != id and (old self).passes_on_through(other, id, rank, ledger) {
+      @passes_on(other, ledger)
+    }
+  }
+
+  claim if result is some(next) {
+    @has(next)
+      and not @is_hurried_to(next, rank)
+      and @lends_to(id, ledger) == next
+      and ledger.waits_behind(id, next)
+  } else {
+    @passes_on(id, ledger)
+  }
+
+  claim @calendar.size == (old @calendar).size - Int((old self).rank_of(id) is none)
+  claim never panics except [sorted.SortedMap.count_one_more]
+
+  @remove(id)
+  @urgencies[id] = :hurried(rank)
+  var next = @lends_to(id, ledger) else {
+    _ = @urgent.put((rank, id), ())
+    return none
+  }
+
+  if may_skip { next = @skip_if_hurried(id, next, rank, ledger) }
+
+  // Stopping at one that's already hurried enough keeps a long chain from being walked again.
+  urgency = @urgencies.get(next) else return none  // It's in flight.
+  if urgency is :hurried(lent) and lent <= rank { none } else { next }
+}
+
+// Returns the request that a blocked one lends its rank to.
+fn Deadlines.lends_to(self, id: RequestId, ledger: Ledger) -> RequestId? {
+  blocker = try ledger.blocker_of(id)
+  @shortcuts.target_of(id) else blocker
+}
+
+// Gives a request a shortcut over the next, if that one has to be hurried a second time and isn't
+// the end of the chain. Returns the request that it lends to then.
+fn Deadlines.skip_if_hurried(
+  edit self,
+  id: RequestId,
+  next: RequestId,
+  rank: Rank,
+  ledger: Ledger,
+) -> RequestId {
+  proved require @shortcuts_hold(ledger) and @lends_to(id, ledger) == next
+  claim identical(self, Deadlines { ..old self, shortcuts: @shortcuts })
+  claim @shortcuts_hold(ledger) and @lends_to(id, ledger) == result
+  claim every other: RequestId {
+    other == id or @shortcut_of(other) == (old self).shortcut_of(other)
+  }
+
+  if not (@urgencies.get(next) is some(:hurried(lent)) and lent > rank) { return next }
+  further = @lends_to(next, ledger) else return next
+  proof chains_join(ledger, id, next, further)
+  @shortcuts.put(id, further)
+  further
+}
+
+pub spec fn Deadlines.shortcut_of(self, id: RequestId) -> RequestId? { @shortcuts.target_of(id) }
+
+// Each shortcut leads down its request's own chain.
+pub spec fn Deadlines.shortcuts_hold(self, ledger: Ledger) -> Bool {
+  every id: RequestId {
+    if @shortcut_of(id) is some(target) { ledger.waits_behind(id, target) }
+  }
 }
 
 pub spec fn Deadlines.urgency_of(self, id: RequestId) -> Urgency? { @urgencies.get(id) }
@@ -194,16 +289,18 @@ pub spec fn Deadlines.is_urgent(self, id: RequestId) -> Bool {
 pub spec fn Deadlines.ranks_needed(self) -> Int { Int(@next_rank) + @calendar.size }
 
 pub spec fn Deadlines.differs_only_at(self, id: RequestId, before: Deadlines) -> Bool {
-  @next_rank == before.next_rank and every other: RequestId {
-    other == id
-      or (@urgency_of(other) == before.urgency_of(other)
-        and @is_urgent(other) == before.is_urgent(other))
-  }
+  @next_rank == before.next_rank
+    and identical(@shortcuts, before.shortcuts)
+    and every other: RequestId {
+      other == id
+        or (@urgency_of(other) == before.urgency_of(other)
+          and @is_urgent(other) == before.is_urgent(other))
+    }
 }
 
 // It has exactly the requests that are waiting, and only one that's ready is urgent.
 pub spec fn Deadlines.tracks_ids(self, ledger: Ledger) -> Bool {
-  every id: RequestId {
+  @shortcuts_hold(ledger) and every id: RequestId {
     @has(id) == (ledger.state_at(id) is some(:ready | :blocked(_)))
       and if @is_urgent(id) { ledger.state_at(id) == :ready }
   }
@@ -217,15 +314,27 @@ spec fn Deadlines.is_hurried_to(self, id: RequestId, rank: Rank) -> Bool {
   @rank_of(id) is some(own) and own <= rank
 }
 
-// A hurried request is urgent if it's ready. If it's blocked, its blocker is in flight or is
-// hurried at least as much.
+// A hurried request is urgent if it's ready. If it's blocked, the one that it lends to is in flight
+// or is hurried at least as much.
 pub spec fn Deadlines.passes_on(self, id: RequestId, ledger: Ledger) -> Bool {
   rank = @rank_of(id) else return true
   if ledger.state_at(id) is some(:blocked(blocker)) {
-    not @has(blocker) or @is_hurried_to(blocker, rank)
+    next = @shortcut_of(id) else blocker
+    not @has(next) or @is_hurried_to(next, rank)
   } else {
     @is_urgent(id)
   }
+}
+
+// The request passes its rank on, or will once `next` has been given that rank.
+spec fn Deadlines.passes_on_through(
+  self,
+  id: RequestId,
+  next: RequestId,
+  rank: Rank,
+  ledger: Ledger,
+) -> Bool {
+  @passes_on(id, ledger) or (@lends_to(id, ledger) == next and @rank_of(id) == rank)
 }
 
 pub spec fn Deadlines.passes_all_on(self, ledger: Ledger) -> Bool {
@@ -252,11 +361,9 @@ pub spec fn Deadlines.expires_by(self, id: RequestId, time: MonotonicTime) -> Bo
   }
 }
 
-// A hurried request is blocked on this one.
+// A hurried request is blocked on this one, directly or through others.
 spec fn Deadlines.blocks_hurried(self, id: RequestId, ledger: Ledger) -> Bool {
-  any other: RequestId {
-    ledger.state_at(other) == :blocked(id) and @is_hurried(other)
-  }
+  any other: RequestId { ledger.waits_behind(other, id) and @is_hurried(other) }
 }
 
 // Each hurried request had expired by this time, or has been lent its rank.

@@ -72,6 +72,7 @@ pub fn Ledger.add(edit self, kind: Kind, range: Range) -> Request {
   claim (old self).state_at(result.id) is none
     and every id: RequestId { id == result.id or @state_at(id) == (old self).state_at(id) }
 
+  claim @keeps_chains_of(old self) by { chains_last(old self, self) }
   claim never panics except ["deep recursion", ids_are_used_up]
 
   request = Request { id: @next_id, kind, range }
@@ -95,6 +96,7 @@ pub fn Ledger.start(edit self, request: Request) {
   }
 
   claim every id: RequestId { id == request.id or @state_at(id) == (old self).state_at(id) }
+  claim @keeps_chains_of(old self) by { chains_last(old self, self) }
 
   @entries[request.id].state = :in_flight
 }
@@ -120,6 +122,7 @@ pub fn Ledger.finish(edit self, request: Request) -> List<Request> {
       or any woken in result { woken.id == id }
   }
 
+  claim @keeps_chains_of(old self) by { chains_last(old self, self) }
   claim never panics except ["deep recursion"]
 
   finished = @entries.swap_remove(request.id) else panic("a request in flight has an entry")
@@ -221,6 +224,75 @@ pub spec fn Ledger.waits_for_store(self, request: Request) -> Bool {
     request.must_follow(other)
       and @state_of(other) is some(state)
       and (state == :in_flight or @waits_for_store(other))
+  }
+}
+
+// The request is blocked on the other, directly or through others.
+pub spec fn Ledger.waits_behind(self, id: RequestId, other: RequestId) -> Bool {
+  opaque
+
+  decreases Int(id) - Int.min_value()
+  claim if @state_at(id) == :blocked(other) { result }
+  claim if result {
+    other < id and @state_at(id) is not none and @state_at(other) is not none
+  }
+
+  @blocker_of(id) is some(blocker) and (blocker == other or @waits_behind(blocker, other))
+}
+
+// A chain lasts for as long as the request at its end is unfinished.
+pub spec fn Ledger.keeps_chains_of(self, before: Ledger) -> Bool {
+  every id: RequestId {
+    every other: RequestId {
+      if before.waits_behind(id, other) and @state_at(other) is not none {
+        @waits_behind(id, other)
+      }
+    }
+  }
+}
+
+// A request stays blocked on the same one until that one finishes.
+spec fn Ledger.keeps_links_of(self, before: Ledger) -> Bool {
+  every id: RequestId {
+    if before.state_at(id) is some(:blocked(blocker)) and @state_at(blocker) is not none {
+      @state_at(id) == :blocked(blocker)
+    }
+  }
+}
+
+proof fn chains_last(before: Ledger, after: Ledger) {
+  require after.keeps_links_of(before)
+  claim after.keeps_chains_of(before)
+
+  prove every id: RequestId {
+    every other: RequestId {
+      if before.waits_behind(id, other) and after.state_at(other) is not none {
+        after.waits_behind(id, other)
+      }
+    }
+  } by {
+    chain_lasts(before, after, id, other)
+  }
+}
+
+proof fn chain_lasts(before: Ledger, after: Ledger, id: RequestId, other: RequestId) {
+  require after.keeps_links_of(before)
+  require before.waits_behind(id, other) and after.state_at(other) is not none
+  decreases Int(id) - Int.min_value()
+  claim after.waits_behind(id, other)
+
+  if before.blocker_of(id) is some(blocker) and blocker != other {
+    chain_lasts(before, after, blocker, other)
+  }
+}
+
+pub proof fn chains_join(ledger: Ledger, id: RequestId, middle: RequestId, other: RequestId) {
+  require ledger.waits_behind(id, middle) and ledger.waits_behind(middle, other)
+  decreases Int(id) - Int.min_value()
+  claim ledger.waits_behind(id, other)
+
+  if ledger.blocker_of(id) is some(blocker) and blocker != middle {
+    chains_join(ledger, blocker, middle, other)
   }
 }
 

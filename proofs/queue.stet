@@ -15,18 +15,42 @@ proof fn ends_in_urgent(queue: Queue, r: Request, later: RequestId) {
 
   prove queue.deadlines.passes_on(r.id, queue.ledger)
 
-  if queue.ledger.state_of(r) is some(:blocked(id)) {
-    prove any other: Request {
-      other.id == id and queue.stage_of(other) is not none and r.must_follow(other)
-    }
-
-    prove every other: Request {
-      if other.id == id and queue.stage_of(other) is not none and r.must_follow(other) {
-        queue.can_jump_before(later)
-      }
-    } by {
+  if queue.ledger.state_of(r) is some(:blocked(blocker)) {
+    id = queue.deadlines.shortcut_of(r.id) else blocker
+    prove queue.ledger.waits_behind(r.id, id)
+    if queue.ledger.request_at(id) is some(other) {
+      holds_up_its_chain(queue, r, other)
       ends_in_urgent(queue, other, later)
     }
+  }
+}
+
+// If a request is in flight or waits for the store, then all that's blocked behind it waits too.
+proof fn holds_up_its_chain(queue: Queue, r: Request, other: Request) {
+  require queue.stage_of(r) is not none and queue.stage_of(other) is not none
+  require queue.ledger.waits_behind(r.id, other.id)
+  decreases Int(r.id) - Int.min_value()
+  claim if queue.stage_of(other) == :in_flight or queue.waits_for_store(other) {
+    queue.waits_for_store(r)
+  }
+
+  if queue.ledger.blocker_of(r.id) is some(id) and queue.ledger.request_at(id) is some(blocker) {
+    prove r.must_follow(blocker) and queue.stage_of(blocker) is not none
+    if id != other.id { holds_up_its_chain(queue, blocker, other) }
+  }
+}
+
+// A request that's hurried hurries all that it's blocked behind.
+proof fn hurries_its_chain(queue: Queue, r: Request, other: Request, now: MonotonicTime) {
+  require queue.stage_of(r) is not none and queue.stage_of(other) is not none
+  require queue.ledger.waits_behind(r.id, other.id) and queue.is_hurried_by(r, now)
+  decreases Int(r.id) - Int.min_value()
+  claim queue.is_hurried_by(other, now)
+
+  if queue.ledger.blocker_of(r.id) is some(id) and queue.ledger.request_at(id) is some(blocker) {
+    prove r.must_follow(blocker) and queue.stage_of(blocker) is not none
+    prove queue.is_hurried_by(blocker, now)
+    if id != other.id { hurries_its_chain(queue, blocker, other, now) }
   }
 }
 
@@ -38,13 +62,11 @@ proof fn ends_in_expired(queue: Queue, found: Deadlines, r: Request, now: Monoto
   claim queue.is_hurried_by(r, now)
 
   prove every id: RequestId {
-    if queue.ledger.state_at(id) == :blocked(r.id) and found.is_hurried(id) {
-      queue.is_hurried_by(r, now)
-    }
+    if queue.ledger.waits_behind(id, r.id) and found.is_hurried(id) { queue.is_hurried_by(r, now) }
   } by {
     if queue.ledger.request_at(id) is some(follower) {
-      prove follower.must_follow(r)
       ends_in_expired(queue, found, follower, now)
+      hurries_its_chain(queue, follower, r, now)
     }
   }
 }

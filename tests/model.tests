@@ -202,3 +202,38 @@ test "the queue makes the same dispatches as the model" (seed: u32) {
     expect queue.size() == Set.of(model.jobs.map(job => job.id)).size
   }
 }
+
+// Reads come to each run in no order of urgency, so the queue lends their ranks by its shortcuts.
+test "expired reads hurry long runs of writes in the same order as in the model" (seed: u32) {
+  var rng = random.new(seed), in_flight = List<Dispatch>(), jobs = List<(Kind, Range)>()
+  var queue = Queue(Limits { max_size: 30 })
+  var model = Model { max_size: 30, max_gap: 0, sweep_after_jump: 0, reads_first: false }
+  for header in [0, 100, 200] {
+    for _ in 0..8 + rng.below(8) { jobs.push((:write, Range(header, header + 1))) }
+    for at in 1..=5 {
+      jobs.push((:write, Range(header + 2 * at, header + 2 * at + 1)))
+      jobs.push((:read, Range(header, header + 2 * at + 1)))
+    }
+  }
+
+  for (kind, whole) in jobs {
+    expires = if kind == :read { -rng.below(100) } else { 1 }
+    id = Int(queue.submit(kind, whole, tick(expires)))
+    model.submit(Job { id, kind, whole, start: whole.start, end: whole.end, expires })
+  }
+
+  // The records finish first, and then the store has little room, so the runs compete for it.
+  var depth = jobs.size
+  while not queue.is_empty() {
+    while in_flight.size < depth and queue.dispatch(tick(0)) is some(sent) {
+      expect is_map_of(sent.parts, try model.dispatch(0))
+      in_flight.push(sent)
+    }
+
+    depth = 1 + rng.below(2)
+    rng.shuffle(edit in_flight)
+    done = in_flight.remove(in_flight.find_where(sent => sent.range.start % 100 > 0) else 0)
+    queue.finish(done)
+    model.finish(names_of(done), queue)
+  }
+}
