@@ -1,10 +1,7 @@
 # Notes
 
 ## Open questions about the spec
-- With `reads_first`, should a read hurry an earlier write that it overlaps, even before the read
-  expires? The ticket puts a read before every waiting write, but rule 1 outranks that, so such a read
-  stays behind that write. Today it doesn't hurry it, and other writes may go in the meantime, since the
-  ticket says that deadlines don't change and that the sweep never chooses a write over a read.
+None.
 
 ## Rules that must always hold
 1. Overlapping requests never change order when either is a write, however they're cut. A store may
@@ -17,7 +14,7 @@
    part of that range failed.
 5. No request is lost, stuck or served twice.
 6. A busy neighborhood can't keep an expired request waiting, and nor can a stream of reads with
-   `reads_first`. It's hurried, and never dropped.
+   `reads_first`. It's hurried, never dropped, and goes within the bound that README.md gives.
 7. A caller that's answered by `scatter_prefix` or `divide_prefix` is done only if its whole range
    succeeded, and fails only if the bad position has to be one of its own.
 8. A retry ends in done or failed, and never in another retry.
@@ -37,7 +34,8 @@
 - The sweep keeps its place while the queue is empty.
 - Starting afresh forgets what the sweep had passed of both kinds. That includes a jump to the request
   that the sweep would have come to anyway, and, with `reads_first`, beginning again at the lowest read.
-- With `reads_first`, a read that has something left to follow doesn't hold the writes back.
+- With `reads_first`, a read that has something left to follow doesn't hold the writes back, and doesn't
+  hurry an earlier write until it has expired.
 - A request has expired once `now` reaches its expiry time. Expired requests go in the order that
   `dispatch` found them expired, and then by expiry time and age. So a backdated request doesn't pass
   one that was already overdue.

@@ -258,7 +258,10 @@ what must follow the queue's own dispatch too early, and a write can then overta
 A request takes 1 to 4 µs of queue time in a backlog of a thousand. In a backlog of a million, it takes
 2 to 40 µs and about 330 bytes, even if they all overlap. The known slow case needs tens of thousands of
 wide requests that start close together at different positions, and whose sizes are within a factor of
-4. A later request that overlaps only the older of them may then have to search them all.
+4. A later request that overlaps only the older of them may then have to search them all. **That can slow
+`finish` as well as `submit`,** since each request that a dispatch was holding back searches again, and
+may have to look through wide ones that came after it. With 120,000 such requests, one `finish` can take
+tens of seconds.
 
 Each piece of a large request takes 80 to 200 bytes, from when it's submitted. A large read needs room
 for twice its data as its reply is put together.
@@ -342,7 +345,8 @@ panics if the collector already holds another queue's request with the same id.
   on unchanged.
 - That the collector remembers the unit of a piece that failed.
 - That a jump goes to an expired request, or to one that it must follow, directly or through others. The
-  step that picks the request is proved, but the claim on `dispatch` would allow almost any older one.
+  step that picks the request is proved, but the claim on `dispatch` would allow almost any older one. So
+  while something has expired and no sweeps are owed, the sweep's rules are mostly only tested too.
 - That an expired request goes ahead of older ones that haven't expired. The proved bound on its wait
   allows for serving all of those first.
 - The order among expired requests, and that a hurried request's pieces go lowest first.
