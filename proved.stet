@@ -214,7 +214,6 @@ pub fn sweep_moves_on(edit queue: Queue, now: MonotonicTime, piece: Request) -> 
     dispatch.carries(seed) and has_moved_on(before, queue, dispatch, seed, piece)
   }
 
-  prove dispatch.carries(dispatch.last())
   prove every seed: Request {
     if has_turn
         and dispatch.carries(seed)

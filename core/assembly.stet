@@ -119,6 +119,7 @@ pub fn Assembly.join<T: Owned + Copy>(self) -> WholeOutcome<T> {
 
   var data = List<T>(), failed = List<Range>()
   for at, progress in @progress {
+    // The failures so far have been gathered, and until there's one, so has the data.
     invariant every position: Int {
       covers(failed, position) == has_failure_at(@progress[..at], position)
     }

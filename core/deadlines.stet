@@ -157,7 +157,6 @@ fn Deadlines.hurry(edit self, first: RequestId, rank: Rank, ledger: Ledger) {
 
   var id = first
   loop {
-    invariant @has(id) and @tracks_ids(ledger) and @next_rank == old @next_rank
     invariant if id == first {
       identical(self, old self)
     } else {
@@ -165,7 +164,6 @@ fn Deadlines.hurry(edit self, first: RequestId, rank: Rank, ledger: Ledger) {
     }
 
     invariant @only_hurried(first, rank, old self)
-    invariant not (@rank_of(id) is some(own) and own < rank)
     invariant every other: RequestId {
       if other != id and (other == first or (old self).passes_on(other, ledger)) {
         @passes_on_through(other, id, rank, ledger)

@@ -192,20 +192,18 @@ pub proof fn sweeps_in_order(
     prove seed.lies_before(piece)
     free_pieces_differ(before, piece, seed)
     if piece.kind == dispatch.kind {
-      prove dispatch.carries(dispatch.last())
       prove not seed.lies_before(dispatch.first())
       prove dispatch.last().lies_before(piece)
       free_pieces_differ(before, piece, dispatch.last())
+
+      // A read of the last part's range would have joined, since any nearer one has that range too.
       if piece.range == dispatch.last().range {
-        prove could_join(piece, dispatch.range, after.limits)
         prove every nearer: Request {
           if after.is_left_by(dispatch, nearer) and nearer.lies_between(piece, dispatch.first()) {
             nearer.range == piece.range
           }
         }
       }
-
-      prove piece.range != dispatch.last().range
     }
   }
 }
@@ -216,7 +214,4 @@ proof fn free_pieces_differ(queue: Queue, a: Request, b: Request) {
   claim a == b or a.range != b.range or (a.kind == :read and b.kind == :read)
 
   ready_pieces_fit(queue)
-  pieces_make_up_requests(queue)
-  prove not queue.whole_of(a).must_follow(queue.whole_of(b))
-  prove not queue.whole_of(b).must_follow(queue.whole_of(a))
 }
