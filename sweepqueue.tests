@@ -1,37 +1,19 @@
-const limits = Limits { max_size: 16, max_gap: 2 }
-
-fn tick(n: Int) -> MonotonicTime { MonotonicTime.distant_past() + 1ms * n }
-
-fn Queue.add(edit self, kind: Kind, start: Int, end: Int, expires: Int = 1000) {
-  _ = @submit(kind, Range(start, end), tick(expires))
-}
-
-fn describe(dispatch: Dispatch) -> Text {
-  "{dispatch.kind} {dispatch.range} for {dispatch.parts.map(part => part.id)}"
-}
+import ./tests/helpers { Program, limits, tick }
 
 // The model has to be told this, since it's picked at random.
 pub fn picked_blocker(queue: Queue, id: Int) -> Int? {
   Int(try queue.ledger.blocker_of(RequestId(id)))
 }
 
-// Serves everything, one dispatch at a time.
-fn Queue.drain(edit self, now: Int = 0) -> List<Text> {
-  var served = List<Text>()
-  while @dispatch(tick(now)) is some(dispatch) {
-    served.push(describe(dispatch))
-    @finish(dispatch)
-  }
-
-  expect @is_empty()
-  served
+fn describe(sent: [Dispatch]) -> List<Text> {
+  sent.map(dispatch => "{dispatch.kind} {dispatch.range} for {dispatch.parts.map(part => part.id)}")
 }
 
 test "reads are joined across a small gap, and writes only where they touch" {
-  var queue = Queue(limits)
-  for start in [6, 0, 40] { queue.add(:read, start, start + 4) }
-  for start in [29, 24, 20] { queue.add(:write, start, start + 4) }
-  expect queue.drain() == [
+  var program = Program {}
+  for start in [6, 0, 40] { program.submit(:read, start, start + 4) }
+  for start in [29, 24, 20] { program.submit(:write, start, start + 4) }
+  expect describe(program.serve()) == [
     "read 0..10 for [1, 0]",
     "write 20..28 for [5, 4]",
     "write 29..33 for [3]",
@@ -40,98 +22,111 @@ test "reads are joined across a small gap, and writes only where they touch" {
 }
 
 test "a read that was too far ahead joins once a read from behind has closed the gap" {
-  var queue = Queue(Limits { max_size: 40, max_gap: 0 })
-  queue.add(:read, 10, 11, expires: 0)
-  queue.add(:read, 5, 20)
-  queue.add(:read, 20, 22)
-  expect queue.drain() == ["read 5..22 for [1, 0, 2]"]
+  var program = Program { queue: Queue(Limits { max_size: 40, max_gap: 0 }) }
+  program.submit(:read, 10, 11, expires: 0)
+  program.submit(:read, 5, 20)
+  program.submit(:read, 20, 22)
+  expect describe(program.serve()) == ["read 5..22 for [1, 0, 2]"]
 }
 
 test "a dispatch doesn't reach past a neighbor that can't join" {
-  var queue = Queue(limits)
-  queue.add(:read, 10, 11, expires: 0)
-  for (start, end) in [(0, 12), (5, 6), (11, 27), (12, 13)] { queue.add(:read, start, end) }
-  expect queue.drain() == ["read 10..11 for [0]", "read 11..27 for [3, 4]", "read 0..12 for [1, 2]"]
+  var program = Program {}
+  program.submit(:read, 10, 11, expires: 0)
+  for (start, end) in [(0, 12), (5, 6), (11, 27), (12, 13)] { program.submit(:read, start, end) }
+  expect describe(program.serve())
+    == ["read 10..11 for [0]", "read 11..27 for [3, 4]", "read 0..12 for [1, 2]"]
 }
 
 test "a read after a write can't join the same read before it" {
-  var queue = Queue(limits)
-  queue.add(:read, 0, 4)
-  queue.add(:write, 2, 6)
-  queue.add(:read, 0, 4)
-  expect queue.drain() == ["read 0..4 for [0]", "write 2..6 for [1]", "read 0..4 for [2]"]
+  var program = Program {}
+  program.submit(:read, 0, 4)
+  program.submit(:write, 2, 6)
+  program.submit(:read, 0, 4)
+  expect describe(program.serve())
+    == ["read 0..4 for [0]", "write 2..6 for [1]", "read 0..4 for [2]"]
 }
 
 test "nothing overtakes a write that's in flight" {
-  var queue = Queue(limits)
-  queue.add(:write, 0, 4)
-  write = try queue.dispatch(tick(0))
-  queue.add(:read, 3, 5)
-  expect queue.dispatch(tick(0)) is none and queue.size() == 2
-  queue.finish(write)
-  expect queue.drain() == ["read 3..5 for [1]"]
+  var program = Program {}
+  program.submit(:write, 0, 4)
+  write = try program.queue.dispatch(tick(0))
+  program.submit(:read, 3, 5)
+  expect program.queue.dispatch(tick(0)) is none and program.queue.size() == 2
+  program.queue.finish(write)
+  expect describe(program.serve()) == ["read 3..5 for [1]"]
 }
 
 test "a request over the size limit is refused, and one at the limit isn't" {
-  var queue = Queue(limits)
-  expect queue.add(:read, 0, 17) fails TooLarge { size: 17, max_size: 16 }
-  queue.add(:read, 0, 16)
-  queue.add(:read, 16, 17)
-  expect queue.drain() == ["read 0..16 for [0]", "read 16..17 for [1]"]
+  var program = Program {}
+  expect program.submit(:read, 0, 17) fails TooLarge { size: 17, max_size: 16 }
+  program.submit(:read, 0, 16)
+  program.submit(:read, 16, 17)
+  expect describe(program.serve()) == ["read 0..16 for [0]", "read 16..17 for [1]"]
 }
 
 test "a dispatch can't be finished twice, or in a queue that didn't send it" {
-  var queue = Queue(limits), other = Queue(limits)
-  queue.add(:write, 0, 4)
-  other.add(:write, 0, 4)
-  dispatch = try queue.dispatch(tick(0))
-  expect other.finish(dispatch) fails NotInFlight {}
-  queue.finish(dispatch)
-  expect queue.finish(dispatch) fails NotInFlight {}
-  expect other.drain() == ["write 0..4 for [0]"]
+  var program = Program {}, other = Program {}
+  program.submit(:write, 0, 4)
+  other.submit(:write, 0, 4)
+  dispatch = try program.queue.dispatch(tick(0))
+  expect other.queue.finish(dispatch) fails NotInFlight {}
+  program.queue.finish(dispatch)
+  expect program.queue.finish(dispatch) fails NotInFlight {}
+  expect describe(other.serve()) == ["write 0..4 for [0]"]
 }
 
 test "the largest positions and limits don't overflow" {
   top = Int.max_value()
-  var queue = Queue(Limits { max_size: top, max_gap: top })
-  queue.add(:read, top - 1, top)
-  queue.add(:read, 0, 1)
-  queue.add(:write, 0, top)
-  expect queue.drain() == ["read 0..{top} for [1, 0]", "write 0..{top} for [2]"]
+  var program = Program { queue: Queue(Limits { max_size: top, max_gap: top }) }
+  program.submit(:read, top - 1, top)
+  program.submit(:read, 0, 1)
+  program.submit(:write, 0, top)
+  expect describe(program.serve()) == ["read 0..{top} for [1, 0]", "write 0..{top} for [2]"]
+}
+
+test "a request can expire at the earliest time or the latest" {
+  (earliest, latest) = (MonotonicTime.distant_past(), MonotonicTime.distant_future())
+  var queue = Queue(limits)
+  for (start, expires) in [(10, latest), (50, earliest), (90, latest)] {
+    _ = queue.submit(:read, Range(start, start + 1), expires)
+  }
+
+  expect queue.dispatch(earliest)?.range == Range(50, 51)
+  expect queue.dispatch(latest)?.range == Range(10, 11)
 }
 
 test "the sweep jumps to a request as it expires, and goes on from there" {
-  var queue = Queue(limits)
-  queue.add(:read, 10, 11)
-  queue.add(:read, 50, 51, expires: 5)
-  queue.add(:read, 47, 48)
-  queue.add(:read, 90, 91)
+  var program = Program {}
+  program.submit(:read, 10, 11)
+  program.submit(:read, 50, 51, expires: 5)
+  program.submit(:read, 47, 48)
+  program.submit(:read, 90, 91)
 
-  var early = copy queue
-  expect early.drain(now: 4)
+  var early = copy program
+  expect describe(early.serve(now: 4))
     == ["read 10..11 for [0]", "read 47..51 for [2, 1]", "read 90..91 for [3]"]
-  expect queue.drain(now: 5)
+  expect describe(program.serve(now: 5))
     == ["read 47..51 for [2, 1]", "read 90..91 for [3]", "read 10..11 for [0]"]
 }
 
 test "expired requests go earliest first, and a tie goes to the older" {
-  var queue = Queue(limits)
+  var program = Program {}
   for (start, expires) in [(10, 3), (50, 2), (30, 2), (90, 1)] {
-    queue.add(:read, start, start + 1, expires)
+    program.submit(:read, start, start + 1, expires)
   }
 
-  expect queue.drain(now: 9)
+  expect describe(program.serve(now: 9))
     == ["read 90..91 for [3]", "read 50..51 for [1]", "read 30..31 for [2]", "read 10..11 for [0]"]
 }
 
 test "an expired request hurries all that it must follow, and overtakes none of them" {
-  var queue = Queue(limits)
-  queue.add(:read, 0, 1)
-  queue.add(:read, 90, 94)
-  queue.add(:write, 80, 82)
-  queue.add(:write, 88, 92)
-  queue.add(:read, 80, 90, expires: 1)
-  expect queue.drain(now: 1) == [
+  var program = Program {}
+  program.submit(:read, 0, 1)
+  program.submit(:read, 90, 94)
+  program.submit(:write, 80, 82)
+  program.submit(:write, 88, 92)
+  program.submit(:read, 80, 90, expires: 1)
+  expect describe(program.serve(now: 1)) == [
     "read 90..94 for [1]",
     "write 88..92 for [3]",
     "write 80..82 for [2]",
@@ -141,31 +136,31 @@ test "an expired request hurries all that it must follow, and overtakes none of 
 }
 
 test "an expired request that waits for the store doesn't hold up the others" {
-  var queue = Queue(limits)
-  queue.add(:write, 50, 54)
-  write = try queue.dispatch(tick(0))
-  queue.add(:read, 50, 54, expires: 1)
-  queue.add(:read, 10, 11, expires: 2)
-  queue.add(:read, 20, 21)
+  var program = Program {}
+  program.submit(:write, 50, 54)
+  write = try program.queue.dispatch(tick(0))
+  program.submit(:read, 50, 54, expires: 1)
+  program.submit(:read, 10, 11, expires: 2)
+  program.submit(:read, 20, 21)
 
-  second = try queue.dispatch(tick(2))
-  expect describe(second) == "read 10..11 for [2]"
-  queue.finish(second)
-  queue.finish(write)
-  expect queue.drain(now: 2) == ["read 50..54 for [1]", "read 20..21 for [3]"]
+  second = try program.queue.dispatch(tick(2))
+  expect describe([second]) == ["read 10..11 for [2]"]
+  program.queue.finish(second)
+  program.queue.finish(write)
+  expect describe(program.serve(now: 2)) == ["read 50..54 for [1]", "read 20..21 for [3]"]
 }
 
 test "a stream just ahead of the sweep can't starve a distant request, even with backdated times" {
-  var queue = Queue(limits)
-  queue.add(:read, 100_000, 100_001, expires: 10)
+  var program = Program {}
+  program.submit(:read, 100_000, 100_001, expires: 10)
 
   stream_expires = each(1000, 0)
   var served_at: Int? = none
   for now in 0..20 {
-    queue.add(:write, now * 10, now * 10 + 1, stream_expires)
-    dispatch = try queue.dispatch(tick(now))
+    program.submit(:write, now * 10, now * 10 + 1, stream_expires)
+    dispatch = try program.queue.dispatch(tick(now))
     if dispatch.kind == :read { served_at = now }
-    queue.finish(dispatch)
+    program.queue.finish(dispatch)
   }
 
   // The backdated write that arrives at 10 is found to have expired at the same time, and is
@@ -174,9 +169,12 @@ test "a stream just ahead of the sweep can't starve a distant request, even with
 }
 
 test "sweep_after_jump keeps some sweeping when everything has expired" {
-  var queue = Queue(limits, sweep_after_jump: 2)
-  for expires, start in [40, 10, 60, 20, 50, 30] { queue.add(:read, start, start + 1, expires) }
-  expect queue.drain(now: 9) == [
+  var program = Program { queue: Queue(limits, sweep_after_jump: 2) }
+  for expires, start in [40, 10, 60, 20, 50, 30] {
+    program.submit(:read, start, start + 1, expires)
+  }
+
+  expect describe(program.serve(now: 9)) == [
     "read 40..41 for [0]",
     "read 50..51 for [4]",
     "read 60..61 for [2]",

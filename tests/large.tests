@@ -6,25 +6,7 @@ import sweepqueue {
 }
 import tasks
 
-fn tick(n: Int) -> MonotonicTime { MonotonicTime.distant_past() + 1ms * n }
-
-type Program {
-  queue: Queue = Queue(Limits { max_size: 16, max_gap: 2 }),
-  collector: Collector<Int> = Collector(),
-}
-
-fn Program.submit(edit self, kind: Kind, start: Int, end: Int, expires: Int = 1000) {
-  _ = @queue.submit_large(kind, Range(start, end), tick(expires), edit @collector)
-}
-
-// Returns all the dispatches that can go, and finishes none of them.
-fn Program.send_all(edit self, now: Int = 0) -> List<Dispatch> {
-  var sent = List<Dispatch>()
-  while @queue.dispatch(tick(now)) is some(dispatch) { sent.push(dispatch) }
-  sent
-}
-
-fn ranges_of(sent: [Dispatch]) -> Text { sent.map(dispatch => "{dispatch.range}").join(" ") }
+import ./helpers { Program, ranges_of, tick }
 
 fn map_of(dispatch: Dispatch) -> Text {
   dispatch.parts.map(part => "{part.id}: {part.range}").join(", ")
@@ -37,8 +19,8 @@ test "all of a large request's pieces may be in flight, and it counts once until
     max_size: 16,
   }
 
-  program.submit(:read, 10, 50)
-  sent = program.send_all()
+  program.submit_large(:read, 10, 50)
+  sent = program.send()
   expect ranges_of(sent) == "10..16 16..32 32..48 48..50"
   expect sent[1].parts == [Part { id: 0, range: Range(16, 32), offset: 0, piece_of: Range(10, 50) }]
   for dispatch in reverse sent {
@@ -52,15 +34,15 @@ test "all of a large request's pieces may be in flight, and it counts once until
 
 test "a request that fits isn't cut" {
   var program = Program {}
-  program.submit(:read, 10, 26)
-  expect program.send_all().map(dispatch => dispatch.parts)
+  program.submit_large(:read, 10, 26)
+  expect program.send().map(dispatch => dispatch.parts)
     == [[Part { id: 0, range: Range(10, 26), offset: 0 }]]
 }
 
 test "pieces share dispatches with other pieces and with ordinary requests" {
   var program = Program {}
-  for (start, end) in [(0, 40), (2, 42), (44, 46)] { program.submit(:read, start, end) }
-  sent = program.send_all()
+  for (start, end) in [(0, 40), (2, 42), (44, 46)] { program.submit_large(:read, start, end) }
+  sent = program.send()
   expect ranges_of(sent) == "0..16 16..32 32..46"
   expect sent.map(map_of)
     == ["0: 0..16, 1: 2..16", "0: 16..32, 1: 16..32", "0: 32..40, 1: 32..42, 2: 44..46"]
@@ -68,73 +50,73 @@ test "pieces share dispatches with other pieces and with ordinary requests" {
 
 test "a large request has one place in the order, for its whole range" {
   var program = Program {}
-  program.submit(:write, 36, 38)
-  program.submit(:read, 0, 40)
-  program.submit(:write, 2, 4)
+  program.submit_large(:write, 36, 38)
+  program.submit_large(:read, 0, 40)
+  program.submit_large(:write, 2, 4)
 
-  first = program.send_all()
+  first = program.send()
   expect ranges_of(first) == "36..38"
   program.queue.finish(first[0])
 
-  pieces = program.send_all()
+  pieces = program.send()
   expect ranges_of(pieces) == "0..16 16..32 32..40"
   for at in [0, 2] { program.queue.finish(pieces[at]) }
-  expect program.send_all().is_empty()
+  expect program.send().is_empty()
   program.queue.finish(pieces[1])
-  expect ranges_of(program.send_all()) == "2..4"
+  expect ranges_of(program.send()) == "2..4"
 }
 
 test "a request holds its place while none of its pieces is in flight" {
   var program = Program {}
-  program.submit(:write, 0, 40)
-  program.submit(:read, 2, 4)
+  program.submit_large(:write, 0, 40)
+  program.submit_large(:read, 2, 4)
   program.queue.finish(try program.queue.dispatch(tick(0)))
-  expect program.queue.size() == 2 and ranges_of(program.send_all()) == "16..32 32..40"
+  expect program.queue.size() == 2 and ranges_of(program.send()) == "16..32 32..40"
 }
 
 test "the queue jumps elsewhere between pieces" {
   var program = Program {}
-  program.submit(:read, 0, 64)
-  program.submit(:read, 1000, 1002, expires: 5)
+  program.submit_large(:read, 0, 64)
+  program.submit_large(:read, 1000, 1002, expires: 5)
   expect program.queue.dispatch(tick(0))?.range == Range(0, 16)
-  expect ranges_of(program.send_all(now: 5)) == "1000..1002 16..32 32..48 48..64"
+  expect ranges_of(program.send(now: 5)) == "1000..1002 16..32 32..48 48..64"
 }
 
 test "an expired request hurries every piece of one that it must follow" {
   var program = Program {}
-  program.submit(:read, 0, 2)
-  program.submit(:write, 100, 140)
-  program.submit(:read, 138, 140, expires: 0)
-  sent = program.send_all()
+  program.submit_large(:read, 0, 2)
+  program.submit_large(:write, 100, 140)
+  program.submit_large(:read, 138, 140, expires: 0)
+  sent = program.send()
   expect ranges_of(sent) == "100..112 112..128 128..140 0..2"
   for piece in reverse sent[..3] {
-    expect program.send_all().is_empty()
+    expect program.send().is_empty()
     program.queue.finish(piece)
   }
 
-  expect ranges_of(program.send_all()) == "138..140"
+  expect ranges_of(program.send()) == "138..140"
 }
 
 test "a large request that expires sends its lowest waiting piece first, wherever the sweep is" {
   var program = Program {}
-  program.submit(:read, 20, 21)
-  expect ranges_of(program.send_all()) == "20..21"
-  program.submit(:read, 0, 64, expires: 5)
-  program.submit(:read, 90, 91)
+  program.submit_large(:read, 20, 21)
+  expect ranges_of(program.send()) == "20..21"
+  program.submit_large(:read, 0, 64, expires: 5)
+  program.submit_large(:read, 90, 91)
   expect program.queue.dispatch(tick(0))?.range == Range(32, 48)
-  expect ranges_of(program.send_all(now: 5)) == "0..16 16..32 48..64 90..91"
+  expect ranges_of(program.send(now: 5)) == "0..16 16..32 48..64 90..91"
 }
 
 test "a request with over 65,536 pieces is refused, and changes nothing" {
   var program = Program {}
-  program.submit(:read, 0, 1_048_576)
+  program.submit_large(:read, 0, 1_048_576)
   top = Int.max_value()
-  expect program.submit(:read, 1, 1_048_577) fails TooManyPieces {
+  expect program.submit_large(:read, 1, 1_048_577) fails TooManyPieces {
     pieces: 65_537,
     max_pieces: 65_536,
   }
 
-  expect program.submit(:read, 0, top) fails TooManyPieces {
+  expect program.submit_large(:read, 0, top) fails TooManyPieces {
     pieces: 576_460_752_303_423_488,
     max_pieces: 65_536,
   }
@@ -143,14 +125,14 @@ test "a request with over 65,536 pieces is refused, and changes nothing" {
   expect program.queue.submit(:read, Range(0, 1), tick(0)) == RequestId(1)
 }
 
-fn Program.refusal_of(edit self, start: Int, end: Int) -> Text {
-  @submit(:read, start, end) catch e { return "{e}" }
+fn refusal_of(edit program: Program, start: Int, end: Int) -> Text {
+  program.submit_large(:read, start, end) catch e { return "{e}" }
   "accepted"
 }
 
 test "a request with too many pieces is told so, and not that it's over the size limit" {
   var program = Program {}
-  expect program.refusal_of(1, 1_048_577)
+  expect refusal_of(edit program, 1, 1_048_577)
     == "the request would need 65,537 pieces, and 65,536 is the most"
 }
 
@@ -166,18 +148,18 @@ test "a large request's refusal gives the pieces that it needs, and the most tha
   var program = Program { queue: Queue(Limits { max_size }) }
   start = skipped
   end = (start / max_size + pieces) * max_size - cut_short % max_size
-  expect program.refusal_of(start, end)
+  expect refusal_of(edit program, start, end)
     == "the request would need {pieces.with_commas()} pieces, and 65,536 is the most"
 }
 
 test "a piece can't be finished in a queue that hasn't sent it" {
   var program = Program {}, unsent = Program {}, writing = Program {}
-  program.submit(:read, 0, 40)
-  unsent.submit(:read, 0, 40)
-  writing.submit(:write, 0, 40)
-  _ = writing.send_all()
+  program.submit_large(:read, 0, 40)
+  unsent.submit_large(:read, 0, 40)
+  writing.submit_large(:write, 0, 40)
+  _ = writing.send()
 
-  piece = program.send_all()[0]
+  piece = program.send()[0]
   expect unsent.queue.finish(piece) fails NotInFlight {}
   expect writing.queue.finish(piece) fails NotInFlight {}
 }
@@ -196,9 +178,9 @@ fn payloads_of(payloads: [List<Int>]) -> Map<RequestId, List<Int>> {
 test "gathering takes each piece's share out of the whole payload" {
   (start, unit) = (each(0, 3), each(1, 2))
   var program = Program {}
-  program.submit(:write, start, 20)
-  program.submit(:write, 20, 24)
-  sent = program.send_all()
+  program.submit_large(:write, start, 20)
+  program.submit_large(:write, 20, 24)
+  sent = program.send()
   expect ranges_of(sent) == "{start}..16 16..24"
 
   payloads = payloads_of([items(start, 20, unit), items(20, 24, unit)])
@@ -232,8 +214,8 @@ fn Program.read(edit self, job: Dispatch, failed: [Range] = [], unit: Int = 1) -
 test "a large read gets one reply, in order of position, whether or not its pieces have finished" {
   (unit, finishes_first) = (each(1, 2), each(false, true))
   var program = Program {}
-  program.submit(:read, 10, 50)
-  for at, dispatch in reverse program.send_all() {
+  program.submit_large(:read, 10, 50)
+  for at, dispatch in reverse program.send() {
     expect program.queue.size() == 1
     if finishes_first { program.queue.finish(dispatch) }
     replies = program.read(dispatch, unit: unit)
@@ -251,8 +233,8 @@ test "a large read gets one reply, in order of position, whether or not its piec
 
 test "one answer can complete several large requests and an ordinary one" {
   var program = Program {}
-  for (start, end) in [(0, 40), (2, 42), (44, 46)] { program.submit(:read, start, end) }
-  sent = program.send_all()
+  for (start, end) in [(0, 40), (2, 42), (44, 46)] { program.submit_large(:read, start, end) }
+  sent = program.send()
   expect program.read(sent[0]).is_empty() and program.read(sent[1]).is_empty()
   expect program.read(sent[2])
     == ["0: done 0..40 with 40", "1: done 2..42 with 40", "2: done 44..46 with 2"]
@@ -260,12 +242,12 @@ test "one answer can complete several large requests and an ordinary one" {
 
 test "a failed piece doesn't stop the others, and failures that touch are joined" {
   var program = Program {}
-  program.submit(:read, 0, 40)
+  program.submit_large(:read, 0, 40)
   first = try program.queue.dispatch(tick(0))
   expect program.read(first, [Range(14, 16)]).is_empty()
   program.queue.finish(first)
 
-  rest = program.send_all()
+  rest = program.send()
   expect ranges_of(rest) == "16..32 32..40"
   expect program.read(rest[0], [Range(16, 18), Range(30, 31)]).is_empty()
   expect program.read(rest[1]) == ["0: 0..40 failed at [14..18, 30..31]"]
@@ -273,8 +255,8 @@ test "a failed piece doesn't stop the others, and failures that touch are joined
 
 test "a second answer for a piece is refused, and so is data in another unit" {
   var program = Program {}
-  program.submit(:read, 0, 20)
-  sent = program.send_all()
+  program.submit_large(:read, 0, 20)
+  sent = program.send()
   expect ranges_of(sent) == "0..16 16..20"
   expect program.read(sent[0]).is_empty()
   expect program.read(sent[0]) fails BadAnswer.not_awaited(RequestId(0))
@@ -288,15 +270,15 @@ test "a second answer for a piece is refused, and so is data in another unit" {
 
 test "a refusal changes nothing for the others in the dispatch" {
   var program = Program {}
-  program.submit(:read, 0, 20)
+  program.submit_large(:read, 0, 20)
   first = try program.queue.dispatch(tick(0))
   expect program.read(first).is_empty()
 
   // These lie on each side of the first request's last piece.
-  program.submit(:read, 16, 18)
-  program.submit(:read, 16, 34)
-  program.submit(:read, 17, 40)
-  sent = program.send_all()
+  program.submit_large(:read, 16, 18)
+  program.submit_large(:read, 16, 34)
+  program.submit_large(:read, 17, 40)
+  sent = program.send()
   expect map_of(sent[0]) == "1: 16..18, 0: 16..20, 2: 16..32, 3: 17..32"
 
   before = copy program.collector
@@ -309,8 +291,8 @@ test "a refusal changes nothing for the others in the dispatch" {
 
 test "a read's piece can fail with no data, but can't be done without it" {
   var program = Program {}
-  program.submit(:read, 0, 50)
-  sent = program.send_all()
+  program.submit_large(:read, 0, 50)
+  sent = program.send()
   expect program.collector.scatter(sent[0], []).is_empty()
   expect program.read(sent[1], unit: 2).is_empty()
   expect program.collector.divide(sent[2]) fails BadAnswer.missing_data(RequestId(0))
@@ -320,9 +302,9 @@ test "a read's piece can fail with no data, but can't be done without it" {
 
 test "an answer without data can't call a read or a piece done, and doesn't spoil the real answer" {
   var program = Program {}
-  program.submit(:read, 0, 20)
-  program.submit(:read, 20, 24)
-  sent = program.send_all()
+  program.submit_large(:read, 0, 20)
+  program.submit_large(:read, 20, 24)
+  sent = program.send()
   expect ranges_of(sent) == "0..16 16..24"
 
   expect program.collector.divide(sent[0]) fails BadAnswer.missing_data(RequestId(0))
@@ -336,9 +318,9 @@ test "an answer without data can't call a read or a piece done, and doesn't spoi
 
 test "an answer without data can still fail reads, or give them retries" {
   var program = Program {}
-  program.submit(:read, 0, 20)
-  program.submit(:read, 20, 24)
-  sent = program.send_all()
+  program.submit_large(:read, 0, 20)
+  program.submit_large(:read, 20, 24)
+  sent = program.send()
   expect program.collector.divide(sent[0], [Range(14, 16)]).is_empty()
   expect describe(program.collector.divide_prefix(sent[1], 0))
     == ["0: retry 16..20", "1: retry 20..24"]
@@ -346,9 +328,9 @@ test "an answer without data can still fail reads, or give them retries" {
 
 test "the collector won't call an ordinary read done without data, though its dispatch does" {
   var program = Program {}
-  program.submit(:read, 0, 4)
-  program.submit(:read, 4, 8)
-  job = program.send_all()[0]
+  program.submit_large(:read, 0, 4)
+  program.submit_large(:read, 4, 8)
+  job = program.send()[0]
   expect job.range == Range(0, 8)
   expect program.collector.divide(job, [Range(5, 6)]) fails BadAnswer.missing_data(RequestId(0))
   expect job.divide([Range(5, 6)]).map(reply => reply.outcome) == [:done, :failed([Range(5, 6)])]
@@ -356,35 +338,35 @@ test "the collector won't call an ordinary read done without data, though its di
 
 test "a write whose pieces are all divided is done with no data" {
   var program = Program {}
-  program.submit(:write, 0, 20)
-  sent = program.send_all()
+  program.submit_large(:write, 0, 20)
+  sent = program.send()
   expect program.collector.divide(sent[1]).is_empty()
   expect describe(program.collector.divide(sent[0])) == ["0: done 0..20 with 0"]
 }
 
 test "a collector refuses a piece of a request that it wasn't given" {
   var program = Program {}, other = Program {}
-  program.submit(:read, 0, 20)
-  piece = program.send_all()[0]
+  program.submit_large(:read, 0, 20)
+  piece = program.send()[0]
   expect other.read(piece) fails BadAnswer.not_awaited(RequestId(0))
 
   (kind, end) = each((Kind.read, 21), (Kind.write, 20))
-  other.submit(kind, 0, end)
+  other.submit_large(kind, 0, end)
   expect other.read(piece) fails BadAnswer.not_awaited(RequestId(0))
 }
 
 test "a piece can't be answered without a collector, and two queues can't share one" {
   sim.allow_panics(5)
   var program = Program {}
-  program.submit(:read, 0, 20)
-  piece = program.send_all()[0]
+  program.submit_large(:read, 0, 20)
+  piece = program.send()[0]
   expect tasks.isolated(() => piece.divide().size) fails tasks.StopReport { .. }
   expect tasks.isolated(() => piece.scatter(items(0, 16)).size) fails tasks.StopReport { .. }
   expect tasks.isolated(() => piece.divide_prefix(16).size) fails tasks.StopReport { .. }
   expect tasks.isolated(() => piece.scatter_prefix(items(0, 16)).size) fails tasks.StopReport { .. }
   expect tasks.isolated(() => {
     var other = Program { collector: program.collector }
-    other.submit(:read, 0, 20)
+    other.submit_large(:read, 0, 20)
   }) fails tasks.StopReport { .. }
 }
 
@@ -394,9 +376,9 @@ fn retries_in(replies: [WholeReply<Int>]) -> List<Dispatch> {
 
 test "a piece's retry is for that piece alone, and the reply waits for it" {
   var program = Program {}
-  program.submit(:write, 0, 20)
-  program.submit(:write, 20, 24)
-  sent = program.send_all()
+  program.submit_large(:write, 0, 20)
+  program.submit_large(:write, 20, 24)
+  sent = program.send()
   expect program.collector.divide_prefix(sent[0], 16).is_empty()
 
   replies = program.collector.divide_prefix(sent[1], 0)
@@ -415,9 +397,9 @@ test "a piece's retry is for that piece alone, and the reply waits for it" {
 
 test "a reader gets its retry's data in its place, in whichever way the retry is answered" {
   var program = Program {}
-  program.submit(:read, 4, 40)
-  program.submit(:read, 0, 2)
-  sent = program.send_all()
+  program.submit_large(:read, 4, 40)
+  program.submit_large(:read, 0, 2)
+  sent = program.send()
   expect ranges_of(sent) == "0..16 16..32 32..40"
 
   replies = program.collector.scatter_prefix(sent[0], items(0, 3, unit: 2), unit: 2)
@@ -439,8 +421,8 @@ test "a reader gets its retry's data in its place, in whichever way the retry is
 
 test "a job that fails whole needs no unit" {
   var program = Program {}
-  program.submit(:read, 0, 40)
-  sent = program.send_all()
+  program.submit_large(:read, 0, 40)
+  sent = program.send()
   expect program.collector.scatter_prefix(sent[0], []).is_empty()
   expect program.read(sent[1], unit: 2).is_empty()
   expect describe(program.collector.scatter_prefix(sent[2], []))

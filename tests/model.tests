@@ -2,6 +2,8 @@
 import random
 import sweepqueue { Collector, Dispatch, Kind, Limits, Part, Queue, Range, picked_blocker }
 
+import ./helpers { tick }
+
 // A request, or one piece of a large one.
 data Job {
   id: Int,
@@ -146,8 +148,6 @@ fn Model.dispatch(edit self, now: Int) -> List<Job>? {
 
   sent
 }
-
-fn tick(n: Int) -> MonotonicTime { MonotonicTime.distant_past() + 1s + 1ms * n }
 
 fn names_of(dispatch: Dispatch) -> List<JobName> {
   dispatch.parts.map(part => (Int(part.id), part.range.start))

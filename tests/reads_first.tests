@@ -1,80 +1,57 @@
 // Examples of the order in which a queue that puts reads first serves its requests, and of what
 // that gains on a simulated disk.
 import random
-import sweepqueue { Collector, Dispatch, Kind, Limits, Queue, Range, RequestId }
+import sweepqueue { Kind, Queue, Range, RequestId }
 
-const limits = Limits { max_size: 16, max_gap: 2 }
+import ./helpers { Program, jobs_of, limits, tick }
 
-fn tick(n: Int) -> MonotonicTime { MonotonicTime.distant_past() + 1ms * n }
-
-type Program {
-  queue: Queue = Queue(limits, reads_first: true),
-  collector: Collector<u8> = Collector(),
-  in_flight: List<Dispatch> = [],
-}
-
-fn Program.submit(edit self, kind: Kind, start: Int, end: Int, expires: Int = 1000) {
-  _ = @queue.submit_large(kind, Range(start, end), tick(expires), edit @collector)
-}
-
-// Lists the dispatches that can go, up to a count, and leaves them in flight.
-fn Program.send(edit self, at_most: Int = 100, now: Int = 0) -> Text {
-  var sent = List<Text>()
-  while sent.size < at_most and @queue.dispatch(tick(now)) is some(dispatch) {
-    sent.push("{dispatch.kind} {dispatch.range}")
-    @in_flight.push(dispatch)
-  }
-
-  sent.join(", ")
-}
-
-fn Program.finish_all(edit self) {
-  while @in_flight.pop() is some(dispatch) { @queue.finish(dispatch) }
-}
+fn with_reads_first() -> Program { Program { queue: Queue(limits, reads_first: true) } }
 
 test "reads go before older writes, but only if that's asked for" {
-  var with_option = Program {}, without = Program { queue: Queue(limits) }
+  var with_option = with_reads_first(), without = Program {}
   for (kind, start) in [(Kind.write, 0), (:write, 20), (:write, 40), (:read, 50), (:read, 10)] {
     with_option.submit(kind, start, start + 2)
     without.submit(kind, start, start + 2)
   }
 
-  expect with_option.send() == "read 10..12, read 50..52, write 0..2, write 20..22, write 40..42"
-  expect without.send() == "write 0..2, read 10..12, write 20..22, write 40..42, read 50..52"
+  expect jobs_of(with_option.send())
+    == "read 10..12, read 50..52, write 0..2, write 20..22, write 40..42"
+  expect jobs_of(without.send())
+    == "write 0..2, read 10..12, write 20..22, write 40..42, read 50..52"
 }
 
 test "the writes go on from where the last read left the sweep" {
-  var program = Program {}
+  var program = with_reads_first()
   for start in [10, 20, 30, 60] { program.submit(:write, start, start + 2) }
-  expect program.send(at_most: 1) == "write 10..12"
+  expect jobs_of(program.send(at_most: 1)) == "write 10..12"
   program.submit(:read, 0, 2)
-  expect program.send(at_most: 2) == "read 0..2, write 20..22"
+  expect jobs_of(program.send(at_most: 2)) == "read 0..2, write 20..22"
   program.submit(:read, 40, 42)
-  expect program.send() == "read 40..42, write 60..62, write 30..32"
+  expect jobs_of(program.send()) == "read 40..42, write 60..62, write 30..32"
 }
 
 test "the sweep takes the reads ahead before it begins again at the lowest" {
-  var program = Program {}
+  var program = with_reads_first()
   program.submit(:read, 30, 32)
-  expect program.send() == "read 30..32"
+  expect jobs_of(program.send()) == "read 30..32"
   program.submit(:write, 40, 42)
   for start in [30, 10, 50] { program.submit(:read, start, start + 2) }
-  expect program.send() == "read 50..52, read 10..12, read 30..32, write 40..42"
+  expect jobs_of(program.send()) == "read 50..52, read 10..12, read 30..32, write 40..42"
 }
 
 test "neighbors are still joined" {
-  var program = Program {}
+  var program = with_reads_first()
   for start in [0, 4] { program.submit(:write, start, start + 4) }
   for start in [20, 26] { program.submit(:read, start, start + 4) }
-  expect program.send() == "read 20..30, write 0..8"
+  expect jobs_of(program.send()) == "read 20..30, write 0..8"
 }
 
 test "the queue jumps to an expired write while reads are waiting" {
-  var program = Program {}
+  var program = with_reads_first()
   program.submit(:write, 100, 102, expires: 5)
   for start in [0, 20, 40] { program.submit(:read, start, start + 2) }
-  expect program.send(at_most: 1, now: 0) == "read 0..2"
-  expect program.send(now: 5) == "write 100..102, read 20..22, read 40..42"
+  expect jobs_of(program.send(at_most: 1, now: 0)) == "read 0..2"
+  expect jobs_of(program.send(now: 5)) == "write 100..102, read 20..22, read 40..42"
 }
 
 test "the sweeps after a jump put reads first" {
@@ -83,60 +60,62 @@ test "the sweeps after a jump put reads first" {
   program.submit(:write, 120, 122, expires: 2)
   program.submit(:write, 110, 112)
   for start in [0, 20, 40] { program.submit(:read, start, start + 2) }
-  expect program.send(now: 5)
+  expect jobs_of(program.send(now: 5))
     == "write 100..102, read 0..2, read 20..22, write 120..122, read 40..42, write 110..112"
 }
 
 test "a large read goes before a large write's remaining pieces" {
-  var program = Program {}
-  program.submit(:write, 0, 40)
-  expect program.send(at_most: 1) == "write 0..16"
-  program.submit(:read, 100, 130)
-  expect program.send() == "read 100..112, read 112..128, read 128..130, write 16..32, write 32..40"
+  var program = with_reads_first()
+  program.submit_large(:write, 0, 40)
+  expect jobs_of(program.send(at_most: 1)) == "write 0..16"
+  program.submit_large(:read, 100, 130)
+  expect jobs_of(program.send())
+    == "read 100..112, read 112..128, read 128..130, write 16..32, write 32..40"
 }
 
 test "a read stays behind an earlier write that it overlaps, and holds no write back" {
-  var program = Program {}
+  var program = with_reads_first()
   for start in [0, 20, 40] { program.submit(:write, start, start + 2) }
   for start in [21, 60] { program.submit(:read, start, start + 2) }
-  expect program.send(at_most: 3) == "read 60..62, write 0..2, write 20..22"
+  sent = program.send(at_most: 3)
+  expect jobs_of(sent) == "read 60..62, write 0..2, write 20..22"
 
   // Once it's free, it goes before the writes that are left.
   var finished = copy program
-  finished.finish_all()
-  expect finished.send() == "read 21..23, write 40..42"
-  expect program.send() == "write 40..42"
+  finished.finish(sent)
+  expect jobs_of(finished.send()) == "read 21..23, write 40..42"
+  expect jobs_of(program.send()) == "write 40..42"
 }
 
 test "a read stays behind all of a large write that it overlaps" {
-  var program = Program {}
-  program.submit(:write, 0, 40)
-  expect program.send(at_most: 1) == "write 0..16"
-  program.finish_all()
+  var program = with_reads_first()
+  program.submit_large(:write, 0, 40)
+  expect jobs_of(program.serve(at_most: 1)) == "write 0..16"
   start = each(2, 36)
   program.submit(:read, start, start + 2)
-  expect program.send() == "write 16..32, write 32..40"
-  program.finish_all()
-  expect program.send() == "read {start}..{start + 2}"
+  rest = program.send()
+  expect jobs_of(rest) == "write 16..32, write 32..40"
+  program.finish(rest)
+  expect jobs_of(program.send()) == "read {start}..{start + 2}"
 }
 
 test "a read that expires hurries the write that it must follow past other reads" {
-  var program = Program {}
+  var program = with_reads_first()
   program.submit(:write, 100, 102)
   program.submit(:read, 100, 102, expires: 5)
   for start in [0, 20, 40] { program.submit(:read, start, start + 2) }
-  expect program.send(at_most: 1, now: 4) == "read 0..2"
-  expect program.send(at_most: 2, now: 5) == "write 100..102, read 20..22"
-  program.finish_all()
-  expect program.send(now: 5) == "read 100..102, read 40..42"
+  sent = program.send(at_most: 1, now: 4) + program.send(at_most: 2, now: 5)
+  expect jobs_of(sent) == "read 0..2, write 100..102, read 20..22"
+  program.finish(sent)
+  expect jobs_of(program.send(now: 5)) == "read 100..102, read 40..42"
 }
 
 test "a large write that has expired keeps its turn when a read arrives" {
-  var program = Program {}
-  program.submit(:write, 0, 40, expires: 0)
-  expect program.send(at_most: 1) == "write 0..16"
+  var program = with_reads_first()
+  program.submit_large(:write, 0, 40, expires: 0)
+  expect jobs_of(program.send(at_most: 1)) == "write 0..16"
   program.submit(:read, 100, 102)
-  expect program.send() == "write 16..32, write 32..40, read 100..102"
+  expect jobs_of(program.send()) == "write 16..32, write 32..40, read 100..102"
 }
 
 const disk_size = 1_000_000

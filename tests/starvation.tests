@@ -3,9 +3,9 @@
 import random
 import sweepqueue { Collector, Dispatch, Kind, Limits, Queue, Range, Request, RequestId }
 
-const width = 48
+import ./helpers { tick }
 
-fn tick(n: Int) -> MonotonicTime { MonotonicTime.distant_past() + 1h + 1ms * n }
+const width = 48
 
 fn must_follow(a: Request, b: Request) -> Bool {
   b.id < a.id
