@@ -150,24 +150,6 @@ test "an expired request that waits for the store doesn't hold up the others" {
   expect describe(program.serve(now: 2)) == ["read 50..54 for [1]", "read 20..21 for [3]"]
 }
 
-test "a stream just ahead of the sweep can't starve a distant request, even with backdated times" {
-  var program = Program {}
-  program.submit(:read, 100_000, 100_001, expires: 10)
-
-  stream_expires = each(1000, 0)
-  var served_at: Int? = none
-  for now in 0..20 {
-    program.submit(:write, now * 10, now * 10 + 1, stream_expires)
-    dispatch = try program.queue.dispatch(tick(now))
-    if dispatch.kind == :read { served_at = now }
-    program.queue.finish(dispatch)
-  }
-
-  // The backdated write that arrives at 10 is found to have expired at the same time, and is
-  // earlier.
-  expect served_at == if stream_expires == 0 { 11 } else { 10 }
-}
-
 test "sweep_after_jump keeps some sweeping when everything has expired" {
   var program = Program { queue: Queue(limits, sweep_after_jump: 2) }
   for expires, start in [40, 10, 60, 20, 50, 30] {

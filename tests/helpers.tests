@@ -1,5 +1,5 @@
 // What the tests share: a clock, a program that owns a queue, and ways to write down what it sends.
-import sweepqueue { Collector, Dispatch, Kind, Limits, Queue, Range }
+import sweepqueue { Collector, Dispatch, Kind, Limits, Queue, Range, RequestId }
 
 pub const limits = Limits { max_size: 16, max_gap: 2 }
 
@@ -46,4 +46,20 @@ pub fn ranges_of(sent: [Dispatch]) -> Text { sent.map(dispatch => "{dispatch.ran
 // As in "read 0..16, write 16..20".
 pub fn jobs_of(sent: [Dispatch]) -> Text {
   sent.map(dispatch => "{dispatch.kind} {dispatch.range}").join(", ")
+}
+
+// As in "0: 0..16, 1: 2..16".
+pub fn map_of(dispatch: Dispatch) -> Text {
+  dispatch.parts.map(part => "{part.id}: {part.range}").join(", ")
+}
+
+// The items that a store would hold for these positions, each of which is different.
+pub fn items(start: Int, end: Int, unit: Int = 1) -> List<Int> {
+  List.filled_by((end - start) * unit, i => start * unit + i)
+}
+
+pub fn payloads_of(payloads: [List<Int>]) -> Map<RequestId, List<Int>> {
+  var by_id = Map<RequestId, List<Int>>()
+  for id, payload in payloads { by_id[RequestId(id)] = payload }
+  by_id
 }

@@ -3,7 +3,7 @@
 import random
 import sweepqueue { Collector, Dispatch, Kind, Limits, Queue, Range, Request, RequestId }
 
-import ./helpers { tick }
+import ./helpers { Program, tick }
 
 const width = 48
 
@@ -30,6 +30,50 @@ fn submit_any(edit queue: Queue, edit rng: random.Rng, expires: Int) -> Request 
   (kind, start) = (Kind.all[rng.below(2)], rng.below(width))
   range = Range(start, start + 1 + rng.below(6))
   Request { id: queue.submit(kind, range, tick(expires)), kind, range }
+}
+
+test "a stream just ahead of the sweep can't starve a distant request, even with backdated times" {
+  var program = Program {}
+  program.submit(:read, 100_000, 100_001, expires: 10)
+
+  stream_expires = each(1000, 0)
+  var served_at: Int? = none
+  for now in 0..20 {
+    program.submit(:write, now * 10, now * 10 + 1, stream_expires)
+    dispatch = try program.queue.dispatch(tick(now))
+    if dispatch.kind == :read { served_at = now }
+    program.queue.finish(dispatch)
+  }
+
+  // The backdated write that arrives at 10 is found to have expired at the same time, and is
+  // earlier.
+  expect served_at == if stream_expires == 0 { 11 } else { 10 }
+}
+
+test "once a request expires, no later arrival is served ahead of it on its own account" (
+  seed: u32,
+) {
+  var rng = random.new(seed)
+  var queue = Queue(Limits { max_size: 8, max_gap: 1 }, reads_first: each(false, true))
+  var now = tick(0)
+  for _ in 0..20 {
+    start = rng.below(width)
+    _ = queue.submit(Kind.all[rng.below(2)], Range(start, start + 4), now + 1h)
+  }
+
+  victim = queue.submit(Kind.all[rng.below(2)], Range(20, 28), now + 1ms)
+  loop {
+    now += 1ms
+    dispatch = try queue.dispatch(now)
+    if has_part(dispatch, victim) { break }
+    expect dispatch.parts.any(part => part.id < victim)
+    queue.finish(dispatch)
+
+    for _ in 0..3 {
+      start = rng.below(width)
+      _ = queue.submit(Kind.all[rng.below(2)], Range(start, start + 4), now - 1h)
+    }
+  }
 }
 
 test "later arrivals pass an expired request at most sweep_after_jump times in a row" (seed: u32) {

@@ -240,29 +240,3 @@ test "every caller is answered once, with what it would have got without the que
 
   expect world.collector.is_empty() and world.callers.is_empty() and world.store == world.unqueued
 }
-
-test "once a request expires, no later arrival is served ahead of it on its own account" (
-  seed: u32,
-) {
-  var rng = random.new(seed)
-  var queue = Queue(Limits { max_size: 8, max_gap: 1 }, reads_first: each(false, true))
-  var now = MonotonicTime.distant_past()
-  for _ in 0..20 {
-    start = rng.below(width)
-    _ = queue.submit(Kind.all[rng.below(2)], Range(start, start + 4), now + 1h)
-  }
-
-  victim = queue.submit(Kind.all[rng.below(2)], Range(20, 28), now + 1ms)
-  loop {
-    now += 1ms
-    dispatch = try queue.dispatch(now)
-    if dispatch.parts.any(part => part.id == victim) { break }
-    expect dispatch.parts.any(part => part.id < victim)
-    queue.finish(dispatch)
-
-    for _ in 0..3 {
-      start = rng.below(width)
-      _ = queue.submit(Kind.all[rng.below(2)], Range(start, start + 4), now - 1h)
-    }
-  }
-}
