@@ -65,6 +65,35 @@ test "a failed piece doesn't stop the others, and failures that touch are joined
   expect program.read(rest[1]) == ["0: 0..40 failed at [14..18, 30..31]"]
 }
 
+test "a failed range may reach past a piece's dispatch, but has to touch it" {
+  var program = Program {}
+  program.submit_large(:write, 0, 40)
+  sent = program.send()
+  expect ranges_of(sent) == "0..16 16..32 32..40"
+
+  failed = Range(14, 18)
+  for dispatch in sent[..2] {
+    expect program.collector.divide(dispatch, [failed]).is_empty()
+  }
+
+  expect program.collector.divide(sent[2], [failed]) fails Mismatch.failure_elsewhere(Range {
+    start: 14,
+    end: 18,
+  })
+
+  expect describe(program.collector.divide(sent[2])) == ["0: 0..40 failed at [14..18]"]
+}
+
+test "the largest positions don't overflow" {
+  top = Int.max_value()
+  var program = Program {}
+  program.submit_large(:read, top - 20, top)
+  sent = program.send()
+  expect ranges_of(sent) == "{top - 20}..{top - 15} {top - 15}..{top}"
+  expect program.read(sent[1]).is_empty()
+  expect program.read(sent[0]) == ["0: done {top - 20}..{top} with 20"]
+}
+
 test "a second answer for a piece is refused, and so is data in another unit" {
   var program = Program {}
   program.submit_large(:read, 0, 20)
@@ -78,6 +107,17 @@ test "a second answer for a piece is refused, and so is data in another unit" {
   for dispatch in sent {
     expect program.read(dispatch) fails BadAnswer.not_awaited(RequestId(0))
   }
+}
+
+test "a piece that fails still settles its request's unit" {
+  var program = Program {}
+  program.submit_large(:read, 0, 20)
+  sent = program.send()
+  expect ranges_of(sent) == "0..16 16..20"
+  expect program.read(sent[0], [Range(3, 4)], unit: 2).is_empty()
+  expect program.read(sent[1], unit: 1) fails BadAnswer.different_unit(RequestId(0))
+  expect program.read(sent[1], unit: 2) == ["0: 0..20 failed at [3..4]"]
+  expect program.collector.is_empty()
 }
 
 test "a refusal changes nothing for the others in the dispatch" {

@@ -3,7 +3,7 @@ import sweepqueue {
   Limits, Mismatch, NotInFlight, Part, Queue, Range, RequestId, TooLarge, TooManyPieces,
 }
 
-import ./helpers { Program, items, map_of, payloads_of, ranges_of, tick }
+import ./helpers { Program, items, jobs_of, map_of, payloads_of, ranges_of, tick }
 
 test "all of a large request's pieces may be in flight, and it counts once until they've finished" {
   var program = Program {}
@@ -88,6 +88,22 @@ test "an expired request hurries every piece of one that it must follow" {
   }
 
   expect ranges_of(program.send()) == "138..140"
+}
+
+test "a request that expires later waits for all of a large write that an expired read hurries" {
+  var program = Program {}
+  program.submit_large(:write, 0, 64)
+  program.submit(:read, 2, 4, expires: 1)
+  program.submit(:read, 100, 102, expires: 2)
+  expect jobs_of(program.serve(now: 2))
+    == "write 0..16, write 16..32, write 32..48, write 48..64, read 2..4, read 100..102"
+}
+
+test "and for all of a large request that has expired itself" {
+  var program = Program {}
+  program.submit_large(:write, 100, 140, expires: 1)
+  program.submit(:read, 0, 2, expires: 2)
+  expect ranges_of(program.serve(now: 2)) == "100..112 112..128 128..140 0..2"
 }
 
 test "a large request that expires sends its lowest waiting piece first, wherever the sweep is" {

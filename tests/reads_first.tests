@@ -64,6 +64,18 @@ test "the sweeps after a jump put reads first" {
     == "write 100..102, read 0..2, read 20..22, write 120..122, read 40..42, write 110..112"
 }
 
+test "so a burst of expired writes goes later than it would without the option" {
+  (reads_first, starts) =
+    each((true, [100, 0, 20, 120, 40, 60, 140]), (false, [100, 120, 140, 0, 20, 40, 60]))
+  var program = Program { queue: Queue(limits, sweep_after_jump: 2, reads_first: reads_first) }
+  for (start, expires) in [(100, 1), (120, 2), (140, 3)] {
+    program.submit(:write, start, start + 2, expires)
+  }
+
+  for start in [0, 20, 40, 60] { program.submit(:read, start, start + 2) }
+  expect program.serve(now: 3).map(dispatch => dispatch.range.start) == starts
+}
+
 test "a large read goes before a large write's remaining pieces" {
   var program = with_reads_first()
   program.submit_large(:write, 0, 40)

@@ -1,7 +1,7 @@
 // Examples of what a sweep has passed once a dispatch has gone, and of when it starts afresh.
 import sweepqueue { Kind, Limits, Queue }
 
-import ./helpers { Program, jobs_of, limits }
+import ./helpers { Program, jobs_of, limits, ranges_of }
 
 test "a range that fills up again doesn't keep the sweep from a distant request" {
   kind = each(Kind.all)
@@ -91,4 +91,27 @@ test "with reads first, a read inside a write's dispatch doesn't bring that rang
   program.submit(:write, 8, 12)
   program.submit(:read, 4, 6)
   expect jobs_of(program.serve()) == "read 4..6, write 40..42, write 8..12"
+}
+
+test "the sweep keeps its place while the queue is empty" {
+  var program = Program {}
+  for start in [0, 6] { program.submit(:read, start, start + 4) }
+  expect ranges_of(program.serve()) == "0..10"
+  expect program.queue.is_empty() and program.send().is_empty()
+
+  program.submit(:read, 2, 3)
+  program.submit(:write, 4, 5)
+  program.submit(:read, 40, 42)
+  expect ranges_of(program.serve()) == "4..5 40..42 2..3"
+}
+
+test "the sweeps after a jump are still to be made once the queue has been empty" {
+  var program = Program { queue: Queue(limits, sweep_after_jump: 2) }
+  program.submit(:read, 50, 52, expires: 0)
+  expect ranges_of(program.serve()) == "50..52"
+  expect program.queue.is_empty() and program.send().is_empty()
+
+  for start in [60, 70, 80] { program.submit(:read, start, start + 2) }
+  program.submit(:read, 0, 2, expires: 0)
+  expect ranges_of(program.serve()) == "60..62 70..72 0..2 80..82"
 }
