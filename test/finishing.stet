@@ -3,6 +3,8 @@
 import random
 import sweepqueue { Dispatch, Limits, Queue, Range }
 
+import ./timing { is_quick }
+
 const now = MonotonicTime.distant_past() + 2h
 
 // A header is rewritten and records are written, and then each read covers the header and one more
@@ -31,15 +33,13 @@ fn time_in_batches(is_reversed: Bool) -> Duration {
   Clock.monotonic() - start
 }
 
-// It gets a second try, in case the machine was busy for a moment.
-fn is_quick_in_reverse() -> Bool {
-  for _ in 0..2 {
-    (forward, backward) = (time_in_batches(is_reversed: false), time_in_batches(is_reversed: true))
-    Console.print("first to last: {forward.ms()} ms, last to first: {backward.ms()} ms")
-    if backward <= forward * 4 { return true }
-  }
-
-  false
+fn keeps_up_in_reverse() -> Bool {
+  is_quick(
+    "last to first",
+    max_slowdown: 4,
+    time_usual: () => time_in_batches(is_reversed: false),
+    time_job: _ => time_in_batches(is_reversed: true),
+  )
 }
 
 const run_size = 15_000
@@ -129,29 +129,25 @@ fn time_to_serve(backlog: Backlog, limit: Duration) -> Duration? {
   Clock.monotonic() - start
 }
 
-// It's timed against the same backlog with nothing expired, and gets a second try too.
-fn is_quick(backlog: Backlog) -> Bool {
-  for _ in 0..2 {
-    usual = time_to_serve(Backlog { ..backlog, expiry: :never_reached }, 10m)
-      else panic("even with nothing expired, {backlog} took minutes")
-    if time_to_serve(backlog, usual * max_slowdown) is some(time) {
-      Console.print("{backlog}: {time.ms()} ms, and {usual.ms()} ms with nothing expired")
-      return true
-    }
-  }
-
-  Console.print("{backlog}: over {max_slowdown} times slower than with nothing expired")
-  false
+// It's timed against the same backlog with nothing expired.
+fn keeps_up(backlog: Backlog) -> Bool {
+  unexpired = Backlog { ..backlog, expiry: :never_reached }
+  is_quick(
+    "{backlog}",
+    max_slowdown,
+    time_usual: () => time_to_serve(unexpired, 10m) else panic("even {unexpired} took minutes"),
+    time_job: limit => time_to_serve(backlog, limit),
+  )
 }
 
 fn main() -> u8 {
-  var slow = Int(not is_quick_in_reverse())
+  var slow = Int(not keeps_up_in_reverse())
   for run in Run.all {
     for expiry in [Expiry.narrowest_first, :widest_first, :shuffled] {
       for store in Store.all {
         // A store that's given one at a time only frees reads out of turn if the queue sweeps on.
         sweep_after_jump = if store == :one_at_a_time { 16 } else { 0 }
-        if not is_quick(Backlog { run, expiry, store, sweep_after_jump }) { slow += 1 }
+        if not keeps_up(Backlog { run, expiry, store, sweep_after_jump }) { slow += 1 }
       }
     }
   }

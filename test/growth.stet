@@ -1,10 +1,9 @@
 // Checks that a request costs about the same, whatever else is in a large backlog. Its argument is
 // how many backlogs to draw at random.
-//
-// Each backlog is timed against a plain one of the same size, so the machine's speed doesn't
-// matter.
 import random
 import sweepqueue { Dispatch, Kind, Limits, Queue, Range }
+
+import ./timing { is_quick }
 
 // Positions are bytes, and the store takes a mebibyte at a time.
 const max_size = 1 << 20
@@ -99,16 +98,15 @@ fn time_to_serve(backlog: Backlog, limit: Duration) -> Duration? {
   Clock.monotonic() - start
 }
 
-// A backlog gets a second try, in case the machine was busy for a moment.
-fn is_quick(backlog: Backlog) -> Bool {
+// It's timed against a plain backlog of the same size.
+fn keeps_up(backlog: Backlog) -> Bool {
   plain = Backlog { bursts: backlog.bursts.map(_ => writes(:far_apart)), expiry: :never_reached }
-  for _ in 0..2 {
-    usual = time_to_serve(plain, 10m) else panic("even a plain backlog took minutes")
-    if time_to_serve(backlog, usual * max_slowdown) is not none { return true }
-  }
-
-  Console.print("over {max_slowdown} times slower than usual: {backlog}")
-  false
+  is_quick(
+    "{backlog}",
+    max_slowdown,
+    time_usual: () => time_to_serve(plain, 10m) else panic("even a plain backlog took minutes"),
+    time_job: limit => time_to_serve(backlog, limit),
+  )
 }
 
 fn known_hard_cases() -> List<Backlog> {
@@ -144,7 +142,7 @@ fn main() -> u8 {
   count = if Env.args() is [arg] { arg.to_int() else panic("expected a count") } else { 40 }
   var rng = random.new(1), slow = 0
   for backlog in known_hard_cases() + List.filled_by(count, _ => draw(edit rng)) {
-    if not is_quick(backlog) { slow += 1 }
+    if not keeps_up(backlog) { slow += 1 }
   }
 
   if slow == 0 { 0 } else { 1 }

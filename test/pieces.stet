@@ -2,6 +2,8 @@
 // ordinary requests do, and prints both times.
 import sweepqueue { Collector, Dispatch, Kind, Limits, Queue, Range, RequestId }
 
+import ./timing { is_quick }
+
 const max_size = 16
 const count = 65_536
 
@@ -70,23 +72,20 @@ fn time_to_serve(kind: Kind, shape: Shape, size: Int) -> Duration {
   Clock.monotonic() - start
 }
 
-// It gets a second try, in case the machine was busy for a moment.
-fn is_quick(kind: Kind, shape: Shape) -> Bool {
-  for _ in 0..2 {
-    ordinary = time_to_serve(kind, shape, max_size)
-    large = time_to_serve(kind, shape, count * max_size)
-    Console.print("{kind}, {shape}: {large.ms()} ms in pieces, {ordinary.ms()} ms as requests")
-    if large <= ordinary * max_slowdown { return true }
-  }
-
-  false
+fn keeps_up(kind: Kind, shape: Shape) -> Bool {
+  is_quick(
+    "{kind} in pieces, {shape}",
+    max_slowdown,
+    time_usual: () => time_to_serve(kind, shape, max_size),
+    time_job: _ => time_to_serve(kind, shape, count * max_size),
+  )
 }
 
 fn main() -> u8 {
   var slow = 0
   for kind in Kind.all {
     for shape in Shape.all {
-      if not is_quick(kind, shape) { slow += 1 }
+      if not keeps_up(kind, shape) { slow += 1 }
     }
   }
 
