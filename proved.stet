@@ -1,7 +1,8 @@
 // What's proved about the package as its users call it.
 import ./sweepqueue {
-  Collector, Count, Dispatch, Kind, PrefixReadReply, Queue, ReadReply, Range, Request, RequestId,
-  Unit, WholeReply, only_earlier_dispatches_hold, pieces_make_up_requests, sweeps_in_order,
+  Collector, Count, Dispatch, Kind, Piece, PrefixReadReply, Queue, ReadReply, Range, Request,
+  RequestId, Unit, WholeReply, only_earlier_dispatches_hold, pieces_make_up_requests,
+  sweeps_in_order,
 }
 
 pub type Call =
@@ -84,7 +85,7 @@ fn make(edit queue: Queue, call: Call) {
     }
     :dispatch(now) => if queue.dispatch(now) is some(sent) {
       prove every part in sent.parts { sends_piece_of(part.id, old queue, queue) } by {
-        prove sent.carries(Request { id: part.id, kind: sent.kind, range: part.range })
+        prove sent.carries(Piece { id: part.id, kind: sent.kind, range: part.range })
       }
     }
     :finish(dispatch) => queue.finish(dispatch) catch _ {}
@@ -103,9 +104,9 @@ spec fn is_step(before: Queue, after: Queue, call: Call) -> Bool {
             and sends_piece_of(r.id, before, after))
       }
     })
-    and (every r: Request {
-      if r.id < before.next_id() and after.piece_stage_of(r) == :waiting {
-        before.piece_stage_of(r) == :waiting
+    and (every piece: Piece {
+      if piece.id < before.next_id() and after.piece_stage_of(piece) == :waiting {
+        before.piece_stage_of(piece) == :waiting
       }
     })
     and if call is :dispatch(_) {
@@ -122,14 +123,18 @@ spec fn is_step(before: Queue, after: Queue, call: Call) -> Bool {
 }
 
 spec fn serves_before(later: RequestId, before: Queue, after: Queue) -> Bool {
-  any r: Request {
-    r.id < later and before.piece_stage_of(r) == :waiting and after.piece_stage_of(r) != :waiting
+  any piece: Piece {
+    piece.id < later
+      and before.piece_stage_of(piece) == :waiting
+      and after.piece_stage_of(piece) != :waiting
   }
 }
 
 spec fn sends_piece_of(id: RequestId, before: Queue, after: Queue) -> Bool {
-  any r: Request {
-    r.id == id and before.piece_stage_of(r) == :waiting and after.piece_stage_of(r) != :waiting
+  any piece: Piece {
+    piece.id == id
+      and before.piece_stage_of(piece) == :waiting
+      and after.piece_stage_of(piece) != :waiting
   }
 }
 
@@ -138,7 +143,7 @@ proof fn comes_closer(
   after: Queue,
   call: Call,
   request: Request,
-  backlog: [Request],
+  backlog: [Piece],
   later: RequestId,
 ) {
   require is_step(before, after, call) and is_backlog(backlog, later, before)
@@ -152,14 +157,14 @@ proof fn comes_closer(
   }
 }
 
-proof fn fewer_wait(before: Queue, after: Queue, backlog: [Request]) {
-  require every r in backlog {
-    if after.piece_stage_of(r) == :waiting { before.piece_stage_of(r) == :waiting }
+proof fn fewer_wait(before: Queue, after: Queue, backlog: [Piece]) {
+  require every piece in backlog {
+    if after.piece_stage_of(piece) == :waiting { before.piece_stage_of(piece) == :waiting }
   }
 
   claim count_waiting(after, backlog) <= count_waiting(before, backlog)
-  claim every r in backlog {
-    if before.piece_stage_of(r) == :waiting and after.piece_stage_of(r) != :waiting {
+  claim every piece in backlog {
+    if before.piece_stage_of(piece) == :waiting and after.piece_stage_of(piece) != :waiting {
       count_waiting(after, backlog) < count_waiting(before, backlog)
     }
   }
@@ -172,14 +177,16 @@ spec fn is_turn(queue: Queue, request: Request, call: Call) -> Bool {
 }
 
 // The list has every waiting piece that came before the id `later`, and never will have another.
-spec fn is_backlog(backlog: [Request], later: RequestId, queue: Queue) -> Bool {
-  later <= queue.next_id() and (every r in backlog { r.id < later }) and every r: Request {
-    if r.id < later and queue.piece_stage_of(r) == :waiting { backlog.has(r) }
-  }
+spec fn is_backlog(backlog: [Piece], later: RequestId, queue: Queue) -> Bool {
+  later <= queue.next_id()
+    and (every piece in backlog { piece.id < later })
+    and every piece: Piece {
+      if piece.id < later and queue.piece_stage_of(piece) == :waiting { backlog.has(piece) }
+    }
 }
 
 // At worst, each piece of the backlog takes a jump, and each jump has to wait for its sweeps.
-spec fn turns_left(queue: Queue, request: Request, backlog: [Request]) -> Int {
+spec fn turns_left(queue: Queue, request: Request, backlog: [Piece]) -> Int {
   (queue.sweep_after_jump + 1) * (count_waiting(queue, backlog) - 1)
     + sweeps_left(queue, request)
     + 1
@@ -192,8 +199,8 @@ spec fn sweeps_left(queue: Queue, request: Request) -> Int {
   if queue.waits_for_store(request) { queue.sweep_after_jump } else { queue.sweeps_owed() }
 }
 
-spec fn count_waiting(queue: Queue, backlog: [Request]) -> Int {
-  backlog.count(r => queue.piece_stage_of(r) == :waiting)
+spec fn count_waiting(queue: Queue, backlog: [Piece]) -> Int {
+  backlog.count(piece => queue.piece_stage_of(piece) == :waiting)
 }
 
 // A sweep neither goes back nor skips.
@@ -202,19 +209,19 @@ spec fn count_waiting(queue: Queue, backlog: [Request]) -> Int {
 // let reads go first. If that piece was ahead of the sweep, the dispatch is for something ahead
 // too, and brings back nothing that was passed. If it was ahead, or the sweep begins again, it
 // either goes in the dispatch or is left ahead.
-pub fn sweep_moves_on(edit queue: Queue, now: MonotonicTime, piece: Request) -> ProofOnly<Bool> {
+pub fn sweep_moves_on(edit queue: Queue, now: MonotonicTime, piece: Piece) -> ProofOnly<Bool> {
   claim result
 
   spec before = queue
   dispatch = queue.dispatch(now) else return proof_only(true)
-  spec may_be_jump = any seed: Request { dispatch.carries(seed) and before.may_jump_to(seed, now) }
+  spec may_be_jump = any seed: Piece { dispatch.carries(seed) and before.may_jump_to(seed, now) }
   spec gives_way = before.reads_first and piece.kind == :write and dispatch.kind == :read
   spec has_turn = before.is_free_piece(piece) and not may_be_jump and not gives_way
-  spec moves_on = any seed: Request {
+  spec moves_on = any seed: Piece {
     dispatch.carries(seed) and has_moved_on(before, queue, dispatch, seed, piece)
   }
 
-  prove every seed: Request {
+  prove every seed: Piece {
     if has_turn
         and dispatch.carries(seed)
         and before.sweeps_to(seed)
@@ -232,12 +239,12 @@ spec fn has_moved_on(
   before: Queue,
   after: Queue,
   dispatch: Dispatch,
-  seed: Request,
-  piece: Request,
+  seed: Piece,
+  piece: Piece,
 ) -> Bool {
   (if not before.has_passed(piece) {
-    not before.has_passed(seed) and every r: Request {
-      if before.has_passed(r) { after.has_passed(r) }
+    not before.has_passed(seed) and every other: Piece {
+      if before.has_passed(other) { after.has_passed(other) }
     }
   })
     and if not before.has_passed(piece) or before.has_passed(seed) {
@@ -378,8 +385,8 @@ pub fn collected_retries_keep_their_place(
   replies = collector.divide_prefix(dispatch, count) catch _ { return proof_only(true) }
   spec are_held = every reply in replies {
     if reply.outcome is :retry(job) {
-      job.is_retry and job.range.size() <= queue.limits.max_size and every r: Request {
-        if job.carries(r) { queue.piece_stage_of(r) == :in_flight }
+      job.is_retry and job.range.size() <= queue.limits.max_size and every piece: Piece {
+        if job.carries(piece) { queue.piece_stage_of(piece) == :in_flight }
       }
     }
   }

@@ -28,6 +28,7 @@ pub type InvalidRange = range.InvalidRange
 pub type Kind = request.Kind
 pub type RequestId = request.RequestId
 pub type Request = request.Request
+pub type Piece = request.Piece
 
 pub type Limits = merging.Limits
 pub type MaxSize = merging.MaxSize
@@ -89,18 +90,18 @@ pub type Queue {
   // How many more dispatches have to follow the sweep before the next jump.
   sweep_owed: Size = 0,
 }
-  claim has_ready_pieces(@sweep, @ledger, @pieces) and are_in_step(@ledger, @pieces)
+  claim has_ready_pieces(@sweep, @ledger, @pieces) and stages_follow_pieces(@ledger, @pieces)
   claim every id: RequestId {
-    if @pieces.whole_at(id) is some(whole) { whole.range.size() > @limits.max_size }
+    if @pieces.request_if_cut(id) is some(whole) { whole.range.size() > @limits.max_size }
   }
   claim every r: Request {
     if @ledger.state_of(r) is not none {
       r.range.size() <= @limits.max_size or @pieces.is_cut(r.id)
     }
   }
-  claim every r: Request {
-    if @pieces.stage_of(r) is not none {
-      is_piece_of(r.range, @pieces.whole_of(r).range, @limits.max_size)
+  claim every piece: Piece {
+    if @pieces.stage_of(piece) is not none {
+      is_piece_of(piece.range, @pieces.whole_of(piece).range, @limits.max_size)
     }
   }
   claim @deadlines.tracks(@ledger) and @deadlines.passes_all_on(@ledger)
@@ -117,7 +118,7 @@ pub type Queue {
 pub fn Queue.new(limits: Limits, sweep_after_jump: Size = 0, reads_first: Bool = false) -> Queue {
   claim result.limits == limits and every r: Request { result.stage_of(r) is none }
   claim result.size() == 0 and result.sweep_after_jump == sweep_after_jump
-  claim result.reads_first == reads_first and every r: Request { not result.has_passed(r) }
+  claim result.reads_first == reads_first and every piece: Piece { not result.has_passed(piece) }
 
   Queue {
     limits,
@@ -254,16 +255,20 @@ pub fn Queue.submit_large<T: Owned + Copy>(
 
 fn add_to_sweep(whole: Request, pieces: Pieces, edit sweep: Sweep) {
   proved require pieces.whole_of(whole) == whole
-  claim every r: Request {
-    sweep.has(r) == ((old sweep).has(r) or (pieces.whole_of(r) == whole and pieces.is_unsent(r)))
+  claim every piece: Piece {
+    sweep.has(piece)
+      == ((old sweep).has(piece)
+        or (pieces.whole_of(piece) == whole and pieces.waits_with_whole(piece)))
   }
 
-  if pieces.whole_range(whole.id) is none {
+  if pieces.range_if_cut(whole.id) is none {
     sweep.add(whole)
   } else {
     waiting = pieces.waiting_of(whole)
     for at, piece in waiting {
-      invariant every r: Request { sweep.has(r) == ((old sweep).has(r) or waiting[..at].has(r)) }
+      invariant every piece: Piece {
+        sweep.has(piece) == ((old sweep).has(piece) or waiting[..at].has(piece))
+      }
 
       sweep.add(piece)
     }
@@ -308,11 +313,11 @@ pub fn Queue.dispatch(edit self, now: MonotonicTime) -> Dispatch? {
   // Neighbors are merged. A request that could have gone too is only left behind if a nearer one of
   // its kind, which was also free to go, couldn't join.
   claim if result is some(dispatch) {
-    every r: Request {
-      if @is_left_by(dispatch, r) and could_join(r, dispatch.range, @limits) {
-        any nearer: Request {
+    every piece: Piece {
+      if @is_left_by(dispatch, piece) and could_join(piece, dispatch.range, @limits) {
+        any nearer: Piece {
           @is_left_by(dispatch, nearer)
-            and nearer.lies_between(r, dispatch.first())
+            and nearer.lies_between(piece, dispatch.first())
             and not could_join(nearer, dispatch.range, @limits)
         }
       }
@@ -321,8 +326,8 @@ pub fn Queue.dispatch(edit self, now: MonotonicTime) -> Dispatch? {
 
   // And none is skipped over.
   claim if result is some(dispatch) {
-    every r: Request {
-      not (@is_left_by(dispatch, r) and r.lies_between(dispatch.first(), dispatch.last()))
+    every piece: Piece {
+      not (@is_left_by(dispatch, piece) and piece.lies_between(dispatch.first(), dispatch.last()))
     }
   }
 
@@ -346,18 +351,18 @@ pub fn Queue.dispatch(edit self, now: MonotonicTime) -> Dispatch? {
   }
 
   // Exactly the pieces in the dispatch go from waiting to being in flight.
-  claim every r: Request {
-    if result is some(dispatch) and dispatch.carries(r) {
-      (old self).piece_stage_of(r) == :waiting and @piece_stage_of(r) == :in_flight
+  claim every piece: Piece {
+    if result is some(dispatch) and dispatch.carries(piece) {
+      (old self).piece_stage_of(piece) == :waiting and @piece_stage_of(piece) == :in_flight
     } else {
-      @piece_stage_of(r) == (old self).piece_stage_of(r)
+      @piece_stage_of(piece) == (old self).piece_stage_of(piece)
     }
   }
 
   // Those pieces were free, and any other that was still is.
   claim if result is some(dispatch) {
-    every r: Request {
-      (old self).is_free_piece(r) == (dispatch.carries(r) or @is_free_piece(r))
+    every piece: Piece {
+      (old self).is_free_piece(piece) == (dispatch.carries(piece) or @is_free_piece(piece))
     }
   }
 
@@ -397,7 +402,7 @@ pub fn Queue.dispatch(edit self, now: MonotonicTime) -> Dispatch? {
   // Unless the queue jumps, it serves what the sweep comes to next. A jump starts the sweep afresh,
   // and so does coming to a piece that it had passed.
   claim if result is some(dispatch) {
-    any piece: Request {
+    any piece: Piece {
       dispatch.carries(piece)
         and (((old self).sweeps_to(piece)
             and @has_swept(dispatch, piece, (old self).has_passed(piece), old self))
@@ -411,7 +416,7 @@ pub fn Queue.dispatch(edit self, now: MonotonicTime) -> Dispatch? {
   claim every r: Request {
     if @reads_first and r.kind == :read and (old self).is_free(r) {
       result is some(dispatch)
-        and (dispatch.kind == :read or any piece: Request {
+        and (dispatch.kind == :read or any piece: Piece {
           dispatch.carries(piece) and (old self).may_jump_to(piece, now)
         })
     }
@@ -429,12 +434,12 @@ pub fn Queue.dispatch(edit self, now: MonotonicTime) -> Dispatch? {
 
   proof ready_pieces_fit(self)
   batch = @sweep.take_batch(seed, @limits, is_jump)
-  prove every r in batch.requests.items() { ready.is_free_piece(r) }
+  prove every piece in batch.pieces.items() { ready.is_free_piece(piece) }
   dispatch = batch.to_dispatch(@pieces)
 
   // The ledger only calls a request ready once it has nothing left to follow.
   prove every part in dispatch.parts {
-    (old self).is_free_piece(Request { id: part.id, kind: dispatch.kind, range: part.range })
+    (old self).is_free_piece(Piece { id: part.id, kind: dispatch.kind, range: part.range })
       and (old self).is_free(Request {
         id: part.id,
         kind: dispatch.kind,
@@ -458,21 +463,26 @@ pub fn Queue.dispatch(edit self, now: MonotonicTime) -> Dispatch? {
 // until its last piece goes.
 fn start(dispatch: Dispatch, edit ledger: Ledger, edit pieces: Pieces, edit deadlines: Deadlines) {
   proved require deadlines.tracks(ledger) and deadlines.passes_all_on(ledger)
-  proved require are_in_step(ledger, pieces) and every r: Request {
-    if dispatch.carries(r) { is_ready(r, ledger, pieces) }
+  proved require stages_follow_pieces(ledger, pieces) and every piece: Piece {
+    if dispatch.carries(piece) { is_ready(piece, ledger, pieces) }
   }
 
   claim deadlines.tracks(ledger) and deadlines.passes_all_on(ledger)
   claim ledger.size() == (old ledger).size() and deadlines.sets_none_back(old deadlines)
-  claim are_in_step(ledger, pieces)
-    and every id: RequestId { pieces.whole_at(id) == (old pieces).whole_at(id) }
-  claim every r: Request {
-    piece_stage_in(ledger, pieces, r)
-      == if dispatch.carries(r) { :in_flight } else { piece_stage_in(old ledger, old pieces, r) }
+  claim stages_follow_pieces(ledger, pieces)
+    and every id: RequestId { pieces.request_if_cut(id) == (old pieces).request_if_cut(id) }
+  claim every piece: Piece {
+    piece_stage_in(ledger, pieces, piece)
+      == if dispatch.carries(piece) {
+        :in_flight
+      } else {
+        piece_stage_in(old ledger, old pieces, piece)
+      }
   }
 
-  claim every r: Request {
-    is_ready(r, ledger, pieces) == (is_ready(r, old ledger, old pieces) and not dispatch.carries(r))
+  claim every piece: Piece {
+    is_ready(piece, ledger, pieces)
+      == (is_ready(piece, old ledger, old pieces) and not dispatch.carries(piece))
   }
 
   claim every r: Request {
@@ -485,25 +495,25 @@ fn start(dispatch: Dispatch, edit ledger: Ledger, edit pieces: Pieces, edit dead
 
   claim never panics
 
-  members = pieces.start(dispatch.requests())
-  prove every whole in members {
+  wholes = pieces.start(dispatch.requests())
+  prove every whole in wholes {
     ledger.state_of(whole) == :ready and dispatch.serves(whole.id)
   }
 
-  for at, member in members {
+  for at, whole in wholes {
     invariant deadlines.tracks(ledger) and deadlines.passes_all_on(ledger)
     invariant deadlines.sets_none_back(old deadlines)
     invariant every r: Request {
-      ledger.state_of(r) == if members[..at].has(r) { :in_flight } else { (old ledger).state_of(r) }
+      ledger.state_of(r) == if wholes[..at].has(r) { :in_flight } else { (old ledger).state_of(r) }
     }
 
-    ledger.start(member)
-    deadlines.remove(member.id)
+    ledger.start(whole)
+    deadlines.remove(whole.id)
   }
 }
 
 // Returns the piece that the next dispatch is built around, and whether the queue jumps to it.
-fn Queue.choose_seed(edit self) -> (Request, Bool)? {
+fn Queue.choose_seed(edit self) -> (Piece, Bool)? {
   claim identical(self, Queue { ..old self, sweep_owed: @sweep_owed })
   claim if result is some((seed, is_jump)) {
     @is_free_piece(seed)
@@ -561,8 +571,8 @@ fn Queue.choose_seed(edit self) -> (Request, Bool)? {
 pub fn Queue.finish(edit self, dispatch: Dispatch) fails NotInFlight {
   claim @limits == old @limits and @next_id() == (old self).next_id()
   claim succeeds
-    == (not dispatch.is_retry and every r: Request {
-      if dispatch.carries(r) { (old self).piece_stage_of(r) == :in_flight }
+    == (not dispatch.is_retry and every piece: Piece {
+      if dispatch.carries(piece) { (old self).piece_stage_of(piece) == :in_flight }
     })
 
   claim if fails { identical(self, old self) }
@@ -575,8 +585,9 @@ pub fn Queue.finish(edit self, dispatch: Dispatch) fails NotInFlight {
   }
 
   claim if succeeds {
-    every r: Request {
-      @piece_stage_of(r) == if dispatch.carries(r) { none } else { (old self).piece_stage_of(r) }
+    every piece: Piece {
+      @piece_stage_of(piece)
+        == if dispatch.carries(piece) { none } else { (old self).piece_stage_of(piece) }
     }
   }
 
@@ -592,26 +603,26 @@ pub fn Queue.finish(edit self, dispatch: Dispatch) fails NotInFlight {
 
   if dispatch.is_retry { fail NotInFlight {} }
 
-  // Going oldest first means that a follower isn't woken by one member only to block on the next.
-  members = dispatch.requests().sorted_by(member => member.id)
-  if not members.all(member => @is_in_flight(member)) { fail NotInFlight {} }
+  // Going oldest first means that a follower isn't woken by one piece only to block on the next.
+  finished = dispatch.requests().sorted_by(piece => piece.id)
+  if not finished.all(piece => @is_in_flight(piece)) { fail NotInFlight {} }
 
-  prove every r: Request { members.has(r) == dispatch.carries(r) }
-  prove every member in members {
-    if @stage_of(member) is not none { not @pieces.is_cut(member.id) }
+  prove every piece: Piece { finished.has(piece) == dispatch.carries(piece) }
+  prove every piece in finished {
+    if @stage_of(piece) is not none { not @pieces.is_cut(piece.id) }
   } by {
-    pieces_are_not_wholes(self, member)
+    pieces_are_not_wholes(self, piece)
   }
 
-  wholes = @pieces.finish(members)
+  wholes = @pieces.finish(finished)
   prove every whole in wholes {
     @ledger.state_of(whole) == :in_flight and dispatch.serves(whole.id)
   }
 
   release_all(wholes, @pieces, edit @ledger, edit @sweep, edit @deadlines)
-  prove every r: Request {
-    piece_stage_in(@ledger, @pieces, r)
-      == if dispatch.carries(r) { none } else { (old self).piece_stage_of(r) }
+  prove every piece: Piece {
+    piece_stage_in(@ledger, @pieces, piece)
+      == if dispatch.carries(piece) { none } else { (old self).piece_stage_of(piece) }
   }
 
   // The deadlines speak of ids, and the queue's claims speak of requests.
@@ -620,49 +631,50 @@ pub fn Queue.finish(edit self, dispatch: Dispatch) fails NotInFlight {
   }
 }
 
-fn Queue.is_in_flight(self, piece: Request) -> Bool {
+fn Queue.is_in_flight(self, piece: Piece) -> Bool {
   claim result == (@piece_stage_of(piece) == :in_flight)
 
-  @pieces.is_in_flight(piece) else (@ledger.state_of(piece) == :in_flight)
+  if @pieces.range_if_cut(piece.id) is none { return @ledger.state_of(piece) == :in_flight }
+  @pieces.is_in_flight(piece)
 }
 
 // Takes requests out of flight, and wakes those that were blocked on them.
 fn release_all(
-  members: [Request],
+  wholes: [Request],
   pieces: Pieces,
   edit ledger: Ledger,
   edit sweep: Sweep,
   edit deadlines: Deadlines,
 ) {
-  proved require are_distinct(members)
-  proved require every member in members { ledger.state_of(member) == :in_flight }
-  proved require has_ready_pieces(sweep, ledger, pieces) and agree(ledger, pieces)
+  proved require are_distinct(wholes)
+  proved require every whole in wholes { ledger.state_of(whole) == :in_flight }
+  proved require has_ready_pieces(sweep, ledger, pieces) and ids_name_same_requests(ledger, pieces)
   proved require deadlines.tracks(ledger) and deadlines.passes_all_on(ledger)
   claim has_ready_pieces(sweep, ledger, pieces)
   claim deadlines.tracks(ledger) and deadlines.passes_all_on(ledger)
   claim deadlines.sets_none_back(old deadlines)
-  claim ledger.size() == (old ledger).size() - members.size
+  claim ledger.size() == (old ledger).size() - wholes.size
   claim ledger.next_id == (old ledger).next_id
   claim every r: Request {
-    stage_in(ledger, r) == if members.has(r) { none } else { stage_in(old ledger, r) }
+    stage_in(ledger, r) == if wholes.has(r) { none } else { stage_in(old ledger, r) }
   }
 
   claim terminates
   claim never panics except ["deep recursion", sorted.SortedMap.count_one_more]
 
   var woken = List<RequestId>()
-  for at, member in members {
+  for at, whole in wholes {
     invariant every r: Request {
-      stage_in(ledger, r) == if members[..at].has(r) { none } else { stage_in(old ledger, r) }
+      stage_in(ledger, r) == if wholes[..at].has(r) { none } else { stage_in(old ledger, r) }
     }
 
     invariant ledger.size() == (old ledger).size() - at and ledger.next_id == (old ledger).next_id
-    invariant has_ready_pieces(sweep, ledger, pieces) and agree(ledger, pieces)
+    invariant has_ready_pieces(sweep, ledger, pieces) and ids_name_same_requests(ledger, pieces)
     invariant deadlines.tracks(ledger)
     invariant every id: RequestId { deadlines.passes_on(id, ledger) or woken.has(id) }
 
-    woken.append(release(member, pieces, edit ledger, edit sweep).map(follower => follower.id))
-    woken.append(deadlines.drop_shortcuts_to(member.id))
+    woken.append(release(whole, pieces, edit ledger, edit sweep).map(follower => follower.id))
+    woken.append(deadlines.drop_shortcuts_to(whole.id))
   }
 
   deadlines.wake(woken, ledger)
@@ -677,7 +689,7 @@ fn release(
   edit sweep: Sweep,
 ) -> List<Request> {
   proved require ledger.state_of(finished) == :in_flight
-  proved require has_ready_pieces(sweep, ledger, pieces) and agree(ledger, pieces)
+  proved require has_ready_pieces(sweep, ledger, pieces) and ids_name_same_requests(ledger, pieces)
   claim has_ready_pieces(sweep, ledger, pieces)
   claim ledger.size() == (old ledger).size() - 1 and ledger.next_id == (old ledger).next_id
   claim every r: Request {
@@ -699,10 +711,10 @@ fn release(
 
   woken = ledger.finish(finished)
   for at, follower in woken {
-    invariant every r: Request {
-      sweep.has(r)
-        == (is_ready(r, ledger, pieces)
-          and (woken[..at].has(pieces.whole_of(r)) or not woken.has(pieces.whole_of(r))))
+    invariant every piece: Piece {
+      sweep.has(piece)
+        == (is_ready(piece, ledger, pieces)
+          and (woken[..at].has(pieces.whole_of(piece)) or not woken.has(pieces.whole_of(piece))))
     }
 
     if ledger.state_of(follower) == :ready { add_to_sweep(follower, pieces, edit sweep) }
@@ -712,24 +724,24 @@ fn release(
 }
 
 spec fn has_ready_pieces(sweep: Sweep, ledger: Ledger, pieces: Pieces) -> Bool {
-  every r: Request { sweep.has(r) == is_ready(r, ledger, pieces) }
+  every piece: Piece { sweep.has(piece) == is_ready(piece, ledger, pieces) }
 }
 
-spec fn is_ready(piece: Request, ledger: Ledger, pieces: Pieces) -> Bool {
-  ledger.state_of(pieces.whole_of(piece)) == :ready and pieces.is_unsent(piece)
+spec fn is_ready(piece: Piece, ledger: Ledger, pieces: Pieces) -> Bool {
+  ledger.state_of(pieces.whole_of(piece)) == :ready and pieces.waits_with_whole(piece)
 }
 
 // A large request is waiting exactly while one of its pieces is.
-spec fn are_in_step(ledger: Ledger, pieces: Pieces) -> Bool {
+spec fn stages_follow_pieces(ledger: Ledger, pieces: Pieces) -> Bool {
   every id: RequestId {
-    if pieces.whole_at(id) is some(whole) {
+    if pieces.request_if_cut(id) is some(whole) {
       stage_in(ledger, whole) == if pieces.has_waiting(id) { :waiting } else { :in_flight }
     }
   }
 }
 
 // An id stands for the same request in both.
-spec fn agree(ledger: Ledger, pieces: Pieces) -> Bool {
+spec fn ids_name_same_requests(ledger: Ledger, pieces: Pieces) -> Bool {
   every r: Request {
     if ledger.state_of(r) is not none { pieces.whole_of(r) == r }
   }
@@ -749,31 +761,31 @@ spec fn stage_in(ledger: Ledger, r: Request) -> Stage? {
 
 // The same for a piece, which has its request's id and kind. An ordinary request is its own only
 // piece.
-pub spec fn Queue.piece_stage_of(self, piece: Request) -> Stage? {
+pub spec fn Queue.piece_stage_of(self, piece: Piece) -> Stage? {
   piece_stage_in(@ledger, @pieces, piece)
 }
 
-spec fn piece_stage_in(ledger: Ledger, pieces: Pieces, piece: Request) -> Stage? {
+spec fn piece_stage_in(ledger: Ledger, pieces: Pieces, piece: Piece) -> Stage? {
   if pieces.is_cut(piece.id) { pieces.stage_of(piece) } else { stage_in(ledger, piece) }
 }
 
 // The request that an unfinished piece belongs to.
-pub spec fn Queue.whole_of(self, piece: Request) -> Request { @pieces.whole_of(piece) }
+pub spec fn Queue.whole_of(self, piece: Piece) -> Request { @pieces.whole_of(piece) }
 
 // Exactly this request's pieces have been added, and they're waiting.
 pub spec fn Queue.has_new_pieces(self, whole: Request, before: Queue) -> Bool {
-  every r: Request {
+  every piece: Piece {
     is_own = if whole.range.size() <= @limits.max_size {
-      r.range == whole.range
+      piece.range == whole.range
     } else {
-      is_piece_of(r.range, whole.range, @limits.max_size)
+      is_piece_of(piece.range, whole.range, @limits.max_size)
     }
 
-    @piece_stage_of(r)
-      == if r.id == whole.id and r.kind == whole.kind and is_own {
+    @piece_stage_of(piece)
+      == if piece.id == whole.id and piece.kind == whole.kind and is_own {
         :waiting
       } else {
-        before.piece_stage_of(r)
+        before.piece_stage_of(piece)
       }
   }
 }
@@ -787,12 +799,12 @@ pub spec fn Queue.requests(self) -> [Request] {
 }
 
 // The same, with each large request replaced by those of its pieces that are waiting.
-pub spec fn Queue.backlog(self) -> [Request] {
-  claim every r: Request {
-    if @piece_stage_of(r) == :waiting { result.has(r) }
+pub spec fn Queue.backlog(self) -> [Piece] {
+  claim every piece: Piece {
+    if @piece_stage_of(piece) == :waiting { result.has(piece) }
   }
 
-  claim every r in result { r.id < @next_id() }
+  claim every piece in result { piece.id < @next_id() }
   claim if (every r in @requests() { r.range.size() <= @limits.max_size }) {
     result.size == @size()
   }
@@ -811,14 +823,14 @@ pub spec fn Queue.is_free(self, r: Request) -> Bool {
 }
 
 // The piece is waiting, and its request has nothing left to follow.
-pub spec fn Queue.is_free_piece(self, piece: Request) -> Bool {
+pub spec fn Queue.is_free_piece(self, piece: Piece) -> Bool {
   claim result == @sweep.has(piece)
 
   @piece_stage_of(piece) == :waiting and @is_free(@whole_of(piece))
 }
 
-pub spec fn Queue.is_left_by(self, dispatch: Dispatch, r: Request) -> Bool {
-  r.kind == dispatch.kind and @is_free_piece(r)
+pub spec fn Queue.is_left_by(self, dispatch: Dispatch, piece: Piece) -> Bool {
+  piece.kind == dispatch.kind and @is_free_piece(piece)
 }
 
 pub spec fn Queue.is_busy(self) -> Bool {
@@ -840,14 +852,14 @@ pub spec fn Queue.sweep_place(self) -> (Range?, Range?) {
 }
 
 // If this piece were free, it would wait for the next sweep, unless it joined or was jumped to.
-pub spec fn Queue.has_passed(self, piece: Request) -> Bool { @sweep.has_passed(piece) }
+pub spec fn Queue.has_passed(self, piece: Piece) -> Bool { @sweep.has_passed(piece) }
 
 // The sweep has passed the dispatch's last part, and for the other kind, just the piece that the
 // dispatch was built around. Unless it started afresh, what it had passed before stays passed.
 pub spec fn Queue.has_swept(
   self,
   dispatch: Dispatch,
-  seed: Request,
+  seed: Piece,
   is_afresh: Bool,
   before: Queue,
 ) -> Bool {
@@ -855,9 +867,7 @@ pub spec fn Queue.has_swept(
 }
 
 // Of the pieces that are free, the sweep comes to none sooner than this one.
-pub spec fn Queue.sweeps_to(self, piece: Request) -> Bool {
-  @sweep.comes_first(piece, @reads_first)
-}
+pub spec fn Queue.sweeps_to(self, piece: Piece) -> Bool { @sweep.comes_first(piece, @reads_first) }
 
 // The request is waiting, and a call of `dispatch` at this time would treat it as expired.
 pub spec fn Queue.expires_by(self, r: Request, time: MonotonicTime) -> Bool {
@@ -880,7 +890,7 @@ pub spec fn Queue.is_hurried_by(self, r: Request, time: MonotonicTime) -> Bool {
 }
 
 // No sweep is owed, and the piece's request is hurried.
-pub spec fn Queue.may_jump_to(self, piece: Request, time: MonotonicTime) -> Bool {
+pub spec fn Queue.may_jump_to(self, piece: Piece, time: MonotonicTime) -> Bool {
   @sweeps_owed() == 0 and @is_hurried_by(@whole_of(piece), time)
 }
 

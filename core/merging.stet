@@ -4,7 +4,7 @@ part dividing, retrying
 import ./pieces { Pieces }
 import ./range { Range }
 import ./range_set { RangeSet, are_apart, covers }
-import ./request { Kind, Request, RequestId, are_distinct, are_in_order }
+import ./request { Kind, Piece, RequestId, are_distinct, are_in_order }
 
 pub type MaxSize = Int where it >= 1
 pub type MaxGap = Int where it >= 0
@@ -58,7 +58,7 @@ pub type Dispatch {
   // The parts go by start, then by end, and then by age.
   claim every i, part in @parts {
     every j in 0..i {
-      request_of(@parts[j], @kind).lies_before(request_of(part, @kind))
+      piece_in(@parts[j], @kind).lies_before(piece_in(part, @kind))
     }
   }
 
@@ -69,11 +69,11 @@ pub type Dispatch {
   // A write's parts lie end to end and fill its range.
   claim if @kind == :write { lie_end_to_end(@parts.map(part => part.range), @range) }
 
-// The requests that it serves, in the order of its parts.
-pub fn Dispatch.requests(self) -> List<Request> {
-  claim are_distinct(result) and every request: Request { result.has(request) == @carries(request) }
+// The ordinary requests and the pieces that it carries, in the order of its parts.
+pub fn Dispatch.requests(self) -> List<Piece> {
+  claim are_distinct(result) and every piece: Piece { result.has(piece) == @carries(piece) }
 
-  @parts.map(part => Request { id: part.id, kind: @kind, range: part.range })
+  @parts.map(part => Piece { id: part.id, kind: @kind, range: part.range })
 }
 
 // Whether it carries a piece of a large request. If so, only a Collector may answer it, since a
@@ -95,63 +95,61 @@ pub type Batch {
   pub readonly limits: Limits,
   pub readonly kind: Kind,
   pub readonly range: Range,
-  pub readonly requests: Deque<Request>,
+  pub readonly pieces: Deque<Piece>,
 }
-  claim @requests.size > 0 and @range.size() <= @limits.max_size
-  claim every request in @requests.items() {
-    request.kind == @kind and @range.contains(request.range)
-  }
-  claim are_in_order(@requests.items()) and @requests.items()[0].range.start == @range.start
-  claim any request in @requests.items() { request.range.end == @range.end }
+  claim @pieces.size > 0 and @range.size() <= @limits.max_size
+  claim every piece in @pieces.items() { piece.kind == @kind and @range.contains(piece.range) }
+  claim are_in_order(@pieces.items()) and @pieces.items()[0].range.start == @range.start
+  claim any piece in @pieces.items() { piece.range.end == @range.end }
   claim every gap: Range {
     if @range.contains(gap) and gap.size() > @limits.max_gap {
-      any request in @requests.items() { request.range.overlaps(gap) }
+      any piece in @pieces.items() { piece.range.overlaps(gap) }
     }
   }
   claim if @kind == :write {
-    lie_end_to_end(@requests.items().map(request => request.range), @range)
+    lie_end_to_end(@pieces.items().map(piece => piece.range), @range)
   }
 
 pub type Side = ahead | behind
 
-pub fn Batch.new(first: Request, limits: Limits) -> Batch {
+pub fn Batch.new(first: Piece, limits: Limits) -> Batch {
   require first.range.size() <= limits.max_size
-  claim result.limits == limits and result.requests.items() == [first]
+  claim result.limits == limits and result.pieces.items() == [first]
 
-  Batch { limits, kind: first.kind, range: first.range, requests: Deque.of([first]) }
+  Batch { limits, kind: first.kind, range: first.range, pieces: Deque.of([first]) }
 }
 
-// Adds a request on one side, or returns false if it can't join there. Offer the nearest first.
-pub fn Batch.join(edit self, request: Request, side: Side) -> Bool {
-  proved require @has_on(side, request)
+// Adds a piece on one side, or returns false if it can't join there. Offer the nearest first.
+pub fn Batch.join(edit self, piece: Piece, side: Side) -> Bool {
+  proved require @has_on(side, piece)
   claim @limits == old @limits
-  claim result == (request.kind == @kind and could_join(request, old @range, @limits))
-  claim @requests.items()
+  claim result == (piece.kind == @kind and could_join(piece, old @range, @limits))
+  claim @pieces.items()
     == if not result {
-      (old @requests).items()
+      (old @pieces).items()
     } else if side == :ahead {
-      (old @requests).items() + [request]
+      (old @pieces).items() + [piece]
     } else {
-      [request] + (old @requests).items()
+      [piece] + (old @pieces).items()
     }
 
-  if not @can_join(request, side) { return false }
-  @range = @range.span(request.range)
+  if not @can_join(piece, side) { return false }
+  @range = @range.span(piece.range)
   match side {
-    :ahead => @requests.push_back(request)
-    :behind => @requests.push_front(request)
+    :ahead => @pieces.push_back(piece)
+    :behind => @pieces.push_front(piece)
   }
 
   true
 }
 
-fn Batch.can_join(self, request: Request, side: Side) -> Bool {
-  if request.kind != @kind or @range.span(request.range).size() > @limits.max_size { return false }
+fn Batch.can_join(self, piece: Piece, side: Side) -> Bool {
+  if piece.kind != @kind or @range.span(piece.range).size() > @limits.max_size { return false }
 
   // This is negative if they overlap.
   gap = match side {
-    :ahead => request.range.start - @range.end
-    :behind => @range.start - request.range.end
+    :ahead => piece.range.start - @range.end
+    :behind => @range.start - piece.range.end
   }
 
   match @kind {
@@ -160,25 +158,24 @@ fn Batch.can_join(self, request: Request, side: Side) -> Bool {
   }
 }
 
-pub fn Batch.to_dispatch(self, pieces: Pieces = Pieces()) -> Dispatch {
-  proved require are_distinct(@requests.items())
-  proved require every request in @requests.items() {
-    pieces.whole_of(request).range.contains(request.range)
-  }
+// `cuts` says which of its pieces belong to large requests.
+pub fn Batch.to_dispatch(self, cuts: Pieces) -> Dispatch {
+  proved require are_distinct(@pieces.items())
+  proved require every piece in @pieces.items() { cuts.whole_of(piece).range.contains(piece.range) }
 
-  claim every part in result.parts { part.piece_of == pieces.whole_range(part.id) }
+  claim every part in result.parts { part.piece_of == cuts.range_if_cut(part.id) }
   claim result.bridges_at_most(@limits.max_gap) and not result.is_retry
-  claim every request: Request { result.carries(request) == @requests.items().has(request) }
-  claim result.kind == @kind and result.range == @range and result.parts.size == @requests.size
+  claim every piece: Piece { result.carries(piece) == @pieces.items().has(piece) }
+  claim result.kind == @kind and result.range == @range and result.parts.size == @pieces.size
   claim every i, part in result.parts {
-    @requests.items()[i] == Request { id: part.id, kind: result.kind, range: part.range }
+    @pieces.items()[i] == Piece { id: part.id, kind: result.kind, range: part.range }
   }
 
-  parts = @requests.map(request => Part {
-    id: request.id,
-    range: request.range,
-    offset: request.range.start - @range.start,
-    piece_of: pieces.whole_range(request.id),
+  parts = @pieces.map(piece => Part {
+    id: piece.id,
+    range: piece.range,
+    offset: piece.range.start - @range.start,
+    piece_of: cuts.range_if_cut(piece.id),
   })
 
   Dispatch { kind: @kind, range: @range, parts }
@@ -191,9 +188,8 @@ pub spec fn lie_end_to_end(ranges: [Range], whole: Range) -> Bool {
     and every i in 1..ranges.size { ranges[i - 1].end == ranges[i].start }
 }
 
-pub spec fn Dispatch.carries(self, request: Request) -> Bool {
-  request.kind == @kind
-    and any part in @parts { part.id == request.id and part.range == request.range }
+pub spec fn Dispatch.carries(self, piece: Piece) -> Bool {
+  piece.kind == @kind and any part in @parts { part.id == piece.id and part.range == piece.range }
 }
 
 pub spec fn Dispatch.serves(self, id: RequestId) -> Bool {
@@ -209,30 +205,30 @@ pub spec fn Dispatch.bridges_at_most(self, max_gap: Int) -> Bool {
   }
 }
 
-pub spec fn request_of(part: Part, kind: Kind) -> Request {
-  Request { id: part.id, kind, range: part.range }
+pub spec fn piece_in(part: Part, kind: Kind) -> Piece {
+  Piece { id: part.id, kind, range: part.range }
 }
 
-pub spec fn Dispatch.first(self) -> Request { request_of(@parts[0], @kind) }
+pub spec fn Dispatch.first(self) -> Piece { piece_in(@parts[0], @kind) }
 
-pub spec fn Dispatch.last(self) -> Request { request_of(@parts[@parts.size - 1], @kind) }
+pub spec fn Dispatch.last(self) -> Piece { piece_in(@parts[@parts.size - 1], @kind) }
 
-pub spec fn Batch.first(self) -> Request { @requests.items()[0] }
+pub spec fn Batch.first(self) -> Piece { @pieces.items()[0] }
 
-pub spec fn Batch.last(self) -> Request { @requests.items()[@requests.size - 1] }
+pub spec fn Batch.last(self) -> Piece { @pieces.items()[@pieces.size - 1] }
 
-// Whether the request lies beyond all of the batch's, on that side.
-pub spec fn Batch.has_on(self, side: Side, request: Request) -> Bool {
+// Whether the piece lies beyond all of the batch's, on that side.
+pub spec fn Batch.has_on(self, side: Side, piece: Piece) -> Bool {
   match side {
-    :ahead => @last().lies_before(request)
-    :behind => request.lies_before(@first())
+    :ahead => @last().lies_before(piece)
+    :behind => piece.lies_before(@first())
   }
 }
 
-// Whether the limits let a request join a dispatch of its own kind that covers this range.
-pub spec fn could_join(request: Request, range: Range, limits: Limits) -> Bool {
-  own = request.range
-  max(own.end, range.end) - min(own.start, range.start) <= limits.max_size and match request.kind {
+// Whether the limits let a piece join a dispatch of its own kind that covers this range.
+pub spec fn could_join(piece: Piece, range: Range, limits: Limits) -> Bool {
+  own = piece.range
+  max(own.end, range.end) - min(own.start, range.start) <= limits.max_size and match piece.kind {
     :read => own.start <= range.end + limits.max_gap and range.start <= own.end + limits.max_gap
     :write => own.start == range.end or own.end == range.start
   }

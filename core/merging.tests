@@ -1,11 +1,11 @@
-fn request_for(id: Int, kind: Kind, start: Int, end: Int) -> Request {
-  Request { id: RequestId(id), kind, range: Range(start, end) }
+fn piece_for(id: Int, kind: Kind, start: Int, end: Int) -> Piece {
+  Piece { id: RequestId(id), kind, range: Range(start, end) }
 }
 
 // Whether a request for start..end can join one of the same kind for 10..14.
 fn joins(kind: Kind, side: Side, start: Int, end: Int) -> Bool {
-  var batch = Batch(request_for(0, kind, 10, 14), Limits { max_size: 10, max_gap: 2 })
-  batch.join(request_for(1, kind, start, end), side)
+  var batch = Batch(piece_for(0, kind, 10, 14), Limits { max_size: 10, max_gap: 2 })
+  batch.join(piece_for(1, kind, start, end), side)
 }
 
 test joins {
@@ -34,26 +34,26 @@ test joins {
 }
 
 test "a read never joins a write" {
-  var batch = Batch(request_for(0, :write, 0, 4), Limits { max_size: 10 })
-  expect not batch.join(request_for(1, :read, 4, 8), :ahead)
+  var batch = Batch(piece_for(0, :write, 0, 4), Limits { max_size: 10 })
+  expect not batch.join(piece_for(1, :read, 4, 8), :ahead)
 }
 
 test "the map gives each request's offset from the start of the dispatch" {
-  var batch = Batch(request_for(0, :read, 10, 14), Limits { max_size: 20, max_gap: 2 })
-  expect batch.join(request_for(1, :read, 16, 18), :ahead)
-  expect batch.join(request_for(2, :read, 7, 11), :behind)
+  var batch = Batch(piece_for(0, :read, 10, 14), Limits { max_size: 20, max_gap: 2 })
+  expect batch.join(piece_for(1, :read, 16, 18), :ahead)
+  expect batch.join(piece_for(2, :read, 7, 11), :behind)
 
-  dispatch = batch.to_dispatch()
+  dispatch = batch.to_dispatch(Pieces())
   expect dispatch.kind == :read and dispatch.range == Range(7, 18)
   expect dispatch.parts.map(part => (Int(part.id), part.offset)) == [(2, 0), (0, 3), (1, 9)]
 }
 
 // A dispatch of 10..20, whose parts are 10..14, 12..15 and 17..20.
 fn three_reads() -> Dispatch {
-  var batch = Batch(request_for(0, :read, 10, 14), Limits { max_size: 10, max_gap: 2 })
-  expect batch.join(request_for(1, :read, 12, 15), :ahead)
-  expect batch.join(request_for(2, :read, 17, 20), :ahead)
-  batch.to_dispatch()
+  var batch = Batch(piece_for(0, :read, 10, 14), Limits { max_size: 10, max_gap: 2 })
+  expect batch.join(piece_for(1, :read, 12, 15), :ahead)
+  expect batch.join(piece_for(2, :read, 17, 20), :ahead)
+  batch.to_dispatch(Pieces())
 }
 
 fn outcomes(failed: [Range]) -> List<Outcome> {
@@ -103,12 +103,12 @@ test "data in the wrong units isn't handed out" {
 
 // Gathers payloads for request 0, which writes 12..13, and request 1, which writes 10..12.
 fn gathered(payloads: [Str], unit: Unit) -> Text {
-  var batch = Batch(request_for(0, :write, 12, 13), Limits { max_size: 10 })
-  expect batch.join(request_for(1, :write, 10, 12), :behind)
+  var batch = Batch(piece_for(0, :write, 12, 13), Limits { max_size: 10 })
+  expect batch.join(piece_for(1, :write, 10, 12), :behind)
 
   var by_id = Map<RequestId, List<u8>>()
   for id, payload in payloads { by_id[RequestId(id)] = copy payload.bytes }
-  batch.to_dispatch().gather(by_id, unit).utf8_lossy()
+  batch.to_dispatch(Pieces()).gather(by_id, unit).utf8_lossy()
 }
 
 test "payloads are gathered in order of position" {

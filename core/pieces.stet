@@ -1,13 +1,12 @@
 // Tracks the pieces of each large request, from its submission until the last of them has finished.
 //
 // The ledger and the deadlines only know whole requests, which gives each one place in the order.
-// The sweep and the dispatches only know pieces. A piece is a Request with its whole's id and kind
-// and a range of its own, and a request that isn't cut is its own only piece.
+// The sweep and the dispatches only know pieces. This is what connects the two.
 import sorted { SortedMap }
 
 import ./cutting { are_ascending }
 import ./range { Position, Range }
-import ./request { Request, RequestId, Stage, are_distinct, has_id }
+import ./request { Piece, Request, RequestId, Stage, are_distinct, has_id }
 
 // The waiting pieces go by their starts.
 type Cut { whole: Request, waiting: SortedMap<Position, Range>, in_flight: Set<Range> = Set() }
@@ -20,14 +19,14 @@ pub fn Pieces.new() -> Pieces { Pieces {} }
 
 pub fn Pieces.add(edit self, whole: Request, ranges: [Range]) {
   proved require ranges.size > 0 and are_ascending(ranges)
-  claim @whole_at(whole.id) == whole and @has_waiting(whole.id)
+  claim @request_if_cut(whole.id) == whole and @has_waiting(whole.id)
   claim every id: RequestId {
     id == whole.id
-      or (@whole_at(id) == (old self).whole_at(id)
+      or (@request_if_cut(id) == (old self).request_if_cut(id)
         and @has_waiting(id) == (old self).has_waiting(id))
   }
 
-  claim every piece: Request {
+  claim every piece: Piece {
     @stage_of(piece)
       == if piece.id != whole.id {
         (old self).stage_of(piece)
@@ -53,40 +52,41 @@ pub fn Pieces.add(edit self, whole: Request, ranges: [Range]) {
 }
 
 // Returns the range of the request with this id, if it's cut.
-pub fn Pieces.whole_range(self, id: RequestId) -> Range? { @cuts.get(id)?.whole.range }
+pub fn Pieces.range_if_cut(self, id: RequestId) -> Range? { @cuts.get(id)?.whole.range }
 
 // Returns the pieces that a waiting request has yet to send.
-pub fn Pieces.waiting_of(self, whole: Request) -> List<Request> {
+pub fn Pieces.waiting_of(self, whole: Request) -> List<Piece> {
   proved require @whole_of(whole) == whole
-  claim every piece: Request {
-    result.has(piece) == (@whole_of(piece) == whole and @is_unsent(piece))
+  claim every piece: Piece {
+    result.has(piece) == (@whole_of(piece) == whole and @waits_with_whole(piece))
   }
 
   cut = @cuts.get(whole.id) else return [whole]
-  cut.waiting.values().map(range => Request { ..whole, range })
+  cut.waiting.values().map(range => Piece { ..whole, range })
 }
 
-pub fn Pieces.lowest_waiting_of(self, whole: Request) -> Request {
+pub fn Pieces.lowest_waiting_of(self, whole: Request) -> Piece {
   proved require @whole_of(whole) == whole and if @is_cut(whole.id) { @has_waiting(whole.id) }
-  claim @whole_of(result) == whole and @is_unsent(result) and result.id == whole.id
+  claim @whole_of(result) == whole and @waits_with_whole(result) and result.id == whole.id
   claim never panics
 
   cut = @cuts.get(whole.id) else return whole
   lowest = cut.waiting.first() else panic("a request only waits while one of its pieces does")
-  Request { ..whole, range: lowest.value }
+  Piece { ..whole, range: lowest.value }
 }
 
-// Returns none unless the piece's request is cut.
-pub fn Pieces.is_in_flight(self, piece: Request) -> Bool? {
-  claim result == if @is_cut(piece.id) { @stage_of(piece) == :in_flight } else { none }
+// Ask the ledger about a request that isn't cut.
+pub fn Pieces.is_in_flight(self, piece: Piece) -> Bool {
+  proved require @is_cut(piece.id)
+  claim result == (@stage_of(piece) == :in_flight)
 
-  cut = try @cuts.get(piece.id)
+  cut = @cuts[piece.id]
   cut.whole.kind == piece.kind and cut.in_flight.has(piece.range)
 }
 
 // Puts pieces in flight, and returns the requests that this leaves with none waiting.
-pub fn Pieces.start(edit self, take pieces: List<Request>) -> List<Request> {
-  proved require are_distinct(pieces) and every piece in pieces { @is_unsent(piece) }
+pub fn Pieces.start(edit self, take pieces: List<Piece>) -> List<Request> {
+  proved require are_distinct(pieces) and every piece in pieces { @waits_with_whole(piece) }
   claim @has_started(old pieces, result, old self)
   claim terminates
   claim never panics
@@ -103,15 +103,15 @@ pub fn Pieces.start(edit self, take pieces: List<Request>) -> List<Request> {
   wholes
 }
 
-fn Pieces.start_one(edit self, piece: Request) -> Request? {
-  proved require @is_unsent(piece)
+fn Pieces.start_one(edit self, piece: Piece) -> Request? {
+  proved require @waits_with_whole(piece)
   claim result == if @has_waiting(piece.id) { none } else { (old self).whole_of(piece) }
   claim every id: RequestId {
-    @whole_at(id) == (old self).whole_at(id)
+    @request_if_cut(id) == (old self).request_if_cut(id)
       and (id == piece.id or @has_waiting(id) == (old self).has_waiting(id))
   }
 
-  claim every other: Request {
+  claim every other: Piece {
     @stage_of(other)
       == if other == piece and @is_cut(piece.id) { :in_flight } else { (old self).stage_of(other) }
   }
@@ -123,7 +123,7 @@ fn Pieces.start_one(edit self, piece: Request) -> Request? {
 }
 
 // Forgets pieces that were in flight, and returns the requests that this leaves with none at all.
-pub fn Pieces.finish(edit self, take pieces: List<Request>) -> List<Request> {
+pub fn Pieces.finish(edit self, take pieces: List<Piece>) -> List<Request> {
   proved require are_distinct(pieces)
   proved require every piece in pieces {
     if @is_cut(piece.id) { @stage_of(piece) == :in_flight }
@@ -152,15 +152,16 @@ pub fn Pieces.finish(edit self, take pieces: List<Request>) -> List<Request> {
   wholes
 }
 
-fn Pieces.finish_one(edit self, piece: Request) -> Request? {
+fn Pieces.finish_one(edit self, piece: Piece) -> Request? {
   proved require if @is_cut(piece.id) { @stage_of(piece) == :in_flight }
   claim result == if @is_cut(piece.id) { none } else { (old self).whole_of(piece) }
   claim every id: RequestId {
     @has_waiting(id) == (old self).has_waiting(id)
-      and (@whole_at(id) == (old self).whole_at(id) or (id == piece.id and not @is_cut(id)))
+      and (@request_if_cut(id) == (old self).request_if_cut(id)
+        or (id == piece.id and not @is_cut(id)))
   }
 
-  claim every other: Request {
+  claim every other: Piece {
     @stage_of(other) == if other == piece { none } else { (old self).stage_of(other) }
   }
 
@@ -179,22 +180,26 @@ spec fn is_by_start(ranges: SortedMap<Position, Range>) -> Bool {
   ranges.is_valid() and every entry in ranges.entries() { entry.key == entry.value.start }
 }
 
+// The claims above are written in these terms.
+
+// The request is large, and has a piece that hasn't finished.
 pub spec fn Pieces.is_cut(self, id: RequestId) -> Bool { @cuts.has(id) }
 
-pub spec fn Pieces.whole_at(self, id: RequestId) -> Request? { @cuts.get(id)?.whole }
+pub spec fn Pieces.request_if_cut(self, id: RequestId) -> Request? { @cuts.get(id)?.whole }
 
-pub spec fn Pieces.whole_of(self, piece: Request) -> Request { @whole_at(piece.id) else piece }
+// The request that a piece belongs to, which is the piece itself unless that's cut.
+pub spec fn Pieces.whole_of(self, piece: Piece) -> Request { @request_if_cut(piece.id) else piece }
 
 // This is none unless it's an unfinished piece of a request that's cut.
-pub spec fn Pieces.stage_of(self, piece: Request) -> Stage? {
+pub spec fn Pieces.stage_of(self, piece: Piece) -> Stage? {
   cut = try @cuts.get(piece.id)
   if piece.kind != cut.whole.kind { return none }
   if cut.waiting.get(piece.range.start) == piece.range { return :waiting }
   if cut.in_flight.has(piece.range) { :in_flight } else { none }
 }
 
-// The piece is waiting if its whole is.
-pub spec fn Pieces.is_unsent(self, piece: Request) -> Bool {
+// The piece is waiting if its whole is. That's always so of a request that isn't cut.
+pub spec fn Pieces.waits_with_whole(self, piece: Piece) -> Bool {
   not @is_cut(piece.id) or @stage_of(piece) == :waiting
 }
 
@@ -203,9 +208,9 @@ pub spec fn Pieces.has_waiting(self, id: RequestId) -> Bool {
 }
 
 // Replaces each request that's cut with its waiting pieces.
-pub spec fn Pieces.in_place_of(self, wholes: [Request]) -> [Request] {
-  claim every piece: Request {
-    if wholes.has(@whole_of(piece)) and @is_unsent(piece) { result.has(piece) }
+pub spec fn Pieces.in_place_of(self, wholes: [Request]) -> [Piece] {
+  claim every piece: Piece {
+    if wholes.has(@whole_of(piece)) and @waits_with_whole(piece) { result.has(piece) }
   }
 
   claim every piece in result { has_id(wholes, piece.id) }
@@ -214,16 +219,16 @@ pub spec fn Pieces.in_place_of(self, wholes: [Request]) -> [Request] {
   last = wholes.last() else return []
   earlier = @in_place_of(wholes[..wholes.size - 1])
   cut = @cuts.get(last.id) else return earlier + [last]
-  earlier + cut.waiting.entries().map(entry => Request { ..last, range: entry.value })
+  earlier + cut.waiting.entries().map(entry => Piece { ..last, range: entry.value })
 }
 
-pub spec fn Pieces.has_started(self, pieces: [Request], wholes: [Request], before: Pieces) -> Bool {
+pub spec fn Pieces.has_started(self, pieces: [Piece], wholes: [Request], before: Pieces) -> Bool {
   are_distinct(wholes)
     and (every id: RequestId {
-      @whole_at(id) == before.whole_at(id)
+      @request_if_cut(id) == before.request_if_cut(id)
         and (has_id(pieces, id) or @has_waiting(id) == before.has_waiting(id))
     })
-    and (every piece: Request {
+    and (every piece: Piece {
       @stage_of(piece)
         == if pieces.has(piece) and @is_cut(piece.id) { :in_flight } else { before.stage_of(piece) }
     })
@@ -233,18 +238,14 @@ pub spec fn Pieces.has_started(self, pieces: [Request], wholes: [Request], befor
     }
 }
 
-pub spec fn Pieces.has_finished(
-  self,
-  pieces: [Request],
-  wholes: [Request],
-  before: Pieces,
-) -> Bool {
+pub spec fn Pieces.has_finished(self, pieces: [Piece], wholes: [Request], before: Pieces) -> Bool {
   are_distinct(wholes)
     and (every id: RequestId {
       @has_waiting(id) == before.has_waiting(id)
-        and (@whole_at(id) == before.whole_at(id) or (has_id(pieces, id) and not @is_cut(id)))
+        and (@request_if_cut(id) == before.request_if_cut(id)
+          or (has_id(pieces, id) and not @is_cut(id)))
     })
-    and (every piece: Request {
+    and (every piece: Piece {
       @stage_of(piece) == if pieces.has(piece) { none } else { before.stage_of(piece) }
     })
     and (every piece in pieces { @is_cut(piece.id) or wholes.has(before.whole_of(piece)) })
@@ -255,7 +256,7 @@ pub spec fn Pieces.has_finished(
 
 pub proof fn has_a_piece(pieces: Pieces, id: RequestId) {
   claim if pieces.is_cut(id) {
-    any piece: Request {
+    any piece: Piece {
       piece.id == id
         and pieces.stage_of(piece) == if pieces.has_waiting(id) { :waiting } else { :in_flight }
     }
@@ -263,10 +264,10 @@ pub proof fn has_a_piece(pieces: Pieces, id: RequestId) {
 
   if pieces.cuts.get(id) is some(cut) {
     if cut.waiting.first() is some(entry) {
-      prove pieces.stage_of(Request { ..cut.whole, range: entry.value }) == :waiting
+      prove pieces.stage_of(Piece { ..cut.whole, range: entry.value }) == :waiting
     } else {
       prove every range in cut.in_flight {
-        pieces.stage_of(Request { ..cut.whole, range }) == :in_flight
+        pieces.stage_of(Piece { ..cut.whole, range }) == :in_flight
       }
     }
   }

@@ -8,6 +8,11 @@ pub type RequestId = distinct Int
 
 pub data Request { id: RequestId, kind: Kind, range: Range }
 
+// What the sweep and the dispatches deal in. A piece has its request's id and kind, and a range of
+// its own, and a request that isn't cut is its own only piece. It's the same type underneath, since
+// callers get a dispatch's pieces as Requests.
+pub type Piece = Request
+
 pub type Stage = waiting | in_flight
 
 // Whether this request has to wait until the other has finished.

@@ -1,4 +1,4 @@
-// The requests that are ready to go, in order of position, and how far the sweep has got.
+// The pieces that are ready to go, in order of position, and how far the sweep has got.
 //
 // A sweep only goes up, and then starts again at the bottom. Turning around instead would visit the
 // middle of the store twice as often as its ends.
@@ -6,45 +6,45 @@ import sorted { SortedMap }
 
 import ./merging { Batch, Limits, Side, could_join }
 import ./range { Range }
-import ./request { Kind, Request, RequestId }
+import ./request { Kind, Piece, RequestId }
 
-// A request's start, end and id.
+// A piece's start, end and id.
 type Place = (Int, Int, RequestId)
 
 // Reads and writes are kept apart, so that the nearest neighbor is always of the same kind.
-type Lane = SortedMap<Place, Request>
+type Lane = SortedMap<Place, Piece>
 
 // The furthest range that this sweep has passed, for each kind. They differ because a dispatch
-// reaches past requests of the other kind, and those keep their turn.
+// reaches past pieces of the other kind, and those keep their turn.
 pub data Marks { reads: Range? = none, writes: Range? = none }
 
 pub type Sweep { reads: Lane, writes: Lane, pub readonly marks: Marks = Marks {} }
   claim is_lane_of(@reads, :read) and is_lane_of(@writes, :write)
 
 pub fn Sweep.new() -> Sweep {
-  claim result.marks == Marks {} and every request: Request { not result.has(request) }
+  claim result.marks == Marks {} and every piece: Piece { not result.has(piece) }
 
   Sweep { reads: SortedMap.new(), writes: SortedMap.new() }
 }
 
-pub fn Sweep.add(edit self, request: Request) {
-  claim every other: Request { @has(other) == (other == request or (old self).has(other)) }
+pub fn Sweep.add(edit self, piece: Piece) {
+  claim every other: Piece { @has(other) == (other == piece or (old self).has(other)) }
 
-  edit lane = if request.kind == :read { @reads } else { @writes }
-  _ = lane.put(place_of(request), request)
+  edit lane = if piece.kind == :read { @reads } else { @writes }
+  _ = lane.put(place_of(piece), piece)
 }
 
-// Returns the request that the sweep comes to next. With `reads_first`, it passes over the writes
+// Returns the piece that the sweep comes to next. With `reads_first`, it passes over the writes
 // while it has any read.
-pub fn Sweep.next(self, reads_first: Bool) -> Request? {
+pub fn Sweep.next(self, reads_first: Bool) -> Piece? {
   claim if result is some(next) {
     @has(next) and @comes_first(next, reads_first)
   } else {
-    every request: Request { not @has(request) }
+    every piece: Piece { not @has(piece) }
   }
 
-  claim every request: Request {
-    if reads_first and @has(request) and request.kind == :read { result?.kind == :read }
+  claim every piece: Piece {
+    if reads_first and @has(piece) and piece.kind == :read { result?.kind == :read }
   }
 
   if reads_first and not @reads.is_empty() {
@@ -55,37 +55,37 @@ pub fn Sweep.next(self, reads_first: Bool) -> Request? {
     else lower(@reads.first()?.value, @writes.first()?.value)
 }
 
-fn next_ahead(lane: Lane, mark: Range?) -> Request? {
+fn next_ahead(lane: Lane, mark: Range?) -> Piece? {
   proved require is_lane_of(lane, :read) or is_lane_of(lane, :write)
 
-  // This passes every request for the same range, or a stream of them would hold the sweep still.
+  // This passes every piece for the same range, or a stream of them would hold the sweep still.
   range = mark else return lane.first()?.value
   neighbor(lane, (range.start, range.end, RequestId(Int.max_value())), :ahead)
 }
 
 // Removes the seed and the neighbors that can join it, and passes them. A jump starts the sweep
 // afresh, and so does a seed that it had passed, which means that it has begun again.
-pub fn Sweep.take_batch(edit self, seed: Request, limits: Limits, is_jump: Bool = false) -> Batch {
+pub fn Sweep.take_batch(edit self, seed: Piece, limits: Limits, is_jump: Bool = false) -> Batch {
   proved require @has(seed) and seed.range.size() <= limits.max_size
-  claim result.limits == limits and result.requests.items().has(seed)
+  claim result.limits == limits and result.pieces.items().has(seed)
   claim @has_swept(seed, result.last(), is_jump or (old self).has_passed(seed), old self)
-  claim every request: Request {
-    if result.requests.items().has(request) {
-      (old self).has(request) and not @has(request)
+  claim every piece: Piece {
+    if result.pieces.items().has(piece) {
+      (old self).has(piece) and not @has(piece)
     } else {
-      @has(request) == (old self).has(request)
+      @has(piece) == (old self).has(piece)
     }
   }
 
   // It takes its nearest neighbors, until the next on each side can't join.
-  claim every request: Request {
-    if @has(request) and request.kind == result.kind {
-      lies_outside(request, result)
-        and if could_join(request, result.range, limits) {
-          any nearer: Request {
+  claim every piece: Piece {
+    if @has(piece) and piece.kind == result.kind {
+      lies_outside(piece, result)
+        and if could_join(piece, result.range, limits) {
+          any nearer: Piece {
             @has(nearer)
               and nearer.kind == result.kind
-              and nearer.lies_between(request, result.first())
+              and nearer.lies_between(piece, result.first())
               and not could_join(nearer, result.range, limits)
           }
         }
@@ -95,12 +95,12 @@ pub fn Sweep.take_batch(edit self, seed: Request, limits: Limits, is_jump: Bool 
   edit lane = if seed.kind == :read { @reads } else { @writes }
   batch = take_from(edit lane, seed, limits)
 
-  // It passes the batch's last request and not its end, since one that starts inside the batch may
+  // It passes the batch's last piece and not its end, since one that starts inside the batch may
   // have been too long to join.
   if is_jump or @marks.cover(seed.kind, seed.range) { @marks = Marks {} }
   @marks.raise(:read, seed.range)
   @marks.raise(:write, seed.range)
-  @marks.raise(seed.kind, batch.requests[batch.requests.size - 1].range)
+  @marks.raise(seed.kind, batch.pieces[batch.pieces.size - 1].range)
   batch
 }
 
@@ -114,22 +114,22 @@ fn Marks.raise(edit self, kind: Kind, range: Range) {
   if kind == :read { @reads = range } else { @writes = range }
 }
 
-fn take_from(edit lane: Lane, seed: Request, limits: Limits) -> Batch {
+fn take_from(edit lane: Lane, seed: Piece, limits: Limits) -> Batch {
   proved require is_lane_of(lane, seed.kind) and holds(lane, seed)
   claim is_lane_of(lane, seed.kind) and result.limits == limits and result.kind == seed.kind
-  claim result.requests.items().has(seed)
-  claim are_taken(result.requests.items(), old lane, lane)
+  claim result.pieces.items().has(seed)
+  claim are_taken(result.pieces.items(), old lane, lane)
   claim skips_none(result, lane)
   claim is_stopped(result, lane, :ahead) and is_stopped(result, lane, :behind)
 
   var batch = Batch(seed, limits)
   remove(edit lane, seed)
   loop {
-    // The batch's requests have left the lane.
-    invariant are_taken(batch.requests.items(), old lane, lane)
+    // The batch's pieces have left the lane.
+    invariant are_taken(batch.pieces.items(), old lane, lane)
 
     // So the seed's nearest neighbors in the lane are also the batch's.
-    invariant batch.requests.items().has(seed) and skips_none(batch, lane)
+    invariant batch.pieces.items().has(seed) and skips_none(batch, lane)
 
     joined = join_nearest(edit batch, lane, seed, :ahead)
       else join_nearest(edit batch, lane, seed, :behind)
@@ -137,29 +137,29 @@ fn take_from(edit lane: Lane, seed: Request, limits: Limits) -> Batch {
   }
 }
 
-fn remove(edit lane: Lane, request: Request) {
-  proved require is_lane_of(lane, request.kind) and holds(lane, request)
-  claim is_lane_of(lane, request.kind)
-  claim every other: Request {
-    holds(lane, other) == (other != request and holds(old lane, other))
+fn remove(edit lane: Lane, piece: Piece) {
+  proved require is_lane_of(lane, piece.kind) and holds(lane, piece)
+  claim is_lane_of(lane, piece.kind)
+  claim every other: Piece {
+    holds(lane, other) == (other != piece and holds(old lane, other))
   }
 
-  _ = lane.remove(place_of(request))
+  _ = lane.remove(place_of(piece))
 }
 
 // Returns the seed's nearest neighbor on one side, if it has joined the batch.
-fn join_nearest(edit batch: Batch, lane: Lane, seed: Request, side: Side) -> Request? {
+fn join_nearest(edit batch: Batch, lane: Lane, seed: Piece, side: Side) -> Piece? {
   proved require is_lane_of(lane, seed.kind)
-  proved require batch.requests.items().has(seed) and skips_none(batch, lane)
-  spec before = (old batch).requests.items()
+  proved require batch.pieces.items().has(seed) and skips_none(batch, lane)
+  spec before = (old batch).pieces.items()
   claim batch.limits == (old batch).limits
   claim if result is some(joined) {
     holds(lane, joined)
       and joined.kind == seed.kind
-      and (every other: Request {
-        batch.requests.items().has(other) == (other == joined or before.has(other))
+      and (every other: Piece {
+        batch.pieces.items().has(other) == (other == joined or before.has(other))
       })
-      and every other: Request {
+      and every other: Piece {
         if holds(lane, other) and other != joined { lies_outside(other, batch) }
       }
   } else {
@@ -170,13 +170,13 @@ fn join_nearest(edit batch: Batch, lane: Lane, seed: Request, side: Side) -> Req
   if batch.join(nearest, side) { nearest } else { none }
 }
 
-fn neighbor(lane: Lane, place: Place, side: Side) -> Request? {
+fn neighbor(lane: Lane, place: Place, side: Side) -> Piece? {
   proved require is_lane_of(lane, :read) or is_lane_of(lane, :write)
   claim if result is some(found) {
     holds(lane, found) and is_beyond(place_of(found), place, side)
   }
 
-  claim every other: Request {
+  claim every other: Piece {
     if holds(lane, other) and is_beyond(place_of(other), place, side) {
       result is some(found) and not is_beyond(place_of(found), place_of(other), side)
     }
@@ -188,26 +188,24 @@ fn neighbor(lane: Lane, place: Place, side: Side) -> Request? {
   }
 }
 
-fn lower(a: Request?, b: Request?) -> Request? {
+fn lower(a: Piece?, b: Piece?) -> Piece? {
   if a is some(x) and b is some(y) and place_of(y) < place_of(x) { b } else { a else b }
 }
 
-fn place_of(request: Request) -> Place { (request.range.start, request.range.end, request.id) }
+fn place_of(piece: Piece) -> Place { (piece.range.start, piece.range.end, piece.id) }
 
-pub spec fn Sweep.has(self, request: Request) -> Bool {
-  holds(@reads, request) or holds(@writes, request)
-}
+pub spec fn Sweep.has(self, piece: Piece) -> Bool { holds(@reads, piece) or holds(@writes, piece) }
 
-// The sweep comes to none of its requests sooner than this one.
-pub spec fn Sweep.comes_first(self, request: Request, reads_first: Bool) -> Bool {
-  every other: Request {
-    if @has(other) { not @comes_sooner(other, request, reads_first) }
+// The sweep comes to none of its pieces sooner than this one.
+pub spec fn Sweep.comes_first(self, piece: Piece, reads_first: Bool) -> Bool {
+  every other: Piece {
+    if @has(other) { not @comes_sooner(other, piece, reads_first) }
   }
 }
 
 // Reads go before writes if that's asked for, then what's ahead before what's been passed, and then
 // the lower.
-spec fn Sweep.comes_sooner(self, a: Request, b: Request, reads_first: Bool) -> Bool {
+spec fn Sweep.comes_sooner(self, a: Piece, b: Piece, reads_first: Bool) -> Bool {
   if reads_first and a.kind != b.kind {
     a.kind == :read
   } else if @has_passed(a) != @has_passed(b) {
@@ -217,74 +215,74 @@ spec fn Sweep.comes_sooner(self, a: Request, b: Request, reads_first: Bool) -> B
   }
 }
 
-pub spec fn Sweep.has_passed(self, request: Request) -> Bool {
-  mark = match request.kind {
+pub spec fn Sweep.has_passed(self, piece: Piece) -> Bool {
+  mark = match piece.kind {
     :read => @marks.reads
     :write => @marks.writes
   }
 
-  mark is some(range) and is_at_or_behind(request, range)
+  mark is some(range) and is_at_or_behind(piece, range)
 }
 
 // It has passed a dispatch's last part, and for the other kind, just the seed that the dispatch was
 // built around. Unless it started afresh, what it had passed before stays passed.
 pub spec fn Sweep.has_swept(
   self,
-  seed: Request,
-  last: Request,
+  seed: Piece,
+  last: Piece,
   is_afresh: Bool,
   before: Sweep,
 ) -> Bool {
-  every request: Request {
-    @has_passed(request)
-      == (is_at_or_behind(request, if request.kind == last.kind { last.range } else { seed.range })
-        or (not is_afresh and before.has_passed(request)))
+  every piece: Piece {
+    @has_passed(piece)
+      == (is_at_or_behind(piece, if piece.kind == last.kind { last.range } else { seed.range })
+        or (not is_afresh and before.has_passed(piece)))
   }
 }
 
-spec fn is_at_or_behind(request: Request, range: Range) -> Bool {
-  (request.range.start, request.range.end) <= (range.start, range.end)
+spec fn is_at_or_behind(piece: Piece, range: Range) -> Bool {
+  (piece.range.start, piece.range.end) <= (range.start, range.end)
 }
 
-spec fn holds(lane: Lane, request: Request) -> Bool { lane.get(place_of(request)) == request }
+spec fn holds(lane: Lane, piece: Piece) -> Bool { lane.get(place_of(piece)) == piece }
 
 spec fn is_beyond(place: Place, from: Place, side: Side) -> Bool {
   if side == :ahead { from < place } else { place < from }
 }
 
-spec fn lies_outside(request: Request, batch: Batch) -> Bool {
-  batch.has_on(:ahead, request) or batch.has_on(:behind, request)
+spec fn lies_outside(piece: Piece, batch: Batch) -> Bool {
+  batch.has_on(:ahead, piece) or batch.has_on(:behind, piece)
 }
 
-// Nothing that's left in the lane lies among the batch's requests.
+// Nothing that's left in the lane lies among the batch's pieces.
 spec fn skips_none(batch: Batch, lane: Lane) -> Bool {
-  every request: Request {
-    if holds(lane, request) { lies_outside(request, batch) }
+  every piece: Piece {
+    if holds(lane, piece) { lies_outside(piece, batch) }
   }
 }
 
-// If a request on this side could join the batch, then a nearer one can't.
+// If a piece on this side could join the batch, then a nearer one can't.
 spec fn is_stopped(batch: Batch, lane: Lane, side: Side) -> Bool {
-  every request: Request {
-    if holds(lane, request)
-        and batch.has_on(side, request)
-        and could_join(request, batch.range, batch.limits) {
-      any nearer: Request {
+  every piece: Piece {
+    if holds(lane, piece)
+        and batch.has_on(side, piece)
+        and could_join(piece, batch.range, batch.limits) {
+      any nearer: Piece {
         holds(lane, nearer)
-          and nearer.lies_between(request, batch.first())
+          and nearer.lies_between(piece, batch.first())
           and not could_join(nearer, batch.range, batch.limits)
       }
     }
   }
 }
 
-// These requests, and no others, have left the lane.
-spec fn are_taken(requests: [Request], before: Lane, after: Lane) -> Bool {
-  every request: Request {
-    if requests.has(request) {
-      holds(before, request) and not holds(after, request)
+// These pieces, and no others, have left the lane.
+spec fn are_taken(pieces: [Piece], before: Lane, after: Lane) -> Bool {
+  every piece: Piece {
+    if pieces.has(piece) {
+      holds(before, piece) and not holds(after, piece)
     } else {
-      holds(after, request) == holds(before, request)
+      holds(after, piece) == holds(before, piece)
     }
   }
 }

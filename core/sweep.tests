@@ -1,7 +1,7 @@
-fn sweep_of(requests: [(Kind, Int, Int)]) -> Sweep {
+fn sweep_of(pieces: [(Kind, Int, Int)]) -> Sweep {
   var sweep = Sweep()
-  for id, (kind, start, end) in requests {
-    sweep.add(Request { id: RequestId(id), kind, range: Range(start, end) })
+  for id, (kind, start, end) in pieces {
+    sweep.add(Piece { id: RequestId(id), kind, range: Range(start, end) })
   }
 
   sweep
@@ -12,14 +12,14 @@ const limits = Limits { max_size: 10, max_gap: 2 }
 fn Sweep.take_next(edit self) -> Text {
   seed = @next(reads_first: false) else return "nothing"
   batch = @take_batch(seed, limits)
-  "{batch.kind} {batch.range} of {batch.requests.size}"
+  "{batch.kind} {batch.range} of {batch.pieces.size}"
 }
 
 test "a late arrival behind the sweep waits for the next one" {
   var sweep = sweep_of([(:write, 90, 91), (:read, 50, 51)])
   expect sweep.take_next() == "read 50..51 of 1"
-  sweep.add(Request { id: 2, kind: :read, range: Range(50, 51) })
-  sweep.add(Request { id: 3, kind: :write, range: Range(10, 11) })
+  sweep.add(Piece { id: 2, kind: :read, range: Range(50, 51) })
+  sweep.add(Piece { id: 3, kind: :write, range: Range(10, 11) })
   expect sweep.take_next() == "write 90..91 of 1"
   expect sweep.take_next() == "write 10..11 of 1"
   expect sweep.take_next() == "read 50..51 of 1"
@@ -40,6 +40,6 @@ test "nor a read that overlapped a batch but didn't fit" {
 
 test "a batch grows ahead first, and then behind while there's room" {
   var sweep = sweep_of([(:write, 0, 3), (:write, 3, 6), (:write, 6, 9), (:write, 9, 12)])
-  batch = sweep.take_batch(Request { id: 2, kind: :write, range: Range(6, 9) }, limits)
+  batch = sweep.take_batch(Piece { id: 2, kind: :write, range: Range(6, 9) }, limits)
   expect batch.range == Range(3, 12)
 }

@@ -106,7 +106,7 @@ pub proof fn only_earlier_dispatches_hold(before: Queue, after: Queue, r: Reques
 // A request is waiting while any of its pieces is, and unfinished while any of them is. One that
 // fits is its own only piece.
 pub proof fn pieces_make_up_requests(queue: Queue) {
-  claim every piece: Request {
+  claim every piece: Piece {
     if queue.piece_stage_of(piece) is some(stage) {
       whole = queue.whole_of(piece)
       whole.id == piece.id
@@ -117,7 +117,7 @@ pub proof fn pieces_make_up_requests(queue: Queue) {
 
   claim every r: Request {
     if queue.stage_of(r) is some(stage) {
-      any piece: Request {
+      any piece: Piece {
         queue.whole_of(piece) == r and queue.piece_stage_of(piece) == stage
       }
     }
@@ -134,18 +134,19 @@ pub proof fn pieces_make_up_requests(queue: Queue) {
 
 // Each piece that's ready fits in a dispatch, and no two of one request's fit in the same one.
 proof fn ready_pieces_fit(queue: Queue) {
-  claim every r: Request {
-    if queue.sweep.has(r) {
-      r.range.size() <= queue.limits.max_size and queue.whole_of(r).range.contains(r.range)
+  claim every piece: Piece {
+    if queue.sweep.has(piece) {
+      piece.range.size() <= queue.limits.max_size
+        and queue.whole_of(piece).range.contains(piece.range)
     }
   } by {
-    if queue.pieces.whole_at(r.id) is some(whole) {
+    if queue.pieces.request_if_cut(piece.id) is some(whole) {
       pieces_go_apart(whole.range, queue.limits.max_size)
     }
   }
 
-  claim every a: Request {
-    every b: Request {
+  claim every a: Piece {
+    every b: Piece {
       if queue.sweep.has(a) and queue.sweep.has(b) and a.id == b.id and a != b {
         a.range.span(b.range).size() > queue.limits.max_size
       }
@@ -153,7 +154,7 @@ proof fn ready_pieces_fit(queue: Queue) {
   }
 }
 
-proof fn pieces_are_not_wholes(queue: Queue, piece: Request) {
+proof fn pieces_are_not_wholes(queue: Queue, piece: Piece) {
   claim if queue.pieces.stage_of(piece) is not none { queue.stage_of(piece) is none }
 }
 
@@ -162,8 +163,8 @@ pub proof fn sweeps_in_order(
   before: Queue,
   after: Queue,
   dispatch: Dispatch,
-  seed: Request,
-  piece: Request,
+  seed: Piece,
+  piece: Piece,
 ) {
   require dispatch.carries(seed) and before.sweeps_to(seed) and before.is_free_piece(piece)
   require after.has_swept(dispatch, seed, before.has_passed(seed), before)
@@ -171,12 +172,13 @@ pub proof fn sweeps_in_order(
   require before.is_free_piece(seed) and before.is_free_piece(dispatch.last())
   require dispatch.carries(piece) or after.is_free_piece(piece)
   require not dispatch.is_retry and dispatch.range.size() <= after.limits.max_size
-  require every r: Request {
-    not (after.is_left_by(dispatch, r) and r.lies_between(dispatch.first(), dispatch.last()))
+  require every other: Piece {
+    not (after.is_left_by(dispatch, other)
+      and other.lies_between(dispatch.first(), dispatch.last()))
   }
 
   require if after.is_left_by(dispatch, piece) and could_join(piece, dispatch.range, after.limits) {
-    any nearer: Request {
+    any nearer: Piece {
       after.is_left_by(dispatch, nearer)
         and nearer.lies_between(piece, dispatch.first())
         and not could_join(nearer, dispatch.range, after.limits)
@@ -198,7 +200,7 @@ pub proof fn sweeps_in_order(
 
       // A read of the last part's range would have joined, since any nearer one has that range too.
       if piece.range == dispatch.last().range {
-        prove every nearer: Request {
+        prove every nearer: Piece {
           if after.is_left_by(dispatch, nearer) and nearer.lies_between(piece, dispatch.first()) {
             nearer.range == piece.range
           }
@@ -209,7 +211,7 @@ pub proof fn sweeps_in_order(
 }
 
 // Two free pieces only have the same range if they're reads.
-proof fn free_pieces_differ(queue: Queue, a: Request, b: Request) {
+proof fn free_pieces_differ(queue: Queue, a: Piece, b: Piece) {
   require queue.is_free_piece(a) and queue.is_free_piece(b)
   claim a == b or a.range != b.range or (a.kind == :read and b.kind == :read)
 
