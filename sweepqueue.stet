@@ -19,7 +19,7 @@ import ./core/merging { could_join }
 import ./core/pieces { Pieces, has_a_piece }
 import ./core/range
 import ./core/request { are_distinct, has_id }
-import ./core/sweep { Sweep }
+import ./core/sweep { Seed, Sweep }
 
 pub type Position = range.Position
 pub type Range = range.Range
@@ -426,14 +426,17 @@ pub fn Queue.dispatch(edit self, now: MonotonicTime) -> Dispatch? {
   claim never panics except [sorted.SortedMap.count_one_more]
 
   @deadlines.expire(now, @ledger)
-  (seed, is_jump) = try @choose_seed()
+  seed = try @choose_seed()
   spec ready = self
-  prove if @deadlines.is_urgent(seed.id) { (old self).is_hurried_by(@whole_of(seed), now) } by {
-    ends_in_expired(old self, @deadlines, @whole_of(seed), now)
+  prove if @deadlines.is_urgent(seed.piece.id) {
+    (old self).is_hurried_by(@whole_of(seed.piece), now)
+  } by {
+    ends_in_expired(old self, @deadlines, @whole_of(seed.piece), now)
   }
 
   proof ready_pieces_fit(self)
-  batch = @sweep.take_batch(seed, @limits, is_jump)
+  batch = @sweep.take_batch(seed.piece, @limits)
+  @sweep.pass(batch, seed)
   prove every piece in batch.pieces.items() { ready.is_free_piece(piece) }
   dispatch = batch.to_dispatch(@pieces)
 
@@ -447,7 +450,7 @@ pub fn Queue.dispatch(edit self, now: MonotonicTime) -> Dispatch? {
       })
   }
 
-  prove dispatch.carries(seed)
+  prove dispatch.carries(seed.piece)
   start(dispatch, edit @ledger, edit @pieces, edit @deadlines)
 
   // Neither expiring nor starting sets back a request that's still waiting.
@@ -512,15 +515,15 @@ fn start(dispatch: Dispatch, edit ledger: Ledger, edit pieces: Pieces, edit dead
   }
 }
 
-// Returns the piece that the next dispatch is built around, and whether the queue jumps to it.
-fn Queue.choose_seed(edit self) -> (Piece, Bool)? {
+// Jumps to the most urgent request if no sweep is owed, and otherwise follows the sweep.
+fn Queue.choose_seed(edit self) -> Seed? {
   claim identical(self, Queue { ..old self, sweep_owed: @sweep_owed })
-  claim if result is some((seed, is_jump)) {
-    @is_free_piece(seed)
-      and if is_jump {
-        old @sweep_owed == 0 and @deadlines.is_urgent(seed.id)
+  claim if result is some(seed) {
+    @is_free_piece(seed.piece)
+      and if seed.is_jump {
+        old @sweep_owed == 0 and @deadlines.is_urgent(seed.piece.id)
       } else {
-        @sweeps_to(seed)
+        @sweeps_to(seed.piece)
       }
   } else {
     every r: Request { not @is_free(r) }
@@ -529,16 +532,21 @@ fn Queue.choose_seed(edit self) -> (Piece, Bool)? {
   claim every r: Request {
     every later: RequestId {
       if (old self).is_overdue(r, later) and not (old self).waits_for_store(r) {
-        result is some((seed, _))
-          and if old @sweep_owed > 0 { @sweep_owed == old @sweep_owed - 1 } else { seed.id < later }
+        result is some(seed)
+          and if old @sweep_owed > 0 {
+            @sweep_owed == old @sweep_owed - 1
+          } else {
+            seed.piece.id < later
+          }
       }
     }
   }
 
   claim every r: Request {
     if @reads_first and r.kind == :read and @is_free(r) {
-      result is some((seed, _))
-        and (seed.kind == :read or (old @sweep_owed == 0 and @deadlines.is_urgent(seed.id)))
+      result is some(seed)
+        and (seed.piece.kind == :read
+          or (old @sweep_owed == 0 and @deadlines.is_urgent(seed.piece.id)))
     }
   }
 
@@ -557,12 +565,12 @@ fn Queue.choose_seed(edit self) -> (Piece, Bool)? {
   if @sweep_owed == 0 and @deadlines.most_urgent() is some(id) {
     @sweep_owed = @sweep_after_jump
     urgent = @ledger.ready_request(id) else panic("only a request that's ready is urgent")
-    return (@pieces.lowest_waiting_of(urgent), true)
+    return Seed { piece: @pieces.lowest_waiting_of(urgent), is_jump: true }
   }
 
   next = try @sweep.next(@reads_first)
   if @sweep_owed > 0 { @sweep_owed -= 1 }
-  (next, false)
+  Seed { piece: next, is_jump: false }
 }
 
 // Reports that the store is done with a dispatch, whether or not it succeeded, which frees the
@@ -750,6 +758,7 @@ spec fn ids_name_same_requests(ledger: Ledger, pieces: Pieces) -> Bool {
 // The claims above are written in these terms.
 
 pub type Stage = request.Stage
+pub type Marks = sweep.Marks
 
 // This is none before a request is submitted, and after it has finished. A large request is waiting
 // until its last piece goes.
@@ -847,9 +856,7 @@ pub spec fn Queue.next_id(self) -> RequestId { @ledger.next_id }
 pub spec fn Queue.sweeps_owed(self) -> Int { @sweep_owed }
 
 // How far the sweep has got among the reads and among the writes, which settles what it has passed.
-pub spec fn Queue.sweep_place(self) -> (Range?, Range?) {
-  (@sweep.marks.reads, @sweep.marks.writes)
-}
+pub spec fn Queue.sweep_place(self) -> Marks { @sweep.marks }
 
 // If this piece were free, it would wait for the next sweep, unless it joined or was jumped to.
 pub spec fn Queue.has_passed(self, piece: Piece) -> Bool { @sweep.has_passed(piece) }

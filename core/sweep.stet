@@ -18,6 +18,9 @@ type Lane = SortedMap<Place, Piece>
 // reaches past pieces of the other kind, and those keep their turn.
 pub data Marks { reads: Range? = none, writes: Range? = none }
 
+// The piece that a dispatch is built around. Either the sweep came to it, or the queue jumps to it.
+pub data Seed { piece: Piece, is_jump: Bool }
+
 pub type Sweep { reads: Lane, writes: Lane, pub readonly marks: Marks = Marks {} }
   claim is_lane_of(@reads, :read) and is_lane_of(@writes, :write)
 
@@ -63,12 +66,11 @@ fn next_ahead(lane: Lane, mark: Range?) -> Piece? {
   neighbor(lane, (range.start, range.end, RequestId(Int.max_value())), :ahead)
 }
 
-// Removes the seed and the neighbors that can join it, and passes them. A jump starts the sweep
-// afresh, and so does a seed that it had passed, which means that it has begun again.
-pub fn Sweep.take_batch(edit self, seed: Piece, limits: Limits, is_jump: Bool = false) -> Batch {
+// Removes the seed and the neighbors that can join it.
+pub fn Sweep.take_batch(edit self, seed: Piece, limits: Limits) -> Batch {
   proved require @has(seed) and seed.range.size() <= limits.max_size
   claim result.limits == limits and result.pieces.items().has(seed)
-  claim @has_swept(seed, result.last(), is_jump or (old self).has_passed(seed), old self)
+  claim @marks == old @marks
   claim every piece: Piece {
     if result.pieces.items().has(piece) {
       (old self).has(piece) and not @has(piece)
@@ -93,25 +95,36 @@ pub fn Sweep.take_batch(edit self, seed: Piece, limits: Limits, is_jump: Bool = 
   }
 
   edit lane = if seed.kind == :read { @reads } else { @writes }
-  batch = take_from(edit lane, seed, limits)
-
-  // It passes the batch's last piece and not its end, since one that starts inside the batch may
-  // have been too long to join.
-  if is_jump or @marks.cover(seed.kind, seed.range) { @marks = Marks {} }
-  @marks.raise(:read, seed.range)
-  @marks.raise(:write, seed.range)
-  @marks.raise(seed.kind, batch.pieces[batch.pieces.size - 1].range)
-  batch
+  take_from(edit lane, seed, limits)
 }
 
-fn Marks.cover(self, kind: Kind, range: Range) -> Bool {
-  mark = if kind == :read { @reads } else { @writes }
-  mark is some(passed) and (range.start, range.end) <= (passed.start, passed.end)
+// Moves the sweep past a batch that was built around this seed.
+pub fn Sweep.pass(edit self, batch: Batch, seed: Seed) {
+  proved require batch.pieces.items().has(seed.piece)
+  spec is_afresh = seed.is_jump or (old self).has_passed(seed.piece)
+  claim @has_swept(seed.piece, batch.last(), is_afresh, old self)
+  claim identical(self, Sweep { ..old self, marks: @marks })
+
+  // A jump starts the sweep afresh. So does a seed that it had passed, since it has begun again.
+  if seed.is_jump or @marks.cover(seed.piece) { @marks = Marks {} }
+
+  // The batch's own kind is passed up to its last piece, and not to its end, since one that starts
+  // inside it may have been too long to join. The other kind is only passed up to the seed.
+  last = batch.pieces[batch.pieces.size - 1].range
+  @marks = match batch.kind {
+    :read => Marks { reads: last, writes: further(seed.piece.range, @marks.writes) }
+    :write => Marks { writes: last, reads: further(seed.piece.range, @marks.reads) }
+  }
 }
 
-fn Marks.raise(edit self, kind: Kind, range: Range) {
-  if @cover(kind, range) { return }
-  if kind == :read { @reads = range } else { @writes = range }
+fn Marks.cover(self, piece: Piece) -> Bool {
+  mark = if piece.kind == :read { @reads } else { @writes }
+  further(piece.range, mark) == mark
+}
+
+fn further(range: Range, mark: Range?) -> Range {
+  passed = mark else return range
+  if (range.start, range.end) > (passed.start, passed.end) { range } else { passed }
 }
 
 fn take_from(edit lane: Lane, seed: Piece, limits: Limits) -> Batch {

@@ -12,6 +12,7 @@ const limits = Limits { max_size: 10, max_gap: 2 }
 fn Sweep.take_next(edit self) -> Text {
   seed = @next(reads_first: false) else return "nothing"
   batch = @take_batch(seed, limits)
+  @pass(batch, Seed { piece: seed, is_jump: false })
   "{batch.kind} {batch.range} of {batch.pieces.size}"
 }
 
