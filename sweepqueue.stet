@@ -678,14 +678,12 @@ fn release_all(
 
     invariant ledger.size() == (old ledger).size() - at and ledger.next_id == (old ledger).next_id
     invariant has_ready_pieces(sweep, ledger, pieces) and ids_name_same_requests(ledger, pieces)
-    invariant deadlines.tracks(ledger)
-    invariant every id: RequestId { deadlines.passes_on(id, ledger) or woken.has(id) }
+    invariant deadlines.lags_by(wholes[..at], woken, ledger)
 
     woken.append(release(whole, pieces, edit ledger, edit sweep).map(follower => follower.id))
-    woken.append(deadlines.drop_shortcuts_to(whole.id))
   }
 
-  deadlines.wake(woken, ledger)
+  deadlines.wake(wholes, woken, ledger)
 }
 
 // Forgets a request, and returns those that were blocked on it. The ones that are now ready join

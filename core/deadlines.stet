@@ -3,15 +3,10 @@
 // A request is given a rank when it's found to have expired, and the lowest rank goes first. Ranks
 // only count up, so a stream of requests with backdated expiry times can't starve an older one.
 // A blocked request lends its rank to the one that it waits for, and so on down the chain.
-//
-// Requests may come to one long chain in any order, each with a lower rank than the last. So a walk
-// down a chain that's hurried already takes two links at a time, and leaves a shortcut over each
-// request that it skips. A few walks make any chain short. When the request that a shortcut leads
-// to finishes, the rank is lent again, so those that were skipped have it before they can go.
 import sorted { SortedMap }
 
-import ./ledger { Ledger, chains_join }
-import ./request { RequestId }
+import ./ledger { Ledger }
+import ./request { Request, RequestId, has_id }
 import ./shortcuts { Shortcuts }
 
 type Rank = distinct Int
@@ -104,24 +99,28 @@ pub fn Deadlines.most_urgent(self) -> RequestId? {
   (try @urgent.first()).key.1
 }
 
-// Drops the shortcuts to a request that has finished, and returns those that had them.
-pub fn Deadlines.drop_shortcuts_to(edit self, finished: RequestId) -> List<RequestId> {
-  claim identical(self, Deadlines { ..old self, shortcuts: @shortcuts })
-  claim every id: RequestId {
-    result.has(id) == ((old self).shortcut_of(id) == finished)
-      and @shortcut_of(id) == if result.has(id) { none } else { (old self).shortcut_of(id) }
-  }
-
-  @shortcuts.drop_to(finished)
-}
-
-// Call this with the waiting requests whose blockers, or whose shortcuts' targets, have finished.
-pub fn Deadlines.wake(edit self, woken: [RequestId], ledger: Ledger) {
-  proved require @tracks(ledger)
-  proved require every id: RequestId { @passes_on(id, ledger) or woken.has(id) }
+// Catches up with a ledger in which these requests have finished, given those that were blocked on
+// them.
+pub fn Deadlines.wake(
+  edit self,
+  finished: [Request],
+  take followers: List<RequestId>,
+  ledger: Ledger,
+) {
+  proved require @lags_by(finished, followers, ledger)
   claim @tracks(ledger) and @passes_all_on(ledger) and @sets_none_back(old self)
   claim terminates
   claim never panics except [sorted.SortedMap.count_one_more]
+
+  // One that had a shortcut lends its rank again too, so those that it skipped have that rank
+  // before they can go.
+  var woken = followers
+  for at, request in finished {
+    invariant @lags_by(finished[at..], woken, ledger)
+    invariant identical(self, Deadlines { ..old self, shortcuts: @shortcuts })
+
+    woken.append(@shortcuts.drop_to(request.id))
+  }
 
   // The most urgent goes first, so that the others needn't walk the same chain again.
   by_rank = woken.sorted_by(id => {
@@ -136,11 +135,13 @@ pub fn Deadlines.wake(edit self, woken: [RequestId], ledger: Ledger) {
   }
 }
 
+// Gives a request a rank, and lends that down its chain as far as it's needed.
 fn Deadlines.hurry(edit self, first: RequestId, rank: Rank, ledger: Ledger) {
-  proved require @has(first) and rank < @next_rank and @tracks_ids(ledger)
+  proved require @has(first) and rank < @next_rank
+  proved require @has_the_waiting(ledger) and @shortcuts.lead_down_chains(ledger)
   proved require not (@rank_of(first) is some(own) and own < rank)
-  claim @tracks_ids(ledger) and @next_rank == old @next_rank
-  claim @only_hurried(first, rank, old self)
+  claim @has_the_waiting(ledger) and @shortcuts.lead_down_chains(ledger)
+  claim @next_rank == old @next_rank and @only_hurried(first, rank, old self)
   claim every other: RequestId {
     if other == first or (old self).passes_on(other, ledger) { @passes_on(other, ledger) }
   }
@@ -179,95 +180,37 @@ fn Deadlines.hurry(edit self, first: RequestId, rank: Rank, ledger: Ledger) {
 
     decreases Int(id) - Int.min_value()
 
-    // The first never skips, or a whole crowd behind one request could be woken for each link.
-    id = @hurry_one(id, rank, ledger, may_skip: id != first) else return
+    @give_rank(id, rank, ledger)
+    var next = @shortcuts.next_after(id, ledger) else return
+
+    // A request that has to be hurried a second time is skipped. But the first in a walk never
+    // takes a shortcut, or a whole crowd behind one request could be woken for each link.
+    if id != first and @urgencies.get(next) is some(:hurried(lent)) and lent > rank {
+      next = @shortcuts.skip(id, next, ledger)
+    }
+
+    // Stopping at one that's already hurried enough keeps a long chain from being walked again.
+    urgency = @urgencies.get(next) else return  // It's in flight.
+    if urgency is :hurried(lent) and lent <= rank { return }
+    id = next
   }
 }
 
-// Gives one request a rank, and returns the next in its chain that needs it.
-fn Deadlines.hurry_one(
-  edit self,
-  id: RequestId,
-  rank: Rank,
-  ledger: Ledger,
-  may_skip: Bool,
-) -> RequestId? {
-  proved require @has(id) and rank < @next_rank and @tracks_ids(ledger)
-  proved require not (@rank_of(id) is some(own) and own < rank)
-  claim @tracks_ids(ledger) and @next_rank == old @next_rank and @urgency_of(id) == :hurried(rank)
-  claim every other: RequestId {
-    other == id or @urgency_of(other) == (old self).urgency_of(other)
-  }
-
-  claim every other: RequestId {
-    if other != id and (old self).passes_on_through(other, id, rank, ledger) {
-      @passes_on(other, ledger)
-    }
-  }
-
-  claim if result is some(next) {
-    @has(next)
-      and not @is_hurried_to(next, rank)
-      and @lends_to(id, ledger) == next
-      and ledger.waits_behind(id, next)
-  } else {
-    @passes_on(id, ledger)
-  }
-
+fn Deadlines.give_rank(edit self, id: RequestId, rank: Rank, ledger: Ledger) {
+  proved require @has(id) and rank < @next_rank
+  claim @urgency_of(id) == :hurried(rank) and @differs_only_at(id, old self)
+  claim @is_urgent(id) == (ledger.blocker_of(id) is none)
   claim @calendar.size == (old @calendar).size - Int((old self).rank_of(id) is none)
   claim never panics except [sorted.SortedMap.count_one_more]
 
   @remove(id)
   @urgencies[id] = :hurried(rank)
-  var next = @lends_to(id, ledger) else {
-    _ = @urgent.put((rank, id), ())
-    return none
-  }
-
-  if may_skip { next = @skip_if_hurried(id, next, rank, ledger) }
-
-  // Stopping at one that's already hurried enough keeps a long chain from being walked again.
-  urgency = @urgencies.get(next) else return none  // It's in flight.
-  if urgency is :hurried(lent) and lent <= rank { none } else { next }
+  if ledger.blocker_of(id) is none { _ = @urgent.put((rank, id), ()) }
 }
 
-// Returns the request that a blocked one lends its rank to.
-fn Deadlines.lends_to(self, id: RequestId, ledger: Ledger) -> RequestId? {
-  blocker = try ledger.blocker_of(id)
-  @shortcuts.target_of(id) else blocker
-}
-
-// Gives a request a shortcut over the next, if that one has to be hurried a second time and isn't
-// the end of the chain. Returns the request that it lends to then.
-fn Deadlines.skip_if_hurried(
-  edit self,
-  id: RequestId,
-  next: RequestId,
-  rank: Rank,
-  ledger: Ledger,
-) -> RequestId {
-  proved require @shortcuts_hold(ledger) and @lends_to(id, ledger) == next
-  claim identical(self, Deadlines { ..old self, shortcuts: @shortcuts })
-  claim @shortcuts_hold(ledger) and @lends_to(id, ledger) == result
-  claim every other: RequestId {
-    other == id or @shortcut_of(other) == (old self).shortcut_of(other)
-  }
-
-  if not (@urgencies.get(next) is some(:hurried(lent)) and lent > rank) { return next }
-  further = @lends_to(next, ledger) else return next
-  proof chains_join(ledger, id, next, further)
-  @shortcuts.put(id, further)
-  further
-}
+// The claims above are written in these terms.
 
 pub spec fn Deadlines.shortcut_of(self, id: RequestId) -> RequestId? { @shortcuts.target_of(id) }
-
-// Each shortcut leads down its request's own chain.
-pub spec fn Deadlines.shortcuts_hold(self, ledger: Ledger) -> Bool {
-  every id: RequestId {
-    if @shortcut_of(id) is some(target) { ledger.waits_behind(id, target) }
-  }
-}
 
 pub spec fn Deadlines.urgency_of(self, id: RequestId) -> Urgency? { @urgencies.get(id) }
 
@@ -297,15 +240,34 @@ pub spec fn Deadlines.differs_only_at(self, id: RequestId, before: Deadlines) ->
 }
 
 // It has exactly the requests that are waiting, and only one that's ready is urgent.
-pub spec fn Deadlines.tracks_ids(self, ledger: Ledger) -> Bool {
-  @shortcuts_hold(ledger) and every id: RequestId {
+spec fn Deadlines.has_the_waiting(self, ledger: Ledger) -> Bool {
+  every id: RequestId {
     @has(id) == (ledger.state_at(id) is some(:ready | :blocked(_)))
       and if @is_urgent(id) { ledger.state_at(id) == :ready }
   }
 }
 
+// Its requests, its shortcuts and its count of ranks all fit the ledger.
 pub spec fn Deadlines.tracks(self, ledger: Ledger) -> Bool {
-  @tracks_ids(ledger) and @ranks_needed() <= Int(ledger.next_id)
+  @has_the_waiting(ledger)
+    and @shortcuts.lead_down_chains(ledger)
+    and @ranks_needed() <= Int(ledger.next_id)
+}
+
+// It would track the ledger and pass all ranks on, except that it has yet to hear that these
+// requests have finished, and that these others have been woken.
+pub spec fn Deadlines.lags_by(
+  self,
+  finished: [Request],
+  woken: [RequestId],
+  ledger: Ledger,
+) -> Bool {
+  @has_the_waiting(ledger) and @ranks_needed() <= Int(ledger.next_id) and every id: RequestId {
+    (@passes_on(id, ledger) or woken.has(id))
+      and if @shortcut_of(id) is some(target) {
+        ledger.waits_behind(id, target) or has_id(finished, target)
+      }
+  }
 }
 
 spec fn Deadlines.is_hurried_to(self, id: RequestId, rank: Rank) -> Bool {
@@ -332,7 +294,7 @@ spec fn Deadlines.passes_on_through(
   rank: Rank,
   ledger: Ledger,
 ) -> Bool {
-  @passes_on(id, ledger) or (@lends_to(id, ledger) == next and @rank_of(id) == rank)
+  @passes_on(id, ledger) or (@shortcuts.next_after(id, ledger) == next and @rank_of(id) == rank)
 }
 
 pub spec fn Deadlines.passes_all_on(self, ledger: Ledger) -> Bool {
