@@ -1,6 +1,7 @@
 // Holds the answers for one large request's pieces, and joins them once it has them all.
+import ./contents { Contents }
 import ./cutting { are_ascending }
-import ./merging { Dispatch, Unit, lie_end_to_end }
+import ./merging { Dispatch, lie_end_to_end }
 import ./range { Range }
 import ./range_set { RangeSet, are_apart, covers }
 import ./request { Kind }
@@ -17,22 +18,22 @@ pub type Assembly<T: Owned> {
   pub readonly pieces: List<Range>,
   pub readonly progress: List<Progress<T>>,
   pub readonly unanswered: Int,
-  // How many items there are for each position, once a read's data has shown that.
-  pub readonly unit: Unit? = none,
+  // A read has no data until an answer with data has settled one of its pieces, even as failed.
+  pub readonly contents: Contents,
 }
   claim lie_end_to_end(@pieces, @whole) and are_ascending(@pieces)
   claim @progress.size == @pieces.size
   claim @unanswered == @progress.count(progress => progress is :awaited | :retrying)
-  claim @kind == :read or @unit is none
+  claim @contents.is_for(@kind)
   claim every i, progress in @progress {
     (if progress is :done(data) {
-      (@kind == :write or @unit is not none) and data.size == @pieces[i].size() * items_in(@unit)
+      @contents is not :no_data and data.size == @pieces[i].size() * @contents.items_per_position()
     }) and if progress is :failed(ranges) { ranges.size > 0 }
   }
 
 // Whether this outcome would call a reader done, in an answer that had no data.
-pub fn lacks_data<T: Owned>(outcome: WholeOutcome<T>, kind: Kind, unit: Unit?) -> Bool {
-  kind == :read and unit is none and outcome is :done(_)
+pub fn lacks_data<T: Owned>(outcome: WholeOutcome<T>, contents: Contents) -> Bool {
+  contents is :no_data and outcome is :done(_)
 }
 
 pub fn Assembly.new(kind: Kind, whole: Range, take pieces: List<Range>) -> Assembly<T> {
@@ -41,7 +42,8 @@ pub fn Assembly.new(kind: Kind, whole: Range, take pieces: List<Range>) -> Assem
   claim result.unanswered > 0 and every progress in result.progress { progress is :awaited }
 
   progress = List.filled_by(pieces.size, _ => Progress<T>.awaited)
-  Assembly { kind, whole, unanswered: pieces.size, pieces, progress }
+  contents = Contents.without_data(kind)
+  Assembly { kind, whole, unanswered: pieces.size, pieces, progress, contents }
 }
 
 // Returns the piece's index, if it's waiting for the answer to this kind of job.
@@ -64,20 +66,16 @@ pub fn Assembly.find_awaited(self, piece: Range, is_retry: Bool) -> Size? {
   if is_awaited { at } else { none }
 }
 
-pub fn Assembly.allows_unit(self, unit: Unit?) -> Bool {
-  unit is none or @unit is none or unit == @unit
-}
-
 // Keeps a piece's outcome. Returns its job if that's a retry, which leaves it unanswered.
 pub fn Assembly.record(
   edit self,
   at: Size,
   take outcome: WholeOutcome<T>,
-  unit: Unit?,
+  contents: Contents,
 ) -> Dispatch? {
   proved require at < @pieces.size and @progress[at] is :awaited | :retrying
-  proved require @allows_unit(unit) and suits(outcome, @pieces[at], unit)
-  proved require (@kind == :read or unit is none) and not lacks_data(outcome, @kind, unit)
+  proved require contents.is_for(@kind) and not @contents.clashes_with(contents)
+  proved require suits(outcome, @pieces[at], contents) and not lacks_data(outcome, contents)
   claim @kind == old @kind and @whole == old @whole and @pieces == old @pieces
   claim every i, progress in @progress { i == at or identical(progress, (old @progress)[i]) }
   claim match old outcome {
@@ -99,14 +97,14 @@ pub fn Assembly.record(
   }
 
   @unanswered -= 1
-  @unit = @unit else unit
+  if contents is :data(_) { @contents = contents }
   none
 }
 
 pub fn Assembly.join<T: Owned + Copy>(self) -> WholeOutcome<T> {
   proved require @unanswered == 0
   claim match result {
-    :done(data) => data.size == @whole.size() * items_in(@unit)
+    :done(data) => data.size == @whole.size() * @contents.items_per_position()
       and every i in 0..@pieces.size { @is_placed(i, data) }
     :failed(ranges) => ranges.size > 0 and are_apart(ranges) and every position: Int {
       covers(ranges, position) == has_failure_at(@progress, position)
@@ -125,7 +123,12 @@ pub fn Assembly.join<T: Owned + Copy>(self) -> WholeOutcome<T> {
     }
 
     invariant if failed.is_empty() {
-      data.size == if at == 0 { 0 } else { (@pieces[at - 1].end - @whole.start) * items_in(@unit) }
+      data.size
+        == if at == 0 {
+          0
+        } else {
+          (@pieces[at - 1].end - @whole.start) * @contents.items_per_position()
+        }
     }
 
     invariant if failed.is_empty() {
@@ -158,21 +161,16 @@ pub spec fn Assembly.has_succeeded(self, position: Int) -> Bool {
 }
 
 // Data is the size of its range, and a failure is somewhere.
-pub spec fn suits<T: Owned>(outcome: WholeOutcome<T>, range: Range, unit: Unit?) -> Bool {
-  (if outcome is :done(data) { data.size == range.size() * items_in(unit) })
+pub spec fn suits<T: Owned>(outcome: WholeOutcome<T>, range: Range, contents: Contents) -> Bool {
+  (if outcome is :done(data) { data.size == range.size() * contents.items_per_position() })
     and if outcome is :failed(ranges) { ranges.size > 0 }
-}
-
-// How many items of data a position has.
-spec fn items_in(unit: Unit?) -> Int {
-  if unit is some(items) { items } else { 0 }
 }
 
 // The piece is done, and its data lies at its own place in the whole's.
 spec fn Assembly.is_placed(self, at: Int, data: [T]) -> Bool {
   if not 0 <= at < @pieces.size { return false }
 
-  first = (@pieces[at].start - @whole.start) * items_in(@unit)
+  first = (@pieces[at].start - @whole.start) * @contents.items_per_position()
   @progress[at] is :done(own)
     and 0 <= first <= data.size - own.size
     and identical(data[first..first + own.size], own[..])

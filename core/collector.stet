@@ -4,6 +4,7 @@
 // answered before or after it's finished. It learns of a large request as that's submitted, and
 // forgets it with its reply. So a piece that it doesn't know is one that it mustn't answer again.
 import ./assembly { Assembly, WholeOutcome, lacks_data, leave_no_hole, suits }
+import ./contents { Contents }
 import ./cutting { are_ascending }
 import ./merging { Count, Dispatch, Mismatch, Part, Unit, lie_end_to_end }
 import ./range { Range }
@@ -73,7 +74,7 @@ pub fn Collector.divide(edit self, dispatch: Dispatch, failed: [Range] = []) -> 
       and @credits_only(dispatch, dispatch.range.end, failed, result, old self)
   }
 
-  claim if succeeds { have_their_data(result, dispatch, none) }
+  claim if succeeds { have_their_data(result, dispatch, :no_data) }
   claim terminates
   claim never panics
 
@@ -91,7 +92,7 @@ pub fn Collector.divide(edit self, dispatch: Dispatch, failed: [Range] = []) -> 
     }
   }
 
-  @collect(dispatch, outcomes, none)
+  @collect(dispatch, outcomes, Contents.without_data(dispatch.kind))
 }
 
 // Like `Dispatch.scatter`. Each caller's data is copied, so `data` needn't outlive the call.
@@ -107,14 +108,14 @@ pub fn Collector.scatter(
   claim succeeds
     == (data.size <= dispatch.range.size() * unit
       and failed.all(range => range.overlaps(dispatch.range))
-      and (old self).accepts_all(dispatch, if data.is_empty() { none } else { unit }))
+      and (old self).accepts_data(dispatch, data, unit))
   claim if fails { identical(self, old self) }
   claim if succeeds {
     @answers_once(dispatch, result, old self)
       and @credits_only(dispatch, dispatch.range.start + data.size / unit, failed, result, old self)
   }
 
-  claim if succeeds { have_their_data(result, dispatch, unit) }
+  claim if succeeds { have_their_data(result, dispatch, :data(unit)) }
   claim terminates
   claim never panics
 
@@ -123,7 +124,7 @@ pub fn Collector.scatter(
     :failed(own) => :failed(own)
   })
 
-  @collect(dispatch, outcomes, if data.is_empty() { none } else { unit })
+  @collect(dispatch, outcomes, Contents.of_read(data, unit))
 }
 
 // Like `Dispatch.divide_prefix`. A piece's retry is a job for that piece alone, and the piece isn't
@@ -141,14 +142,14 @@ pub fn Collector.divide_prefix(edit self, dispatch: Dispatch, count: Count) -> L
       and @credits_only(dispatch, dispatch.range.start + count, [], result, old self)
   }
 
-  claim if succeeds { have_their_data(result, dispatch, none) }
+  claim if succeeds { have_their_data(result, dispatch, :no_data) }
   claim terminates
   claim never panics
 
   var outcomes = List<WholeOutcome<T>>()
   for at, reply in dispatch.piecemeal().divide_prefix(count) {
     invariant outcomes.size == at and every i, outcome in outcomes {
-      is_for(outcome, dispatch, dispatch.parts[i], none)
+      is_for(outcome, dispatch, dispatch.parts[i], :no_data)
         and (outcome is :done(_)) == (dispatch.parts[i].range.end <= dispatch.range.start + count)
     }
 
@@ -159,7 +160,7 @@ pub fn Collector.divide_prefix(edit self, dispatch: Dispatch, count: Count) -> L
     })
   }
 
-  @collect(dispatch, outcomes, none)
+  @collect(dispatch, outcomes, Contents.without_data(dispatch.kind))
 }
 
 // Like `Dispatch.scatter_prefix`.
@@ -172,23 +173,22 @@ pub fn Collector.scatter_prefix(
   require dispatch.kind == :read
 
   claim succeeds
-    == (data.size <= dispatch.range.size() * unit
-      and (old self).accepts_all(dispatch, if data.is_empty() { none } else { unit }))
+    == (data.size <= dispatch.range.size() * unit and (old self).accepts_data(dispatch, data, unit))
   claim if fails { identical(self, old self) }
   claim if succeeds {
     @answers_once(dispatch, result, old self)
       and @credits_only(dispatch, dispatch.range.start + data.size / unit, [], result, old self)
   }
 
-  claim if succeeds { have_their_data(result, dispatch, unit) }
+  claim if succeeds { have_their_data(result, dispatch, :data(unit)) }
   claim terminates
   claim never panics
 
-  data_unit: Unit? = if data.is_empty() { none } else { unit }
+  contents = Contents.of_read(data, unit)
   var outcomes = List<WholeOutcome<T>>()
   for at, reply in dispatch.piecemeal().scatter_prefix(data, unit) {
     invariant outcomes.size == at and every i, outcome in outcomes {
-      is_for(outcome, dispatch, dispatch.parts[i], data_unit)
+      is_for(outcome, dispatch, dispatch.parts[i], contents)
         and if outcome is :done(_) {
           dispatch.parts[i].range.end <= dispatch.range.start + data.size / unit
         }
@@ -201,54 +201,44 @@ pub fn Collector.scatter_prefix(
     })
   }
 
-  @collect(dispatch, outcomes, data_unit)
+  @collect(dispatch, outcomes, contents)
 }
 
-// Takes an outcome for each part, and the unit of the data if there was any.
+// Takes an outcome for each part, and returns the replies that are ready.
 fn Collector.collect(
   edit self,
   dispatch: Dispatch,
   take outcomes: List<WholeOutcome<T>>,
-  data_unit: Unit?,
+  contents: Contents,
 ) -> List<WholeReply<T>> fails BadAnswer {
   proved require outcomes.size == dispatch.parts.size
-  proved require every i, part in dispatch.parts { is_for(outcomes[i], dispatch, part, data_unit) }
-  proved require dispatch.kind == :read or data_unit is none
+  proved require every i, part in dispatch.parts { is_for(outcomes[i], dispatch, part, contents) }
+  proved require contents.is_for(dispatch.kind)
   spec given = old outcomes
   claim succeeds
-    == ((old self).accepts_all(dispatch, data_unit)
-      and every outcome in given { not lacks_data(outcome, dispatch.kind, data_unit) })
+    == ((old self).accepts_all(dispatch, contents.unit())
+      and every outcome in given { not lacks_data(outcome, contents) })
   claim if fails { identical(self, old self) }
   claim if succeeds { @answers_once(dispatch, result, old self) }
   claim if succeeds { @credits_parts(dispatch.parts, given, result, old self) }
-  claim if succeeds { have_their_data(result, dispatch, data_unit) }
+  claim if succeeds { have_their_data(result, dispatch, contents) }
   claim terminates
   claim never panics
 
   // Every part is checked before any is kept, so that a refusal changes nothing.
-  for at, part in dispatch.parts {
-    invariant every i in 0..at {
-      dispatch.parts[i].piece_of is none or @accepts(dispatch, dispatch.parts[i], data_unit)
-    }
-
-    if part.piece_of is not none { @check(dispatch, part, data_unit) }
-  }
-
-  if outcomes.find_where(outcome => lacks_data(outcome, dispatch.kind, data_unit)) is some(at) {
-    fail :missing_data(dispatch.parts[at].id)
-  }
+  @check(dispatch, outcomes, contents)
 
   var replies = List<WholeReply<T>>()
   for at, outcome in take outcomes {
     invariant @has_answered(dispatch, dispatch.parts[..at], replies, old self)
     invariant @credits_parts(dispatch.parts[..at], given, replies, old self)
-    invariant have_their_data(replies, dispatch, data_unit)
+    invariant have_their_data(replies, dispatch, contents)
 
     part = dispatch.parts[at]
     whole_outcome = if part.piece_of is none {
       outcome
     } else {
-      @keep(dispatch, part, outcome, data_unit) else continue
+      @keep(dispatch, part, outcome, contents) else continue
     }
 
     replies.push(WholeReply { id: part.id, range: part.whole_range(), outcome: whole_outcome })
@@ -257,15 +247,33 @@ fn Collector.collect(
   replies
 }
 
-fn Collector.check(self, dispatch: Dispatch, piece: Part, unit: Unit?) fails BadAnswer {
-  claim succeeds == @accepts(dispatch, piece, unit)
+// Gives each kind of BadAnswer. What's wrong with any piece comes before data that's missing.
+fn Collector.check(self, dispatch: Dispatch, outcomes: [WholeOutcome<T>], contents: Contents)
+    fails BadAnswer {
+  proved require outcomes.size == dispatch.parts.size
+  claim succeeds
+    == (@accepts_all(dispatch, contents.unit())
+      and every outcome in outcomes { not lacks_data(outcome, contents) })
+  claim terminates
+  claim never panics
 
-  assembly = @assemblies.get(piece.id) else fail :not_awaited(piece.id)
-  is_awaited = assembly.kind == dispatch.kind
-    and assembly.whole == piece.piece_of
-    and assembly.find_awaited(piece.range, dispatch.is_retry) is not none
-  if not is_awaited { fail :not_awaited(piece.id) }
-  if not assembly.allows_unit(unit) { fail :different_unit(piece.id) }
+  for at, part in dispatch.parts {
+    invariant every i in 0..at {
+      dispatch.parts[i].piece_of is none or @accepts(dispatch, dispatch.parts[i], contents.unit())
+    }
+
+    whole = part.piece_of else continue
+    assembly = @assemblies.get(part.id) else fail :not_awaited(part.id)
+    is_awaited = assembly.kind == dispatch.kind
+      and assembly.whole == whole
+      and assembly.find_awaited(part.range, dispatch.is_retry) is not none
+    if not is_awaited { fail :not_awaited(part.id) }
+    if assembly.contents.clashes_with(contents) { fail :different_unit(part.id) }
+  }
+
+  if outcomes.find_where(outcome => lacks_data(outcome, contents)) is some(at) {
+    fail :missing_data(dispatch.parts[at].id)
+  }
 }
 
 // Keeps a piece's outcome, and returns what the program has to hear of now, if anything.
@@ -274,18 +282,18 @@ fn Collector.keep(
   dispatch: Dispatch,
   piece: Part,
   take outcome: WholeOutcome<T>,
-  data_unit: Unit?,
+  contents: Contents,
 ) -> WholeOutcome<T>? {
-  proved require @accepts(dispatch, piece, data_unit)
-  proved require is_for(outcome, dispatch, piece, data_unit)
-  proved require dispatch.kind == :read or data_unit is none
-  proved require not lacks_data(outcome, dispatch.kind, data_unit)
+  proved require @accepts(dispatch, piece, contents.unit())
+  proved require is_for(outcome, dispatch, piece, contents)
+  proved require contents.is_for(dispatch.kind)
+  proved require not lacks_data(outcome, contents)
   claim @differs_only_at(piece.id, old self) and @has_kept(dispatch, piece, old self)
   claim @has(piece.id) == (result is none or result is some(:retry(_)))
   claim (result is some(:retry(_))) == @awaits_part(dispatch.kind, piece, true)
   claim if result is some(:retry(job)) { is_retry_of(job, dispatch, piece) }
   claim if result is some(:done(data)) {
-    old outcome is :done(_) and suits(:done(data), piece.whole_range(), data_unit)
+    old outcome is :done(_) and suits(:done(data), piece.whole_range(), contents)
   }
 
   claim every position: Int {
@@ -301,7 +309,7 @@ fn Collector.keep(
 
   edit assembly = @assemblies[piece.id]
   at = assembly.find_awaited(piece.range, dispatch.is_retry) else panic("the piece was checked")
-  if assembly.record(at, outcome, data_unit) is some(job) { return :retry(job) }
+  if assembly.record(at, outcome, contents) is some(job) { return :retry(job) }
   if assembly.unanswered > 0 { return none }
 
   joined = assembly.join()
@@ -333,14 +341,19 @@ pub spec fn Collector.awaits_part(self, kind: Kind, part: Part, is_retry: Bool) 
     and @awaits(Request { id: part.id, kind, range }, part.range, is_retry)
 }
 
-// Each piece is waiting for this answer, and no earlier piece's data had another unit.
+// Each piece is waiting for this answer. If a unit is given, no earlier piece's data had another.
 pub spec fn Collector.accepts_all(self, dispatch: Dispatch, unit: Unit?) -> Bool {
   every part in dispatch.parts { part.piece_of is none or @accepts(dispatch, part, unit) }
 }
 
+// The same for a read's data, which has no unit if it's empty.
+pub spec fn Collector.accepts_data(self, dispatch: Dispatch, data: [T], unit: Unit) -> Bool {
+  @accepts_all(dispatch, if data.is_empty() { none } else { unit })
+}
+
 spec fn Collector.accepts(self, dispatch: Dispatch, piece: Part, unit: Unit?) -> Bool {
   @awaits_part(dispatch.kind, piece, dispatch.is_retry)
-    and (unit is none or @assemblies[piece.id].unit is none or @assemblies[piece.id].unit == unit)
+    and if unit is some(given) and @assemblies[piece.id].contents is :data(own) { own == given }
 }
 
 // The position is in one of the request's pieces that's done.
@@ -422,11 +435,11 @@ spec fn Collector.is_reply_to(self, reply: WholeReply<T>, dispatch: Dispatch, pa
 pub spec fn have_their_data<T: Owned>(
   replies: [WholeReply<T>],
   dispatch: Dispatch,
-  data_unit: Unit?,
+  contents: Contents,
 ) -> Bool {
   every reply in replies {
     if dispatch.kind == :read and reply.outcome is :done(data) {
-      data_unit is some(unit) and data.size == reply.range.size() * unit
+      contents is :data(unit) and data.size == reply.range.size() * unit
     }
   }
 }
@@ -444,9 +457,9 @@ spec fn is_for<T: Owned>(
   outcome: WholeOutcome<T>,
   dispatch: Dispatch,
   part: Part,
-  data_unit: Unit?,
+  contents: Contents,
 ) -> Bool {
-  suits(outcome, part.range, data_unit)
+  suits(outcome, part.range, contents)
     and if outcome is :retry(job) { is_retry_of(job, dispatch, part) }
 }
 
