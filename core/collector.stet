@@ -6,7 +6,7 @@
 import ./assembly { Assembly, WholeOutcome, lacks_data, leave_no_hole, suits }
 import ./contents { Contents }
 import ./cutting { are_ascending }
-import ./merging { Count, Dispatch, Mismatch, Part, Unit, lie_end_to_end }
+import ./merging { Count, Dispatch, Mismatch, Part, Unit, is_read_outcome_of, lie_end_to_end }
 import ./range { Range }
 import ./range_set { covers }
 import ./request { Kind, Request, RequestId }
@@ -146,21 +146,10 @@ pub fn Collector.divide_prefix(edit self, dispatch: Dispatch, count: Count) -> L
   claim terminates
   claim never panics
 
-  var outcomes = List<WholeOutcome<T>>()
-  for at, reply in dispatch.piecemeal().divide_prefix(count) {
-    invariant outcomes.size == at and every i, outcome in outcomes {
-      is_for(outcome, dispatch, dispatch.parts[i], :no_data)
-        and (outcome is :done(_)) == (dispatch.parts[i].range.end <= dispatch.range.start + count)
-    }
+  if count > dispatch.range.size() { fail Mismatch.too_much_data }
 
-    outcomes.push(match reply.outcome {
-      :done => :done([])
-      :failed(rest) => :failed([rest])
-      :retry(_) => :retry(dispatch.retry_of(dispatch.parts[at]))
-    })
-  }
-
-  @collect(dispatch, outcomes, Contents.without_data(dispatch.kind))
+  contents = Contents.without_data(dispatch.kind)
+  @collect(dispatch, prefix_outcomes<T>(dispatch, count, [], contents), contents)
 }
 
 // Like `Dispatch.scatter_prefix`.
@@ -184,24 +173,44 @@ pub fn Collector.scatter_prefix(
   claim terminates
   claim never panics
 
+  count = dispatch.positions_in(data, unit)
   contents = Contents.of_read(data, unit)
-  var outcomes = List<WholeOutcome<T>>()
-  for at, reply in dispatch.piecemeal().scatter_prefix(data, unit) {
-    invariant outcomes.size == at and every i, outcome in outcomes {
-      is_for(outcome, dispatch, dispatch.parts[i], contents)
-        and if outcome is :done(_) {
-          dispatch.parts[i].range.end <= dispatch.range.start + data.size / unit
-        }
-    }
+  @collect(dispatch, prefix_outcomes(dispatch, count, data, contents), contents)
+}
 
-    outcomes.push(match reply.outcome {
-      :done(own) => :done(copy own)
-      :failed(rest) => :failed([rest])
-      :retry(_) => :retry(dispatch.retry_of(dispatch.parts[at]))
-    })
+// Returns each part's outcome, given that `count` positions succeeded, and any data for them.
+fn prefix_outcomes<T: Owned + Copy>(
+  dispatch: Dispatch,
+  count: Count,
+  data: [T],
+  contents: Contents,
+) -> List<WholeOutcome<T>> {
+  proved require count <= dispatch.range.size()
+  proved require count * contents.items_per_position() <= data.size
+  claim result.size == dispatch.parts.size and every i, part in dispatch.parts {
+    is_for(result[i], dispatch, part, contents)
+      and (result[i] is :done(_)) == (part.range.end <= dispatch.range.start + count)
   }
 
-  @collect(dispatch, outcomes, contents)
+  // It divides the answer by the same rules as a dispatch's own calls.
+  claim every i, part in dispatch.parts {
+    match result[i] {
+      :done(own) => if contents is :data(unit) {
+        is_read_outcome_of(:done(own), part.range, dispatch.range.start, data, [], unit)
+      }
+      :failed(own) => own.size == 1 and dispatch.blames(part, count, own[0])
+      :retry(job) => dispatch.retries(part, count, job)
+    }
+  }
+
+  dispatch.parts.map(part => match dispatch.prefix_outcome_of(part, count) {
+    :done => match contents {
+      :data(unit) => WholeOutcome<T>.done(copy dispatch.share_of(part.range, data, unit))
+      :written | :no_data => :done([])
+    }
+    :failed(rest) => :failed([rest])
+    :retry(job) => :retry(job)
+  })
 }
 
 // Takes an outcome for each part, and returns the replies that are ready.

@@ -83,10 +83,8 @@ pub fn Dispatch.scatter<T>(
     }
   }
 
-  if data.size.ceil_div(unit) > @range.size() { fail :too_much_data }
-
+  data_end = @range.start + @positions_in(data, unit)
   var lost = copy failed
-  data_end = @range.start + data.size / unit
   if data_end < @range.end { lost.push(Range { start: data_end, end: @range.end }) }
 
   var replies = List<ReadReply<T>>()
@@ -100,7 +98,7 @@ pub fn Dispatch.scatter<T>(
     }
 
     outcome: ReadOutcome<T> = match reply.outcome {
-      :done => :done(data[(range.start - @range.start) * unit..(range.end - @range.start) * unit])
+      :done => :done(@share_of(range, data, unit))
       :failed(own) => :failed(own)
     }
 
@@ -108,6 +106,20 @@ pub fn Dispatch.scatter<T>(
   }
 
   replies
+}
+
+// How many positions a read's data is complete for.
+internal fn Dispatch.positions_in<T>(self, data: [T], unit: Unit) -> Count fails Mismatch {
+  if data.size.ceil_div(unit) > @range.size() { fail :too_much_data }
+  data.size / unit
+}
+
+// The part of a read's data that's for this range.
+internal fn Dispatch.share_of<T>(self, range: Range, data: [T], unit: Unit) -> [T] {
+  from data
+  proved require @range.start <= range.start and (range.end - @range.start) * unit <= data.size
+
+  data[(range.start - @range.start) * unit..(range.end - @range.start) * unit]
 }
 
 // Joins the payloads of a write's parts into the data for its whole range. A large request has one

@@ -80,7 +80,8 @@ pub fn Dispatch.requests(self) -> List<Piece> {
 // reply for one piece would pass for the whole request's.
 pub fn Dispatch.has_pieces(self) -> Bool { @parts.any(part => part.piece_of is not none) }
 
-// The same job, with each piece standing as a request of its own. The collector divides this.
+// The same job, with each piece standing as a request of its own. The collector gives this to
+// `divide` and `scatter`, which refuse pieces.
 internal fn Dispatch.piecemeal(self) -> Dispatch {
   claim result.kind == @kind and result.range == @range and result.is_retry == @is_retry
   claim result.parts.size == @parts.size

@@ -74,13 +74,11 @@ pub fn Dispatch.scatter_prefix<T>(self, data: [T], unit: Unit = 1) -> List<Prefi
     every reply in result { reply.outcome is not :retry(_) }
   }
 
-  if data.size.ceil_div(unit) > @range.size() { fail :too_much_data }
-
   var replies = List<PrefixReadReply<T>>()
-  for reply in @divide_prefix(data.size / unit) {
+  for reply in @divide_prefix(@positions_in(data, unit)) {
     range = reply.range
     outcome: PrefixReadOutcome<T> = match reply.outcome {
-      :done => :done(data[(range.start - @range.start) * unit..(range.end - @range.start) * unit])
+      :done => :done(@share_of(range, data, unit))
       :failed(rest) => :failed(rest)
       :retry(job) => :retry(job)
     }
@@ -91,8 +89,10 @@ pub fn Dispatch.scatter_prefix<T>(self, data: [T], unit: Unit = 1) -> List<Prefi
   replies
 }
 
-fn Dispatch.prefix_outcome_of(self, part: Part, count: Count) -> PrefixOutcome {
-  proved require @range.contains(part.range) and count <= @range.size() and part.piece_of is none
+// The part may be a piece, and its retry is then a job for that piece.
+internal fn Dispatch.prefix_outcome_of(self, part: Part, count: Count) -> PrefixOutcome {
+  proved require @range.contains(part.range) and count <= @range.size()
+  proved require part.whole_range().contains(part.range)
   claim match result {
     :done => @spares(part, count)
     :failed(rest) => @blames(part, count, rest)
@@ -110,14 +110,8 @@ fn Dispatch.prefix_outcome_of(self, part: Part, count: Count) -> PrefixOutcome {
   spec lacked = if part.range.has(rest.start) { rest.end - 1 } else { rest.start }
   prove @has_in_rest(lacked, count) and not part.range.has(lacked)
 
-  :retry(@retry_of(part))
-}
-
-internal fn Dispatch.retry_of(self, part: Part) -> Dispatch {
-  proved require part.whole_range().contains(part.range)
-
   alone = Part { ..part, offset: 0 }
-  Dispatch { kind: @kind, range: part.range, parts: [alone], is_retry: true }
+  :retry(Dispatch { kind: @kind, range: part.range, parts: [alone], is_retry: true })
 }
 
 // The claims above are written in these terms, where `count` positions have succeeded.
@@ -141,7 +135,7 @@ pub spec fn Dispatch.blames(self, part: Part, count: Int, failed: Range) -> Bool
   }
 }
 
-// The part has some of the rest but not all, and the job is for its whole request and no other.
+// The part has some of the rest but not all, and the job is for all of that part and no other.
 pub spec fn Dispatch.retries(self, part: Part, count: Int, job: Dispatch) -> Bool {
   not @spares(part, count)
     and (any position: Int {
