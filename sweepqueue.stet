@@ -14,12 +14,13 @@ import ./core/assembly
 import ./core/collector as collecting { await_pieces, collector_serves_two_queues }
 import ./core/cutting { count_pieces, cut, is_piece_of, max_pieces, pieces_go_apart }
 import ./core/deadlines { Deadlines }
-import ./core/ledger { Ledger, ids_are_used_up }
+import ./core/ledger { ids_are_used_up }
 import ./core/merging { could_join }
-import ./core/pieces { Pieces, has_a_piece }
+import ./core/pieces { has_a_piece }
 import ./core/range
-import ./core/request { are_distinct, has_id }
-import ./core/sweep { Seed, Sweep }
+import ./core/request
+import ./core/schedule { Schedule }
+import ./core/sweep { Seed }
 
 pub type Position = range.Position
 pub type Range = range.Range
@@ -81,30 +82,13 @@ NotInFlight is Shown {
 
 pub type Queue {
   pub readonly limits: Limits,
-  ledger: Ledger,
-  pieces: Pieces = Pieces(),
-  sweep: Sweep,
-  deadlines: Deadlines,
+  schedule: Schedule = Schedule(),
   pub readonly sweep_after_jump: Size,
   pub readonly reads_first: Bool,
   // How many more dispatches have to follow the sweep before the next jump.
   sweep_owed: Size = 0,
 }
-  claim has_ready_pieces(@sweep, @ledger, @pieces) and stages_follow_pieces(@ledger, @pieces)
-  claim every id: RequestId {
-    if @pieces.request_if_cut(id) is some(whole) { whole.range.size() > @limits.max_size }
-  }
-  claim every r: Request {
-    if @ledger.state_of(r) is not none {
-      r.range.size() <= @limits.max_size or @pieces.is_cut(r.id)
-    }
-  }
-  claim every piece: Piece {
-    if @pieces.stage_of(piece) is not none {
-      is_piece_of(piece.range, @pieces.whole_of(piece).range, @limits.max_size)
-    }
-  }
-  claim @deadlines.tracks(@ledger) and @deadlines.passes_all_on(@ledger)
+  claim @schedule.is_consistent() and @schedule.is_cut_to(@limits.max_size)
   claim @sweep_owed <= @sweep_after_jump
   claim every pub method { @reads_first == old @reads_first }
   claim every pub method except [dispatch] { @sweep_place() == (old self).sweep_place() }
@@ -120,18 +104,11 @@ pub fn Queue.new(limits: Limits, sweep_after_jump: Size = 0, reads_first: Bool =
   claim result.size() == 0 and result.sweep_after_jump == sweep_after_jump
   claim result.reads_first == reads_first and every piece: Piece { not result.has_passed(piece) }
 
-  Queue {
-    limits,
-    ledger: Ledger(),
-    sweep: Sweep(),
-    deadlines: Deadlines(),
-    sweep_after_jump,
-    reads_first,
-  }
+  Queue { limits, sweep_after_jump, reads_first }
 }
 
 // How many requests haven't finished, including those in flight.
-pub fn Queue.size(self) -> Size { @ledger.size() }
+pub fn Queue.size(self) -> Size { @schedule.ledger.size() }
 
 pub fn Queue.is_empty(self) -> Bool {
   claim result == every r: Request { @stage_of(r) is none }
@@ -178,10 +155,7 @@ pub fn Queue.submit(edit self, kind: Kind, range: Range, expires: MonotonicTime)
     fail TooLarge { size: range.size(), max_size: @limits.max_size }
   }
 
-  added = @ledger.add(kind, range)
-  if @ledger.state_of(added) == :ready { @sweep.add(added) }
-  @deadlines.add(added.id, expires)
-  added.id
+  @schedule.add(kind, range, cut_into: [], expires: expires).id
 }
 
 // Like `submit`, but a request that's over the size limit is cut at every multiple of it, into at
@@ -238,41 +212,16 @@ pub fn Queue.submit_large<T: Owned + Copy>(
   ]
 
   if range.size() <= @limits.max_size {
-    return @submit(kind, range, expires) catch _ { panic("a request that fits is never refused") }
+    return @schedule.add(kind, range, cut_into: [], expires: expires).id
   }
 
   pieces = count_pieces(range, @limits.max_size)
   if pieces > max_pieces { fail TooManyPieces { pieces, max_pieces } }
 
-  added = @ledger.add(kind, range)
   ranges = cut(range, @limits.max_size)
-  @pieces.add(added, ranges)
+  added = @schedule.add(kind, range, cut_into: ranges, expires: expires)
   await_pieces(edit collector, added, ranges)
-  if @ledger.state_of(added) == :ready { add_to_sweep(added, @pieces, edit @sweep) }
-  @deadlines.add(added.id, expires)
   added.id
-}
-
-fn add_to_sweep(whole: Request, pieces: Pieces, edit sweep: Sweep) {
-  proved require pieces.whole_of(whole) == whole
-  claim every piece: Piece {
-    sweep.has(piece)
-      == ((old sweep).has(piece)
-        or (pieces.whole_of(piece) == whole and pieces.waits_with_whole(piece)))
-  }
-
-  if pieces.range_if_cut(whole.id) is none {
-    sweep.add(whole)
-  } else {
-    waiting = pieces.waiting_of(whole)
-    for at, piece in waiting {
-      invariant every piece: Piece {
-        sweep.has(piece) == ((old sweep).has(piece) or waiting[..at].has(piece))
-      }
-
-      sweep.add(piece)
-    }
-  }
 }
 
 // Returns the store's next job. It returns none if no request is waiting, or if all of those that
@@ -425,20 +374,19 @@ pub fn Queue.dispatch(edit self, now: MonotonicTime) -> Dispatch? {
   claim terminates
   claim never panics except [sorted.SortedMap.count_one_more]
 
-  @deadlines.expire(now, @ledger)
+  @schedule.expire(now)
   seed = try @choose_seed()
   spec ready = self
-  prove if @deadlines.is_urgent(seed.piece.id) {
+  prove if @schedule.deadlines.is_urgent(seed.piece.id) {
     (old self).is_hurried_by(@whole_of(seed.piece), now)
   } by {
-    ends_in_expired(old self, @deadlines, @whole_of(seed.piece), now)
+    ends_in_expired(old self, @schedule.deadlines, @whole_of(seed.piece), now)
   }
 
   proof ready_pieces_fit(self)
-  batch = @sweep.take_batch(seed.piece, @limits)
-  @sweep.pass(batch, seed)
+  batch = @schedule.take_batch(seed, @limits)
   prove every piece in batch.pieces.items() { ready.is_free_piece(piece) }
-  dispatch = batch.to_dispatch(@pieces)
+  dispatch = batch.to_dispatch(@schedule.pieces)
 
   // The ledger only calls a request ready once it has nothing left to follow.
   prove every part in dispatch.parts {
@@ -451,68 +399,15 @@ pub fn Queue.dispatch(edit self, now: MonotonicTime) -> Dispatch? {
   }
 
   prove dispatch.carries(seed.piece)
-  start(dispatch, edit @ledger, edit @pieces, edit @deadlines)
+  @schedule.start(dispatch)
 
   // Neither expiring nor starting sets back a request that's still waiting.
-  prove @deadlines.sets_none_back(old @deadlines)
+  prove @schedule.deadlines.sets_none_back(old @schedule.deadlines)
   prove every r: Request {
-    if @stage_of(r) == :waiting { @deadlines.has(r.id) }
+    if @stage_of(r) == :waiting { @schedule.deadlines.has(r.id) }
   }
 
   dispatch
-}
-
-// Puts a dispatch's pieces in flight. A large request goes on waiting, and keeps its deadline,
-// until its last piece goes.
-fn start(dispatch: Dispatch, edit ledger: Ledger, edit pieces: Pieces, edit deadlines: Deadlines) {
-  proved require deadlines.tracks(ledger) and deadlines.passes_all_on(ledger)
-  proved require stages_follow_pieces(ledger, pieces) and every piece: Piece {
-    if dispatch.carries(piece) { is_ready(piece, ledger, pieces) }
-  }
-
-  claim deadlines.tracks(ledger) and deadlines.passes_all_on(ledger)
-  claim ledger.size() == (old ledger).size() and deadlines.sets_none_back(old deadlines)
-  claim stages_follow_pieces(ledger, pieces)
-    and every id: RequestId { pieces.request_if_cut(id) == (old pieces).request_if_cut(id) }
-  claim every piece: Piece {
-    piece_stage_in(ledger, pieces, piece)
-      == if dispatch.carries(piece) {
-        :in_flight
-      } else {
-        piece_stage_in(old ledger, old pieces, piece)
-      }
-  }
-
-  claim every piece: Piece {
-    is_ready(piece, ledger, pieces)
-      == (is_ready(piece, old ledger, old pieces) and not dispatch.carries(piece))
-  }
-
-  claim every r: Request {
-    if ledger.state_of(r) != (old ledger).state_of(r) {
-      (old ledger).state_of(r) == :ready
-        and ledger.state_of(r) == :in_flight
-        and dispatch.serves(r.id)
-    }
-  }
-
-  claim never panics
-
-  wholes = pieces.start(dispatch.requests())
-  prove every whole in wholes {
-    ledger.state_of(whole) == :ready and dispatch.serves(whole.id)
-  }
-
-  for at, whole in wholes {
-    invariant deadlines.tracks(ledger) and deadlines.passes_all_on(ledger)
-    invariant deadlines.sets_none_back(old deadlines)
-    invariant every r: Request {
-      ledger.state_of(r) == if wholes[..at].has(r) { :in_flight } else { (old ledger).state_of(r) }
-    }
-
-    ledger.start(whole)
-    deadlines.remove(whole.id)
-  }
 }
 
 // Jumps to the most urgent request if no sweep is owed, and otherwise follows the sweep.
@@ -521,7 +416,7 @@ fn Queue.choose_seed(edit self) -> Seed? {
   claim if result is some(seed) {
     @is_free_piece(seed.piece)
       and if seed.is_jump {
-        old @sweep_owed == 0 and @deadlines.is_urgent(seed.piece.id)
+        old @sweep_owed == 0 and @schedule.deadlines.is_urgent(seed.piece.id)
       } else {
         @sweeps_to(seed.piece)
       }
@@ -546,7 +441,7 @@ fn Queue.choose_seed(edit self) -> Seed? {
     if @reads_first and r.kind == :read and @is_free(r) {
       result is some(seed)
         and (seed.piece.kind == :read
-          or (old @sweep_owed == 0 and @deadlines.is_urgent(seed.piece.id)))
+          or (old @sweep_owed == 0 and @schedule.deadlines.is_urgent(seed.piece.id)))
     }
   }
 
@@ -562,13 +457,13 @@ fn Queue.choose_seed(edit self) -> Seed? {
 
   proof pieces_make_up_requests(self)
 
-  if @sweep_owed == 0 and @deadlines.most_urgent() is some(id) {
+  if @sweep_owed == 0 and @schedule.deadlines.most_urgent() is some(id) {
     @sweep_owed = @sweep_after_jump
-    urgent = @ledger.ready_request(id) else panic("only a request that's ready is urgent")
-    return Seed { piece: @pieces.lowest_waiting_of(urgent), is_jump: true }
+    urgent = @schedule.ledger.ready_request(id) else panic("only a request that's ready is urgent")
+    return Seed { piece: @schedule.pieces.lowest_waiting_of(urgent), is_jump: true }
   }
 
-  next = try @sweep.next(@reads_first)
+  next = try @schedule.sweep.next(@reads_first)
   if @sweep_owed > 0 { @sweep_owed -= 1 }
   Seed { piece: next, is_jump: false }
 }
@@ -613,143 +508,20 @@ pub fn Queue.finish(edit self, dispatch: Dispatch) fails NotInFlight {
 
   // Going oldest first means that a follower isn't woken by one piece only to block on the next.
   finished = dispatch.requests().sorted_by(piece => piece.id)
-  if not finished.all(piece => @is_in_flight(piece)) { fail NotInFlight {} }
+  if not finished.all(piece => @schedule.is_in_flight(piece)) { fail NotInFlight {} }
 
   prove every piece: Piece { finished.has(piece) == dispatch.carries(piece) }
   prove every piece in finished {
-    if @stage_of(piece) is not none { not @pieces.is_cut(piece.id) }
+    if @stage_of(piece) is not none { not @schedule.pieces.is_cut(piece.id) }
   } by {
     pieces_are_not_wholes(self, piece)
   }
 
-  wholes = @pieces.finish(finished)
-  prove every whole in wholes {
-    @ledger.state_of(whole) == :in_flight and dispatch.serves(whole.id)
-  }
-
-  release_all(wholes, @pieces, edit @ledger, edit @sweep, edit @deadlines)
-  prove every piece: Piece {
-    piece_stage_in(@ledger, @pieces, piece)
-      == if dispatch.carries(piece) { none } else { (old self).piece_stage_of(piece) }
-  }
+  @schedule.finish(finished)
 
   // The deadlines speak of ids, and the queue's claims speak of requests.
   prove every r: Request {
-    if @stage_of(r) == :waiting { @deadlines.has(r.id) }
-  }
-}
-
-fn Queue.is_in_flight(self, piece: Piece) -> Bool {
-  claim result == (@piece_stage_of(piece) == :in_flight)
-
-  if @pieces.range_if_cut(piece.id) is none { return @ledger.state_of(piece) == :in_flight }
-  @pieces.is_in_flight(piece)
-}
-
-// Takes requests out of flight, and wakes those that were blocked on them.
-fn release_all(
-  wholes: [Request],
-  pieces: Pieces,
-  edit ledger: Ledger,
-  edit sweep: Sweep,
-  edit deadlines: Deadlines,
-) {
-  proved require are_distinct(wholes)
-  proved require every whole in wholes { ledger.state_of(whole) == :in_flight }
-  proved require has_ready_pieces(sweep, ledger, pieces) and ids_name_same_requests(ledger, pieces)
-  proved require deadlines.tracks(ledger) and deadlines.passes_all_on(ledger)
-  claim has_ready_pieces(sweep, ledger, pieces)
-  claim deadlines.tracks(ledger) and deadlines.passes_all_on(ledger)
-  claim deadlines.sets_none_back(old deadlines)
-  claim ledger.size() == (old ledger).size() - wholes.size
-  claim ledger.next_id == (old ledger).next_id
-  claim every r: Request {
-    stage_in(ledger, r) == if wholes.has(r) { none } else { stage_in(old ledger, r) }
-  }
-
-  claim terminates
-  claim never panics except ["deep recursion", sorted.SortedMap.count_one_more]
-
-  var woken = List<RequestId>()
-  for at, whole in wholes {
-    invariant every r: Request {
-      stage_in(ledger, r) == if wholes[..at].has(r) { none } else { stage_in(old ledger, r) }
-    }
-
-    invariant ledger.size() == (old ledger).size() - at and ledger.next_id == (old ledger).next_id
-    invariant has_ready_pieces(sweep, ledger, pieces) and ids_name_same_requests(ledger, pieces)
-    invariant deadlines.lags_by(wholes[..at], woken, ledger)
-
-    woken.append(release(whole, pieces, edit ledger, edit sweep).map(follower => follower.id))
-  }
-
-  deadlines.wake(wholes, woken, ledger)
-}
-
-// Forgets a request, and returns those that were blocked on it. The ones that are now ready join
-// the sweep.
-fn release(
-  finished: Request,
-  pieces: Pieces,
-  edit ledger: Ledger,
-  edit sweep: Sweep,
-) -> List<Request> {
-  proved require ledger.state_of(finished) == :in_flight
-  proved require has_ready_pieces(sweep, ledger, pieces) and ids_name_same_requests(ledger, pieces)
-  claim has_ready_pieces(sweep, ledger, pieces)
-  claim ledger.size() == (old ledger).size() - 1 and ledger.next_id == (old ledger).next_id
-  claim every r: Request {
-    stage_in(ledger, r) == if r == finished { none } else { stage_in(old ledger, r) }
-  }
-
-  // The same requests are waiting as before, though some may now be ready.
-  claim ledger.state_at(finished.id) is none and every id: RequestId {
-    id == finished.id
-      or ledger.state_at(id) == (old ledger).state_at(id)
-      or (has_id(result, id)
-        and (old ledger).state_at(id) is some(:blocked(_))
-        and ledger.state_at(id) is some(:ready | :blocked(_)))
-  }
-
-  claim ledger.keeps_chains_of(old ledger)
-  claim terminates
-  claim never panics except ["deep recursion", sorted.SortedMap.count_one_more]
-
-  woken = ledger.finish(finished)
-  for at, follower in woken {
-    invariant every piece: Piece {
-      sweep.has(piece)
-        == (is_ready(piece, ledger, pieces)
-          and (woken[..at].has(pieces.whole_of(piece)) or not woken.has(pieces.whole_of(piece))))
-    }
-
-    if ledger.state_of(follower) == :ready { add_to_sweep(follower, pieces, edit sweep) }
-  }
-
-  woken
-}
-
-spec fn has_ready_pieces(sweep: Sweep, ledger: Ledger, pieces: Pieces) -> Bool {
-  every piece: Piece { sweep.has(piece) == is_ready(piece, ledger, pieces) }
-}
-
-spec fn is_ready(piece: Piece, ledger: Ledger, pieces: Pieces) -> Bool {
-  ledger.state_of(pieces.whole_of(piece)) == :ready and pieces.waits_with_whole(piece)
-}
-
-// A large request is waiting exactly while one of its pieces is.
-spec fn stages_follow_pieces(ledger: Ledger, pieces: Pieces) -> Bool {
-  every id: RequestId {
-    if pieces.request_if_cut(id) is some(whole) {
-      stage_in(ledger, whole) == if pieces.has_waiting(id) { :waiting } else { :in_flight }
-    }
-  }
-}
-
-// An id stands for the same request in both.
-spec fn ids_name_same_requests(ledger: Ledger, pieces: Pieces) -> Bool {
-  every r: Request {
-    if ledger.state_of(r) is not none { pieces.whole_of(r) == r }
+    if @stage_of(r) == :waiting { @schedule.deadlines.has(r.id) }
   }
 }
 
@@ -760,24 +532,14 @@ pub type Marks = sweep.Marks
 
 // This is none before a request is submitted, and after it has finished. A large request is waiting
 // until its last piece goes.
-pub spec fn Queue.stage_of(self, r: Request) -> Stage? { stage_in(@ledger, r) }
-
-spec fn stage_in(ledger: Ledger, r: Request) -> Stage? {
-  if (try ledger.state_of(r)) == :in_flight { :in_flight } else { :waiting }
-}
+pub spec fn Queue.stage_of(self, r: Request) -> Stage? { @schedule.stage_of(r) }
 
 // The same for a piece, which has its request's id and kind. An ordinary request is its own only
 // piece.
-pub spec fn Queue.piece_stage_of(self, piece: Piece) -> Stage? {
-  piece_stage_in(@ledger, @pieces, piece)
-}
-
-spec fn piece_stage_in(ledger: Ledger, pieces: Pieces, piece: Piece) -> Stage? {
-  if pieces.is_cut(piece.id) { pieces.stage_of(piece) } else { stage_in(ledger, piece) }
-}
+pub spec fn Queue.piece_stage_of(self, piece: Piece) -> Stage? { @schedule.piece_stage_of(piece) }
 
 // The request that an unfinished piece belongs to.
-pub spec fn Queue.whole_of(self, piece: Piece) -> Request { @pieces.whole_of(piece) }
+pub spec fn Queue.whole_of(self, piece: Piece) -> Request { @schedule.pieces.whole_of(piece) }
 
 // Exactly this request's pieces have been added, and they're waiting.
 pub spec fn Queue.has_new_pieces(self, whole: Request, before: Queue) -> Bool {
@@ -802,7 +564,7 @@ pub spec fn Queue.requests(self) -> [Request] {
   claim result.size == @size()
   claim every r: Request { result.has(r) == (@stage_of(r) is not none) }
 
-  @ledger.requests()
+  @schedule.ledger.requests()
 }
 
 // The same, with each large request replaced by those of its pieces that are waiting.
@@ -818,12 +580,12 @@ pub spec fn Queue.backlog(self) -> [Piece] {
 
   proof pieces_make_up_requests(self)
 
-  @pieces.in_place_of(@requests())
+  @schedule.pieces.in_place_of(@requests())
 }
 
 // The request is waiting, and has nothing left to follow.
 pub spec fn Queue.is_free(self, r: Request) -> Bool {
-  claim result == (@ledger.state_of(r) == :ready)
+  claim result == (@schedule.ledger.state_of(r) == :ready)
 
   @stage_of(r) == :waiting
     and every other: Request { not (@stage_of(other) is not none and r.must_follow(other)) }
@@ -831,7 +593,7 @@ pub spec fn Queue.is_free(self, r: Request) -> Bool {
 
 // The piece is waiting, and its request has nothing left to follow.
 pub spec fn Queue.is_free_piece(self, piece: Piece) -> Bool {
-  claim result == @sweep.has(piece)
+  claim result == @schedule.sweep.has(piece)
 
   @piece_stage_of(piece) == :waiting and @is_free(@whole_of(piece))
 }
@@ -845,19 +607,19 @@ pub spec fn Queue.is_busy(self) -> Bool {
 }
 
 // Something that the request must follow, directly or through others, is in flight.
-pub spec fn Queue.waits_for_store(self, r: Request) -> Bool { @ledger.waits_for_store(r) }
+pub spec fn Queue.waits_for_store(self, r: Request) -> Bool { @schedule.ledger.waits_for_store(r) }
 
 // The id that the next request will get.
-pub spec fn Queue.next_id(self) -> RequestId { @ledger.next_id }
+pub spec fn Queue.next_id(self) -> RequestId { @schedule.ledger.next_id }
 
 // How many more dispatches have to follow the sweep before the next jump.
 pub spec fn Queue.sweeps_owed(self) -> Int { @sweep_owed }
 
 // How far the sweep has got among the reads and among the writes, which settles what it has passed.
-pub spec fn Queue.sweep_place(self) -> Marks { @sweep.marks }
+pub spec fn Queue.sweep_place(self) -> Marks { @schedule.sweep.marks }
 
 // If this piece were free, it would wait for the next sweep, unless it joined or was jumped to.
-pub spec fn Queue.has_passed(self, piece: Piece) -> Bool { @sweep.has_passed(piece) }
+pub spec fn Queue.has_passed(self, piece: Piece) -> Bool { @schedule.sweep.has_passed(piece) }
 
 // The sweep has passed the dispatch's last part, and for the other kind, just the piece that the
 // dispatch was built around. Unless it started afresh, what it had passed before stays passed.
@@ -868,21 +630,23 @@ pub spec fn Queue.has_swept(
   is_afresh: Bool,
   before: Queue,
 ) -> Bool {
-  @sweep.has_swept(seed, dispatch.last(), is_afresh, before.sweep)
+  @schedule.sweep.has_swept(seed, dispatch.last(), is_afresh, before.schedule.sweep)
 }
 
 // Of the pieces that are free, the sweep comes to none sooner than this one.
-pub spec fn Queue.sweeps_to(self, piece: Piece) -> Bool { @sweep.comes_first(piece, @reads_first) }
+pub spec fn Queue.sweeps_to(self, piece: Piece) -> Bool {
+  @schedule.sweep.comes_first(piece, @reads_first)
+}
 
 // The request is waiting, and a call of `dispatch` at this time would treat it as expired.
 pub spec fn Queue.expires_by(self, r: Request, time: MonotonicTime) -> Bool {
-  @stage_of(r) == :waiting and @deadlines.expires_by(r.id, time)
+  @stage_of(r) == :waiting and @schedule.deadlines.expires_by(r.id, time)
 }
 
 // The request is waiting, and the queue will jump for it before it jumps for any whose id is
 // `later` or above.
 pub spec fn Queue.is_overdue(self, r: Request, later: RequestId) -> Bool {
-  @stage_of(r) == :waiting and @deadlines.outranks(r.id, later)
+  @stage_of(r) == :waiting and @schedule.deadlines.outranks(r.id, later)
 }
 
 // The request has expired by this time, or an expired one must follow it, directly or through

@@ -2,7 +2,7 @@ import ./tests/helpers { Program, limits, tick }
 
 // The model has to be told this, since it's picked at random.
 pub fn picked_blocker(queue: Queue, id: Int) -> Int? {
-  Int(try queue.ledger.blocker_of(RequestId(id)))
+  Int(try queue.schedule.ledger.blocker_of(RequestId(id)))
 }
 
 fn describe(sent: [Dispatch]) -> List<Text> {

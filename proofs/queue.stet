@@ -3,7 +3,7 @@ part of sweepqueue
 
 spec fn Queue.can_jump_before(self, later: RequestId) -> Bool {
   any r: Request {
-    @is_free(r) and @deadlines.is_urgent(r.id) and @is_overdue(r, later)
+    @is_free(r) and @schedule.deadlines.is_urgent(r.id) and @is_overdue(r, later)
   }
 }
 
@@ -13,12 +13,12 @@ proof fn ends_in_urgent(queue: Queue, r: Request, later: RequestId) {
   decreases Int(r.id) - Int.min_value()
   claim queue.can_jump_before(later)
 
-  prove queue.deadlines.passes_on(r.id, queue.ledger)
+  prove queue.schedule.deadlines.passes_on(r.id, queue.schedule.ledger)
 
-  if queue.ledger.state_of(r) is some(:blocked(blocker)) {
-    id = queue.deadlines.shortcut_of(r.id) else blocker
-    prove queue.ledger.waits_behind(r.id, id)
-    if queue.ledger.request_at(id) is some(other) {
+  if queue.schedule.ledger.state_of(r) is some(:blocked(blocker)) {
+    id = queue.schedule.deadlines.shortcut_of(r.id) else blocker
+    prove queue.schedule.ledger.waits_behind(r.id, id)
+    if queue.schedule.ledger.request_at(id) is some(other) {
       holds_up_its_chain(queue, r, other)
       ends_in_urgent(queue, other, later)
     }
@@ -28,13 +28,14 @@ proof fn ends_in_urgent(queue: Queue, r: Request, later: RequestId) {
 // If a request is in flight or waits for the store, then all that's blocked behind it waits too.
 proof fn holds_up_its_chain(queue: Queue, r: Request, other: Request) {
   require queue.stage_of(r) is not none and queue.stage_of(other) is not none
-  require queue.ledger.waits_behind(r.id, other.id)
+  require queue.schedule.ledger.waits_behind(r.id, other.id)
   decreases Int(r.id) - Int.min_value()
   claim if queue.stage_of(other) == :in_flight or queue.waits_for_store(other) {
     queue.waits_for_store(r)
   }
 
-  if queue.ledger.blocker_of(r.id) is some(id) and queue.ledger.request_at(id) is some(blocker) {
+  if queue.schedule.ledger.blocker_of(r.id) is some(id)
+      and queue.schedule.ledger.request_at(id) is some(blocker) {
     prove r.must_follow(blocker) and queue.stage_of(blocker) is not none
     if id != other.id { holds_up_its_chain(queue, blocker, other) }
   }
@@ -43,11 +44,12 @@ proof fn holds_up_its_chain(queue: Queue, r: Request, other: Request) {
 // A request that's hurried hurries all that it's blocked behind.
 proof fn hurries_its_chain(queue: Queue, r: Request, other: Request, now: MonotonicTime) {
   require queue.stage_of(r) is not none and queue.stage_of(other) is not none
-  require queue.ledger.waits_behind(r.id, other.id) and queue.is_hurried_by(r, now)
+  require queue.schedule.ledger.waits_behind(r.id, other.id) and queue.is_hurried_by(r, now)
   decreases Int(r.id) - Int.min_value()
   claim queue.is_hurried_by(other, now)
 
-  if queue.ledger.blocker_of(r.id) is some(id) and queue.ledger.request_at(id) is some(blocker) {
+  if queue.schedule.ledger.blocker_of(r.id) is some(id)
+      and queue.schedule.ledger.request_at(id) is some(blocker) {
     prove r.must_follow(blocker) and queue.stage_of(blocker) is not none
     prove queue.is_hurried_by(blocker, now)
     if id != other.id { hurries_its_chain(queue, blocker, other, now) }
@@ -56,15 +58,17 @@ proof fn hurries_its_chain(queue: Queue, r: Request, other: Request, now: Monoto
 
 // Following the ranks that were lent leads back to a request that has expired.
 proof fn ends_in_expired(queue: Queue, found: Deadlines, r: Request, now: MonotonicTime) {
-  require found.hurries_only_expired(now, queue.deadlines, queue.ledger)
+  require found.hurries_only_expired(now, queue.schedule.deadlines, queue.schedule.ledger)
   require queue.stage_of(r) == :waiting and found.is_hurried(r.id)
   decreases Int.max_value() - Int(r.id)
   claim queue.is_hurried_by(r, now)
 
   prove every id: RequestId {
-    if queue.ledger.waits_behind(id, r.id) and found.is_hurried(id) { queue.is_hurried_by(r, now) }
+    if queue.schedule.ledger.waits_behind(id, r.id) and found.is_hurried(id) {
+      queue.is_hurried_by(r, now)
+    }
   } by {
-    if queue.ledger.request_at(id) is some(follower) {
+    if queue.schedule.ledger.request_at(id) is some(follower) {
       ends_in_expired(queue, found, follower, now)
       hurries_its_chain(queue, follower, r, now)
     }
@@ -74,7 +78,7 @@ proof fn ends_in_expired(queue: Queue, found: Deadlines, r: Request, now: Monoto
 // If nothing is ready, then following any request's blockers leads to one that's in flight.
 proof fn ends_in_flight(queue: Queue, r: Request) {
   require queue.stage_of(r) is not none
-  require every other: Request { queue.ledger.state_of(other) != :ready }
+  require every other: Request { queue.schedule.ledger.state_of(other) != :ready }
   decreases Int(r.id) - Int.min_value()
   claim queue.is_busy()
 
@@ -122,7 +126,7 @@ pub proof fn pieces_make_up_requests(queue: Queue) {
       }
     }
   } by {
-    has_a_piece(queue.pieces, r.id)
+    has_a_piece(queue.schedule.pieces, r.id)
   }
 
   claim every r: Request {
@@ -135,19 +139,19 @@ pub proof fn pieces_make_up_requests(queue: Queue) {
 // Each piece that's ready fits in a dispatch, and no two of one request's fit in the same one.
 proof fn ready_pieces_fit(queue: Queue) {
   claim every piece: Piece {
-    if queue.sweep.has(piece) {
+    if queue.schedule.sweep.has(piece) {
       piece.range.size() <= queue.limits.max_size
         and queue.whole_of(piece).range.contains(piece.range)
     }
   } by {
-    if queue.pieces.request_if_cut(piece.id) is some(whole) {
+    if queue.schedule.pieces.request_if_cut(piece.id) is some(whole) {
       pieces_go_apart(whole.range, queue.limits.max_size)
     }
   }
 
   claim every a: Piece {
     every b: Piece {
-      if queue.sweep.has(a) and queue.sweep.has(b) and a.id == b.id and a != b {
+      if queue.schedule.sweep.has(a) and queue.schedule.sweep.has(b) and a.id == b.id and a != b {
         a.range.span(b.range).size() > queue.limits.max_size
       }
     }
@@ -155,7 +159,7 @@ proof fn ready_pieces_fit(queue: Queue) {
 }
 
 proof fn pieces_are_not_wholes(queue: Queue, piece: Piece) {
-  claim if queue.pieces.stage_of(piece) is not none { queue.stage_of(piece) is none }
+  claim if queue.schedule.pieces.stage_of(piece) is not none { queue.stage_of(piece) is none }
 }
 
 // The sweep comes to its seed before any other free piece, and stops short of each that it leaves.
