@@ -252,6 +252,21 @@ spec fn has_moved_on(
     }
 }
 
+// The queue never jumps to a request that has nothing to do with an expired one.
+//
+// If a request doesn't count as expired and no later one in the queue overlaps it, then it isn't
+// one that the claim on `dispatch` lets a jump go to, whatever else has expired.
+pub proof fn bystanders_are_not_jumped_to(queue: Queue, piece: Piece, now: MonotonicTime) {
+  spec whole = queue.whole_of(piece)
+
+  require not queue.expires_by(whole, now)
+  require every later in queue.requests() {
+    if later.id > whole.id { not later.range.overlaps(whole.range) }
+  }
+
+  claim not queue.may_jump_to(piece, now)
+}
+
 // Nobody fails for a bad spot that isn't their own, and nobody with one of their own is done.
 //
 // The store's bad positions can lie anywhere. All that it promises is that none is among those that

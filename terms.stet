@@ -139,13 +139,14 @@ pub spec fn Queue.is_overdue(self, r: Request, later: RequestId) -> Bool {
   @stage_of(r) == :waiting and @schedule.deadlines.outranks(r.id, later)
 }
 
-// The request has expired by this time, or an expired one must follow it, directly or through
-// others.
+// The request counts as expired by this time, or one that does must follow it, directly or through
+// others that are waiting in this queue.
 pub spec fn Queue.is_hurried_by(self, r: Request, time: MonotonicTime) -> Bool {
   decreases Int.max_value() - Int(r.id)
 
-  @expires_by(r, time)
-    or any follower: Request { follower.must_follow(r) and @is_hurried_by(follower, time) }
+  @expires_by(r, time) or any follower: Request {
+    @stage_of(follower) == :waiting and follower.must_follow(r) and @is_hurried_by(follower, time)
+  }
 }
 
 // No sweep is owed, and the piece's request is hurried.
