@@ -376,6 +376,63 @@ pub fn Queue.dispatch(edit self, now: MonotonicTime) -> Dispatch? {
   dispatch
 }
 
+// Reports that the store is done with a dispatch, whether or not it succeeded, which frees the
+// requests that must follow it. Carry out its retries before this, so that they keep their place in
+// the order. A retry is never finished itself.
+pub fn Queue.finish(edit self, dispatch: Dispatch) fails NotInFlight {
+  claim @limits == old @limits and @next_id() == (old self).next_id()
+  claim succeeds
+    == (not dispatch.is_retry and every piece: Piece {
+      if dispatch.carries(piece) { (old self).piece_stage_of(piece) == :in_flight }
+    })
+
+  claim if fails { identical(self, old self) }
+
+  // A large request leaves the size with its last piece, since `size` counts what's unfinished.
+  claim if succeeds and every r: Request {
+    if dispatch.carries(r) { (old self).stage_of(r) == :in_flight }
+  } {
+    @size() == (old self).size() - dispatch.parts.size
+  }
+
+  claim if succeeds {
+    every piece: Piece {
+      @piece_stage_of(piece)
+        == if dispatch.carries(piece) { none } else { (old self).piece_stage_of(piece) }
+    }
+  }
+
+  claim every r: Request {
+    if @stage_of(r) != (old self).stage_of(r) {
+      (old self).stage_of(r) == :in_flight and @stage_of(r) is none and dispatch.serves(r.id)
+    }
+  }
+
+  claim @keeps_deadlines_of(old self) and @sweeps_owed() == (old self).sweeps_owed()
+  claim terminates
+  claim never panics except ["deep recursion", sorted.SortedMap.count_one_more]
+
+  if dispatch.is_retry { fail NotInFlight {} }
+
+  // Going oldest first means that a follower isn't woken by one piece only to block on the next.
+  finished = dispatch.requests().sorted_by(piece => piece.id)
+  if not finished.all(piece => @schedule.is_in_flight(piece)) { fail NotInFlight {} }
+
+  prove every piece: Piece { finished.has(piece) == dispatch.carries(piece) }
+  prove every piece in finished {
+    if @stage_of(piece) is not none { not @schedule.pieces.is_cut(piece.id) }
+  } by {
+    pieces_are_not_wholes(self, piece)
+  }
+
+  @schedule.finish(finished)
+
+  // The deadlines speak of ids, and the queue's claims speak of requests.
+  prove every r: Request {
+    if @stage_of(r) == :waiting { @schedule.deadlines.has(r.id) }
+  }
+}
+
 // Jumps to the most urgent request if no sweep is owed, and otherwise follows the sweep.
 fn Queue.choose_seed(edit self) -> Seed? {
   claim identical(self, Queue { ..old self, sweep_owed: @sweep_owed })
@@ -432,61 +489,4 @@ fn Queue.choose_seed(edit self) -> Seed? {
   next = try @schedule.sweep.next(@reads_first)
   if @sweep_owed > 0 { @sweep_owed -= 1 }
   Seed { piece: next, is_jump: false }
-}
-
-// Reports that the store is done with a dispatch, whether or not it succeeded, which frees the
-// requests that must follow it. Carry out its retries before this, so that they keep their place in
-// the order. A retry is never finished itself.
-pub fn Queue.finish(edit self, dispatch: Dispatch) fails NotInFlight {
-  claim @limits == old @limits and @next_id() == (old self).next_id()
-  claim succeeds
-    == (not dispatch.is_retry and every piece: Piece {
-      if dispatch.carries(piece) { (old self).piece_stage_of(piece) == :in_flight }
-    })
-
-  claim if fails { identical(self, old self) }
-
-  // A large request leaves the size with its last piece, since `size` counts what's unfinished.
-  claim if succeeds and every r: Request {
-    if dispatch.carries(r) { (old self).stage_of(r) == :in_flight }
-  } {
-    @size() == (old self).size() - dispatch.parts.size
-  }
-
-  claim if succeeds {
-    every piece: Piece {
-      @piece_stage_of(piece)
-        == if dispatch.carries(piece) { none } else { (old self).piece_stage_of(piece) }
-    }
-  }
-
-  claim every r: Request {
-    if @stage_of(r) != (old self).stage_of(r) {
-      (old self).stage_of(r) == :in_flight and @stage_of(r) is none and dispatch.serves(r.id)
-    }
-  }
-
-  claim @keeps_deadlines_of(old self) and @sweeps_owed() == (old self).sweeps_owed()
-  claim terminates
-  claim never panics except ["deep recursion", sorted.SortedMap.count_one_more]
-
-  if dispatch.is_retry { fail NotInFlight {} }
-
-  // Going oldest first means that a follower isn't woken by one piece only to block on the next.
-  finished = dispatch.requests().sorted_by(piece => piece.id)
-  if not finished.all(piece => @schedule.is_in_flight(piece)) { fail NotInFlight {} }
-
-  prove every piece: Piece { finished.has(piece) == dispatch.carries(piece) }
-  prove every piece in finished {
-    if @stage_of(piece) is not none { not @schedule.pieces.is_cut(piece.id) }
-  } by {
-    pieces_are_not_wholes(self, piece)
-  }
-
-  @schedule.finish(finished)
-
-  // The deadlines speak of ids, and the queue's claims speak of requests.
-  prove every r: Request {
-    if @stage_of(r) == :waiting { @schedule.deadlines.has(r.id) }
-  }
 }

@@ -164,6 +164,9 @@ fn Deadlines.hurry(edit self, first: RequestId, rank: Rank, ledger: Ledger) {
       id < first and @calendar.size <= (old @calendar).size - Int((old self).rank_of(first) is none)
     }
 
+    invariant @has_the_waiting(ledger) and @shortcuts.lead_down_chains(ledger)
+    invariant @next_rank == old @next_rank and @has(id)
+    invariant id == first or not @is_hurried_to(id, rank)
     invariant @only_hurried(first, rank, old self)
     invariant every other: RequestId {
       if other != id and (other == first or (old self).passes_on(other, ledger)) {
@@ -180,7 +183,19 @@ fn Deadlines.hurry(edit self, first: RequestId, rank: Rank, ledger: Ledger) {
 
     decreases Int(id) - Int.min_value()
 
+    spec before = self
     @give_rank(id, rank, ledger)
+    prove @only_hurried(first, rank, old self)
+    prove every other: RequestId {
+      if before.blocks_hurried(other, ledger) { @blocks_hurried(other, ledger) }
+    }
+
+    prove every other: RequestId {
+      if other != id and before.passes_on_through(other, id, rank, ledger) {
+        @passes_on(other, ledger)
+      }
+    }
+
     var next = @shortcuts.next_after(id, ledger) else return
 
     // A request that has to be hurried a second time is skipped. But the first in a walk never

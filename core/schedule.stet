@@ -7,7 +7,7 @@ import sorted
 
 import ./cutting { are_ascending, is_piece_of }
 import ./deadlines { Deadlines }
-import ./ledger { Ledger }
+import ./ledger { Ledger, ids_are_used_up }
 import ./merging { Batch, Dispatch, Limits, MaxSize }
 import ./pieces { Pieces }
 import ./range { Range }
@@ -34,6 +34,34 @@ pub fn Schedule.add(
   expires: MonotonicTime,
 ) -> Request {
   proved require @is_consistent() and are_ascending(cut_into)
+  claim result == Request { id: (old @ledger).next_id, kind, range }
+  claim @is_consistent() and @sweep.marks == (old @sweep).marks
+  claim @ledger.next_id == result.id + 1 and @ledger.size() == (old @ledger).size() + 1
+  claim @deadlines.expires_by(result.id, expires) and @deadlines.sets_none_back(old @deadlines)
+  claim every r: Request {
+    @stage_of(r) == if r == result { :waiting } else { (old self).stage_of(r) }
+  }
+
+  claim not (old @pieces).is_cut(result.id) and every id: RequestId {
+    @pieces.request_if_cut(id)
+      == if id == result.id and not cut_into.is_empty() {
+        result
+      } else {
+        (old @pieces).request_if_cut(id)
+      }
+  }
+
+  claim every piece: Piece {
+    @pieces.stage_of(piece)
+      == if piece.id == result.id and piece.kind == kind and cut_into.has(piece.range) {
+        :waiting
+      } else {
+        (old @pieces).stage_of(piece)
+      }
+  }
+
+  claim terminates
+  claim never panics except ["deep recursion", ids_are_used_up, sorted.SortedMap.count_one_more]
 
   added = @ledger.add(kind, range)
   if not cut_into.is_empty() { @pieces.add(added, cut_into) }
@@ -118,6 +146,35 @@ pub fn Schedule.start(edit self, dispatch: Dispatch) {
     @ledger.state_of(whole) == :ready and dispatch.serves(whole.id)
   }
 
+  prove every piece: Piece {
+    @pieces.whole_of(piece) == (old @pieces).whole_of(piece)
+      and if @pieces.stage_of(piece) == :waiting { @pieces.has_waiting(piece.id) }
+  }
+
+  prove every piece: Piece {
+    @pieces.stage_of(piece)
+      == if dispatch.carries(piece) and @pieces.is_cut(piece.id) {
+        :in_flight
+      } else {
+        (old @pieces).stage_of(piece)
+      }
+  }
+
+  prove every piece: Piece {
+    if not @pieces.is_cut(piece.id) { wholes.has(piece) == dispatch.carries(piece) }
+  }
+
+  prove every id: RequestId {
+    if @pieces.request_if_cut(id) is some(whole) {
+      whole.id == id
+        and if @pieces.has_waiting(id) {
+          (old @pieces).has_waiting(id) and not wholes.has(whole)
+        } else {
+          wholes.has(whole) == (old @pieces).has_waiting(id)
+        }
+    }
+  }
+
   for at, whole in wholes {
     invariant @deadlines_are_current() and @deadlines.sets_none_back(old @deadlines)
     invariant every r: Request {
@@ -158,9 +215,8 @@ pub fn Schedule.finish(edit self, take finished: List<Piece>) {
     }
   }
 
-  claim every id: RequestId {
-    @pieces.request_if_cut(id) == (old @pieces).request_if_cut(id)
-      or (not @pieces.is_cut(id) and @ledger.state_at(id) is none)
+  claim every max_size: MaxSize {
+    if (old self).is_cut_to(max_size) { @is_cut_to(max_size) }
   }
 
   claim terminates
