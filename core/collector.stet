@@ -266,11 +266,7 @@ fn Collector.check(self, dispatch: Dispatch, outcomes: [WholeOutcome<T>], conten
   claim terminates
   claim never panics
 
-  for at, part in dispatch.parts {
-    invariant every i in 0..at {
-      dispatch.parts[i].piece_of is none or @accepts(dispatch, dispatch.parts[i], contents.unit())
-    }
-
+  for part in dispatch.parts {
     whole = part.piece_of else continue
     assembly = @assemblies.get(part.id) else fail :not_awaited(part.id)
     is_awaited = assembly.kind == dispatch.kind

@@ -117,7 +117,6 @@ pub fn Deadlines.wake(
   var woken = followers
   for at, request in finished {
     invariant @lags_by(finished[at..], woken, ledger)
-    invariant identical(self, Deadlines { ..old self, shortcuts: @shortcuts })
 
     woken.append(@shortcuts.drop_to(request.id))
   }

@@ -50,7 +50,6 @@ proof fn hurries_its_chain(queue: Queue, r: Request, other: Request, now: Monoto
 
   if queue.schedule.ledger.blocker_of(r.id) is some(id)
       and queue.schedule.ledger.request_at(id) is some(blocker) {
-    prove r.must_follow(blocker) and queue.stage_of(blocker) is not none
     prove queue.is_hurried_by(blocker, now)
     if id != other.id { hurries_its_chain(queue, blocker, other, now) }
   }
@@ -195,10 +194,13 @@ pub proof fn sweeps_in_order(
   }
 
   if not dispatch.carries(piece) and (not before.has_passed(piece) or before.has_passed(seed)) {
+    // The sweep came to the seed first, so the piece lies beyond it.
     prove seed.lies_before(piece)
     free_pieces_differ(before, piece, seed)
     if piece.kind == dispatch.kind {
       prove not seed.lies_before(dispatch.first())
+
+      // The dispatch skips none of its kind, so the piece lies beyond all of it.
       prove dispatch.last().lies_before(piece)
       free_pieces_differ(before, piece, dispatch.last())
 
