@@ -257,7 +257,7 @@ fn Collector.collect(
 }
 
 // Gives each kind of BadAnswer. What's wrong with any piece comes before data that's missing.
-fn Collector.check(self, dispatch: Dispatch, outcomes: [WholeOutcome<T>], contents: Contents)
+inline fn Collector.check(self, dispatch: Dispatch, outcomes: [WholeOutcome<T>], contents: Contents)
     fails BadAnswer {
   proved require outcomes.size == dispatch.parts.size
   claim succeeds

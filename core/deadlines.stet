@@ -121,6 +121,8 @@ pub fn Deadlines.wake(
     woken.append(@shortcuts.drop_to(request.id))
   }
 
+  if woken.is_empty() { return }
+
   // The most urgent goes first, so that the others needn't walk the same chain again.
   by_rank = woken.sorted_by(id => {
     if @urgencies.get(id) is some(:hurried(rank)) { rank } else { @next_rank }
@@ -183,7 +185,8 @@ fn Deadlines.hurry(edit self, first: RequestId, rank: Rank, ledger: Ledger) {
     decreases Int(id) - Int.min_value()
 
     spec before = self
-    @give_rank(id, rank, ledger)
+    lends_to = @shortcuts.next_after(id, ledger)
+    @give_rank(id, rank, is_ready: lends_to is none)
     prove @only_hurried(first, rank, old self)
     prove every other: RequestId {
       if before.blocks_hurried(other, ledger) { @blocks_hurried(other, ledger) }
@@ -195,7 +198,7 @@ fn Deadlines.hurry(edit self, first: RequestId, rank: Rank, ledger: Ledger) {
       }
     }
 
-    var next = @shortcuts.next_after(id, ledger) else return
+    var next = lends_to else return
 
     // A request that has to be hurried a second time is skipped. But the first in a walk never
     // takes a shortcut, or a whole crowd behind one request could be woken for each link.
@@ -210,16 +213,16 @@ fn Deadlines.hurry(edit self, first: RequestId, rank: Rank, ledger: Ledger) {
   }
 }
 
-fn Deadlines.give_rank(edit self, id: RequestId, rank: Rank, ledger: Ledger) {
+fn Deadlines.give_rank(edit self, id: RequestId, rank: Rank, is_ready: Bool) {
   proved require @has(id) and rank < @next_rank
   claim @urgency_of(id) == :hurried(rank) and @differs_only_at(id, old self)
-  claim @is_urgent(id) == (ledger.blocker_of(id) is none)
+  claim @is_urgent(id) == is_ready
   claim @calendar.size == (old @calendar).size - Int((old self).rank_of(id) is none)
   claim never panics except [sorted.SortedMap.count_one_more]
 
   @remove(id)
   @urgencies[id] = :hurried(rank)
-  if ledger.blocker_of(id) is none { _ = @urgent.put((rank, id), ()) }
+  if is_ready { _ = @urgent.put((rank, id), ()) }
 }
 
 // The claims above are written in these terms.
