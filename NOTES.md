@@ -24,7 +24,8 @@
 - While the queue is empty, the sweep keeps its place, and the sweeps that are left after a jump are
   still to be made.
 - Starting afresh forgets what the sweep had passed of both kinds. That includes a jump to the request
-  that the sweep would have come to anyway, and, with `reads_first`, beginning again at the lowest read.
+  that the sweep would have come to anyway, and, with `reads_first`, beginning again at the lowest read,
+  which it does when no read is ahead. When no read is free, it goes on to the writes that it hasn't passed.
 - A request has expired once `now` reaches its expiry time. Expired requests go in the order that
   `dispatch` found them expired, and then by expiry time and age. So a backdated request doesn't pass
   one that was already overdue.
@@ -42,7 +43,10 @@
 - A failed write frees the requests that follow it just as a successful one does.
 - A failed range that doesn't touch the dispatch, too much data, or a payload that's missing or the
   wrong size is refused with a `Mismatch`. A count over the dispatch's size is refused as too much data.
-- `finish` refuses a dispatch that isn't in flight, and any retry, with `NotInFlight`.
+- `finish` refuses a dispatch that isn't in flight, and any retry, with `NotInFlight`, which changes
+  nothing. `TooManyPieces` says how many pieces the request would need.
+- A reply lists its failed positions as ascending ranges that don't touch. From the collector, a reader's
+  data is in order of position, and a writer's is empty.
 - A piece is swept and joined as a request of its range and its request's age would be. Each jump to a
   large request takes its lowest waiting piece.
 - Once a piece has been given a retry, only that retry can answer it. Answering its first dispatch again
